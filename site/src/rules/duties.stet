@@ -1,0 +1,69 @@
+// What one person does on one day: their pattern, and the exceptions that beat it.
+import ./calendar { Day }
+import ./plan { Duty, DutyChange, LiftId, Person, PersonId, Plan }
+
+pub data Entry {
+  // The place in the pattern, from 0, and what the pattern has there.
+  position: Int,
+  planned: Duty,
+  // Every exception that names this person and day, and the one that won.
+  changes: List<DutyChange>,
+  winner: DutyChange?,
+}
+
+pub fn Entry.duty(self) -> Duty { @winner?.duty else @planned }
+
+pub fn Entry.only_on(self) -> LiftId? { (try @winner).only_on }
+
+// The position depends on the date alone, so no exception can shift the cycle.
+pub spec fn follows_cycle(entry: Entry, person: Person, day: Day) -> Bool {
+  entry.position == (day - person.cycle_start).floor_mod(person.pattern.days.size)
+    and entry.planned == person.pattern.days[entry.position]
+}
+
+// The lowest line wins, except that nothing calls anyone back from leave.
+fn winner_of(changes: [DutyChange]) -> DutyChange? {
+  claim (result is none) == changes.is_empty()
+  claim if result is some(winner) { changes.has(winner) }
+  claim if changes.any(change => change.duty == :leave) {
+    result?.duty == :leave
+  } else {
+    result == changes.last()
+  }
+
+  if changes.last_where(change => change.duty == :leave) is some(leave) { return leave }
+  changes.last()
+}
+
+pub fn entry_for(plan: Plan, id: PersonId, day: Day) -> Entry {
+  require 0 <= id < plan.people.size
+  claim follows_cycle(result, plan.people[id], day)
+
+  // Every exception for the day is listed. If there is one, the pattern has no say.
+  claim result.changes
+    == plan.duty_exceptions
+      .filter(exception => exception.days.has(day) and exception.people.has(id))
+      .map(exception => exception.change)
+  claim if result.changes.is_empty() {
+    result.duty() == result.planned
+  } else {
+    any change in result.changes { result.duty() == change.duty }
+  }
+
+  // Nobody who was given leave is put to work, whatever the other lines say.
+  claim every exception in plan.duty_exceptions {
+    if exception.change.duty == :leave and exception.days.has(day) and exception.people.has(id) {
+      result.duty() == :leave
+    }
+  }
+
+  person = plan.people[id]
+  position = (day - person.cycle_start).floor_mod(person.pattern.days.size)
+  var changes = List<DutyChange>()
+  for exception in plan.duty_exceptions {
+    if exception.people.has(id) and exception.days.has(day) { changes.push(exception.change) }
+  }
+
+  winner = winner_of(changes)
+  Entry { position, planned: person.pattern.days[position], changes, winner }
+}

@@ -1,0 +1,67 @@
+// What the supervisor has asked for, once his notation has been read. Each part remembers the
+// line that it came from, so that a problem can be shown beside its cause.
+import ./calendar { Day, WallTime, minutes_per_day }
+
+// Lines count from 1. People and lifts are known by their places in the plan's lists.
+pub type LineNumber = Int
+pub type PersonId = Int
+pub type LiftId = Int
+
+pub type MinuteOfDay = Int where 0 <= it < minutes_per_day
+pub type ShiftLength = Int where 0 < it < minutes_per_day
+
+// A shift belongs to the day that it starts on, and may run past midnight.
+pub data Shift { id: Int, name: Text, start: MinuteOfDay, length: ShiftLength }
+
+pub fn Shift.starts(self, day: Day) -> WallTime { day * minutes_per_day + @start }
+
+pub fn Shift.ends(self, day: Day) -> WallTime { @starts(day) + @length }
+
+pub type Duty = off | leave | work(Shift)
+
+pub fn Duty.shift(self) -> Shift? {
+  if self is :work(shift) { shift } else { none }
+}
+
+pub data Pattern { line: LineNumber, name: Text, days: List<Duty> } where days.size > 0
+
+pub data Need { shift: Shift, count: Size }
+
+pub data Lift { line: LineNumber, name: Text, needs: List<Need> }
+
+pub data Person {
+  line: LineNumber,
+  name: Text,
+  crew: Text,
+  pattern: Pattern,
+  // A day on which this person is at the first day of the pattern.
+  cycle_start: Day,
+  // The lifts that they're qualified for, with the one that they'd rather run first.
+  lifts: List<LiftId>,
+}
+
+// What an exception does to someone's day. With `only_on`, they can't be put on any other lift.
+pub data DutyChange { line: LineNumber, duty: Duty, only_on: LiftId? = none }
+
+pub data DutyException { days: Set<Day>, people: List<PersonId>, change: DutyChange }
+
+// Closing a lift is an exception that needs nobody on any shift.
+pub data NeedException { line: LineNumber, days: Set<Day>, lifts: List<LiftId>, needs: List<Need> }
+
+pub data Season { first: Day, length: Size }
+
+pub fn Season.last(self) -> Day { @first + @length - 1 }
+
+pub fn Season.has(self, day: Day) -> Bool { @first <= day < @first + @length }
+
+// Each list is in the order of its lines.
+pub data Plan {
+  season: Season,
+  // The fewest minutes that anyone should have between two shifts.
+  rest_limit: Size,
+  shifts: List<Shift> = [],
+  lifts: List<Lift> = [],
+  people: List<Person> = [],
+  duty_exceptions: List<DutyException> = [],
+  need_exceptions: List<NeedException> = [],
+}
