@@ -1,0 +1,124 @@
+// Shares people out among jobs, where each job can only use some of them.
+//
+// Taking the first free person for each job would leave gaps that a swap could close. So when a
+// job finds nobody free, it takes someone from another job that can find a replacement in turn.
+import ./plan { PersonId }
+
+// The candidates are in order of preference.
+pub data Job { needed: Size, candidates: List<PersonId> }
+
+pub data Matching {
+  // The job that each person has, so nobody can have two.
+  posts: List<Int?>,
+  // The jobs that have used up all their candidates between them.
+  is_exhausted: List<Bool>,
+}
+
+pub spec fn staff_count(posts: [Int?], job: Int) -> Int { posts.count(post => post == job) }
+
+spec fn is_allowed(jobs: [Job], posts: [Int?]) -> Bool {
+  (every job in jobs {
+    every id in job.candidates { 0 <= id < posts.size }
+  })
+    and every id in 0..posts.size {
+      if posts[id] is some(job) { 0 <= job < jobs.size and jobs[job].candidates.has(id) }
+    }
+}
+
+pub spec fn is_among(post: Int?, group: [Bool]) -> Bool {
+  post is some(job) and 0 <= job < group.size and group[job]
+}
+
+// Whether everyone who could do this job already has one in `group`.
+pub spec fn is_used_up(job: Job, posts: [Int?], group: [Bool]) -> Bool {
+  every id in job.candidates { 0 <= id < posts.size and is_among(posts[id], group) }
+}
+
+// If there are too few people, the earlier jobs get them.
+pub fn match_people(jobs: [Job], people: Size) -> Matching {
+  proved require every job in jobs {
+    every id in job.candidates { 0 <= id < people }
+  }
+
+  claim result.posts.size == people and result.is_exhausted.size == jobs.size
+  claim is_allowed(jobs, result.posts)
+
+  // A job is only short if it's in a group that has nobody left to draw on. So no swap could
+  // fill it without leaving another short.
+  claim every at in 0..jobs.size {
+    staff_count(result.posts, at) == jobs[at].needed
+      or (staff_count(result.posts, at) < jobs[at].needed and result.is_exhausted[at])
+  }
+
+  claim every at in 0..jobs.size {
+    if result.is_exhausted[at] { is_used_up(jobs[at], result.posts, result.is_exhausted) }
+  }
+
+  var posts = List<Int?>.filled(people, none), is_exhausted = List.filled(jobs.size, false)
+  for job in 0..jobs.size {
+    var found = 0
+    while found < jobs[job].needed and not is_exhausted[job] {
+      var is_tried = is_exhausted
+      if add_person(jobs, job, edit posts, edit is_tried) {
+        found += 1
+      } else {
+        is_exhausted = is_tried
+      }
+    }
+  }
+
+  Matching { posts, is_exhausted }
+}
+
+// Finds one more person for `job`, without taking anyone from a job that has been tried.
+fn add_person(jobs: [Job], job: Int, edit posts: List<Int?>, edit is_tried: List<Bool>) -> Bool {
+  proved require 0 <= job < jobs.size and is_tried.size == jobs.size and not is_tried[job]
+  proved require is_allowed(jobs, posts)
+  claim posts.size == old posts.size and is_allowed(jobs, posts)
+  claim is_tried.size == jobs.size and is_tried[job]
+  claim every at in 0..jobs.size {
+    if (old is_tried)[at] { is_tried[at] }
+  }
+
+  claim every id in 0..posts.size {
+    if (old posts)[id] == job or is_among((old posts)[id], old is_tried) {
+      posts[id] == (old posts)[id]
+    }
+  }
+
+  claim if result {
+    every at in 0..jobs.size {
+      staff_count(posts, at) == staff_count(old posts, at) + (if at == job { 1 } else { 0 })
+    }
+  }
+
+  claim if not result {
+    posts == old posts and every at in 0..jobs.size {
+      if is_tried[at] and not (old is_tried)[at] { is_used_up(jobs[at], posts, is_tried) }
+    }
+  }
+
+  is_tried[job] = true
+  for id in jobs[job].candidates {
+    if posts[id] is none {
+      posts[id] = job
+      return true
+    }
+  }
+
+  for place, id in jobs[job].candidates {
+    invariant posts == old posts
+    invariant every before in 0..place { is_among(posts[jobs[job].candidates[before]], is_tried) }
+    invariant every at in 0..jobs.size {
+      at == job or not is_tried[at] or (old is_tried)[at] or is_used_up(jobs[at], posts, is_tried)
+    }
+
+    other = posts[id] else continue
+    if not is_tried[other] and add_person(jobs, other, edit posts, edit is_tried) {
+      posts[id] = job
+      return true
+    }
+  }
+
+  false
+}
