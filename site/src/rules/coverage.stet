@@ -1,0 +1,127 @@
+// What each lift needs on one day, and who counts toward it.
+import ./calendar { Day }
+import ./matching { Job, match_people }
+import ./plan { LiftId, LineNumber, Need, Person, PersonId, Plan, Shift }
+
+// `line` is the one that set the number: the lift's own, or an exception's.
+pub data Demand { lift: LiftId, shift: Shift, needed: Size, line: LineNumber }
+
+// The shift that someone can be counted on.
+pub data Presence { shift: Shift?, only_on: LiftId? = none }
+
+pub data Cover { demand: Demand, staff: List<PersonId> }
+
+pub fn Cover.missing(self) -> Int { @demand.needed - @staff.size }
+
+fn count_for(needs: [Need], shift: Shift) -> Size? {
+  needs.first_where(need => need.shift.id == shift.id)?.count
+}
+
+// What a lift needs when no exception says otherwise.
+pub fn usual_demand(plan: Plan, lift: LiftId, shift: Shift) -> Demand {
+  needed = count_for(plan.lifts[lift].needs, shift) else 0
+  Demand { lift, shift, needed, line: plan.lifts[lift].line }
+}
+
+// There's one for every lift and shift, in the same order on every day. The lowest line wins.
+pub fn demands_on(plan: Plan, day: Day) -> List<Demand> {
+  var demands = List<Demand>()
+  for lift in 0..plan.lifts.size {
+    for shift in plan.shifts { demands.push(demand_on(plan, day, lift, shift)) }
+  }
+
+  demands
+}
+
+fn demand_on(plan: Plan, day: Day, lift: LiftId, shift: Shift) -> Demand {
+  for exception in reverse plan.need_exceptions {
+    if not exception.days.has(day) or not exception.lifts.has(lift) { continue }
+    needed = count_for(exception.needs, shift) else continue
+    return Demand { lift, shift, needed, line: exception.line }
+  }
+
+  usual_demand(plan, lift, shift)
+}
+
+pub fn can_cover(person: Person, presence: Presence, demand: Demand) -> Bool {
+  presence.shift == demand.shift
+    and person.lifts.has(demand.lift)
+    and (presence.only_on is none or presence.only_on == demand.lift)
+}
+
+// Those who were sent to the lift come first, and then those who have it earliest in their lists.
+fn job_for(demand: Demand, people: [Person], presences: [Presence]) -> Job {
+  require presences.size == people.size
+  claim result.needed == demand.needed
+  claim every id: Int {
+    result.candidates.has(id)
+      == (0 <= id < people.size and can_cover(people[id], presences[id], demand))
+  }
+
+  var candidates = List<PersonId>()
+  for id in 0..people.size {
+    if can_cover(people[id], presences[id], demand) { candidates.push(id) }
+  }
+
+  candidates.sort_by(
+    id => (presences[id].only_on is none, people[id].lifts.find(demand.lift) else 0)
+  )
+  Job { needed: demand.needed, candidates }
+}
+
+fn staff_of(posts: [Int?], job: Int) -> List<PersonId> {
+  claim result.size == matching.staff_count(posts, job)
+  claim every id: Int {
+    result.has(id) == (0 <= id < posts.size and posts[id] == job)
+  }
+
+  claim every at in 1..result.size { result[at - 1] < result[at] }
+
+  var staff = List<PersonId>()
+  for id, post in posts {
+    if post == job { staff.push(id) }
+  }
+
+  staff
+}
+
+// Nobody is in two of the covers, or twice in one.
+pub spec fn counts_each_once(covers: [Cover]) -> Bool {
+  every at in 0..covers.size {
+    (every place in 1..covers[at].staff.size {
+      covers[at].staff[place - 1] < covers[at].staff[place]
+    })
+      and every other in 0..covers.size {
+        other == at or every id in covers[at].staff { not covers[other].staff.has(id) }
+      }
+  }
+}
+
+// If there are too few people, the lifts that are listed first get them.
+pub fn cover(demands: [Demand], people: [Person], presences: [Presence]) -> List<Cover> {
+  require presences.size == people.size
+  claim result.size == demands.size and counts_each_once(result)
+  claim every at in 0..result.size {
+    result[at].demand == demands[at] and result[at].staff.size <= demands[at].needed
+  }
+
+  claim every found in result {
+    every id in found.staff {
+      0 <= id < people.size and can_cover(people[id], presences[id], found.demand)
+    }
+  }
+
+  // No lift is left short while someone who could run it stands idle.
+  claim every short in result {
+    every id in 0..people.size {
+      if short.staff.size < short.demand.needed
+          and can_cover(people[id], presences[id], short.demand) {
+        any busy in result { busy.staff.has(id) }
+      }
+    }
+  }
+
+  jobs = demands.map(demand => job_for(demand, people, presences))
+  posts = match_people(jobs, people.size).posts
+  List.filled_by(demands.size, at => Cover { demand: demands[at], staff: staff_of(posts, at) })
+}
