@@ -6,6 +6,9 @@ pub const minutes_per_day = 1440
 // Days are counted from 1 January 1970, so that cycles and ranges are plain arithmetic.
 pub type Day = Int
 
+// A season has to end before this day, which is 1 January 2200.
+pub const day_limit = 84_006
+
 // What the clock on the wall reads, as minutes from the start of day 0.
 pub type WallTime = Int
 

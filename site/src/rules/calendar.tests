@@ -2,6 +2,7 @@ import tzdata
 import zone
 import ./fixtures { day_of }
 
+expect day_of("2200-01-01") == day_limit
 expect weekday_of(day_of("2027-01-08")) == 4
 expect clock_change(day_of("2027-03-27")) == 0
 expect clock_change(day_of("2027-03-28")) == 60

@@ -35,27 +35,29 @@ fn winner_of(changes: [DutyChange]) -> DutyChange? {
   changes.last()
 }
 
+// Every exception for the day is listed. If there is one, the pattern has no say.
+pub spec fn obeys_exceptions(entry: Entry, plan: Plan, id: PersonId, day: Day) -> Bool {
+  named = plan.duty_exceptions.filter(it => it.days.has(day) and it.people.has(id))
+  if entry.changes != named.map(it => it.change) { return false }
+  lowest = entry.changes.last() else return entry.duty() == entry.planned
+  entry.duty()
+    == (if entry.changes.any(it => it.duty == :leave) { Duty.leave } else { lowest.duty })
+}
+
+// Nobody who was given leave is put to work, whatever the other lines say.
+pub spec fn honours_leave(entry: Entry, plan: Plan, id: PersonId, day: Day) -> Bool {
+  every exception in plan.duty_exceptions {
+    if exception.change.duty == :leave and exception.days.has(day) and exception.people.has(id) {
+      entry.duty() == :leave
+    }
+  }
+}
+
 pub fn entry_for(plan: Plan, id: PersonId, day: Day) -> Entry {
   require 0 <= id < plan.people.size
   claim follows_cycle(result, plan.people[id], day)
-
-  // Every exception for the day is listed. If there is one, the pattern has no say.
-  claim result.changes
-    == plan.duty_exceptions
-      .filter(exception => exception.days.has(day) and exception.people.has(id))
-      .map(exception => exception.change)
-  claim if result.changes.is_empty() {
-    result.duty() == result.planned
-  } else {
-    any change in result.changes { result.duty() == change.duty }
-  }
-
-  // Nobody who was given leave is put to work, whatever the other lines say.
-  claim every exception in plan.duty_exceptions {
-    if exception.change.duty == :leave and exception.days.has(day) and exception.people.has(id) {
-      result.duty() == :leave
-    }
-  }
+  claim obeys_exceptions(result, plan, id, day)
+  claim honours_leave(result, plan, id, day)
 
   person = plan.people[id]
   position = (day - person.cycle_start).floor_mod(person.pattern.days.size)

@@ -1,6 +1,6 @@
 // What the supervisor has asked for, once his notation has been read. Each part remembers the
 // line that it came from, so that a problem can be shown beside its cause.
-import ./calendar { Day, WallTime, minutes_per_day }
+import ./calendar { Day, WallTime, day_limit, minutes_per_day }
 
 // Lines count from 1. People and lifts are known by their places in the plan's lists.
 pub type LineNumber = Int
@@ -48,7 +48,7 @@ pub data DutyException { days: Set<Day>, people: List<PersonId>, change: DutyCha
 // Closing a lift is an exception that needs nobody on any shift.
 pub data NeedException { line: LineNumber, days: Set<Day>, lifts: List<LiftId>, needs: List<Need> }
 
-pub data Season { first: Day, length: Size }
+pub data Season { first: Day, length: Size } where 0 <= first <= day_limit - length
 
 pub fn Season.last(self) -> Day { @first + @length - 1 }
 

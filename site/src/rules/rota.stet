@@ -1,0 +1,88 @@
+// A plan, unrolled over its season. The page only draws from a Rota, so the claims on that type
+// hold for all that it shows.
+import ./calendar { Day }
+import ./coverage { Cover, Presence, counts_each_once }
+import ./duties { Entry }
+import ./plan { PersonId, Plan }
+import ./rests { Rest }
+import ./schedule { Schedule, is_schedule_of, schedule_for }
+
+pub type Rota {
+  pub readonly plan: Plan,
+  // There's a schedule for each person, and a list of covers for each day.
+  pub readonly schedules: List<Schedule>,
+  pub readonly covers: List<List<Cover>>,
+}
+  claim @schedules.size == @plan.people.size and @covers.size == @plan.season.length
+  // Exceptions beat patterns without shifting them, and every rest is measured.
+  claim every id in 0..@schedules.size { is_schedule_of(@schedules[id], @plan, id) }
+  // Whoever is counted is qualified for the lift, and works that shift on that day.
+  claim every at in 0..@covers.size { counts_only_the_able(@covers[at], @plan, @schedules, at) }
+  // Nobody counts twice on one day, or toward shifts of different days that overlap.
+  claim every covers in @covers { counts_each_once(covers) }
+  claim every later in 0..@covers.size {
+    every earlier in 0..later { are_apart(@covers[earlier], @covers[later], later - earlier) }
+  }
+
+spec fn counts_only_the_able(covers: [Cover], plan: Plan, schedules: [Schedule], at: Int) -> Bool {
+  every cover in covers {
+    every id in cover.staff {
+      0 <= id < plan.people.size
+        and plan.people[id].lifts.has(cover.demand.lift)
+        and id < schedules.size
+        and schedules[id].shifts.get(at) == some(some(cover.demand.shift))
+    }
+  }
+}
+
+spec fn are_apart(earlier: [Cover], later: [Cover], days_between: Int) -> Bool {
+  every first in earlier {
+    every second in later {
+      ends = first.demand.shift.start + first.demand.shift.length
+      starts = days_between * 1440 + second.demand.shift.start
+      every id in first.staff { ends <= starts or not second.staff.has(id) }
+    }
+  }
+}
+
+pub fn unroll(take plan: Plan) -> Rota {
+  claim result.plan == plan
+
+  schedules = List.filled_by(plan.people.size, id => schedule_for(plan, id))
+  covers = List.filled_by(plan.season.length, at => cover_day(plan, schedules, at))
+  Rota { plan, schedules, covers }
+}
+
+fn cover_day(plan: Plan, schedules: [Schedule], at: Int) -> List<Cover> {
+  require schedules.size == plan.people.size
+  claim counts_each_once(result) and counts_only_the_able(result, plan, schedules, at)
+  claim every cover in result {
+    every id in cover.staff { not schedules[id].clashes(at) }
+  }
+
+  demands = coverage.demands_on(plan, plan.season.first + at)
+  coverage.cover(demands, plan.people, schedules.map(it => it.presence(at)))
+}
+
+pub fn Rota.entry(self, id: PersonId, day: Day) -> read Entry {
+  @schedules[id].entries[day - @plan.season.first]
+}
+
+pub fn Rota.rest_before(self, id: PersonId, day: Day) -> Rest? {
+  @schedules[id].rests[day - @plan.season.first]
+}
+
+pub fn Rota.clashes(self, id: PersonId, day: Day) -> Bool {
+  @schedules[id].clashes(day - @plan.season.first)
+}
+
+pub fn Rota.presences(self, day: Day) -> List<Presence> {
+  @schedules.map(it => it.presence(day - @plan.season.first))
+}
+
+pub fn Rota.covers_on(self, day: Day) -> [Cover] { @covers[day - @plan.season.first] }
+
+// The lift that someone counts toward.
+pub fn Rota.lift_of(self, id: PersonId, day: Day) -> Int? {
+  @covers_on(day).first_where(cover => cover.staff.has(id))?.demand.lift
+}

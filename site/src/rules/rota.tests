@@ -1,0 +1,33 @@
+import ./fixtures { early, exception_on, person_with, plan_for }
+import ./plan { Lift, Need, Shift }
+
+// One person works a watch that starts at 22:00, and then an early on another lift.
+fn watch_then_early(watch_minutes: Int) -> Plan {
+  watch = Shift { id: 1, name: "watch", start: 22 * 60, length: watch_minutes }
+  var resort = plan_for([person_with([:work(watch), :work(early)], [0, 1])], days: 2)
+  resort.shifts = [early, watch]
+  resort.lifts = [
+    Lift { line: 3, name: "Gondola", needs: [Need { shift: watch, count: 1 }] },
+    Lift { line: 4, name: "Chair", needs: [Need { shift: early, count: 1 }] },
+  ]
+  resort
+}
+
+test "someone who is still on last night's shift doesn't count toward the morning's" {
+  season = unroll(watch_then_early(9 * 60 + 1))
+  expect season.lift_of(0, 0) == 0
+  expect season.lift_of(0, 1) is none and season.clashes(0, 1)
+}
+
+test "a shift that ends as the next begins counts, with no rest" {
+  season = unroll(watch_then_early(9 * 60))
+  expect season.lift_of(0, 1) == 1
+  expect season.rest_before(0, 1) == Rest { since: 0, minutes: 0, is_short: true }
+}
+
+test "someone on leave counts toward nothing" {
+  var resort = watch_then_early(60)
+  resort.duty_exceptions = [exception_on(5, [0], 0, :leave)]
+  season = unroll(resort)
+  expect season.lift_of(0, 0) is none and season.lift_of(0, 1) == 1
+}
