@@ -1,0 +1,46 @@
+// Reads a shift's hours, and a length of rest.
+import ../rules/plan { MinuteOfDay, ShiftLength }
+import ../rules/calendar { minutes_per_day }
+import ./words { Word, key_of, unreadable }
+
+// Reads "07:30-13:00". An end that's earlier than the start is on the next day.
+pub fn read_hours(words: [Word]) -> (MinuteOfDay, ShiftLength) {
+  text = key_of(words).replace("–", "-").replace(" to ", "-")
+  (from, to) = text.cut('-')
+  (some(start), some(end)) = (parse_clock(from.trim()), parse_clock((to else "").trim()))
+    else fail unreadable(words, "Write the hours like 07:30-13:00.")
+  if start == end {
+    fail unreadable(words, "A shift can't start and end at the same time.")
+  }
+
+  (start, (end - start).floor_mod(minutes_per_day))
+}
+
+// The Swiss write 7.30 as often as 7:30.
+fn parse_clock(text: Str) -> MinuteOfDay? {
+  (hour_text, some(minute_text)) = text.cut(if text.has('.') { '.' } else { ':' }) else return none
+  if hour_text.size > 2 or minute_text.size != 2 { return none }
+  (hour, minute) = (try hour_text.parse_digits(10), try minute_text.parse_digits(10))
+  if minute >= 60 { return none }
+  if (hour, minute) == (24, 0) { 0 } else { MinuteOfDay.of(hour * 60 + minute) }
+}
+
+// Reads "11h", "11h30", "11 h 30 min" or "690 min" as minutes.
+pub fn read_duration(words: [Word]) -> Size {
+  parse_duration(words.map(word => word.key).join(" "))
+    else fail unreadable(words, "Write the shortest rest like 11h or 11h30.")
+}
+
+fn parse_duration(text: Str) -> Size? {
+  (hours, some(rest)) = text.cut('h') else return parse_amount(try text.strip_suffix("min"))
+  minutes = if rest is "" | "ours" {
+    0
+  } else {
+    try parse_amount(rest.strip_suffix("min") else rest)
+  }
+
+  if minutes >= 60 { return none }
+  (try parse_amount(hours)) * 60 + minutes
+}
+
+fn parse_amount(text: Str) -> Size? { Int(try u16.of(try text.trim().parse_digits(10))) }
