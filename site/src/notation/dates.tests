@@ -1,0 +1,64 @@
+import ../rules/fixtures { day_of }
+import ./words { split_words }
+
+const winter = Season { first: day_of("2026-12-12"), length: 121 }
+
+// Gives the days, or else why they can't be read.
+fn days(text: Str) -> Text {
+  found = read_days(split_words(text), winter) catch problem { return problem.message }
+  var names = List<Text>()
+  for day in found { names.push(wording.day_and_month(day)) }
+  names.join(", ")
+}
+
+fn season_length(text: Str) -> Text {
+  season = read_season(split_words(text)) catch problem { return problem.message }
+  "{season.length}"
+}
+
+test "one date can be spelled in several ways" {
+  spelling = each("24 Dec", "thu 24. DECEMBER", "24 Dec 2026", "24.12.", "24.12.2026", "2026-12-24")
+  expect read_date(split_words(spelling), winter) == day_of("2026-12-24")
+}
+
+test "every day of a season of a whole year reads back without its year" {
+  (first, length) = each(("2027-03-01", 366), ("2027-01-01", 365), ("2026-11-15", 365))
+  year = Season { first: day_of(first), length }
+  for day in year.first..=year.last() {
+    expect read_date(split_words(wording.short_date(day)), year) == day
+  }
+}
+
+test "ranges include both ends, and stop at the season's" {
+  expect days("30 Dec to 1 Jan") == "30 Dec, 31 Dec, 1 Jan"
+  expect days("1 to 2 Feb and 3 Mar") == "1 Feb, 2 Feb, 3 Mar"
+  expect days("1 Dec to 13 Dec") == "12 Dec, 13 Dec"
+  expect days("until 13 Dec") == "12 Dec, 13 Dec"
+  expect days("from 10 Apr") == "10 Apr, 11 Apr"
+}
+
+test "weekdays repeat within their range" {
+  expect days("every Fri from 8 Jan to 22 Jan") == "8 Jan, 15 Jan, 22 Jan"
+  expect days("every Sat and Sun from 5 Apr") == "10 Apr, 11 Apr"
+  expect days("every Sun to Tue until 19 Dec") == "13 Dec, 14 Dec, 15 Dec"
+  expect read_days(split_words("every day"), winter).size == 121
+}
+
+test "dates that can't be meant are refused" {
+  expect days("Fri 24 Dec") == "24 Dec 2026 is a Thursday."
+  expect days("30 Feb") == "There's no such date as 30 Feb."
+  expect days("7 to 1 Feb") == "These dates run backwards."
+  expect days("24 Dec, 1 Aug") == "“1 Aug” is outside the season."
+  expect days("5 Jan 2026") == "“5 Jan 2026” is outside the season."
+  expect days("every Mon from 8 Jan to 9 Jan") == "No day of the season fits these dates."
+  expect days(each("24", "from", "24 Dec to", "from to 3 Jan")).starts_with("Write a date like")
+}
+
+test "a season runs forwards, for a year at most" {
+  expect season_length("12 Dec 2026 to 11 Apr 2027") == "121"
+  expect season_length("1 Jan 2027 to 31 Dec 2027") == "365"
+  expect season_length("1 Jan 2027 to 1 Jan 2028") == "A season can't be longer than a year."
+  expect season_length("12 Dec 2027 to 11 Apr 2027") == "The season ends before it starts."
+  expect season_length("12 Dec to 11 Apr") == "This date needs its year."
+  expect season_length("12 Dec 26 to 11 Apr 27") == "The year has to be from 1996 to 2198."
+}

@@ -1,0 +1,44 @@
+// How days, times and duties are put into words.
+import time
+import ./rules/calendar { Day, date_of, minutes_per_day, weekday_of }
+import ./rules/plan { Duty, Shift }
+
+pub const weekday_names: [Str; 7] = [
+  "Monday", "Tuesday", "Wednesday", "Thursday", "Friday", "Saturday", "Sunday",
+]
+
+pub fn weekday(day: Day) -> Text { weekday_names[weekday_of(day)] }
+
+pub fn month(day: Day) -> Text { time.month_names[date_of(day).month - 1] }
+
+pub fn day_and_month(day: Day) -> Text { "{date_of(day).day} {month(day).first_bytes(3)}" }
+
+pub fn short_date(day: Day) -> Text { "{weekday(day).first_bytes(3)} {day_and_month(day)}" }
+
+pub fn long_date(day: Day) -> Text { "{weekday(day)} {date_of(day).day} {month(day)}" }
+
+pub fn date_with_year(day: Day) -> Text { "{day_and_month(day)} {date_of(day).year}" }
+
+pub fn clock(minute: Int) -> Text {
+  of_day = minute.floor_mod(minutes_per_day)
+  "{(of_day / 60).zero_pad(2)}:{(of_day % 60).zero_pad(2)}"
+}
+
+pub fn hours(shift: Shift) -> Text { "{clock(shift.start)}–{clock(shift.start + shift.length)}" }
+
+// This is how the notation writes a length of time too.
+pub fn duration(minutes: Size) -> Text {
+  if minutes % 60 == 0 { "{minutes / 60}h" } else { "{minutes / 60}h{(minutes % 60).zero_pad(2)}" }
+}
+
+pub fn duty(of: Duty) -> Text {
+  match of {
+    :off => "off"
+    :leave => "leave"
+    :work(shift) => shift.name
+  }
+}
+
+expect short_date(20_826) == "Fri 8 Jan" and long_date(20_826) == "Friday 8 January"
+expect hours(Shift { id: 0, name: "night", start: 1080, length: 390 }) == "18:00–00:30"
+expect duration(660) == "11h" and duration(605) == "10h05"
