@@ -1,0 +1,61 @@
+import ../rules/fixtures { day_of }
+import ../wording
+import ./samples { mistakes_in, plan_of, small_resort, with_lines }
+
+test "the definitions are read into a plan" {
+  resort = plan_of(small_resort)
+  expect (resort.season.first, resort.season.length) == (day_of("2027-01-04"), 7)
+  expect resort.rest_limit == 720
+  expect resort.lifts[0].needs.map(need => "{need.count} {need.shift.name}")
+    == ["1 early", "1 late"]
+  expect resort.people.map(person => person.lifts) == [[0, 1], [0], [0, 1]]
+  expect resort.people[0].pattern.days.map(wording.duty).join(" ")
+    == "early early late late off off"
+}
+
+test "the anchor, the stagger and both offsets add up" {
+  resort = plan_of(with_lines([
+    "crew Summit: rolling, offset 10, stagger 3, anchor 1 Jan",
+    "  Dario: none",
+    "  Eva: Gondola, offset -1",
+    "  Flurina: all",
+  ]))
+  expect resort.people.map(person => person.cycle_start - resort.season.first)
+    == [0, 2, 4, 7, 9, 13]
+}
+
+test "a name can be used above its definition, in any case, and the rest is 11 hours unless it's given" {
+  resort = plan_of("lift T-bar: DAY\nshift Day: 9:00-16:00\nseason: 1.1.2027 to 2.1.2027")
+  expect resort.lifts[0].needs[0].shift.name == "Day" and resort.rest_limit == 660
+}
+
+test "a mistake marks its words and says what to write" {
+  (line, expected) = each(
+    ("lift T-bar: 1 erly", "[erly] There's no shift called “erly”. Did you mean “early”?"),
+    ("lift gondola: 1 early", "[gondola] “Gondola” is already named on line 7."),
+    ("lift T-bar: early, 2 early", "[2 early] “early” is given twice."),
+    ("lift T-bar: -1 early", "[-1] A count has to be from 0 to 999."),
+    ("lift Up and Down: early", "[and] A name can't have “and” in it."),
+    ("pattern idle: 0 off", "[0 off] List the pattern's days, like 2 early, 2 late, 2 off."),
+    ("rest: 9h", "[rest] The rest is already given on line 2."),
+    ("crew Summit:", "[crew Summit] The name of a pattern is missing."),
+    (
+      "crew Summit: rolling, stagger two",
+      "[stagger two] Write one number of days, like stagger 2.",
+    ),
+    ("  Zoë: Funicular", "[Funicular] There's no lift called “Funicular”."),
+    ("  Zoë:", "[Zoë] List the lifts that Zoë can run, or write all or none."),
+    ("  Zoë", "[Zoë] This line needs a colon, like Anna: Gondola, Chair"),
+  )
+  expect mistakes_in(with_lines([line])) == ["13 {expected}"]
+}
+
+test "a mistake in a definition isn't repeated where its name is used" {
+  (good, bad) =
+    each(("07:00-", "07:-"), ("2 off", "2 of"), ("stagger 2", "stagger"), ("4 Jan", "4 Ja"))
+  expect mistakes_in(small_resort.replace(good, bad)).size == 1
+}
+
+test "a notation needs a season" {
+  expect mistakes_in("") == ["1 [] Say when the season is, like season: 12 Dec 2026 to 11 Apr 2027"]
+}

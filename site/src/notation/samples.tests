@@ -1,0 +1,42 @@
+// Notation that several files of tests share.
+import ../rules/plan { Plan }
+import ./reader { read_notation }
+
+// This is 12 lines, for the week from Monday 4 January. It has no gaps or short rests.
+//
+//           Mo Tu We Th Fr Sa Su
+//   Anna    E  E  L  L  .  .  E
+//   Beat    .  .  E  E  L  L  .
+//   Jürg    L  L  .  .  E  E  L
+pub const small_resort = """
+  season: 4 Jan 2027 to 10 Jan 2027
+  rest: 12h
+  shift early: 07:00-13:00
+  shift late: 12:00-18:15
+  shift night: 18:00-00:30
+  pattern rolling: 2 early, 2 late, 2 off
+  lift Gondola: 1 early, 1 late
+  lift Piz Chair: none
+  crew Valley: rolling, stagger 2
+    Anna: Gondola, Piz Chair
+    Beat: Gondola
+    Jürg: all
+  """
+
+// The first of the lines is line 13.
+pub fn with_lines(lines: [Str]) -> Text { "{small_resort}\n{lines.join("\n")}" }
+
+pub fn plan_of(text: Str) -> Plan {
+  match read_notation(text) {
+    :plan(found) => found
+    :mistakes(mistakes) => panic("line {mistakes[0].line}: {mistakes[0].message}")
+  }
+}
+
+// Each mistake as its line, the text that it marks, and its message.
+pub fn mistakes_in(text: Str) -> List<Text> {
+  :mistakes(mistakes) = read_notation(text) else return []
+  mistakes.map(
+    it => "{it.line} [{(text.lines().get(it.line - 1) else "")[it.start..it.end]}] {it.message}"
+  )
+}
