@@ -2,6 +2,7 @@
 import ../rules/plan { Plan }
 import ./dates { read_season }
 import ./draft { Draft }
+import ./exceptions { add_exception, starts_with_date }
 import ./times { read_duration }
 import ./words { Line, split_lines, unreadable }
 
@@ -12,14 +13,15 @@ pub data Mistake { line: Int, start: Size, end: Size, message: Text }
 pub type Reading = plan(Plan) | mistakes(List<Mistake>)
 
 // A line only uses names from an earlier pass, so the lines can be written in any order.
-table Kind | pass: Int | is_keyword: Bool | example: Str {
-  season   | 0         | true             | "season: 12 Dec 2026 to 11 Apr 2027"
-  rest     | 0         | true             | "rest: 11h"
-  shift    | 0         | true             | "shift early: 07:30-13:00"
-  pattern  | 1         | true             | "pattern rolling: 2 early, 2 late, 2 off"
-  lift     | 1         | true             | "lift Gondola: 2 early, 2 late"
-  crew     | 2         | true             | "crew Valley: rolling, stagger 2"
-  person   | 2         | false            | "Anna: Gondola, Chair"
+table Kind  | pass: Int | is_keyword: Bool | example: Str {
+  season    | 0         | true             | "season: 12 Dec 2026 to 11 Apr 2027"
+  rest      | 0         | true             | "rest: 11h"
+  shift     | 0         | true             | "shift early: 07:30-13:00"
+  pattern   | 1         | true             | "pattern rolling: 2 early, 2 late, 2 off"
+  lift      | 1         | true             | "lift Gondola: 2 early, 2 late"
+  crew      | 2         | true             | "crew Valley: rolling, stagger 2"
+  person    | 2         | false            | "Anna: Gondola, Chair"
+  exception | 3         | false            | "24 Dec: Anna leave"
 }
 
 pub fn read_notation(text: Str) -> Reading {
@@ -62,6 +64,7 @@ fn kind_of(line: Line, above: [(Kind, Line)]) -> Kind {
     return kind
   }
 
+  if starts_with_date(line.head) { return :exception }
   if line.is_indented and above.any(it => it.0 == :crew) { return :person }
   fail unreadable(
     line.head,
@@ -82,6 +85,7 @@ fn read_statement(edit draft: Draft, kind: Kind, line: Line) {
     :lift => draft.add_lift(line.number, name, body)
     :crew => draft.add_crew(line.number, name, body)
     :person => draft.add_person(line.number, name, body)
+    :exception => add_exception(edit draft, line.number, name, body)
   }
 }
 
