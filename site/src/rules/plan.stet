@@ -52,6 +52,8 @@ pub data Season { first: Day, length: Size } where 0 <= first <= day_limit - len
 
 pub fn Season.last(self) -> Day { @first + @length - 1 }
 
+pub fn Season.days(self) -> List<Day> { List.filled_by(@length, at => @first + at) }
+
 pub fn Season.has(self, day: Day) -> Bool { @first <= day < @first + @length }
 
 // Each list is in the order of its lines.
