@@ -2,6 +2,7 @@
 import time
 import ./rules/calendar { Day, date_of, minutes_per_day, weekday_of }
 import ./rules/plan { Duty, Shift }
+import ./rules/problems { Tally }
 
 pub const weekday_names: [Str; 7] = [
   "Monday", "Tuesday", "Wednesday", "Thursday", "Friday", "Saturday", "Sunday",
@@ -31,6 +32,20 @@ pub fn duration(minutes: Size) -> Text {
   if minutes % 60 == 0 { "{minutes / 60}h" } else { "{minutes / 60}h{(minutes % 60).zero_pad(2)}" }
 }
 
+pub fn rest(minutes: Int) -> Text {
+  if minutes < 0 { "{duration(-minutes)} overlap" } else { "{duration(minutes)} rest" }
+}
+
+pub fn tally(total: Tally) -> Text {
+  var parts = List<Text>()
+  if total.gaps > 0 { parts.push(total.gaps.with_noun("gap", "gaps")) }
+  if total.short_rests > 0 {
+    parts.push(total.short_rests.with_noun("short rest", "short rests"))
+  }
+
+  if parts.is_empty() { "no problems" } else { parts.join(" and ") }
+}
+
 pub fn duty(of: Duty) -> Text {
   match of {
     :off => "off"
@@ -42,3 +57,4 @@ pub fn duty(of: Duty) -> Text {
 expect short_date(20_826) == "Fri 8 Jan" and long_date(20_826) == "Friday 8 January"
 expect hours(Shift { id: 0, name: "night", start: 1080, length: 390 }) == "18:00–00:30"
 expect duration(660) == "11h" and duration(605) == "10h05"
+expect rest(390) == "6h30 rest" and rest(-60) == "1h overlap"

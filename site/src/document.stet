@@ -1,0 +1,57 @@
+// The notation that's being edited, and the rota that it gives.
+import storage
+import extra/code_view { CodeField, Mark }
+import ./notation/reader { Mistake, Reading, read_notation }
+import ./rules/plan { Plan, Season }
+import ./rules/problems { problems_of }
+import ./rules/rota { Rota, unroll }
+
+pub const example: Str = embed "example.rota"
+
+live saved = storage.slot("notation", Text(example), on.outside_change: take_other_tabs_text())
+
+pub var text: Text = @saved.value
+
+live reading = read_notation(@text)
+
+pub live mistakes: List<Mistake> = if @reading is :mistakes(found) { found } else { [] }
+
+// While a line is half typed, the preview keeps the last rota that could be read.
+pub var shown: Rota = unroll(if @reading is :plan(found) { found } else { no_plan })
+
+const no_plan = Plan { season: Season { first: 0, length: 0 }, rest_limit: 0 }
+
+pub live has_rota = @shown.plan.season.length > 0
+
+// If this is false, the rota's line numbers may no longer match the text.
+pub live is_current = @mistakes.is_empty()
+
+pub live found = problems_of(@shown)
+
+fn refresh() {
+  if @reading is :plan(latest) { @shown = unroll(latest) }
+}
+
+fn save() {
+  @saved.set(@text)
+  refresh()
+}
+
+fn take_other_tabs_text() {
+  @text = @saved.value
+  refresh()
+}
+
+// This view is here because only a var's own file can tie a field to it.
+pub view Field() {
+  live marks = @mistakes.map(it => Mark { line: it.line, start: it.start, end: it.end })
+
+  <CodeField
+    id="notation"
+    aria-label="Notation"
+    language="yaml"
+    value={edit @text}
+    marks={@marks}
+    on.input={save()}
+  />
+}

@@ -1,0 +1,63 @@
+import test_tabs { css, open_tab }
+import ../notation/samples { with_lines }
+import ../pages { field, open_resort }
+
+with test_tabs
+
+const troubled: [Str] = ["4 to 5 Jan: Anna leave", "9 Jan: Anna off", "5 Jan: Beat works night"]
+
+test "problems are listed by date, and noted beside the lines that cause them" {
+  tab = open_resort(troubled)
+  expect tab.texts(css(".problem .date")) == ["Mon 4 Jan", "Tue 5 Jan", "Wed 6 Jan"]
+  expect tab.texts(css(".problem p"))
+    == ["Gondola early has 0 of 1", "Gondola early has 0 of 1", "Beat has 6h30 rest"]
+  expect tab.texts(css(".note")) == ["2 gaps", "1 rest"]
+  expect tab.is_visible("Line 13: 2 gaps") and tab.is_visible("Line 15: 1 short rest")
+}
+
+test "a note is level with its line, however far down that is" {
+  tab = open_resort(["\n".repeat(60), "4 Jan: Anna leave  # here"])
+  (note, comment) =
+    (tab.bounding_box(css(".note")), tab.bounding_box(css(".editor span", text: "# here")))
+  expect (note.y + note.height / 2.0 - comment.y - comment.height / 2.0).abs() < 2.0
+}
+
+test "a note narrows the list to its own line's problems" {
+  tab = open_resort(troubled)
+  tab.click("Line 15: 1 short rest")
+  expect tab.texts(css(".problems h2")) == ["Line 15 causes 1 short rest"]
+  expect tab.texts(css(".problem p")) == ["Beat has 6h30 rest"]
+  tab.click("Show all")
+  expect tab.texts(css(".problems h2")) == ["The season has 2 gaps and 1 short rest"]
+}
+
+test "a problem's link puts the caret at the end of its line" {
+  tab = open_resort(["5 Jan: Beat works night", "9 Jan: Anna off"])
+  tab.click("line 13")
+  tab.press("s")
+  expect tab.value(field()).lines()[12] == "5 Jan: Beat works nights"
+}
+
+test "a mistake takes the place of the problems until it's mended" {
+  tab = open_resort(["4 Jan: Anna leave", "5 Jan: Bet off"])
+  expect tab.texts(css(".note")) == ["mistake"] and tab.is_visible("Line 14: mistake")
+  expect tab.texts(css(".problems p"))
+    == ["There's no person or crew called “Bet”. Did you mean “Beat”?"]
+  tab.type(field(), with_lines([]))
+  expect tab.texts(css(".problems p"))
+    == ["Every lift has the people that it needs, and no rest is under 12h."]
+}
+
+test "the text outlasts a reload, even with a mistake in it" {
+  tab = open_resort(["5 Jan: Be"])
+  tab.reload()
+  expect tab.value(field()) == with_lines(["5 Jan: Be"])
+}
+
+test "two tabs follow each other's edits" {
+  (first, second) = (open_tab("/"), open_tab("/"))
+  first.type(field(), with_lines(troubled))
+  expect second.texts(css(".note")) == ["2 gaps", "1 rest"]
+  second.type(field(), with_lines(["4 Jan: Anna off"]))
+  expect first.value(field()) == second.value(field()) and first.texts(css(".note")) == ["1 gap"]
+}

@@ -1,0 +1,58 @@
+.problems {
+  display: flex;
+  flex-direction: column;
+  flex: none;
+  height: clamp(7rem, 20dvh, 15rem);
+  border-top: 1px solid var(--border);
+  font-size: 0.8125rem;
+}
+
+header {
+  display: flex;
+  justify-content: space-between;
+  padding: 0.4rem 0.875rem;
+  background: var(--quiet-wash);
+}
+
+h2 {
+  font-size: inherit;
+  line-height: inherit;
+}
+
+ul {
+  overflow-y: auto;
+}
+
+.problem, .mistake {
+  display: flex;
+  align-items: baseline;
+  gap: 0.625rem;
+  padding: 0.25rem 0.875rem;
+}
+
+li :global(button) {
+  flex: none;
+}
+
+.mistake {
+  background: var(--mistake-wash);
+}
+
+.date {
+  flex: none;
+  width: 5.25rem;
+  justify-content: start;
+  text-align: start;
+}
+
+.description {
+  flex: 1;
+}
+
+.all-clear {
+  display: flex;
+  align-items: center;
+  gap: 0.5rem;
+  padding: 0.875rem;
+  color: light-dark(#166534, #86efac);
+}

@@ -1,0 +1,73 @@
+// The list under the notation, which has its mistakes or else the rota's problems.
+import icons { Icon }
+import ../document
+import ../rules/problems { Problem, Trouble, tally }
+import ../selection
+import ../wording
+import ./line_link { LineLink }
+
+pub view ProblemList() {
+  <section class="problems" aria-label="Problems">
+    if document.is_current { <Problems/> } else { <Mistakes/> }
+  </section>
+}
+
+view Mistakes() {
+  <header><h2>"{document.mistakes.size.with_noun("line", "lines")} can't be read"</h2></header>
+  <ul>
+    for mistake in document.mistakes key mistake.line {
+      <li class="mistake">
+        <button class="link" on.click={selection.edit_line(mistake.line)}>
+          "line {mistake.line}"
+        </button>
+        <p>{mistake.message}</p>
+      </li>
+    }
+  </ul>
+}
+
+view Problems() {
+  live of_line = document.found.filter(it => selection.line is some(line) and it.lines.has(line))
+  live listed = if @of_line.is_empty() { document.found } else { @of_line }
+
+  <header>
+    if selection.line is some(line) and not @of_line.is_empty() {
+      <h2>"Line {line} causes {wording.tally(tally(@listed))}"</h2>
+      <button class="link" on.click={selection.choose_line(none)}>"Show all"</button>
+    } else {
+      <h2>"The season has {wording.tally(tally(@listed))}"</h2>
+    }
+  </header>
+  if @listed.is_empty() {
+    <p class="all-clear">
+      <Icon name={icons.circle_check}/>
+      "Every lift has the people that it needs, and no rest is under {wording.duration(document.shown.plan.rest_limit)}."
+    </p>
+  }
+  <ul>
+    for place, problem in @listed key place row_height 28 { <ProblemRow problem={problem}/> }
+  </ul>
+}
+
+view ProblemRow(problem: Problem) {
+  <li class="problem">
+    <span class="date">{wording.short_date(problem.day)}</span>
+    <Description trouble={problem.trouble}/>
+    for line in problem.lines { <LineLink line={line}/> }
+  </li>
+}
+
+pub view Description(trouble: Trouble) {
+  <p class="description">
+    match trouble {
+      :gap(cover) => {
+        "{document.shown.plan.lifts[cover.demand.lift].name} {cover.demand.shift.name} has "
+        <span class="gap-text">"{cover.staff.size} of {cover.demand.needed}"</span>
+      }
+      :short_rest(person, rest) => {
+        "{document.shown.plan.people[person].name} has "
+        <span class="short-rest-text">{wording.rest(rest.minutes)}</span>
+      }
+    }
+  </p>
+}
