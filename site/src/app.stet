@@ -1,14 +1,27 @@
 import icons { Icon }
+import extra/panes { Pane, Panes }
 import widgets/tooltips
 import ./views/editor { Editor }
 import ./views/problem_list { ProblemList }
+import ./views/preview { Preview }
+
+const side_by_side = [
+  Pane { label: "Notation", size: 560, least: 320, collapses: true },
+  Pane { label: "Preview", least: 400 },
+]
 
 view Page() {
   <div class="app">
     <header class="bar dark">
       <h1><span class="mark"><Icon name={icons.cable_car}/></span>"Lift Crew Rota"</h1>
     </header>
-    <main><Notation/></main>
+    <main>
+      <Panes panes={side_by_side}>
+        view pane(index) {
+          if index == 0 { <Notation/> } else { <Preview/> }
+        }
+      </Panes>
+    </main>
     <tooltips.Tooltips/>
   </div>
 }

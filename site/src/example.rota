@@ -13,6 +13,20 @@ lift T-bar: 1 late
 pattern rolling: 2 early, 2 late, 2 off
 pattern weekends: 5 off, 2 late
 
+# Night skiing
+every Fri from 8 Jan to 12 Feb: Chair needs 1 night
+8 Jan, 22 Jan, 5 Feb: Elio works night
+15 Jan, 29 Jan, 12 Feb: Jürg works night
+27 Mar: Gondola needs 1 night  # Easter party
+27 Mar: Curdin works night
+
+# Leave and closures
+24 to 27 Dec: Heidi leave  # Family in Ticino
+11 to 17 Jan: Beat leave  # Army service
+8 to 14 Feb: Jürg leave
+9 Mar: Gondola closed  # Cable inspection
+from 29 Mar: T-bar closed
+
 # People, and the lifts that they can run
 crew Valley: rolling, stagger 1
   Anna: Gondola, Chair
@@ -30,17 +44,3 @@ crew Summit: rolling, stagger 1, offset 3
   Marco: all
 crew Students: weekends, anchor Mon 14 Dec
   Nina: T-bar
-
-# Night skiing
-every Fri from 8 Jan to 12 Feb: Chair needs 1 night
-8 Jan, 22 Jan, 5 Feb: Elio works night
-15 Jan, 29 Jan, 12 Feb: Jürg works night
-27 Mar: Gondola needs 1 night  # Easter party
-27 Mar: Elio works night
-
-# Leave and closures
-24 to 27 Dec: Heidi leave  # Family in Ticino
-11 to 17 Jan: Beat leave  # Army service
-8 to 14 Feb: Jürg leave
-9 Mar: Gondola closed  # Cable inspection
-from 29 Mar: T-bar closed

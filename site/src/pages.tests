@@ -5,8 +5,20 @@ import ./notation/samples { with_lines }
 // Opens the page on the small resort of notation/samples.tests, with more lines from line 13 on.
 pub fn open_resort(lines: [Str]) -> BrowserTab {
   tab = open_tab("/")
-  tab.type(field(), with_lines(lines))
+  replace_text(tab, with_lines(lines))
   tab
 }
 
+// Pasting is one edit, where `type` makes one for each letter.
+pub fn replace_text(tab: BrowserTab, text: Str) {
+  tab.type(field(), "")
+  tab.paste(field(), text)
+}
+
 pub fn field() -> Text { css("#notation") }
+
+// The rows of the season's grid that have this class, each as its heading and its cells.
+pub fn grid_rows(tab: BrowserTab, class: Str) -> List<Text> {
+  width = tab.count(css(".days th")) + 1
+  tab.texts(css("tr.{class} > *")).chunks(width).map(row => row.join(" "))
+}

@@ -34,7 +34,7 @@ pub fn problems_on(rota: Rota, day: Day) -> List<Problem> {
   }
 
   for id in 0..rota.plan.people.size {
-    if rota.rest_before(id, day) is some(rest) and rest.is_short {
+    if rota.short_rest(id, day) is some(rest) {
       lines = causes.of_rest(rota, id, rest.since, day)
       found.push(Problem { day, trouble: :short_rest(id, rest), lines })
     }

@@ -72,6 +72,11 @@ pub fn Rota.rest_before(self, id: PersonId, day: Day) -> Rest? {
   @schedules[id].rests[day - @plan.season.first]
 }
 
+pub fn Rota.short_rest(self, id: PersonId, day: Day) -> Rest? {
+  rest = try @rest_before(id, day)
+  if rest.is_short { rest } else { none }
+}
+
 pub fn Rota.clashes(self, id: PersonId, day: Day) -> Bool {
   @schedules[id].clashes(day - @plan.season.first)
 }

@@ -1,0 +1,41 @@
+.preview {
+  display: flex;
+  flex-direction: column;
+  min-width: 0;
+  height: 100%;
+}
+
+.paused {
+  padding: 0.625rem 0.875rem;
+  background: var(--mistake-wash);
+  color: var(--mistake-color);
+  font-weight: 600;
+}
+
+.legend {
+  display: flex;
+  flex-wrap: wrap;
+  gap: 0.25rem 0.75rem;
+  padding: 0.5rem 0.875rem;
+  border-top: 1px solid var(--border);
+  color: var(--muted-foreground);
+  font-size: 0.75rem;
+}
+
+.legend li {
+  display: flex;
+  align-items: center;
+  gap: 0.3rem;
+}
+
+.legend b {
+  position: relative;
+  min-width: 1.125rem;
+  height: 1.125rem;
+  border-radius: 4px;
+  background: var(--fill, var(--muted));
+  color: var(--ink);
+  font-size: 0.6875rem;
+  line-height: 1.125rem;
+  text-align: center;
+}

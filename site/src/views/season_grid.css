@@ -1,0 +1,141 @@
+.scroller {
+  --names: 7.5rem;
+  flex: 1;
+  min-height: 0;
+  overflow: auto;
+  scroll-padding-inline: calc(var(--names) + 2 * var(--day)) calc(2 * var(--day));
+}
+
+table {
+  display: table;
+  table-layout: fixed;
+  width: calc(var(--names) + var(--days) * var(--day));
+  max-width: none;
+  border-collapse: separate;
+  border-spacing: 0;
+  font-size: 0.75rem;
+}
+
+col.names { width: var(--names); }
+col.weekend { background: var(--quiet-wash); }
+
+th, td {
+  position: relative;
+  padding: 1.5px;
+  border: 0;
+  color: var(--foreground);
+  font-size: inherit;
+  text-align: center;
+  white-space: nowrap;
+}
+
+thead {
+  position: sticky;
+  top: 0;
+  z-index: 3;
+  background: var(--background);
+  box-shadow: 0 1px var(--border);
+}
+
+tbody th, .corner {
+  position: sticky;
+  left: 0;
+  z-index: 2;
+  padding-inline: 0.875rem 0.25rem;
+  overflow: hidden;
+  background: var(--background);
+  box-shadow: 1px 0 var(--border);
+  font-size: 0.8125rem;
+  font-weight: 500;
+  text-align: start;
+  text-overflow: ellipsis;
+}
+
+small {
+  color: var(--muted-foreground);
+  font-weight: 400;
+}
+
+.months th {
+  overflow: clip;
+  box-shadow: inset 1px 0 var(--border);
+  font-weight: 700;
+  text-align: start;
+}
+
+.months span {
+  position: sticky;
+  left: var(--names);
+  padding: 0 0.5rem;
+}
+
+.days th {
+  font-weight: 600;
+  line-height: 1.2;
+}
+
+.days small {
+  display: block;
+  font-size: 0.625rem;
+}
+
+td span {
+  display: block;
+  border-radius: 4px;
+  background: var(--fill);
+  color: var(--ink);
+  font-weight: 600;
+  line-height: 1.25rem;
+}
+
+.covers {
+  --fill: light-dark(#e3f3e8, #173323);
+  --ink: light-dark(#1c5c34, #9bdcb0);
+  font-size: 0.6875rem;
+}
+
+.covers .gap {
+  --fill: var(--gap-color);
+  --ink: var(--background);
+}
+
+.idle {
+  --fill: transparent;
+  --ink: var(--muted-foreground);
+}
+
+.spare > * {
+  color: var(--muted-foreground);
+}
+
+.crew td {
+  background: var(--background);
+}
+
+.crew th {
+  padding-block: 0.4rem 0;
+  color: var(--muted-foreground);
+  font-size: 0.625rem;
+  font-weight: 700;
+  letter-spacing: 0.08em;
+  text-transform: uppercase;
+}
+
+/* The underline reaches back to the shift before the rest. */
+.short-rest {
+  position: absolute;
+  z-index: 1;
+  right: 2px;
+  bottom: -1px;
+  width: calc((var(--reach) + 1) * var(--day) - 4px);
+  height: 100%;
+  border-bottom: 4px solid var(--rest-color);
+}
+
+td.traced span {
+  outline: 2px solid var(--primary-text);
+}
+
+tr.traced th {
+  background: var(--chosen-wash);
+}

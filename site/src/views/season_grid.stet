@@ -1,0 +1,98 @@
+// The season as a grid, with a column for each day and a row for each lift's shift and each person.
+import ../document
+import ../preview/season_rows {
+  CoverRow, PersonRow, cover_rows, months_of, person_rows, spare_people,
+}
+import ../rules/calendar { Day, date_of, weekday_of }
+import ../selection
+import ../wording
+import ./duty_colors { class_for }
+
+const day_pixels = 32
+
+pub view SeasonGrid() {
+  live days = document.shown.plan.season.days()
+  live people = person_rows(document.shown)
+
+  <div class="scroller" id="season" style.--day="{day_pixels}px" style.--days="{@days.size}">
+    <table class="season" aria-label="The season's rota">
+      <colgroup>
+        <col class="names"/>
+        for day in @days { <col class.weekend={weekday_of(day) >= 5}/> }
+      </colgroup>
+      <Heading days={@days}/>
+      <tbody>
+        for row in cover_rows(document.shown) key (row.lift, row.shift.id) { <Covers row={row}/> }
+        <tr class="spare">
+          <th scope="row">"Spare people"</th>
+          for day in @days { <td>{spare_people(document.shown, day).size}</td> }
+        </tr>
+        for place, row in @people {
+          if @people.get(place - 1)?.crew != row.crew {
+            <tr class="crew"><th scope="row">{row.crew}</th><td colspan={@days.size}></td></tr>
+          }
+          <Duties row={row}/>
+        }
+      </tbody>
+    </table>
+  </div>
+}
+
+view Heading(days: List<Day>) {
+  <thead>
+    <tr class="months">
+      <td class="corner" rowspan="2"></td>
+      for month in months_of(document.shown.plan.season) {
+        <th colspan={month.length}><span>{wording.month(month.first)}</span></th>
+      }
+    </tr>
+    <tr class="days">
+      for day in days {
+        <th scope="col"><small>{wording.weekday(day).first_bytes(2)}</small>{date_of(day).day}</th>
+      }
+    </tr>
+  </thead>
+}
+
+view Covers(row: CoverRow) {
+  <tr class="covers" class.traced={selection.line == row.line}>
+    <th scope="row">"{row.lift} "<small>{row.shift.name}</small></th>
+    for cell in row.cells {
+      <td
+        class.gap={cell.present < cell.needed}
+        class.changed={cell.changed_by is not none}
+        class.traced={cell.changed_by is some(line) and selection.line == line}
+      >
+        if cell.needed == 0 {
+          <span class="idle">"·"</span>
+        } else {
+          <span>"{cell.present}/{cell.needed}"</span>
+        }
+      </td>
+    }
+  </tr>
+}
+
+view Duties(row: PersonRow) {
+  <tr class="duties" class.traced={selection.line == row.line}>
+    <th scope="row">{row.name}</th>
+    for cell in row.cells {
+      <td
+        class.changed={not cell.changed_by.is_empty()}
+        class.traced={cell.changed_by.any(line => selection.line == line)}
+      >
+        <span class={class_for(cell.duty)}>{cell.letters}</span>
+        if cell.short_rest is some(rest) {
+          length = wording.rest(rest.minutes)
+          <i
+            class="short-rest"
+            role="img"
+            aria-label={length}
+            data-tip={length}
+            style.--reach="{cell.day - rest.since}"
+          ></i>
+        }
+      </td>
+    }
+  </tr>
+}

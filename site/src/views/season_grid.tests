@@ -1,0 +1,60 @@
+import test_tabs { css }
+import ../pages { field, grid_rows, open_resort }
+
+with test_tabs
+
+const changes: [Str] = [
+  "4 Jan: Anna leave",
+  "5 Jan: Piz Chair needs 2 night",
+  "5 Jan: Beat and Jürg work night",
+  "10 Jan: Gondola closed",
+]
+
+test "the grid has each person's days, with exceptions that don't shift the cycle" {
+  tab = open_resort(changes)
+  expect grid_rows(tab, "duties")
+    == ["Anna ✕ E L L · · E", "Beat · N E E L L ·", "Jürg L N · · E E L"]
+  expect tab.texts(css(".duties .changed")) == ["✕", "N", "N"]
+}
+
+test "the grid counts just the qualified people on each lift" {
+  tab = open_resort(changes)
+  expect grid_rows(tab, "covers") == [
+    "Gondola early 0/1 1/1 1/1 1/1 1/1 1/1 ·",
+    "Gondola late 1/1 0/1 1/1 1/1 1/1 1/1 ·",
+    "Piz Chair night · 1/2 · · · · ·",
+  ]
+  expect grid_rows(tab, "spare") == ["Spare people 0 1 0 0 0 0 2"]
+  expect tab.texts(css("td.gap")) == ["0/1", "0/1", "1/2"]
+}
+
+test "a short rest is underlined from the shift before it to the shift after" {
+  tab = open_resort(changes)
+  expect tab.attribute(css(".short-rest"), "aria-label") == "6h30 rest"
+  underline = tab.bounding_box(css(".short-rest"))
+  under = tab.bounding_boxes(css(".days th"))
+    .map(day => underline.x < day.x + day.width / 2.0 < underline.x + underline.width)
+  expect under == [false, true, true, false, false, false, false]
+}
+
+test "choosing a line rings the cells that it changes" {
+  tab = open_resort(changes)
+  tab.click("Line 15: 1 gap and 1 short rest")
+  expect tab.texts(css("td.traced")) == ["N", "N"]
+}
+
+test "a half-typed line keeps the last rota, and says so" {
+  tab = open_resort(["4 Jan: Anna leave"])
+  tab.press("backspace")
+  expect grid_rows(tab, "duties")[0] == "Anna ✕ E L L · · E"
+  expect tab.has_text(css(".paused"), "This is the last rota that could be read.")
+  tab.reload()
+  expect tab.texts(css(".paused")) == ["To see the rota, mend line 13."]
+}
+
+test "a season with nobody in it has its days and no rows" {
+  tab = open_resort(changes)
+  tab.type(field(), "season: 30 Jan 2027 to 1 Feb 2027")
+  expect tab.texts(css(".months th")) == ["January", "February"]
+  expect tab.count(css(".days th")) == 3 and grid_rows(tab, "duties").is_empty()
+}
