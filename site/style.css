@@ -63,3 +63,11 @@ ul, ol {
   background: var(--foreground);
   box-shadow: 0 0 0 1.5px var(--background);
 }
+
+.caption {
+  color: var(--muted-foreground);
+  font-size: 0.6875rem;
+  font-weight: 700;
+  letter-spacing: 0.08em;
+  text-transform: uppercase;
+}

@@ -19,6 +19,10 @@ pub live mistakes: List<Mistake> = if @reading is :mistakes(found) { found } els
 // While a line is half typed, the preview keeps the last rota that could be read.
 pub var shown: Rota = unroll(if @reading is :plan(found) { found } else { no_plan })
 
+var shown_text = @text
+
+pub live shown_lines: List<Text> = @shown_text.lines().map(line => Text(line.trim()))
+
 const no_plan = Plan { season: Season { first: 0, length: 0 }, rest_limit: 0 }
 
 pub live has_rota = @shown.plan.season.length > 0
@@ -29,7 +33,7 @@ pub live is_current = @mistakes.is_empty()
 pub live found = problems_of(@shown)
 
 fn refresh() {
-  if @reading is :plan(latest) { @shown = unroll(latest) }
+  if @reading is :plan(latest) { (@shown, @shown_text) = (unroll(latest), @text) }
 }
 
 fn save() {

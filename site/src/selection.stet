@@ -1,8 +1,41 @@
 // What the supervisor is looking at.
 import ./document
+import ./rules/calendar { Day }
 import ./rules/plan { LineNumber }
+import ./rules/problems { Problem }
 
 pub var line: LineNumber? = none
+
+var chosen_day: Day? = none
+
+// An edit can leave the chosen day outside the season.
+pub live day: Day? = if @chosen_day is some(it) and document.shown.plan.season.has(it) {
+  it
+} else {
+  none
+}
+
+// This is a name, since an edit can move people about in the plan's list.
+pub var person: Text? = none
+
+pub fn open_day(chosen: Day, about: Text? = none) {
+  if not document.shown.plan.season.has(chosen) { return }
+  (@chosen_day, @person) = (chosen, about)
+  Window.scroll_into_view("day-{chosen}")
+  Window.scroll("day-details", 0, 0)
+}
+
+pub fn open_problem(problem: Problem) {
+  match problem.trouble {
+    :gap(_) => open_day(problem.day)
+    :short_rest(id, _) => open_day(problem.day, about: document.shown.plan.people[id].name)
+  }
+}
+
+pub fn close_day() {
+  if @day is some(open) { Window.focus("day-{open}") }
+  @chosen_day = none
+}
 
 pub fn choose_line(chosen: LineNumber?) { @line = chosen }
 

@@ -1,8 +1,9 @@
 // How days, times and duties are put into words.
 import time
 import ./rules/calendar { Day, date_of, minutes_per_day, weekday_of }
-import ./rules/plan { Duty, Shift }
+import ./rules/plan { Duty, PersonId, Shift }
 import ./rules/problems { Tally }
+import ./rules/rota { Rota }
 
 pub const weekday_names: [Str; 7] = [
   "Monday", "Tuesday", "Wednesday", "Thursday", "Friday", "Saturday", "Sunday",
@@ -52,6 +53,13 @@ pub fn duty(of: Duty) -> Text {
     :leave => "leave"
     :work(shift) => shift.name
   }
+}
+
+// Where someone works on a day. It's empty if they don't.
+pub fn post(rota: Rota, id: PersonId, day: Day) -> Text {
+  if rota.lift_of(id, day) is some(lift) { return rota.plan.lifts[lift].name }
+  if rota.clashes(id, day) { return "not counted" }
+  if rota.entry(id, day).duty() is :work(_) { "spare" } else { "" }
 }
 
 expect short_date(20_826) == "Fri 8 Jan" and long_date(20_826) == "Friday 8 January"

@@ -51,7 +51,7 @@ pub fn add_exception(edit draft: Draft, line: Int, head: [Word], body: [Word]) {
 fn find_people(draft: Draft, list: [Word]) -> List<PersonId> {
   match split_items(list) {
     [] => fail unreadable(list, "Say who this is about.")
-    [only] if key_of(only) == "all" => List.filled_by(draft.plan.people.size, id => PersonId(id))
+    [only] if key_of(only) == "all" => draft.plan.person_ids()
     items => items.flat_map(item => draft.groups[draft.people_names.find(item)])
   }
 }

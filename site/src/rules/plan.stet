@@ -67,3 +67,5 @@ pub data Plan {
   duty_exceptions: List<DutyException> = [],
   need_exceptions: List<NeedException> = [],
 }
+
+pub fn Plan.person_ids(self) -> List<PersonId> { List.filled_by(@people.size, id => PersonId(id)) }

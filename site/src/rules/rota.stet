@@ -72,6 +72,10 @@ pub fn Rota.rest_before(self, id: PersonId, day: Day) -> Rest? {
   @schedules[id].rests[day - @plan.season.first]
 }
 
+pub fn Rota.rest_after(self, id: PersonId, day: Day) -> Rest? {
+  try @schedules[id].rests.first_where(rest => rest?.since == day)
+}
+
 pub fn Rota.short_rest(self, id: PersonId, day: Day) -> Rest? {
   rest = try @rest_before(id, day)
   if rest.is_short { rest } else { none }

@@ -1,6 +1,6 @@
 import test_tabs { css, open_tab }
 import ../notation/samples { with_lines }
-import ../pages { field, open_resort }
+import ../pages { field, open_resort, replace_text }
 
 with test_tabs
 
@@ -43,7 +43,7 @@ test "a mistake takes the place of the problems until it's mended" {
   expect tab.texts(css(".note")) == ["mistake"] and tab.is_visible("Line 14: mistake")
   expect tab.texts(css(".problems p"))
     == ["There's no person or crew called “Bet”. Did you mean “Beat”?"]
-  tab.type(field(), with_lines([]))
+  replace_text(tab, with_lines([]))
   expect tab.texts(css(".problems p"))
     == ["Every lift has the people that it needs, and no rest is under 12h."]
 }
@@ -56,8 +56,8 @@ test "the text outlasts a reload, even with a mistake in it" {
 
 test "two tabs follow each other's edits" {
   (first, second) = (open_tab("/"), open_tab("/"))
-  first.type(field(), with_lines(troubled))
+  replace_text(first, with_lines(troubled))
   expect second.texts(css(".note")) == ["2 gaps", "1 rest"]
-  second.type(field(), with_lines(["4 Jan: Anna off"]))
+  replace_text(second, with_lines(["4 Jan: Anna off"]))
   expect first.value(field()) == second.value(field()) and first.texts(css(".note")) == ["1 gap"]
 }

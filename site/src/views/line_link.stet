@@ -8,3 +8,14 @@ pub view LineLink(line: LineNumber) {
     "line {line}"
   </button>
 }
+
+// An exception as it was typed, with its comment.
+pub view QuotedLine(line: LineNumber, is_overruled: Bool = false) {
+  <p class="quoted" class.overruled={is_overruled}>
+    <code>{document.shown_lines[line - 1]}</code>
+    <span>
+      if is_overruled { "overruled, " }
+      <LineLink line={line}/>
+    </span>
+  </p>
+}

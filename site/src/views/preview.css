@@ -5,6 +5,19 @@
   height: 100%;
 }
 
+.beside {
+  display: flex;
+  flex: 1;
+  min-height: 0;
+}
+
+.main {
+  display: flex;
+  flex: 1;
+  flex-direction: column;
+  min-width: 0;
+}
+
 .paused {
   padding: 0.625rem 0.875rem;
   background: var(--mistake-wash);

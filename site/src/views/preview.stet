@@ -3,14 +3,20 @@ import ../document
 import ../preview/season_rows { letters_for }
 import ../selection
 import ../wording
+import ./day_panel { DayPanel }
 import ./duty_colors { class_for }
 import ./season_grid { SeasonGrid }
 
 pub view Preview() {
-  <div class="preview">
+  <div class="preview" on.keydown.escape={selection.close_day()}>
     if document.has_rota {
-      <SeasonGrid/>
-      <Legend/>
+      <div class="beside">
+        <div class="main">
+          <SeasonGrid/>
+          <Legend/>
+        </div>
+        if selection.day is some(day) { <DayPanel day={day}/> }
+      </div>
     }
     if document.mistakes.first() is some(mistake) { <Paused line={mistake.line}/> }
   </div>

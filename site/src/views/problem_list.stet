@@ -51,13 +51,15 @@ view Problems() {
 
 view ProblemRow(problem: Problem) {
   <li class="problem">
-    <span class="date">{wording.short_date(problem.day)}</span>
+    <button class="link date" on.click={selection.open_problem(problem)}>
+      {wording.short_date(problem.day)}
+    </button>
     <Description trouble={problem.trouble}/>
     for line in problem.lines { <LineLink line={line}/> }
   </li>
 }
 
-pub view Description(trouble: Trouble) {
+view Description(trouble: Trouble) {
   <p class="description">
     match trouble {
       :gap(cover) => {

@@ -18,6 +18,7 @@ table {
 
 col.names { width: var(--names); }
 col.weekend { background: var(--quiet-wash); }
+col.chosen { background: color-mix(in srgb, var(--primary) 24%, transparent); }
 
 th, td {
   position: relative;
@@ -69,9 +70,29 @@ small {
   padding: 0 0.5rem;
 }
 
-.days th {
+.days button {
+  display: block;
+  width: 100%;
+  min-height: 0;
+  padding: 2px 0;
+  border-radius: 4px;
   font-weight: 600;
   line-height: 1.2;
+  text-align: center;
+}
+
+.days button:hover {
+  background: var(--chosen-wash);
+}
+
+.days button[aria-pressed=true] {
+  background: var(--primary);
+  color: var(--primary-foreground);
+  --muted-foreground: currentColor;
+}
+
+.days button, tbody tr:not(.crew) td {
+  cursor: pointer;
 }
 
 .days small {
@@ -130,6 +151,10 @@ td span {
   width: calc((var(--reach) + 1) * var(--day) - 4px);
   height: 100%;
   border-bottom: 4px solid var(--rest-color);
+}
+
+td:hover span {
+  outline: 1px solid var(--primary-text);
 }
 
 td.traced span {

@@ -18,14 +18,18 @@ pub view SeasonGrid() {
     <table class="season" aria-label="The season's rota">
       <colgroup>
         <col class="names"/>
-        for day in @days { <col class.weekend={weekday_of(day) >= 5}/> }
+        for day in @days {
+          <col class.weekend={weekday_of(day) >= 5} class.chosen={selection.day == day}/>
+        }
       </colgroup>
       <Heading days={@days}/>
       <tbody>
         for row in cover_rows(document.shown) key (row.lift, row.shift.id) { <Covers row={row}/> }
         <tr class="spare">
           <th scope="row">"Spare people"</th>
-          for day in @days { <td>{spare_people(document.shown, day).size}</td> }
+          for day in @days {
+            <td on.click={selection.open_day(day)}>{spare_people(document.shown, day).size}</td>
+          }
         </tr>
         for place, row in @people {
           if @people.get(place - 1)?.crew != row.crew {
@@ -48,10 +52,34 @@ view Heading(days: List<Day>) {
     </tr>
     <tr class="days">
       for day in days {
-        <th scope="col"><small>{wording.weekday(day).first_bytes(2)}</small>{date_of(day).day}</th>
+        <th scope="col"><DayButton day={day}/></th>
       }
     </tr>
   </thead>
+}
+
+// Tab stops at just one day, and the arrows move from there.
+view DayButton(day: Day) {
+  live is_tab_stop = day == (selection.day else document.shown.plan.season.first)
+
+  fn step(days: Int) {
+    selection.open_day(day + days, about: selection.person)
+    Window.focus("day-{day + days}")
+  }
+
+  <button
+    class="plain"
+    id="day-{day}"
+    aria-label={wording.long_date(day)}
+    aria-pressed={selection.day == day}
+    tabindex={if @is_tab_stop { 0 } else { -1 }}
+    on.click={selection.open_day(day)}
+    on.keydown.left.prevent={step(-1)}
+    on.keydown.right.prevent={step(1)}
+  >
+    <small>{wording.weekday(day).first_bytes(2)}</small>
+    {date_of(day).day}
+  </button>
 }
 
 view Covers(row: CoverRow) {
@@ -62,6 +90,7 @@ view Covers(row: CoverRow) {
         class.gap={cell.present < cell.needed}
         class.changed={cell.changed_by is not none}
         class.traced={cell.changed_by is some(line) and selection.line == line}
+        on.click={selection.open_day(cell.day)}
       >
         if cell.needed == 0 {
           <span class="idle">"·"</span>
@@ -80,6 +109,7 @@ view Duties(row: PersonRow) {
       <td
         class.changed={not cell.changed_by.is_empty()}
         class.traced={cell.changed_by.any(line => selection.line == line)}
+        on.click={selection.open_day(cell.day, about: row.name)}
       >
         <span class={class_for(cell.duty)}>{cell.letters}</span>
         if cell.short_rest is some(rest) {

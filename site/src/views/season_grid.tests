@@ -1,5 +1,5 @@
 import test_tabs { css }
-import ../pages { field, grid_rows, open_resort }
+import ../pages { grid_rows, open_resort, replace_text }
 
 with test_tabs
 
@@ -54,7 +54,7 @@ test "a half-typed line keeps the last rota, and says so" {
 
 test "a season with nobody in it has its days and no rows" {
   tab = open_resort(changes)
-  tab.type(field(), "season: 30 Jan 2027 to 1 Feb 2027")
+  replace_text(tab, "season: 30 Jan 2027 to 1 Feb 2027")
   expect tab.texts(css(".months th")) == ["January", "February"]
   expect tab.count(css(".days th")) == 3 and grid_rows(tab, "duties").is_empty()
 }

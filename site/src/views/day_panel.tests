@@ -1,0 +1,71 @@
+import test_tabs { css }
+import ../notation/samples { small_resort, with_lines }
+import ../pages { open_resort, replace_text }
+
+with test_tabs
+
+const changes: [Str] = [
+  "5 Jan: Anna leave # Dentist",
+  "every Tue: Anna and Beat work night",
+  "5 Jan: Gondola needs 1 night",
+]
+
+test "a day shows everyone's place in the pattern, and every exception for it" {
+  tab = open_resort(changes)
+  tab.click("Tuesday 5 January")
+  expect tab.texts(css(".person b")) == ["Anna", "Beat", "Jürg"]
+  expect tab.texts(css(".person .duty")) == ["leave", "night", "late"]
+  expect tab.texts(css(".position"))
+    == ["Day 2 of 6 in rolling: early", "Day 6 of 6 in rolling: off", "Day 4 of 6 in rolling: late"]
+  expect tab.texts(css(".quoted code")) == [changes[2], changes[0], changes[1], changes[1]]
+  expect tab.texts(css(".overruled code")) == [changes[1]]
+}
+
+test "a day shows who is on each lift, and what caused a gap" {
+  tab = open_resort(changes)
+  tab.click("Tue 5 Jan")
+  expect tab.texts(css(".cover"))
+    == ["Gondola early 0/1", "Gondola late 1/1 Jürg", "Gondola night 1/1 Beat"]
+  expect tab.texts(css(".cause")) == ["Caused by line 13"]
+}
+
+test "a short rest shows on the days at both its ends" {
+  tab = open_resort(changes)
+  tab.click("Wed 6 Jan")
+  expect tab.texts(css(".person b")) == ["Beat", "Anna", "Jürg"]
+  expect tab.texts(css(".day .rest")) == ["6h30 rest before", "47h rest before"]
+  expect tab.texts(css(".day .short-rest-text")) == ["6h30 rest before"]
+  tab.click("Previous day")
+  expect tab.texts(css(".day .short-rest-text")) == ["6h30 rest after"]
+}
+
+test "the hour that summer time takes is missing from the rest" {
+  tab = open_resort([])
+  spring =
+    with_lines(["27 Mar: Anna works night"]).replace("4 Jan", "26 Mar").replace("10 Jan", "28 Mar")
+  replace_text(tab, spring)
+  tab.click("Sunday 28 March")
+  expect tab.is_visible("The clocks go forward an hour at 02:00.")
+  expect tab.texts(css(".day .short-rest-text")) == ["10h30 rest before"]
+  expect tab.is_disabled("Next day")
+}
+
+test "the arrows move between days within the season, and Escape closes the day" {
+  tab = open_resort([])
+  tab.click("Tuesday 5 January")
+  tab.press("left")
+  tab.press("left")
+  expect tab.texts(css(".day h2")) == ["Monday 4 January"]
+  tab.press("escape")
+  expect tab.count(css(".day")) == 0 and tab.is_focused("Monday 4 January")
+}
+
+test "an open day survives edits that remove its person, its exceptions or the day itself" {
+  tab = open_resort(changes)
+  tab.click(css(".duties:last-child td:nth-of-type(2)"))
+  expect tab.texts(css(".person b")) == ["Jürg", "Anna", "Beat"]
+  replace_text(tab, small_resort.replace("  Jürg: all", ""))
+  expect tab.texts(css(".person b")) == ["Anna", "Beat"] and tab.count(css(".quoted")) == 0
+  replace_text(tab, small_resort.replace("4 Jan", "6 Jan"))
+  expect tab.count(css(".day")) == 0
+}
