@@ -3,6 +3,7 @@ import ../document
 import ../preview/season_rows { letters_for }
 import ../selection
 import ../wording
+import ./cable { Cable }
 import ./day_panel { DayPanel }
 import ./duty_colors { class_for }
 import ./season_grid { SeasonGrid }
@@ -10,6 +11,7 @@ import ./season_grid { SeasonGrid }
 pub view Preview() {
   <div class="preview" on.keydown.escape={selection.close_day()}>
     if document.has_rota {
+      <Cable/>
       <div class="beside">
         <div class="main">
           <SeasonGrid/>

@@ -1,4 +1,5 @@
 // The season as a grid, with a column for each day and a row for each lift's shift and each person.
+import locale
 import ../document
 import ../preview/season_rows {
   CoverRow, PersonRow, cover_rows, months_of, person_rows, spare_people,
@@ -13,6 +14,16 @@ const day_pixels = 32
 pub view SeasonGrid() {
   live days = document.shown.plan.season.days()
   live people = person_rows(document.shown)
+
+  // During the season, the grid opens at today.
+  task scroll_to_start {
+    today = locale.local_date(Clock.now())?.day_number()
+    day = selection.day else today else return
+    season = document.shown.plan.season
+    if season.has(day) {
+      Window.scroll("season", max(day - season.first - 2, 0) * day_pixels, 0)
+    }
+  }
 
   <div class="scroller" id="season" style.--day="{day_pixels}px" style.--days="{@days.size}">
     <table class="season" aria-label="The season's rota">
