@@ -46,8 +46,9 @@ fn take_other_tabs_text() {
   refresh()
 }
 
-// This view is here because only a var's own file can tie a field to it.
-pub view Field() {
+// This view is here because only a var's own file can tie a field to it. `on.move` is sent
+// whenever the caret may have moved.
+pub view Field(on.move) {
   live marks = @mistakes.map(it => Mark { line: it.line, start: it.start, end: it.end })
 
   <CodeField
@@ -56,6 +57,11 @@ pub view Field() {
     language="yaml"
     value={edit @text}
     marks={@marks}
-    on.input={save()}
+    on.input={
+      save()
+      on.move()
+    }
+    on.click={on.move()}
+    on.keyup={on.move()}
   />
 }

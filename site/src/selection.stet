@@ -4,8 +4,6 @@ import ./rules/calendar { Day }
 import ./rules/plan { LineNumber }
 import ./rules/problems { Problem }
 
-pub var line: LineNumber? = none
-
 var chosen_day: Day? = none
 
 // An edit can leave the chosen day outside the season.
@@ -37,13 +35,30 @@ pub fn close_day() {
   @chosen_day = none
 }
 
-pub fn choose_line(chosen: LineNumber?) { @line = chosen }
+// The grid rings the cells that this line changes.
+pub var line: LineNumber? = none
+
+// The list has only this line's problems. Moving the caret doesn't narrow it, or typing on one
+// line would hide what that does to the others.
+pub var traced_line: LineNumber? = none
+
+pub fn choose_line(chosen: LineNumber?) { (@line, @traced_line) = (chosen, none) }
+
+pub fn trace_line(chosen: LineNumber) {
+  (@line, @traced_line) = (chosen, chosen)
+  first = document.found.first_where(problem => problem.lines.has(chosen)) else return
+  Window.scroll_into_view("day-{first.day}")
+}
+
+pub fn show_line(chosen: LineNumber) {
+  choose_line(chosen)
+  Window.scroll_into_view("chosen-line")
+}
 
 // Puts the caret at the end of the line.
 pub fn edit_line(chosen: LineNumber) {
-  @line = chosen
   lines = document.text.lines()
   Window.focus("notation")
   Window.place_caret("notation", lines[..min(chosen, lines.size)].join("\n"))
-  Window.scroll_into_view("chosen-line")
+  show_line(chosen)
 }

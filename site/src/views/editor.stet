@@ -3,6 +3,7 @@ import ../document
 import ../rules/problems { Tally, tally_by_line }
 import ../selection
 import ../wording
+import ./caret { caret_line }
 
 pub view Editor() {
   live tallies =
@@ -10,7 +11,7 @@ pub view Editor() {
 
   <div class="editor">
     <div class="sheet">
-      <document.Field/>
+      <document.Field on.move={selection.choose_line(caret_line())}/>
       if selection.line is some(line) and line <= document.text.lines().size {
         <div class="band chosen" id="chosen-line" style.--line="{line}"></div>
       }
@@ -39,7 +40,7 @@ view Note(line: Int, tally: Tally) {
       class="plain note"
       aria-label="Line {line}: {wording.tally(tally)}"
       data-tip="This line causes {wording.tally(tally)}"
-      on.click={selection.choose_line(line)}
+      on.click={selection.trace_line(line)}
     >
       if tally.gaps > 0 {
         <span class="gaps">{tally.gaps.with_noun("gap", "gaps")}</span>

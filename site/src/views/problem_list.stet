@@ -27,11 +27,12 @@ view Mistakes() {
 }
 
 view Problems() {
-  live of_line = document.found.filter(it => selection.line is some(line) and it.lines.has(line))
+  live of_line =
+    document.found.filter(it => selection.traced_line is some(line) and it.lines.has(line))
   live listed = if @of_line.is_empty() { document.found } else { @of_line }
 
   <header>
-    if selection.line is some(line) and not @of_line.is_empty() {
+    if selection.traced_line is some(line) and not @of_line.is_empty() {
       <h2>"Line {line} causes {wording.tally(tally(@listed))}"</h2>
       <button class="link" on.click={selection.choose_line(none)}>"Show all"</button>
     } else {

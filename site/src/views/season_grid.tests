@@ -43,6 +43,15 @@ test "choosing a line rings the cells that it changes" {
   expect tab.texts(css("td.traced")) == ["N", "N"]
 }
 
+test "the ringed cells follow the caret" {
+  tab = open_resort(["4 Jan: Jürg leave", "5 Jan: Beat works night"])
+  expect tab.texts(css("td.traced")) == ["N"]
+  tab.press("up")
+  expect tab.texts(css("td.traced")) == ["✕"]
+  tab.press("up")
+  expect tab.texts(css("tr.traced th")) == ["Jürg"]
+}
+
 test "a half-typed line keeps the last rota, and says so" {
   tab = open_resort(["4 Jan: Anna leave"])
   tab.press("backspace")
