@@ -1,5 +1,6 @@
 import icons { Icon }
 import extra/panes { Pane, Panes }
+import widgets/toasts
 import widgets/tooltips
 import ./views/editor { Editor }
 import ./views/problem_list { ProblemList }
@@ -22,6 +23,7 @@ view Page() {
         }
       </Panes>
     </main>
+    <toasts.ToastList/>
     <tooltips.Tooltips/>
   </div>
 }

@@ -1,6 +1,7 @@
 // The notation that's being edited, and the rota that it gives.
 import storage
 import extra/code_view { CodeField, Mark }
+import widgets/toasts
 import ./notation/reader { Mistake, Reading, read_notation }
 import ./rules/plan { Plan, Season }
 import ./rules/problems { problems_of }
@@ -41,7 +42,25 @@ fn save() {
   refresh()
 }
 
+// Replaces all of the text, and offers to undo that until the next change.
+pub fn replace_text(new_text: Str, notice: Str) {
+  before = Text(@text)
+  @text = new_text
+  save()
+  offer_undo(before, notice)
+}
+
+action offer_undo(before: Text, notice: Text) {
+  restart if running
+
+  if await toasts.show_with_button(notice, "Undo") {
+    @text = before
+    save()
+  }
+}
+
 fn take_other_tabs_text() {
+  offer_undo.stop()
   @text = @saved.value
   refresh()
 }
@@ -58,6 +77,7 @@ pub view Field(on.move) {
     value={edit @text}
     marks={@marks}
     on.input={
+      offer_undo.stop()
       save()
       on.move()
     }

@@ -6,6 +6,7 @@ import ../rules/causes
 import ../rules/coverage { Cover }
 import ../selection
 import ../wording
+import ./day_changes { StandIns }
 import ./day_people { DayPeople }
 import ./line_link { LineLink, QuotedLine }
 
@@ -74,6 +75,7 @@ view Lift(day: Day, cover: Cover) {
         "Caused by "
         for line in causes.of_gap(document.shown, day, cover) { <LineLink line={line}/> }
       </p>
+      <StandIns day={day} demand={cover.demand}/>
     }
   </li>
 }

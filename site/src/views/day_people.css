@@ -20,14 +20,6 @@
   margin-right: auto;
 }
 
-.duty {
-  padding: 0.05rem 0.5rem;
-  border-radius: 4px;
-  background: var(--fill);
-  color: var(--ink);
-  font-weight: 600;
-}
-
 .position, .rest {
   font-size: 0.75rem;
 }

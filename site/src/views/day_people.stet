@@ -5,6 +5,7 @@ import ../rules/plan { Pattern, PersonId }
 import ../rules/rests { Rest }
 import ../selection
 import ../wording
+import ./day_changes { DutyMenu }
 import ./duty_colors { class_for }
 import ./line_link { QuotedLine }
 
@@ -40,7 +41,7 @@ view Person(id: PersonId, day: Day) {
     <div class="summary">
       <b>{@person.name}</b>
       <span class="post muted">{wording.post(document.shown, id, day)}</span>
-      <span class="duty {class_for(@entry.duty())}">{wording.duty(@entry.duty())}</span>
+      <DutyMenu day={day} person={@person.name} duty={@entry.duty()}/>
     </div>
     <Cycle pattern={@person.pattern} position={@entry.position}/>
     for change in @entry.changes key change.line {

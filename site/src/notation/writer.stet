@@ -1,0 +1,14 @@
+// Writes exceptions, for the buttons that change a day.
+import ../rules/calendar { Day }
+import ../rules/plan { Duty }
+import ../wording
+
+pub fn exception_line(day: Day, person: Str, duty: Duty) -> Text {
+  verb = if duty is :work(_) { "works " } else { "" }
+  "{wording.day_and_month(day)}: {person} {verb}{wording.duty(duty)}"
+}
+
+// The line goes at the end, since the lowest exception wins.
+pub fn with_line_added(text: Str, line: Str) -> Text { "{text.trim_end()}\n{line}\n" }
+
+expect with_line_added("a\n\n", exception_line(20_826, "Anna", :leave)) == "a\n8 Jan: Anna leave\n"

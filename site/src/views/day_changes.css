@@ -1,0 +1,19 @@
+.stand-ins {
+  display: flex;
+  flex-wrap: wrap;
+  gap: 0.3rem;
+  font-size: 0.75rem;
+}
+
+.duty {
+  display: inline-flex;
+  align-items: center;
+  gap: 0.15rem;
+  width: auto;
+  min-height: 1.5rem;
+  padding: 0 0.5rem;
+  border-radius: 4px;
+  background: var(--fill);
+  color: var(--ink);
+  font-weight: 600;
+}

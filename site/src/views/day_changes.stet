@@ -1,0 +1,65 @@
+// The controls that change a day. Each writes a line, so the notation stays the whole truth.
+import icons { Icon }
+import widgets/menus
+import ../document
+import ../notation/writer { exception_line, with_line_added }
+import ../rules/calendar { Day }
+import ../rules/coverage { Demand }
+import ../rules/plan { Duty }
+import ../rules/stand_ins { stand_ins_for }
+import ../selection
+import ../wording
+import ./duty_colors { class_for }
+
+fn change_day(day: Day, person: Str, duty: Duty) {
+  line = exception_line(day, person, duty)
+  document.replace_text(with_line_added(document.text, line), "Added “{line}”.")
+  selection.show_line(document.text.lines().size)
+}
+
+pub view StandIns(day: Day, demand: Demand) {
+  live names =
+    stand_ins_for(document.shown, day, demand).map(id => document.shown.plan.people[id].name)
+
+  <div class="stand-ins">
+    if @names.is_empty() { "Nobody who is off is both qualified and rested." }
+    for name in @names {
+      <button
+        class="small"
+        disabled={not document.is_current}
+        on.click={change_day(day, name, :work(demand.shift))}
+      >
+        "Call in {name}"
+      </button>
+    }
+  </div>
+}
+
+pub view DutyMenu(day: Day, person: Str, duty: Duty) {
+  live choices = document.shown.plan.shifts.map(shift => Duty.work(shift)) + [:off, :leave]
+
+  // No other line can beat leave, so there's nothing to offer.
+  if duty == :leave or not document.is_current {
+    <span class="duty {class_for(duty)}">{wording.duty(duty)}</span>
+  } else {
+    <menus.Menu
+      class="plain duty {class_for(duty)}"
+      aria-label="Change {person}'s {wording.duty(duty)}"
+    >
+      view label() {
+        {wording.duty(duty)}
+        <Icon name={icons.chevron_down}/>
+      }
+      for choice in @choices.filter(it => it != duty) key wording.duty(choice) {
+        <menus.MenuItem
+          on.click={
+            change_day(day, person, choice)
+            selection.open_day(day, about: Text(person))
+          }
+        >
+          {wording.duty(choice)}
+        </menus.MenuItem>
+      }
+    </menus.Menu>
+  }
+}

@@ -1,0 +1,52 @@
+import test_tabs { css, role }
+import ../notation/samples { with_lines }
+import ../pages { field, grid_rows, open_resort }
+
+with test_tabs
+
+test "calling someone in writes a line that closes the gap, and Undo takes it back" {
+  tab = open_resort(["5 Jan: Anna leave"])
+  tab.click("Tuesday 5 January")
+  tab.click("Call in Beat")
+  expect tab.value(field()) == with_lines(["5 Jan: Anna leave", "5 Jan: Beat works early\n"])
+  expect tab.is_visible("The season has no problems")
+  tab.click("Undo")
+  expect tab.value(field()) == with_lines(["5 Jan: Anna leave"])
+  expect tab.is_visible("The season has 1 gap")
+}
+
+test "Undo never takes back what was typed afterward" {
+  tab = open_resort(["5 Jan: Anna leave"])
+  tab.click("Tuesday 5 January")
+  tab.click("Call in Beat")
+  expect tab.is_visible("Undo")
+  tab.press_in(field(), "#")
+  expect not tab.is_visible("Undo")
+}
+
+test "a duty can be changed twice from its menu, and the change is saved" {
+  tab = open_resort([])
+  tab.click("Tuesday 5 January")
+  tab.click("Change Jürg's late")
+  tab.click(role(:menuitem, "night"))
+  tab.click("Change Jürg's night")
+  tab.click(role(:menuitem, "off"))
+  tab.reload()
+  expect grid_rows(tab, "duties")[2] == "Jürg L · · · E E L"
+}
+
+test "Escape closes a duty's menu and leaves the day open" {
+  tab = open_resort([])
+  tab.click("Tuesday 5 January")
+  tab.click("Change Jürg's late")
+  tab.press("escape")
+  expect tab.count(role(:menuitem)) == 0 and tab.is_focused("Change Jürg's late")
+}
+
+test "a day can't be changed while the notation has a mistake" {
+  tab = open_resort(["5 Jan: Anna leave"])
+  tab.click("Tuesday 5 January")
+  expect tab.is_visible("Change Jürg's late")
+  tab.press_in(field(), "x")
+  expect tab.is_disabled("Call in Beat") and not tab.is_visible("Change Jürg's late")
+}
