@@ -4,6 +4,16 @@ import ./rules/calendar { Day }
 import ./rules/plan { LineNumber }
 import ./rules/problems { Problem }
 
+pub table Tab | label: Str {
+  season      | "Season"
+  schedule    | "Schedules"
+  totals      | "Totals"
+}
+
+pub var tab = Tab.season
+
+pub fn choose_tab(chosen: Tab) { @tab = chosen }
+
 var chosen_day: Day? = none
 
 // An edit can leave the chosen day outside the season.
@@ -16,9 +26,14 @@ pub live day: Day? = if @chosen_day is some(it) and document.shown.plan.season.h
 // This is a name, since an edit can move people about in the plan's list.
 pub var person: Text? = none
 
+pub fn open_schedule(name: Str) { (@tab, @person) = (Tab.schedule, Text(name)) }
+
 pub fn open_day(chosen: Day, about: Text? = none) {
   if not document.shown.plan.season.has(chosen) { return }
-  (@chosen_day, @person) = (chosen, about)
+  @chosen_day = chosen
+
+  // Opening a day that's about nobody mustn't swap the schedule that's showing.
+  if about is not none or @tab != :schedule { @person = about }
   Window.scroll_into_view("day-{chosen}")
   Window.scroll("day-details", 0, 0)
 }

@@ -17,6 +17,8 @@ pub fn date_of(day: Day) -> time.Date { time.Date.from_day_number(day) }
 // Monday is 0 and Sunday is 6.
 pub fn weekday_of(day: Day) -> Int { (day + 3).floor_mod(7) }
 
+pub fn is_weekend(day: Day) -> Bool { weekday_of(day) >= 5 }
+
 // This is only for months of 31 days, as March and October are.
 fn last_sunday(year: Int, month: Int) -> Day {
   last = time.Date.of(year, month, 31) else panic("the month has 31 days")

@@ -84,9 +84,6 @@ button:hover, button[aria-pressed=true] {
   border-radius: 3px;
   background: var(--background);
   box-shadow: 0 0 0 1px var(--background);
-
-  /* A cabin is wider than its day, and would take its neighbors' clicks. */
-  pointer-events: none;
 }
 
 .cabin::before {

@@ -5,6 +5,16 @@
   font-size: 0.75rem;
 }
 
+.stand-ins button {
+  border: 1px solid var(--border);
+  background: var(--card);
+  font-size: inherit;
+}
+
+.stand-ins button:hover {
+  border-color: var(--primary-text);
+}
+
 .duty {
   display: inline-flex;
   align-items: center;

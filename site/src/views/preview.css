@@ -5,6 +5,20 @@
   height: 100%;
 }
 
+header {
+  display: flex;
+  flex: none;
+  align-items: center;
+  justify-content: space-between;
+  gap: 1rem;
+  padding-inline: 0.875rem;
+  box-shadow: inset 0 -1px var(--border);
+}
+
+header p {
+  font-size: 0.8125rem;
+}
+
 .beside {
   display: flex;
   flex: 1;

@@ -1,4 +1,5 @@
 // The rota that the notation gives.
+import widgets/tabs
 import ../document
 import ../preview/season_rows { letters_for }
 import ../selection
@@ -6,22 +7,51 @@ import ../wording
 import ./cable { Cable }
 import ./day_panel { DayPanel }
 import ./duty_colors { class_for }
+import ./personal_schedule { PersonalSchedule }
 import ./season_grid { SeasonGrid }
+import ./totals_table { TotalsTable }
 
 pub view Preview() {
   <div class="preview" on.keydown.escape={selection.close_day()}>
     if document.has_rota {
+      <Heading/>
       <Cable/>
       <div class="beside">
-        <div class="main">
-          <SeasonGrid/>
-          <Legend/>
-        </div>
+        <tabs.Panel id="views" class="main">
+          match selection.tab {
+            :season => {
+              <SeasonGrid/>
+              <Legend/>
+            }
+            :schedule => <PersonalSchedule/>
+            :totals => <TotalsTable/>
+          }
+        </tabs.Panel>
         if selection.day is some(day) { <DayPanel day={day}/> }
       </div>
     }
     if document.mistakes.first() is some(mistake) { <Paused line={mistake.line}/> }
   </div>
+}
+
+view Heading() {
+  live season = document.shown.plan.season
+
+  <header>
+    <tabs.Tabs
+      id="views"
+      aria-label="Views"
+      items={selection.Tab.all}
+      selected={selection.tab}
+      on.select={selection.choose_tab(value)}
+    >
+      view label(tab) { {tab.label} }
+    </tabs.Tabs>
+    <p class="muted wide-only">
+      "{wording.date_with_year(@season.first)} – {wording.date_with_year(@season.last())}"
+      " · {@season.length.with_noun("day", "days")}"
+    </p>
+  </header>
 }
 
 view Paused(line: Int) {

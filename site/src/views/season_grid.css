@@ -129,6 +129,17 @@ td span {
   color: var(--muted-foreground);
 }
 
+.duties button {
+  min-height: 0;
+  padding: 0;
+  white-space: nowrap;
+  cursor: pointer;
+}
+
+.duties button:hover {
+  text-decoration: underline;
+}
+
 .crew td {
   background: var(--background);
 }

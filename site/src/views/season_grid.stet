@@ -4,7 +4,7 @@ import ../document
 import ../preview/season_rows {
   CoverRow, PersonRow, cover_rows, months_of, person_rows, spare_people,
 }
-import ../rules/calendar { Day, date_of, weekday_of }
+import ../rules/calendar { Day, date_of, is_weekend }
 import ../selection
 import ../wording
 import ./duty_colors { class_for }
@@ -30,7 +30,7 @@ pub view SeasonGrid() {
       <colgroup>
         <col class="names"/>
         for day in @days {
-          <col class.weekend={weekday_of(day) >= 5} class.chosen={selection.day == day}/>
+          <col class.weekend={is_weekend(day)} class.chosen={selection.day == day}/>
         }
       </colgroup>
       <Heading days={@days}/>
@@ -115,7 +115,15 @@ view Covers(row: CoverRow) {
 
 view Duties(row: PersonRow) {
   <tr class="duties" class.traced={selection.line == row.line}>
-    <th scope="row">{row.name}</th>
+    <th scope="row">
+      <button
+        class="plain"
+        aria-label="{row.name}'s schedule"
+        on.click={selection.open_schedule(row.name)}
+      >
+        {row.name}
+      </button>
+    </th>
     for cell in row.cells {
       <td
         class.changed={not cell.changed_by.is_empty()}

@@ -1,0 +1,39 @@
+import test_tabs { css }
+import ../notation/samples { small_resort }
+import ../pages { open_resort, replace_text }
+
+with test_tabs
+
+test "a schedule has each day's shift, hours and lift, and its short rests" {
+  tab = open_resort(["5 Jan: Beat works night", "9 Jan: Beat leave"])
+  tab.click("Beat's schedule")
+  expect tab.texts(css(".square")) == [
+    "4",
+    "5 night 18:00–00:30 spare",
+    "6 early 07:00–13:00 Gondola 6h30 rest",
+    "7 early 07:00–13:00 Gondola",
+    "8 late 12:00–18:15 Gondola",
+    "9 leave",
+    "10",
+  ]
+  expect tab.is_visible("Valley · 4 shifts · 24h45")
+}
+
+test "a month starts under the right weekday" {
+  tab = open_resort([])
+  replace_text(tab, small_resort.replace("4 Jan", "6 Jan"))
+  tab.click("Schedules")
+  expect tab.bounding_boxes(css(".square"))[0].x == tab.bounding_box(css("small", text: "Wed")).x
+}
+
+test "a schedule stays with its person when a day is opened or others are removed" {
+  tab = open_resort(["4 Jan: Anna leave"])
+  tab.click("Schedules")
+  tab.type("Person", "Jürg")
+  tab.click("Mon 4 Jan")
+  expect tab.value("Person") == "Jürg"
+  replace_text(tab, small_resort.replace("  Anna:", "  # Anna:"))
+  expect tab.value("Person") == "Jürg"
+  replace_text(tab, "season: 4 Jan 2027 to 5 Jan 2027")
+  expect tab.is_visible("Nobody is in a crew yet.")
+}

@@ -1,0 +1,4 @@
+.totals {
+  padding: 0.875rem;
+  overflow-y: auto;
+}
