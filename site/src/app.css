@@ -41,3 +41,16 @@ h1 {
   border-radius: 0.375rem;
   background: #d52b1e;
 }
+
+/* Paper gets the preview alone, freed from the panes so that it can run over several sheets. */
+@media print {
+  .bar, .column, main :global([role=separator]), main :global(:has(> .column)) {
+    display: none;
+  }
+
+  .app, main :global(:has(.preview)) {
+    display: block;
+    height: auto;
+    overflow: visible;
+  }
+}

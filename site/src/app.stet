@@ -1,8 +1,10 @@
 import icons { Icon }
 import extra/panes { Pane, Panes }
+import widgets/dialog
 import widgets/toasts
 import widgets/tooltips
 import ./views/editor { Editor }
+import ./views/file_menu { FileButtons }
 import ./views/problem_list { ProblemList }
 import ./views/preview { Preview }
 
@@ -15,6 +17,7 @@ view Page() {
   <div class="app">
     <header class="bar dark">
       <h1><span class="mark"><Icon name={icons.cable_car}/></span>"Lift Crew Rota"</h1>
+      <FileButtons/>
     </header>
     <main>
       <Panes panes={side_by_side}>
@@ -23,6 +26,7 @@ view Page() {
         }
       </Panes>
     </main>
+    <dialog.ConfirmDialog/>
     <toasts.ToastList/>
     <tooltips.Tooltips/>
   </div>

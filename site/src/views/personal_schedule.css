@@ -88,3 +88,10 @@ h3 {
   border-radius: 3px;
   background: var(--background);
 }
+
+@media print {
+  .schedule, .calendar { display: block; overflow: visible; }
+  section { margin-bottom: 1rem; break-inside: avoid; print-color-adjust: exact; }
+  select { padding: 0; border: 0; background: none; font-size: 1.5rem; appearance: none; }
+  header button { display: none; }
+}

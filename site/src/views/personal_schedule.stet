@@ -1,5 +1,8 @@
 // One person's season as a wall calendar.
+import icons { Icon }
 import ../document
+import ../exports/download { save_as }
+import ../exports/calendar_file { calendar_file_of }
 import ../preview/season_rows { Month, months_of }
 import ../preview/totals { totals_for }
 import ../rules/calendar { Day, date_of, weekday_of }
@@ -26,6 +29,10 @@ pub view PersonalSchedule() {
 view Heading(id: PersonId) {
   live totals = totals_for(document.shown, id)
 
+  fn download() {
+    save_as(calendar_file_of(document.shown, id, Clock.now()), "{@totals.name}.ics")
+  }
+
   <header>
     <select aria-label="Person" value={@totals.name} on.change={selection.open_schedule(value)}>
       for person in document.shown.plan.people key person.name {
@@ -35,6 +42,12 @@ view Heading(id: PersonId) {
     <p class="muted">
       "{@totals.crew} · {@totals.shifts.with_noun("shift", "shifts")} · {wording.duration(@totals.minutes)}"
     </p>
+    <button class="ghost small" disabled={not document.is_current} on.click={download()}>
+      <Icon name={icons.calendar_plus}/>"Calendar file"
+    </button>
+    <button class="ghost small" disabled={not document.is_current} on.click={Window.print()}>
+      <Icon name={icons.printer}/>"Print"
+    </button>
   </header>
 }
 

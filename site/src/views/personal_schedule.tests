@@ -1,6 +1,6 @@
 import test_tabs { css }
 import ../notation/samples { small_resort }
-import ../pages { open_resort, replace_text }
+import ../pages { field, open_resort, replace_text }
 
 with test_tabs
 
@@ -36,4 +36,15 @@ test "a schedule stays with its person when a day is opened or others are remove
   expect tab.value("Person") == "Jürg"
   replace_text(tab, "season: 4 Jan 2027 to 5 Jan 2027")
   expect tab.is_visible("Nobody is in a crew yet.")
+}
+
+test "a schedule can be downloaded for a calendar, and prints by itself" {
+  tab = open_resort([])
+  tab.click("Beat's schedule")
+  tab.click("Calendar file")
+  [file] = tab.downloads() else panic("there's one file")
+  expect file.name == "Beat.ics" and file.text().lines().count(it => it == "BEGIN:VEVENT") == 4
+  expect tab.is_visible(field())
+  tab.set_printing(true)
+  expect tab.count(css(".square")) == 7 and not tab.is_visible(field())
 }

@@ -66,3 +66,8 @@ header p {
   line-height: 1.125rem;
   text-align: center;
 }
+
+@media print {
+  .preview, .beside, .main { display: block; height: auto; }
+  header, .preview :global(:is(.cable, .day)) { display: none; }
+}

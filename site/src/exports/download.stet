@@ -1,0 +1,3 @@
+import browser
+
+pub fn save_as(contents: Str, name: Str) { Files.download(File([contents], name)) }

@@ -1,0 +1,11 @@
+import ../notation/samples { plan_of, with_lines }
+import ../rules/rota { unroll }
+
+test "there's a row for each person and day" {
+  text = spreadsheet_of(unroll(plan_of(with_lines(["5 Jan: Beat works night"]))))
+  rows = text.replace("\"", "").lines()
+  expect rows.size == 1 + 7 * 3
+  expect rows[5] == "2027-01-05;Beat;Valley;night;18:00;00:30;spare;"
+  expect rows[8] == "2027-01-06;Beat;Valley;early;07:00;13:00;Gondola;390"
+  expect rows[9] == "2027-01-06;Jürg;Valley;off;;;;"
+}
