@@ -5,6 +5,7 @@ import widgets/toasts
 import widgets/tooltips
 import ./views/editor { Editor }
 import ./views/file_menu { FileButtons }
+import ./views/guide { Guide }
 import ./views/problem_list { ProblemList }
 import ./views/preview { Preview }
 
@@ -14,9 +15,15 @@ const side_by_side = [
 ]
 
 view Page() {
+  var shows_guide = false
+
   <div class="app">
     <header class="bar dark">
       <h1><span class="mark"><Icon name={icons.cable_car}/></span>"Lift Crew Rota"</h1>
+      <button class="ghost" aria-label="Guide" on.click={@shows_guide = true}>
+        <Icon name={icons.book_open}/>
+        <span class="wide-only">"Guide"</span>
+      </button>
       <FileButtons/>
     </header>
     <main>
@@ -26,6 +33,7 @@ view Page() {
         }
       </Panes>
     </main>
+    if @shows_guide { <Guide on.close={@shows_guide = false}/> }
     <dialog.ConfirmDialog/>
     <toasts.ToastList/>
     <tooltips.Tooltips/>

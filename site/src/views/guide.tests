@@ -1,0 +1,14 @@
+import test_tabs { css, open_tab }
+import ../notation/samples { mistakes_in }
+
+test "every example in the guide can be read" {
+  expect mistakes_in(topics.flat_map(topic => topic.example).join("\n")) == []
+}
+
+test "the guide opens and closes" with test_tabs {
+  tab = open_tab("/")
+  tab.click("Guide")
+  expect tab.count(css(".guide pre")) == 5
+  tab.click("Close the guide")
+  expect tab.count(css(".guide pre")) == 0
+}
