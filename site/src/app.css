@@ -1,16 +1,7 @@
-.app, .column {
+.app {
   display: flex;
   flex-direction: column;
-}
-
-main {
-  flex: 1;
-  min-height: 0;
-}
-
-@media screen {
-  .app { height: 100dvh; }
-  .column { height: 100%; }
+  height: 100dvh;
 }
 
 .bar {
@@ -42,15 +33,11 @@ h1 {
   background: #d52b1e;
 }
 
-/* Paper gets the preview alone, freed from the panes so that it can run over several sheets. */
-@media print {
-  .bar, .column, main :global([role=separator]), main :global(:has(> .column)) {
-    display: none;
-  }
+@media (width < 1000px) {
+  .bar { background-image: none; gap: 0; }
+}
 
-  .app, main :global(:has(.preview)) {
-    display: block;
-    height: auto;
-    overflow: visible;
-  }
+@media print {
+  .app { display: block; height: auto; }
+  .bar { display: none; }
 }

@@ -1,18 +1,11 @@
 import icons { Icon }
-import extra/panes { Pane, Panes }
 import widgets/dialog
 import widgets/toasts
 import widgets/tooltips
-import ./views/editor { Editor }
 import ./views/file_menu { FileButtons }
 import ./views/guide { Guide }
 import ./views/problem_list { ProblemList }
-import ./views/preview { Preview }
-
-const side_by_side = [
-  Pane { label: "Notation", size: 560, least: 320, collapses: true },
-  Pane { label: "Preview", least: 400 },
-]
+import ./views/workspace { Workspace }
 
 view Page() {
   var shows_guide = false
@@ -26,23 +19,10 @@ view Page() {
       </button>
       <FileButtons/>
     </header>
-    <main>
-      <Panes panes={side_by_side}>
-        view pane(index) {
-          if index == 0 { <Notation/> } else { <Preview/> }
-        }
-      </Panes>
-    </main>
+    <Workspace/>
     if @shows_guide { <Guide on.close={@shows_guide = false}/> }
     <dialog.ConfirmDialog/>
     <toasts.ToastList/>
     <tooltips.Tooltips/>
-  </div>
-}
-
-view Notation() {
-  <div class="column">
-    <Editor/>
-    <ProblemList/>
   </div>
 }

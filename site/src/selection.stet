@@ -14,6 +14,11 @@ pub var tab = Tab.season
 
 pub fn choose_tab(chosen: Tab) { @tab = chosen }
 
+// A narrow window shows either the notation or the rota.
+pub var shows_notation = false
+
+pub fn show_notation(is_shown: Bool) { @shows_notation = is_shown }
+
 var chosen_day: Day? = none
 
 // An edit can leave the chosen day outside the season.
@@ -30,7 +35,7 @@ pub fn open_schedule(name: Str) { (@tab, @person) = (Tab.schedule, Text(name)) }
 
 pub fn open_day(chosen: Day, about: Text? = none) {
   if not document.shown.plan.season.has(chosen) { return }
-  @chosen_day = chosen
+  (@chosen_day, @shows_notation) = (chosen, false)
 
   // Opening a day that's about nobody mustn't swap the schedule that's showing.
   if about is not none or @tab != :schedule { @person = about }
@@ -72,6 +77,7 @@ pub fn show_line(chosen: LineNumber) {
 
 // Puts the caret at the end of the line.
 pub fn edit_line(chosen: LineNumber) {
+  @shows_notation = true
   lines = document.text.lines()
   Window.focus("notation")
   Window.place_caret("notation", lines[..min(chosen, lines.size)].join("\n"))

@@ -8,6 +8,15 @@
   font-size: 0.8125rem;
 }
 
+@container (width < 42rem) {
+  .day {
+    width: auto;
+    height: 62%;
+    border-top: 1px solid var(--border);
+    border-left: 0;
+  }
+}
+
 header {
   display: flex;
   align-items: center;

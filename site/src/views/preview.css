@@ -1,7 +1,7 @@
 .preview {
   display: flex;
   flex-direction: column;
-  min-width: 0;
+  container-type: inline-size;
   height: 100%;
 }
 
@@ -30,6 +30,14 @@ header p {
   flex: 1;
   flex-direction: column;
   min-width: 0;
+  min-height: 0;
+  overflow: hidden;
+}
+
+/* With no room beside the rota, the day goes under it. */
+@container (width < 42rem) {
+  .beside { flex-direction: column; }
+  .beside:has(:global(.day)) .legend { display: none; }
 }
 
 .paused {
@@ -68,6 +76,6 @@ header p {
 }
 
 @media print {
-  .preview, .beside, .main { display: block; height: auto; }
+  .preview, .beside, .main { display: block; height: auto; overflow: visible; }
   header, .preview :global(:is(.cable, .day)) { display: none; }
 }
