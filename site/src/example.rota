@@ -44,3 +44,5 @@ crew Summit: rolling, stagger 1, offset 3
   Marco: all
 crew Students: weekends, anchor Mon 14 Dec
   Nina: T-bar
+
+# Last-minute changes

@@ -73,3 +73,7 @@
   line-height: 1rem;
   white-space: nowrap;
 }
+
+@media (width < 600px) {
+  .editor { --margin: 3.75rem; }
+}

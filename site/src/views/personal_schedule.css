@@ -89,7 +89,13 @@ h3 {
   background: var(--background);
 }
 
+@container (width < 28rem) {
+  .weeks { gap: 2px; }
+  .square { padding-inline: 0.15rem; font-size: 0.625rem; }
+}
+
 @media print {
+  .weeks .square { outline: 0; }
   .schedule, .calendar { display: block; overflow: visible; }
   section { margin-bottom: 1rem; break-inside: avoid; print-color-adjust: exact; }
   select { padding: 0; border: 0; background: none; font-size: 1.5rem; appearance: none; }

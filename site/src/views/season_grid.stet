@@ -56,7 +56,7 @@ pub view SeasonGrid() {
 view Heading(days: List<Day>) {
   <thead>
     <tr class="months">
-      <td class="corner" rowspan="2"></td>
+      <td class="corner" rowspan="2"><small>"Click any day"</small></td>
       for month in months_of(document.shown.plan.season) {
         <th colspan={month.length}><span>{wording.month(month.first)}</span></th>
       }

@@ -8,8 +8,8 @@ import ../wording
 pub view TotalsTable() {
   live rows = document.shown.plan.person_ids().map(id => totals_for(document.shown, id))
   live columns = [
-    column("name", "Name"),
-    column("crew", "Crew", width: 110),
+    column("name", "Name", width: 110),
+    column("crew", "Crew", width: 96),
     column("shifts", "Shifts", width: 84, numeric: true),
     column("minutes", "Hours", width: 90, numeric: true),
     column("weekend_shifts", "Sat & Sun", width: 110, numeric: true),
