@@ -81,7 +81,7 @@ pub view Field(on.move) {
       save()
       on.move()
     }
-    on.click={on.move()}
+    on.pointerup={on.move()}
     on.keyup={on.move()}
   />
 }

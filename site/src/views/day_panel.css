@@ -31,9 +31,14 @@ h2 {
 
 .body {
   display: grid;
+  flex: 1;
+  align-content: start;
   gap: 1rem;
   padding: 0.75rem 0.875rem;
   overflow-y: auto;
+
+  /* Without this, each change here lays out the whole grid beside it again. */
+  contain: strict;
 }
 
 .clocks {

@@ -62,7 +62,7 @@ test "the arrows move between days within the season, and Escape closes the day"
 
 test "an open day survives edits that remove its person, its exceptions or the day itself" {
   tab = open_resort(changes)
-  tab.click(css(".duties:last-child td:nth-of-type(2)"))
+  tab.click(css(".duties:last-child td:nth-of-type(2) span"))
   expect tab.texts(css(".person b")) == ["Jürg", "Anna", "Beat"]
   replace_text(tab, small_resort.replace("  Jürg: all", ""))
   expect tab.texts(css(".person b")) == ["Anna", "Beat"] and tab.count(css(".quoted")) == 0

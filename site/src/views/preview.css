@@ -37,7 +37,7 @@ header p {
 /* With no room beside the rota, the day goes under it. */
 @container (width < 42rem) {
   .beside { flex-direction: column; }
-  .beside:has(:global(.day)) .legend { display: none; }
+  .has-day .legend { display: none; }
 }
 
 .paused {

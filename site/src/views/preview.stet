@@ -16,7 +16,7 @@ pub view Preview() {
     if document.has_rota {
       <Heading/>
       <Cable/>
-      <div class="beside">
+      <div class="beside" class.has-day={selection.day is not none}>
         <tabs.Panel id="views" class="main">
           match selection.tab {
             :season => {

@@ -3,14 +3,31 @@
   flex: 1;
   min-height: 0;
   overflow: auto;
+  contain: strict;
   scroll-padding-inline: calc(var(--names) + 2 * var(--day)) calc(2 * var(--day));
+}
+
+.sheet {
+  position: relative;
+  width: calc(var(--names) + var(--days) * var(--day));
+}
+
+.chosen {
+  position: absolute;
+  inset: 0 auto 0 var(--names);
+  width: var(--day);
+  border-radius: 4px;
+  background: color-mix(in srgb, var(--primary) 8%, transparent);
+  box-shadow: 0 0 0 1.5px var(--primary-text);
+  translate: calc(var(--column) * var(--day));
+  will-change: translate;
+  pointer-events: none;
 }
 
 table {
   display: table;
   table-layout: fixed;
-  width: calc(var(--names) + var(--days) * var(--day));
-  max-width: none;
+  width: 100%;
   border-collapse: separate;
   border-spacing: 0;
   font-size: 0.75rem;
@@ -18,16 +35,19 @@ table {
 
 col.names { width: var(--names); }
 col.weekend { background: var(--quiet-wash); }
-col.chosen { background: color-mix(in srgb, var(--primary) 24%, transparent); }
 
 th, td {
-  position: relative;
   padding: 1.5px;
   border: 0;
   color: var(--foreground);
   font-size: inherit;
   text-align: center;
   white-space: nowrap;
+}
+
+/* Only the cells that need it are positioned, since thousands of layers are slow to paint. */
+td.changed, td.underlined {
+  position: relative;
 }
 
 thead {
@@ -91,7 +111,7 @@ small {
   --muted-foreground: currentColor;
 }
 
-.days button, tbody tr:not(.crew) td {
+.days button, td span {
   cursor: pointer;
 }
 
@@ -160,7 +180,7 @@ td span {
   right: 2px;
   bottom: -1px;
   width: calc((var(--reach) + 1) * var(--day) - 4px);
-  height: 100%;
+  height: 6px;
   border-bottom: 4px solid var(--rest-color);
 }
 
@@ -174,4 +194,8 @@ td.traced span {
 
 tr.traced th {
   background: var(--chosen-wash);
+}
+
+@media print {
+  .scroller { contain: none; print-color-adjust: exact; }
 }

@@ -12,45 +12,53 @@ import ./duty_colors { class_for }
 const day_pixels = 32
 
 pub view SeasonGrid() {
-  live days = document.shown.plan.season.days()
-  live people = person_rows(document.shown)
+  live season = document.shown.plan.season
 
-  // During the season, the grid opens at today.
+  // The grid opens at the chosen day, or else at today if that's in the season.
   task scroll_to_start {
     today = locale.local_date(Clock.now())?.day_number()
     day = selection.day else today else return
-    season = document.shown.plan.season
-    if season.has(day) {
-      Window.scroll("season", max(day - season.first - 2, 0) * day_pixels, 0)
+    if @season.has(day) {
+      Window.scroll("season", max(day - @season.first - 2, 0) * day_pixels, 0)
     }
   }
 
-  <div class="scroller" id="season" style.--day="{day_pixels}px" style.--days="{@days.size}">
-    <table class="season" aria-label="The season's rota">
-      <colgroup>
-        <col class="names"/>
-        for day in @days {
-          <col class.weekend={is_weekend(day)} class.chosen={selection.day == day}/>
-        }
-      </colgroup>
-      <Heading days={@days}/>
-      <tbody>
-        for row in cover_rows(document.shown) key (row.lift, row.shift.id) { <Covers row={row}/> }
-        <tr class="spare">
-          <th scope="row">"Spare people"</th>
-          for day in @days {
-            <td on.click={selection.open_day(day)}>{spare_people(document.shown, day).size}</td>
-          }
-        </tr>
-        for place, row in @people {
-          if @people.get(place - 1)?.crew != row.crew {
-            <tr class="crew"><th scope="row">{row.crew}</th><td colspan={@days.size}></td></tr>
-          }
-          <Duties row={row}/>
-        }
-      </tbody>
-    </table>
+  <div class="scroller" id="season" style.--day="{day_pixels}px" style.--days="{@season.length}">
+    <div class="sheet">
+      <Table days={@season.days()}/>
+      // Coloring a <col> instead would have the browser lay out the whole table at each click.
+      if selection.day is some(day) {
+        <div class="chosen" style.--column="{day - @season.first}"></div>
+      }
+    </div>
   </div>
+}
+
+view Table(days: List<Day>) {
+  live people = person_rows(document.shown)
+
+  <table class="season" aria-label="The season's rota">
+    <colgroup>
+      <col class="names"/>
+      for day in days { <col class.weekend={is_weekend(day)}/> }
+    </colgroup>
+    <Heading days={days}/>
+    <tbody>
+      for row in cover_rows(document.shown) key (row.lift, row.shift.id) { <Covers row={row}/> }
+      <tr class="spare">
+        <th scope="row">"Spare people"</th>
+        for day in days {
+          <td><Tile day={day} text="{spare_people(document.shown, day).size}"/></td>
+        }
+      </tr>
+      for place, row in @people {
+        if @people.get(place - 1)?.crew != row.crew {
+          <tr class="crew"><th scope="row">{row.crew}</th><td colspan={days.size}></td></tr>
+        }
+        <Duties row={row}/>
+      }
+    </tbody>
+  </table>
 }
 
 view Heading(days: List<Day>) {
@@ -98,16 +106,15 @@ view Covers(row: CoverRow) {
     <th scope="row">"{row.lift} "<small>{row.shift.name}</small></th>
     for cell in row.cells {
       <td
+        class.idle={cell.needed == 0}
         class.gap={cell.present < cell.needed}
         class.changed={cell.changed_by is not none}
         class.traced={cell.changed_by is some(line) and selection.line == line}
-        on.click={selection.open_day(cell.day)}
       >
-        if cell.needed == 0 {
-          <span class="idle">"·"</span>
-        } else {
-          <span>"{cell.present}/{cell.needed}"</span>
-        }
+        <Tile
+          day={cell.day}
+          text={if cell.needed == 0 { "·" } else { "{cell.present}/{cell.needed}" }}
+        />
       </td>
     }
   </tr>
@@ -126,11 +133,12 @@ view Duties(row: PersonRow) {
     </th>
     for cell in row.cells {
       <td
+        class={class_for(cell.duty)}
+        class.underlined={cell.short_rest is not none}
         class.changed={not cell.changed_by.is_empty()}
         class.traced={cell.changed_by.any(line => selection.line == line)}
-        on.click={selection.open_day(cell.day, about: row.name)}
       >
-        <span class={class_for(cell.duty)}>{cell.letters}</span>
+        <Tile day={cell.day} text={cell.letters} person={row.name}/>
         if cell.short_rest is some(rest) {
           length = wording.rest(rest.minutes)
           <i
@@ -144,4 +152,9 @@ view Duties(row: PersonRow) {
       </td>
     }
   </tr>
+}
+
+// Clicking a tile is a shortcut for the pointer. The keyboard has the buttons in the heading.
+view Tile(day: Day, text: Str, person: Text? = none) {
+  <span role="presentation" on.click={selection.open_day(day, about: person)}>{text}</span>
 }

@@ -1,5 +1,5 @@
 import test_tabs { css }
-import ../pages { grid_rows, open_resort, replace_text }
+import ../pages { field, grid_rows, open_resort, replace_text }
 
 with test_tabs
 
@@ -37,6 +37,12 @@ test "a short rest is underlined from the shift before it to the shift after" {
   expect under == [false, true, true, false, false, false, false]
 }
 
+test "a tile above an underline opens its own day" {
+  tab = open_resort(["5 Jan: Beat works night"])
+  tab.click(css(".duties span", text: "N"))
+  expect tab.texts(css(".day h2")) == ["Tuesday 5 January"]
+}
+
 test "choosing a line rings the cells that it changes" {
   tab = open_resort(changes)
   tab.click("Line 15: 1 gap and 1 short rest")
@@ -50,6 +56,10 @@ test "the ringed cells follow the caret" {
   expect tab.texts(css("td.traced")) == ["✕"]
   tab.press("up")
   expect tab.texts(css("tr.traced th")) == ["Jürg"]
+  tab.point_at(field(), 100.0, 198.0)
+  tab.pointer_down()
+  tab.pointer_up()
+  expect tab.texts(css("tr.traced th")) == ["Anna"]
 }
 
 test "a half-typed line keeps the last rota, and says so" {
