@@ -1,11 +1,16 @@
 // Writes exceptions, for the buttons that change a day.
 import ../rules/calendar { Day }
-import ../rules/plan { Duty }
+import ../rules/plan { Duty, Shift }
 import ../wording
 
 pub fn exception_line(day: Day, person: Str, duty: Duty) -> Text {
   verb = if duty is :work(_) { "works " } else { "" }
   "{wording.day_and_month(day)}: {person} {verb}{wording.duty(duty)}"
+}
+
+// This names the lift, or else another that's short could take the person.
+pub fn stand_in_line(day: Day, person: Str, shift: Shift, lift: Str) -> Text {
+  "{exception_line(day, person, :work(shift))} on {lift}"
 }
 
 // The line goes at the end, since the lowest exception wins.

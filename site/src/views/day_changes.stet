@@ -2,7 +2,7 @@
 import icons { Icon }
 import widgets/menus
 import ../document
-import ../notation/writer { exception_line, with_line_added }
+import ../notation/writer { exception_line, stand_in_line, with_line_added }
 import ../rules/calendar { Day }
 import ../rules/coverage { Demand }
 import ../rules/plan { Duty }
@@ -11,13 +11,13 @@ import ../selection
 import ../wording
 import ./duty_colors { class_for }
 
-fn change_day(day: Day, person: Str, duty: Duty) {
-  line = exception_line(day, person, duty)
+fn add_line(line: Str) {
   document.replace_text(with_line_added(document.text, line), "Added “{line}”.")
   selection.show_line(document.text.lines().size)
 }
 
 pub view StandIns(day: Day, demand: Demand) {
+  live lift = document.shown.plan.lifts[demand.lift].name
   live names =
     stand_ins_for(document.shown, day, demand).map(id => document.shown.plan.people[id].name)
 
@@ -27,7 +27,7 @@ pub view StandIns(day: Day, demand: Demand) {
       <button
         class="small"
         disabled={not document.is_current}
-        on.click={change_day(day, name, :work(demand.shift))}
+        on.click={add_line(stand_in_line(day, name, demand.shift, @lift))}
       >
         "Call in {name}"
       </button>
@@ -53,7 +53,7 @@ pub view DutyMenu(day: Day, person: Str, duty: Duty) {
       for choice in @choices.filter(it => it != duty) key wording.duty(choice) {
         <menus.MenuItem
           on.click={
-            change_day(day, person, choice)
+            add_line(exception_line(day, person, choice))
             selection.open_day(day, about: Text(person))
           }
         >

@@ -8,11 +8,20 @@ test "calling someone in writes a line that closes the gap, and Undo takes it ba
   tab = open_resort(["5 Jan: Anna leave"])
   tab.click("Tuesday 5 January")
   tab.click("Call in Beat")
-  expect tab.value(field()) == with_lines(["5 Jan: Anna leave", "5 Jan: Beat works early\n"])
+  expect tab.value(field())
+    == with_lines(["5 Jan: Anna leave", "5 Jan: Beat works early on Gondola\n"])
   expect tab.is_visible("The season has no problems")
   tab.click("Undo")
   expect tab.value(field()) == with_lines(["5 Jan: Anna leave"])
   expect tab.is_visible("The season has 1 gap")
+}
+
+test "a stand-in goes to the lift that they were called in for, even if an earlier one is short" {
+  tab = open_resort(["6 Jan: Beat leave", "6 Jan: Piz Chair needs early"])
+  tab.click("Wednesday 6 January")
+  tab.click(css(".lifts li:last-child button", text: "Call in Jürg"))
+  expect tab.texts(css(".cover"))
+    == ["Gondola early 0/1", "Gondola late 1/1 Anna", "Piz Chair early 1/1 Jürg"]
 }
 
 test "Undo never takes back what was typed afterward" {
