@@ -14,8 +14,12 @@ pub spec fn is_rest_before(rest: Rest?, at: Int, shifts: [Shift?], first: Day, l
   since = found.since - first
   if not 0 <= since < at { return false }
   previous = shifts[since] else return false
+
+  // Apart from a change of the clocks, it's what a clock on the wall would show.
+  on_the_wall = (at - since) * 1440 + next.start - previous.start - previous.length
   (every between in since + 1..at { shifts[between] is none })
     and found.minutes == minutes_between(previous.ends(found.since), next.starts(first + at))
+    and on_the_wall - 60 <= found.minutes <= on_the_wall + 60
     and found.is_short == (found.minutes < limit)
 }
 

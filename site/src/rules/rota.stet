@@ -1,7 +1,7 @@
 // A plan, unrolled over its season. The page only draws from a Rota, so the claims on that type
 // hold for all that it shows.
 import ./calendar { Day }
-import ./coverage { Cover, Presence, counts_each_once }
+import ./coverage { Cover, Demand, Presence, counts_each_once }
 import ./duties { Entry }
 import ./plan { PersonId, Plan }
 import ./rests { Rest }
@@ -23,6 +23,8 @@ pub type Rota {
   claim every later in 0..@covers.size {
     every earlier in 0..later { are_apart(@covers[earlier], @covers[later], later - earlier) }
   }
+  // No lift is short while someone who could run it stands idle.
+  claim every at in 0..@covers.size { leaves_nobody_idle(@covers[at], @plan, @schedules, at) }
 
 spec fn counts_only_the_able(covers: [Cover], plan: Plan, schedules: [Schedule], at: Int) -> Bool {
   every cover in covers {
@@ -45,6 +47,29 @@ spec fn are_apart(earlier: [Cover], later: [Cover], days_between: Int) -> Bool {
   }
 }
 
+spec fn leaves_nobody_idle(covers: [Cover], plan: Plan, schedules: [Schedule], at: Int) -> Bool {
+  every short in covers {
+    every id in 0..min(plan.people.size, schedules.size) {
+      is_wanted =
+        short.staff.size < short.demand.needed and plan.people[id].lifts.has(short.demand.lift)
+      if is_wanted and is_free_for(schedules[id], at, short.demand) {
+        any busy in covers { busy.staff.has(id) }
+      }
+    }
+  }
+}
+
+// They're on that shift, aren't still on yesterday's, and haven't been sent to another lift.
+spec fn is_free_for(schedule: Schedule, at: Int, demand: Demand) -> Bool {
+  if not 0 <= at < min(schedule.shifts.size, schedule.entries.size) { return false }
+  if at > 0 and schedule.shifts[at - 1] is some(before) {
+    if before.start + before.length > 1440 + demand.shift.start { return false }
+  }
+
+  sent_to = schedule.entries[at].only_on()
+  schedule.shifts[at] == demand.shift and (sent_to is none or sent_to == demand.lift)
+}
+
 pub fn unroll(take plan: Plan) -> Rota {
   claim result.plan == plan
 
@@ -56,6 +81,7 @@ pub fn unroll(take plan: Plan) -> Rota {
 fn cover_day(plan: Plan, schedules: [Schedule], at: Int) -> List<Cover> {
   require schedules.size == plan.people.size
   claim counts_each_once(result) and counts_only_the_able(result, plan, schedules, at)
+  claim leaves_nobody_idle(result, plan, schedules, at)
   claim every cover in result {
     every id in cover.staff { not schedules[id].clashes(at) }
   }
