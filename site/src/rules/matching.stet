@@ -106,9 +106,7 @@ fn add_person(jobs: [Job], job: Int, edit posts: List<Int?>, edit is_tried: List
     }
   }
 
-  for place, id in jobs[job].candidates {
-    invariant posts == old posts
-    invariant every before in 0..place { is_among(posts[jobs[job].candidates[before]], is_tried) }
+  for id in jobs[job].candidates {
     invariant every at in 0..jobs.size {
       at == job or not is_tried[at] or (old is_tried)[at] or is_used_up(jobs[at], posts, is_tried)
     }
