@@ -8,6 +8,7 @@ import ./rules/problems { problems_of }
 import ./rules/rota { Rota, unroll }
 
 pub const example: Str = embed "example.rota"
+const no_plan = Plan { season: Season { first: 0, length: 0 }, rest_limit: 0 }
 
 live saved = storage.slot("notation", Text(example), on.outside_change: take_other_tabs_text())
 
@@ -20,18 +21,17 @@ pub live mistakes: List<Mistake> = if @reading is :mistakes(found) { found } els
 // While a line is half typed, the preview keeps the last rota that could be read.
 pub var shown: Rota = unroll(if @reading is :plan(found) { found } else { no_plan })
 
+// The text that `shown` was read from, for quoting its exceptions.
 var shown_text = @text
 
 pub live shown_lines: List<Text> = @shown_text.lines().map(line => Text(line.trim()))
-
-const no_plan = Plan { season: Season { first: 0, length: 0 }, rest_limit: 0 }
 
 pub live has_rota = @shown.plan.season.length > 0
 
 // If this is false, the rota's line numbers may no longer match the text.
 pub live is_current = @mistakes.is_empty()
 
-pub live found = problems_of(@shown)
+pub live all_problems = problems_of(@shown)
 
 fn refresh() {
   if @reading is :plan(latest) { (@shown, @shown_text) = (unroll(latest), @text) }

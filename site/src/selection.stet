@@ -66,7 +66,7 @@ pub fn choose_line(chosen: LineNumber?) { (@line, @traced_line) = (chosen, none)
 
 pub fn trace_line(chosen: LineNumber) {
   (@line, @traced_line) = (chosen, chosen)
-  first = document.found.first_where(problem => problem.lines.has(chosen)) else return
+  first = document.all_problems.first_where(problem => problem.lines.has(chosen)) else return
   Window.scroll_into_view("day-{first.day}")
 }
 

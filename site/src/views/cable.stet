@@ -8,7 +8,7 @@ import ../selection
 import ../wording
 
 pub view Cable() {
-  live tallies = tally_by_day(document.found)
+  live tallies = tally_by_day(document.all_problems)
 
   <nav class="cable" aria-label="The season at a glance">
     for month in months_of(document.shown.plan.season) {

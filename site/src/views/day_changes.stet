@@ -22,7 +22,9 @@ pub view StandIns(day: Day, demand: Demand) {
     stand_ins_for(document.shown, day, demand).map(id => document.shown.plan.people[id].name)
 
   <div class="stand-ins">
-    if @names.is_empty() { "Nobody who is off is both qualified and rested." }
+    if @names.is_empty() {
+      "Nobody with an ordinary day off is both qualified and rested."
+    }
     for name in @names {
       <button
         class="small"

@@ -7,7 +7,7 @@ import ./caret { caret_line }
 
 pub view Editor() {
   live tallies =
-    tally_by_line(document.found).map((line, tally) => (line, tally)).sorted_by(it => it.0)
+    tally_by_line(document.all_problems).map((line, tally) => (line, tally)).sorted_by(it => it.0)
 
   <div class="editor">
     <div class="sheet">

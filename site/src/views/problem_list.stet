@@ -28,8 +28,8 @@ view Mistakes() {
 
 view Problems() {
   live of_line =
-    document.found.filter(it => selection.traced_line is some(line) and it.lines.has(line))
-  live listed = if @of_line.is_empty() { document.found } else { @of_line }
+    document.all_problems.filter(it => selection.traced_line is some(line) and it.lines.has(line))
+  live listed = if @of_line.is_empty() { document.all_problems } else { @of_line }
 
   <header>
     if selection.traced_line is some(line) and not @of_line.is_empty() {
