@@ -69,3 +69,11 @@ test "an open day survives edits that remove its person, its exceptions or the d
   replace_text(tab, small_resort.replace("4 Jan", "6 Jan"))
   expect tab.count(css(".day")) == 0
 }
+
+test "the ringed bead is the person's place in the pattern" {
+  tab = open_resort([])
+  tab.click("Tuesday 5 January")
+  for row, place in [2, 6, 4] {
+    expect tab.count(css(".person:nth-child({row + 1}) .here:nth-child({place})")) == 1
+  }
+}

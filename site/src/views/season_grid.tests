@@ -77,3 +77,15 @@ test "a season with nobody in it has its days and no rows" {
   expect tab.texts(css(".months th")) == ["January", "February"]
   expect tab.count(css(".days th")) == 3 and grid_rows(tab, "duties").is_empty()
 }
+
+test "the frame is around the chosen day's column" {
+  tab = open_resort([])
+  tab.click("Thursday 7 January")
+  expect tab.bounding_box(css("#season .chosen")).x == tab.bounding_boxes(css(".days th"))[3].x
+}
+
+test "the key has each shift's letter and hours, and the limit on rest" {
+  tab = open_resort(["shift long: 06:00-18:00"])
+  expect tab.texts(css(".legend b"))[..4] == ["E", "L1", "N", "L2"]
+  expect tab.has_text(css(".legend"), "night 18:00–00:30") and tab.is_visible("rest under 12h")
+}
