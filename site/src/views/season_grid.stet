@@ -83,7 +83,7 @@ view DayButton(day: Day) {
 
   fn step(days: Int) {
     selection.open_day(day + days, about: selection.person)
-    Window.focus("day-{day + days}")
+    if selection.day is some(open) { Window.focus("day-{open}") }
   }
 
   <button
