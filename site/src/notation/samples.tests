@@ -26,6 +26,28 @@ pub const small_resort = """
 // The first of the lines is line 13.
 pub fn with_lines(lines: [Str]) -> Text { "{small_resort}\n{lines.join("\n")}" }
 
+// This is 14 lines, for the same week. Anna and Beat are on the early every day, and the other two
+// are off unless they're called in. It has no gaps or short rests.
+const resort_with_reserve = """
+  season: 4 Jan 2027 to 10 Jan 2027
+  shift early: 07:00-13:00
+  shift late: 12:00-18:00
+  shift night: 18:00-22:00
+  lift Gondola: 1 early
+  lift Chair: 1 early
+  pattern days: early
+  pattern reserve: off
+  crew Main: days
+    Anna: all
+    Beat: all
+  crew Pool: reserve
+    Curdin: all
+    Daniela: all
+  """
+
+// The first of the lines is line 15.
+pub fn with_reserve(lines: [Str]) -> Text { "{resort_with_reserve}\n{lines.join("\n")}" }
+
 pub fn plan_of(text: Str) -> Plan {
   match read_notation(text) {
     :plan(found) => found

@@ -1,4 +1,4 @@
-import ../notation/samples { plan_of, small_resort, with_lines }
+import ../notation/samples { plan_of, small_resort, with_lines, with_reserve }
 import ../wording
 import ./rota { unroll }
 
@@ -59,6 +59,80 @@ test "a line that draws someone to one lift is blamed for the gap on another" {
     "4 Jan: Gondola needs 2 early",
   ]
   expect listed(with_lines(drawn)) == ["4 Jan Piz Chair early -1 by 15"]
+}
+
+test "a line that calls someone in to one lift isn't blamed for the gap on another" {
+  (gondola, chair) = ("8 Jan: Gondola needs 1 night", "8 Jan: Chair needs 1 night")
+  expect listed(with_reserve([gondola, chair, "8 Jan: Curdin works night on Chair"]))
+    == ["8 Jan Gondola night -1 by 15"]
+  expect listed(with_reserve([gondola, chair, "8 Jan: Curdin works night on Gondola"]))
+    == ["8 Jan Chair night -1 by 16"]
+}
+
+test "a line that covers for leave doesn't share the blame for it" {
+  lines = ["5 Jan: Anna leave", "5 Jan: Beat leave", "5 Jan: Curdin works early on Chair"]
+  expect listed(with_reserve(lines)) == ["5 Jan Gondola early -1 by 15 16"]
+}
+
+test "a line isn't blamed for the gap that it narrows" {
+  lines = [
+    "5 Jan: Gondola needs 2 early",
+    "5 Jan: Chair closed",
+    "5 Jan: Anna and Beat leave",
+    "5 Jan: Curdin works early on Gondola",
+  ]
+  expect listed(with_reserve(lines)) == ["5 Jan Gondola early -1 by 17"]
+}
+
+test "a line that moves someone is blamed for the shift that they left, and for their rest" {
+  lines = [
+    "8 Jan: Gondola needs 1 night",
+    "8 Jan: Chair needs 1 night",
+    "8 Jan: Anna works night on Chair",
+  ]
+  expect listed(with_reserve(lines))
+    == ["8 Jan Gondola night -1 by 15", "8 Jan Chair early -1 by 17", "9 Jan Anna 540 by 17"]
+}
+
+test "a line that ties someone to a lift is blamed, if they'd be on that shift anyway" {
+  by_pattern = ["5 Jan: Anna leave", "5 Jan: Beat works early on Chair"]
+  expect listed(with_reserve(by_pattern)) == ["5 Jan Gondola early -1 by 15 16"]
+  by_exception = [
+    "8 Jan: Gondola needs 1 night",
+    "8 Jan: Curdin works night",
+    "8 Jan: Curdin works night on Chair",
+  ]
+  expect listed(with_reserve(by_exception)) == ["8 Jan Gondola night -1 by 17"]
+}
+
+test "a line that calls someone back from a day off that was granted isn't blamed" {
+  lines = ["5 Jan: Anna leave", "5 Jan: Beat off", "5 Jan: Beat works early on Chair"]
+  expect listed(with_reserve(lines)) == ["5 Jan Gondola early -1 by 15"]
+}
+
+test "a line that calls one person in is still blamed for another whom it ties to a lift" {
+  lines = ["5 Jan: Anna leave", "5 Jan: Beat and Curdin work early on Chair"]
+  expect listed(with_reserve(lines)) == ["5 Jan Gondola early -1 by 15 16"]
+}
+
+test "a line that calls in someone who is still at work is blamed for the overlap, but not the gap" {
+  by_exception = [
+    "5 Jan: Anna leave",
+    "5 Jan: Curdin works early",
+    "4 Jan: Curdin works watch",
+    "shift watch: 22:00-08:00",
+  ]
+  expect listed(with_reserve(by_exception))
+    == ["5 Jan Chair early -1 by 15 17", "5 Jan Curdin -60 by 16 17"]
+  by_pattern = [
+    "5 Jan: Chair needs 2 early",
+    "5 Jan: Elio works early",
+    "shift watch: 22:00-08:00",
+    "pattern nights: watch, off",
+    "crew Guards: nights",
+    "  Elio: all",
+  ]
+  expect listed(with_reserve(by_pattern)) == ["5 Jan Chair early -1 by 15", "5 Jan Elio -60 by 16"]
 }
 
 test "a short rest is put down to the exceptions on either side of it" {

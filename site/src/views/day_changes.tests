@@ -1,6 +1,6 @@
 import test_tabs { css, role }
-import ../notation/samples { with_lines }
-import ../pages { field, grid_rows, open_resort }
+import ../notation/samples { with_lines, with_reserve }
+import ../pages { field, grid_rows, open_resort, replace_text }
 
 with test_tabs
 
@@ -22,6 +22,17 @@ test "a stand-in goes to the lift that they were called in for, even if an earli
   tab.click(css(".lifts li:last-child button", text: "Call in Jürg"))
   expect tab.texts(css(".cover"))
     == ["Gondola early 0/1", "Gondola late 1/1 Anna", "Piz Chair early 1/1 Jürg"]
+}
+
+test "after a call-in, the margin, the list and the day all keep the other gap on its own line" {
+  tab = open_resort([])
+  replace_text(tab, with_reserve(["8 Jan: Gondola needs 1 night", "8 Jan: Chair needs 1 night"]))
+  tab.click("Friday 8 January")
+  tab.click(css(".lifts li:last-child button", text: "Call in Curdin"))
+  expect tab.value(field()).lines()[16] == "8 Jan: Curdin works night on Chair"
+  expect tab.texts(css(".note")) == ["1 gap"] and tab.is_visible("Line 15: 1 gap")
+  expect tab.texts(css(".problem > *")) == ["Fri 8 Jan", "Gondola night has 0 of 1", "line 15"]
+  expect tab.texts(css(".cause")) == ["Caused by line 15"]
 }
 
 test "Undo never takes back what was typed afterward" {
