@@ -1,0 +1,99 @@
+// Tries the causes of gaps on generated notation, by changing its text and unrolling it again.
+import ../notation/samples { plan_of }
+import ../notation/writer { stand_in_line, with_line_added }
+import ./problems { problems_of }
+import ./rota { unroll }
+import ./stand_ins { stand_ins_for }
+
+// There are only two days and three people, so that lines often meet. A watch runs into the next
+// day's early.
+type Kind = early | watch | off | leave
+type LiftName = gondola | chair
+type Member = Int where 0 <= it < 3
+type DayOfMonth = Int where 1 <= it <= 2
+type Count = Int where 0 <= it <= 3
+
+table Cycle | days: Str {
+  earlies   | "early"
+  reserve   | "off"
+  turning   | "watch, early"
+  nights    | "watch, off"
+}
+
+data Change { day: DayOfMonth, members: (Member, Member?), kind: Kind, lift: LiftName? }
+data Resort { cycles: [Cycle; 3], needs: [(Count, Count); 2], changes: List<Change> }
+
+fn Change.people(self) -> List<Int> { [@members.0, @members.1 else @members.0] }
+
+fn Change.text(self) -> Text {
+  head = "{@day} Feb: {@people().map(id => "P{id}").join(", ")}"
+  if @kind is :off | :leave { return "{head} {@kind.name}" }
+  lift = @lift else return "{head} work {@kind.name}"
+  "{head} work {@kind.name} on {lift.name}"
+}
+
+// The changes come first, so the one at place 0 is line 1.
+fn Resort.notation(self) -> Text {
+  var lines = @changes.map(change => change.text())
+  lines.push("season: 1 Feb 2027 to 2 Feb 2027\nshift early: 07:00-13:00\nshift watch: 22:00-07:30")
+  for place, (early, watch) in @needs {
+    lines.push("lift {LiftName.all[place].name}: {early} early, {watch} watch")
+  }
+
+  for id, cycle in @cycles {
+    lines.push("pattern cycle{id}: {cycle.days}\ncrew Crew{id}: cycle{id}\n  P{id}: all")
+  }
+
+  lines.join("\n")
+}
+
+// Each gap that a line is blamed for, as its day and its shift.
+fn gaps_by(line: Int, text: Str) -> List<(Day, Shift)> {
+  problems_of(unroll(plan_of(text))).filter_map(problem => {
+    :gap(gap) = problem.trouble else return none
+    if problem.lines.has(line) { (problem.day, gap.demand.shift) } else { none }
+  })
+}
+
+test "a line is only blamed on its own shift if someone it names would be there without it" (
+  resort: Resort,
+) {
+  for place, change in resort.changes {
+    var others = resort
+    _ = others.changes.remove(place)
+    without = unroll(plan_of(others.notation()))
+    for (day, shift) in gaps_by(place + 1, resort.notation()) {
+      if day == without.plan.season.first + change.day - 1 and shift.name == change.kind.name {
+        expect change.people().any(id => without.entry(id, day).duty() == :work(shift))
+      }
+    }
+  }
+}
+
+test "calling someone in to one lift leaves the blame as if they could run no other" (
+  resort: Resort,
+  date: DayOfMonth,
+  lift: LiftName,
+) {
+  head = "{resort.notation()}\npattern spare: off\ncrew Pool: spare"
+  sent = "{head}\n  Spare: all\n{date} Feb: Spare works early on {lift.name}"
+  limited = "{head}\n  Spare: {lift.name}\n{date} Feb: Spare works early"
+  expect causes_in(sent) == causes_in(limited)
+}
+
+fn causes_in(text: Str) -> List<List<LineNumber>> {
+  problems_of(unroll(plan_of(text))).map(problem => problem.lines)
+}
+
+test "the line that calls in a stand-in is never blamed for a gap" (resort: Resort) {
+  before = unroll(plan_of(resort.notation()))
+  for problem in problems_of(before) {
+    :gap(gap) = problem.trouble else continue
+    lift = before.plan.lifts[gap.demand.lift].name
+    for id in stand_ins_for(before, problem.day, gap.demand) {
+      line = stand_in_line(problem.day, "P{id}", gap.demand.shift, lift)
+      after = with_line_added(resort.notation(), line)
+      expect gaps_by(after.lines().size, after).is_empty()
+    }
+  }
+}
