@@ -51,6 +51,10 @@ Where the brief is silent, these were chosen:
 - A gap is put down to the exceptions that took away or drew off someone who could have closed it.
   If it would be there without them, it's put down to the line that asks for the people. A short
   rest is put down to the exceptions that changed either of its shifts, or else to the pattern.
+- A line that puts someone on a shift that they wouldn't be working that day without it isn't, on
+  their account, a cause of any gap on that shift and day, even if it names a lift. It can still
+  cause a gap on the shift that it took them from, and a short rest. A line that ties someone to one
+  lift, when they'd be on that shift anyway, counts as drawing them off the others.
 - A rota is never drawn from just some of the lines. While one can't be read, the page keeps the
   last rota and says so, and its buttons won't change or export that.
 - A season is at most a year long. A time that the clocks skip counts as 03:00, and one that comes

@@ -1,6 +1,7 @@
 // Traces a gap or a short rest back to the lines that cause it.
 import ./calendar { Day }
 import ./coverage { Cover, Presence, can_cover, usual_demand }
+import ./duties { Entry }
 import ./plan { Duty, LineNumber, PersonId, Shift }
 import ./rota { Rota }
 
@@ -57,12 +58,17 @@ fn absences_from(rota: Rota, day: Day, shift: Shift) -> List<Absence> {
 fn absence_of(rota: Rota, person: PersonId, day: Day, shift: Shift) -> Absence? {
   entry = rota.entry(person, day)
   working = Duty.work(shift)
+
+  // A line that brings someone onto the shift takes them from none of its lifts.
+  calling_in = line_calling_in(entry, shift)
   if entry.duty() == working and rota.clashes(person, day) {
-    presence = Presence { shift, only_on: entry.only_on() }
-    return Absence { person, presence, lines: of_rest(rota, person, day - 1, day) }
+    lines = of_rest(rota, person, day - 1, day).filter(line => line != calling_in)
+    if lines.is_empty() { return none }
+    return Absence { person, presence: Presence { shift, only_on: entry.only_on() }, lines }
   }
 
   winner = try entry.winner
+  if winner.line == calling_in { return none }
   if winner.duty == working and winner.only_on is none { return none }
   var presence = Presence { shift }
   if entry.planned != working and winner.duty != working {
@@ -70,6 +76,17 @@ fn absence_of(rota: Rota, person: PersonId, day: Day, shift: Shift) -> Absence? 
   }
 
   Absence { person, presence, lines: [winner.line] }
+}
+
+// The line that puts someone on a shift that they wouldn't be working that day without it.
+fn line_calling_in(entry: Entry, shift: Shift) -> LineNumber? {
+  winner = try entry.winner
+  if winner.duty != :work(shift) { return none }
+
+  // Leave would have won, so there's none, and the next line up would take this one's place.
+  otherwise =
+    entry.changes.last_where(change => change.line != winner.line)?.duty else entry.planned
+  if otherwise == winner.duty { none } else { winner.line }
 }
 
 // How many would be missing with everyone back, and no other lift asking for more than usual.
