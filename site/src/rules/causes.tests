@@ -1,7 +1,8 @@
 // Tries the causes of gaps on generated notation, by changing its text and unrolling it again.
 import ../notation/samples { plan_of }
 import ../notation/writer { stand_in_line, with_line_added }
-import ./problems { problems_of }
+import ./calendar { date_of }
+import ./problems { Problem, problems_of }
 import ./rota { unroll }
 import ./stand_ins { stand_ins_for }
 
@@ -47,25 +48,24 @@ fn Resort.notation(self) -> Text {
   lines.join("\n")
 }
 
-// Each gap that a line is blamed for, as its day and its shift.
-fn gaps_by(line: Int, text: Str) -> List<(Day, Shift)> {
-  problems_of(unroll(plan_of(text))).filter_map(problem => {
-    :gap(gap) = problem.trouble else return none
-    if problem.lines.has(line) { (problem.day, gap.demand.shift) } else { none }
-  })
-}
+fn problems_in(text: Str) -> List<Problem> { problems_of(unroll(plan_of(text))) }
 
 test "a line is only blamed on its own shift if someone it names would be there without it" (
   resort: Resort,
 ) {
-  for place, change in resort.changes {
-    var others = resort
-    _ = others.changes.remove(place)
-    without = unroll(plan_of(others.notation()))
-    for (day, shift) in gaps_by(place + 1, resort.notation()) {
-      if day == without.plan.season.first + change.day - 1 and shift.name == change.kind.name {
-        expect change.people().any(id => without.entry(id, day).duty() == :work(shift))
+  for problem in problems_in(resort.notation()) {
+    :gap(gap) = problem.trouble else continue
+    for line in problem.lines {
+      change = resort.changes.get(line - 1) else continue
+      if change.day != date_of(problem.day).day or change.kind.name != gap.demand.shift.name {
+        continue
       }
+
+      var others = resort
+      _ = others.changes.remove(line - 1)
+      without = unroll(plan_of(others.notation()))
+      expect change.people()
+        .any(id => without.entry(id, problem.day).duty() == :work(gap.demand.shift))
     }
   }
 }
@@ -78,14 +78,10 @@ test "calling someone in to one lift leaves the blame as if they could run no ot
   head = "{resort.notation()}\npattern spare: off\ncrew Pool: spare"
   sent = "{head}\n  Spare: all\n{date} Feb: Spare works early on {lift.name}"
   limited = "{head}\n  Spare: {lift.name}\n{date} Feb: Spare works early"
-  expect causes_in(sent) == causes_in(limited)
+  expect problems_in(sent).map(it => it.lines) == problems_in(limited).map(it => it.lines)
 }
 
-fn causes_in(text: Str) -> List<List<LineNumber>> {
-  problems_of(unroll(plan_of(text))).map(problem => problem.lines)
-}
-
-test "the line that calls in a stand-in is never blamed for a gap" (resort: Resort) {
+test "the line that calls in a stand-in is never blamed" (resort: Resort) {
   before = unroll(plan_of(resort.notation()))
   for problem in problems_of(before) {
     :gap(gap) = problem.trouble else continue
@@ -93,7 +89,7 @@ test "the line that calls in a stand-in is never blamed for a gap" (resort: Reso
     for id in stand_ins_for(before, problem.day, gap.demand) {
       line = stand_in_line(problem.day, "P{id}", gap.demand.shift, lift)
       after = with_line_added(resort.notation(), line)
-      expect gaps_by(after.lines().size, after).is_empty()
+      expect not problems_in(after).any(it => it.lines.has(after.lines().size))
     }
   }
 }
