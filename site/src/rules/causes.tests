@@ -93,3 +93,27 @@ test "the line that calls in a stand-in is never blamed" (resort: Resort) {
     }
   }
 }
+
+// Anna works one day of the weekend, and the other has a gap. The clocks go forward on the first
+// of these Sundays, back on the second, and don't change on the third.
+test "a stand-in is offered just if they'd close the gap and cause nothing, as the clocks change" {
+  (saturday, sunday) = each(("27 Mar", "28 Mar"), ("30 Oct", "31 Oct"), ("6 Feb", "7 Feb"))
+  ends = each("01:45", "02:00", "02:30", "03:00", "03:15")
+  starts = each("01:45", "02:00", "02:30", "03:00", "03:15")
+  text = """
+    season: {saturday} 2027 to {sunday} 2027
+    rest: {each("0h", "0h30")}
+    shift night: 20:00-{ends}
+    shift grooming: {starts}-08:00
+    lift Gondola: none
+    pattern weekend: {each("off, grooming", "night, off")}
+    crew Valley: weekend
+      Anna: all
+    {saturday}: Gondola needs night
+    {sunday}: Gondola needs grooming
+    """
+  before = unroll(plan_of(text))
+  [Problem { day, trouble: :gap(gap), .. }] = problems_of(before) else panic("there's one gap")
+  after = with_line_added(text, stand_in_line(day, "Anna", gap.demand.shift, "Gondola"))
+  expect stand_ins_for(before, day, gap.demand).has(0) == problems_in(after).is_empty()
+}
