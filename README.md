@@ -55,6 +55,8 @@ Where the brief is silent, these were chosen:
   their account, a cause of any gap on that shift and day, even if it names a lift. It can still
   cause a gap on the shift that it took them from, and a short rest. A line that ties someone to one
   lift, when they'd be on that shift anyway, counts as drawing them off the others.
+- **Call in** offers nobody whose shifts would overlap, even with a limit of 0h. So the line that it
+  has just written is never the cause of a gap.
 - A rota is never drawn from just some of the lines. While one can't be read, the page keeps the
   last rota and says so, and its buttons won't change or export that.
 - A season is at most a year long. A time that the clocks skip counts as 03:00, and one that comes
@@ -82,7 +84,8 @@ These hold for every rota that's unrolled from a plan. Most are claims on the ty
   compared with a separate model, on generated notation.
 - The exact minutes of a rest, and when the clocks change. The clock is compared with the time zone
   database for twelve years.
-- How many people a lift needs on a day, and which lines a problem is put down to.
+- How many people a lift needs on a day, and which lines a problem is put down to. That a line isn't
+  blamed for bringing someone in is also tried on generated notation, with and without that line.
 - That no other placing of people would do better, which is compared with trying them all for four
   people and three lifts.
 - Stand-ins, totals, downloads, saving, and all that the page draws.

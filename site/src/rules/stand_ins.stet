@@ -19,11 +19,13 @@ pub fn stand_ins_for(rota: Rota, day: Day, demand: Demand) -> List<PersonId> {
 
 fn stays_rested(rota: Rota, id: PersonId, day: Day, shift: Shift) -> Bool {
   first = rota.plan.season.first
-  var shifts = copy rota.schedules[id].shifts
-  shifts[day - first] = shift
-  for at, rest in rests_before(shifts, first, rota.plan.rest_limit) {
+  var schedule = copy rota.schedules[id]
+  schedule.shifts[day - first] = shift
+  for at, rest in rests_before(schedule.shifts, first, rota.plan.rest_limit) {
     is_next_to_day = first + at == day or rest?.since == day
-    if is_next_to_day and rest?.is_short == true { return false }
+
+    // Shifts that overlap in the hour that the clocks skip have a rest of 0, which may be enough.
+    if is_next_to_day and (rest?.is_short == true or schedule.clashes(at)) { return false }
   }
 
   true
