@@ -1,7 +1,7 @@
 // What each lift needs on one day, and who counts toward it.
 import ./calendar { Day }
 import ./matching { Job, match_people }
-import ./plan { LiftId, LineNumber, Need, Person, PersonId, Plan, Shift }
+import ./plan { LiftId, LineNumber, Need, NeedException, Person, PersonId, Plan, Shift }
 
 // `line` is the one that set the number: the lift's own, or an exception's.
 pub data Demand { lift: LiftId, shift: Shift, needed: Size, line: LineNumber }
@@ -23,8 +23,43 @@ pub fn usual_demand(plan: Plan, lift: LiftId, shift: Shift) -> Demand {
   Demand { lift, shift, needed, line: plan.lifts[lift].line }
 }
 
-// There's one for every lift and shift, in the same order on every day. The lowest line wins.
+// The number comes from the lowest exception that names the day, the lift and the shift, or else
+// from the lift's own line. A shift that neither names needs nobody.
+spec fn is_asked_for(demand: Demand, plan: Plan, day: Day) -> Bool {
+  if not 0 <= demand.lift < plan.lifts.size { return false }
+  lowest = plan.need_exceptions.last_where(it => sets_need(it, day, demand.lift, demand.shift))
+  match lowest {
+    some(exception) => is_set_by(demand, exception.line, exception.needs)
+    none => is_set_by(demand, plan.lifts[demand.lift].line, plan.lifts[demand.lift].needs)
+  }
+}
+
+spec fn sets_need(exception: NeedException, day: Day, lift: LiftId, shift: Shift) -> Bool {
+  exception.days.has(day) and exception.lifts.has(lift) and names_shift(exception.needs, shift)
+}
+
+spec fn names_shift(needs: [Need], shift: Shift) -> Bool {
+  any need in needs { need.shift.id == shift.id }
+}
+
+spec fn is_set_by(demand: Demand, line: LineNumber, needs: [Need]) -> Bool {
+  if demand.line != line { return false }
+  if not names_shift(needs, demand.shift) { return demand.needed == 0 }
+  any need in needs {
+    need.shift.id == demand.shift.id and need.count == demand.needed
+  }
+}
+
+// There's one for every lift and shift, in the plan's order, and it asks for what the plan does.
+pub spec fn are_demands_on(demands: [Demand], plan: Plan, day: Day) -> Bool {
+  demands.map(it => (it.lift, it.shift))
+      == range_list(0, plan.lifts.size).flat_map(lift => plan.shifts.map(shift => (lift, shift)))
+    and every demand in demands { is_asked_for(demand, plan, day) }
+}
+
 pub fn demands_on(plan: Plan, day: Day) -> List<Demand> {
+  claim are_demands_on(result, plan, day)
+
   var demands = List<Demand>()
   for lift in 0..plan.lifts.size {
     for shift in plan.shifts { demands.push(demand_on(plan, day, lift, shift)) }
@@ -34,7 +69,14 @@ pub fn demands_on(plan: Plan, day: Day) -> List<Demand> {
 }
 
 fn demand_on(plan: Plan, day: Day, lift: LiftId, shift: Shift) -> Demand {
-  for exception in reverse plan.need_exceptions {
+  require 0 <= lift < plan.lifts.size
+  claim result.lift == lift and result.shift == shift and is_asked_for(result, plan, day)
+
+  for at, exception in reverse plan.need_exceptions {
+    invariant every lower in at..plan.need_exceptions.size {
+      not sets_need(plan.need_exceptions[lower], day, lift, shift)
+    }
+
     if not exception.days.has(day) or not exception.lifts.has(lift) { continue }
     needed = count_for(exception.needs, shift) else continue
     return Demand { lift, shift, needed, line: exception.line }

@@ -1,5 +1,5 @@
 import ./fixtures { early, late, night, person_with, plan_for }
-import ./plan { Lift, NeedException }
+import ./plan { Lift }
 
 const two_lifts = [
   Demand { lift: 0, shift: early, needed: 1, line: 1 },

@@ -1,7 +1,7 @@
 // A plan, unrolled over its season. The page only draws from a Rota, so the claims on that type
 // hold for all that it shows.
 import ./calendar { Day }
-import ./coverage { Cover, Demand, Presence, counts_each_once }
+import ./coverage { Cover, Demand, Presence, are_demands_on, counts_each_once }
 import ./duties { Entry }
 import ./plan { PersonId, Plan }
 import ./rests { Rest }
@@ -16,6 +16,8 @@ pub type Rota {
   claim @schedules.size == @plan.people.size and @covers.size == @plan.season.length
   // Exceptions beat patterns without shifting them, and every rest is measured.
   claim every id in 0..@schedules.size { is_schedule_of(@schedules[id], @plan, id) }
+  // Each day has a cover for every lift and shift, which needs what the plan asks for that day.
+  claim every at in 0..@covers.size { matches_needs(@covers[at], @plan, at) }
   // Whoever is counted is qualified for the lift, and works that shift on that day.
   claim every at in 0..@covers.size { counts_only_the_able(@covers[at], @plan, @schedules, at) }
   // Nobody counts twice on one day, or toward shifts of different days that overlap.
@@ -25,6 +27,11 @@ pub type Rota {
   }
   // No lift is short while someone who could run it stands idle.
   claim every at in 0..@covers.size { leaves_nobody_idle(@covers[at], @plan, @schedules, at) }
+
+spec fn matches_needs(covers: [Cover], plan: Plan, at: Int) -> Bool {
+  are_demands_on(covers.map(cover => cover.demand), plan, plan.season.first + at)
+    and every cover in covers { cover.staff.size <= cover.demand.needed }
+}
 
 spec fn counts_only_the_able(covers: [Cover], plan: Plan, schedules: [Schedule], at: Int) -> Bool {
   every cover in covers {
@@ -80,6 +87,7 @@ pub fn unroll(take plan: Plan) -> Rota {
 
 fn cover_day(plan: Plan, schedules: [Schedule], at: Int) -> List<Cover> {
   require schedules.size == plan.people.size
+  claim matches_needs(result, plan, at)
   claim counts_each_once(result) and counts_only_the_able(result, plan, schedules, at)
   claim leaves_nobody_idle(result, plan, schedules, at)
   claim every cover in result {
