@@ -44,6 +44,24 @@ pub spec fn obeys_exceptions(entry: Entry, plan: Plan, id: PersonId, day: Day) -
     == (if entry.changes.any(it => it.duty == :leave) { Duty.leave } else { lowest.duty })
 }
 
+// The winner is the lowest line that gives leave, or else the lowest of all. It alone says which
+// lift someone is sent to, so a lift that an overruled line names doesn't hold them.
+pub spec fn follows_winner(entry: Entry) -> Bool {
+  winner = entry.winner else return entry.changes.is_empty() and entry.only_on() is none
+  entry.duty() == winner.duty
+    and entry.only_on() == winner.only_on
+    and any at in 0..entry.changes.size {
+      entry.changes[at] == winner and every other in 0..entry.changes.size {
+        is_leave = entry.changes[other].duty == :leave
+        if winner.duty == :leave {
+          other <= at or not is_leave
+        } else {
+          other <= at and not is_leave
+        }
+      }
+    }
+}
+
 // Nobody who was given leave is put to work, whatever the other lines say.
 pub spec fn honours_leave(entry: Entry, plan: Plan, id: PersonId, day: Day) -> Bool {
   every exception in plan.duty_exceptions {
@@ -57,6 +75,7 @@ pub fn entry_for(plan: Plan, id: PersonId, day: Day) -> Entry {
   require 0 <= id < plan.people.size
   claim follows_cycle(result, plan.people[id], day)
   claim obeys_exceptions(result, plan, id, day)
+  claim follows_winner(result)
   claim honours_leave(result, plan, id, day)
 
   person = plan.people[id]

@@ -20,6 +20,8 @@ pub type Rota {
   claim every at in 0..@covers.size { matches_needs(@covers[at], @plan, at) }
   // Whoever is counted is qualified for the lift, and works that shift on that day.
   claim every at in 0..@covers.size { counts_only_the_able(@covers[at], @plan, @schedules, at) }
+  // Someone who is sent to one lift counts toward no other.
+  claim every at in 0..@covers.size { keeps_to_lift(@covers[at], @schedules, at) }
   // Nobody counts twice on one day, or toward shifts of different days that overlap.
   claim every covers in @covers { counts_each_once(covers) }
   claim every later in 0..@covers.size {
@@ -40,6 +42,16 @@ spec fn counts_only_the_able(covers: [Cover], plan: Plan, schedules: [Schedule],
         and plan.people[id].lifts.has(cover.demand.lift)
         and id < schedules.size
         and schedules[id].shifts.get(at) == some(some(cover.demand.shift))
+    }
+  }
+}
+
+spec fn keeps_to_lift(covers: [Cover], schedules: [Schedule], at: Int) -> Bool {
+  every cover in covers {
+    every id in cover.staff {
+      if schedules.get(id)?.entries.get(at)?.winner?.only_on is some(lift) {
+        lift == cover.demand.lift
+      }
     }
   }
 }
@@ -89,7 +101,7 @@ fn cover_day(plan: Plan, schedules: [Schedule], at: Int) -> List<Cover> {
   require schedules.size == plan.people.size
   claim matches_needs(result, plan, at)
   claim counts_each_once(result) and counts_only_the_able(result, plan, schedules, at)
-  claim leaves_nobody_idle(result, plan, schedules, at)
+  claim keeps_to_lift(result, schedules, at) and leaves_nobody_idle(result, plan, schedules, at)
   claim every cover in result {
     every id in cover.staff { not schedules[id].clashes(at) }
   }

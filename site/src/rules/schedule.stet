@@ -1,6 +1,6 @@
 // One person's whole season.
 import ./coverage { Presence }
-import ./duties { Entry, entry_for, follows_cycle, honours_leave, obeys_exceptions }
+import ./duties { Entry, entry_for, follows_cycle, follows_winner, honours_leave, obeys_exceptions }
 import ./plan { PersonId, Plan, Shift }
 import ./rests { Rest, is_rest_before, rests_before }
 
@@ -17,6 +17,7 @@ pub spec fn is_schedule_of(schedule: Schedule, plan: Plan, id: PersonId) -> Bool
     and every at in 0..length {
       follows_cycle(schedule.entries[at], plan.people[id], first + at)
         and obeys_exceptions(schedule.entries[at], plan, id, first + at)
+        and follows_winner(schedule.entries[at])
         and honours_leave(schedule.entries[at], plan, id, first + at)
         and schedule.shifts[at] == schedule.entries[at].duty().shift()
         and is_rest_before(schedule.rests[at], at, schedule.shifts, first, plan.rest_limit)
