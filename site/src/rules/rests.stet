@@ -1,6 +1,7 @@
 // The rest that someone gets before each of their shifts.
-import ./calendar { Day, minutes_between }
+import ./calendar { Day, day_limit, minutes_between }
 import ./plan { Shift }
+import ./real_time { minutes_passed }
 
 // `since` is the day of the shift before. The minutes are negative if the two shifts overlap.
 pub data Rest { since: Day, minutes: Int, is_short: Bool }
@@ -15,16 +16,18 @@ pub spec fn is_rest_before(rest: Rest?, at: Int, shifts: [Shift?], first: Day, l
   if not 0 <= since < at { return false }
   previous = shifts[since] else return false
 
-  // Apart from a change of the clocks, it's what a clock on the wall would show.
-  on_the_wall = (at - since) * 1440 + next.start - previous.start - previous.length
+  ended = found.since * 1440 + previous.start + previous.length
+  starts = (first + at) * 1440 + next.start
   (every between in since + 1..at { shifts[between] is none })
-    and found.minutes == minutes_between(previous.ends(found.since), next.starts(first + at))
-    and on_the_wall - 60 <= found.minutes <= on_the_wall + 60
+    and found.minutes == minutes_passed(ended, starts)
+    and starts - ended - 60 <= found.minutes <= starts - ended + 60
     and found.is_short == (found.minutes < limit)
 }
 
 // A rest runs from the end of one shift to the start of the next, over any free days between.
 pub fn rests_before(shifts: [Shift?], first: Day, limit: Int) -> List<Rest?> {
+  require 0 <= first <= day_limit - shifts.size
+  claim never panics
   claim result.size == shifts.size
   claim every at in 0..shifts.size { is_rest_before(result[at], at, shifts, first, limit) }
 
@@ -35,7 +38,7 @@ pub fn rests_before(shifts: [Shift?], first: Day, limit: Int) -> List<Rest?> {
 }
 
 fn rest_before(at: Int, shifts: [Shift?], first: Day, limit: Int) -> Rest? {
-  require 0 <= at < shifts.size
+  require 0 <= at < shifts.size and 0 <= first <= day_limit - shifts.size
   claim is_rest_before(result, at, shifts, first, limit)
 
   next = try shifts[at]
