@@ -5,26 +5,56 @@ import ./coverage { Cover }
 import ./plan { LineNumber, PersonId }
 import ./rests { Rest }
 import ./rota { Rota }
+import ./schedule { Schedule }
 
 pub type Trouble = gap(Cover) | short_rest(person: PersonId, rest: Rest)
 
 // A short rest belongs to the day of the shift that cuts it short.
 pub data Problem { day: Day, trouble: Trouble, lines: List<LineNumber> }
 
+// It's no false alarm, and it has a line to be shown beside.
+spec fn is_real(problem: Problem, rota: Rota) -> Bool {
+  at = problem.day - rota.plan.season.first
+  if not 0 <= at < rota.plan.season.length or problem.lines.is_empty() { return false }
+  match problem.trouble {
+    :gap(cover) => rota.covers[at].has(cover) and cover.staff.size < cover.demand.needed
+    :short_rest(id, rest) => 0 <= id < rota.schedules.size
+      and rota.schedules[id].rests[at] == rest
+      and rest.minutes < rota.plan.rest_limit
+  }
+}
+
+// None of the day's gaps and short rests is missing from `problems`.
+spec fn lists_all(problems: [Problem], rota: Rota, day: Day) -> Bool {
+  at = day - rota.plan.season.first
+  if not 0 <= at < rota.plan.season.length { return false }
+  (every cover in rota.covers[at] {
+    cover.staff.size >= cover.demand.needed
+      or any it in problems { it.day == day and it.trouble == :gap(cover) }
+  })
+    and every id in 0..rota.schedules.size {
+      if rota.schedules[id].rests[at] is some(rest) and rest.minutes < rota.plan.rest_limit {
+        any it in problems { it.day == day and it.trouble == :short_rest(id, rest) }
+      }
+    }
+}
+
+// How many gaps and short rests the season's day `at` has.
+spec fn trouble_count(rota: Rota, at: Int) -> Int {
+  if not 0 <= at < rota.plan.season.length { return 0 }
+  rota.covers[at].count(cover => cover.staff.size < cover.demand.needed)
+    + rota.schedules.count(it => is_short_at(it, at, rota.plan.rest_limit))
+}
+
+spec fn is_short_at(schedule: Schedule, at: Int, limit: Int) -> Bool {
+  schedule.rests.get(at) is some(some(rest)) and rest.minutes < limit
+}
+
 pub fn problems_on(rota: Rota, day: Day) -> List<Problem> {
   require rota.plan.season.has(day)
-
-  // Every gap and short rest is listed, and has a line to be shown beside.
-  claim every problem in result { problem.day == day and not problem.lines.is_empty() }
-  claim every cover in rota.covers_on(day) {
-    cover.staff.size >= cover.demand.needed or result.any(it => it.trouble == :gap(cover))
-  }
-
-  claim every id in 0..rota.plan.people.size {
-    if rota.rest_before(id, day) is some(rest) and rest.minutes < rota.plan.rest_limit {
-      result.any(it => it.trouble == :short_rest(id, rest))
-    }
-  }
+  claim every problem in result { problem.day == day and is_real(problem, rota) }
+  claim lists_all(result, rota, day)
+  claim result.size == trouble_count(rota, day - rota.plan.season.first)
 
   var found = List<Problem>()
   for cover in rota.covers_on(day) {
@@ -43,8 +73,24 @@ pub fn problems_on(rota: Rota, day: Day) -> List<Problem> {
   found
 }
 
+// This is what the page lists. It has every gap and short rest once, by date, and nothing else.
 pub fn problems_of(rota: Rota) -> List<Problem> {
-  rota.plan.season.days().flat_map(day => problems_on(rota, day))
+  spec season = rota.plan.season
+  claim every problem in result { is_real(problem, rota) }
+  claim every day in season.first..season.first + season.length { lists_all(result, rota, day) }
+  claim result.size == range_list(0, season.length).sum(at => trouble_count(rota, at))
+  claim every at in 1..result.size { result[at - 1].day <= result[at].day }
+
+  var found = List<Problem>()
+  for at in 0..rota.plan.season.length {
+    invariant every day in season.first..season.first + at { lists_all(found, rota, day) }
+    invariant found.size == range_list(0, at).sum(before => trouble_count(rota, before))
+    invariant every problem in found { is_real(problem, rota) and problem.day < season.first + at }
+
+    found.append(problems_on(rota, rota.plan.season.first + at))
+  }
+
+  found
 }
 
 pub data Tally { gaps: Int = 0, short_rests: Int = 0 }
@@ -57,12 +103,20 @@ fn Tally.add(edit self, trouble: Trouble) {
 }
 
 pub fn tally(problems: [Problem]) -> Tally {
+  claim result.gaps == problems.count(it => it.trouble is :gap(_))
+  claim result.gaps + result.short_rests == problems.size
+
   var total = Tally {}
   for problem in problems { total.add(problem.trouble) }
   total
 }
 
 pub fn tally_by_line(problems: [Problem]) -> Map<LineNumber, Tally> {
+  // A line has a note in the margin just if some problem is put down to it.
+  claim every line: LineNumber {
+    result.has(line) == any problem in problems { problem.lines.has(line) }
+  }
+
   var tallies = Map<LineNumber, Tally>()
   for problem in problems {
     for line in problem.lines { tallies.get_or_insert(line, Tally {}).add(problem.trouble) }
@@ -71,9 +125,20 @@ pub fn tally_by_line(problems: [Problem]) -> Map<LineNumber, Tally> {
   tallies
 }
 
+spec fn is_tally_on(day: Day, total: Tally, problems: [Problem]) -> Bool {
+  total.gaps == problems.count(it => it.day == day and it.trouble is :gap(_))
+    and total.short_rests == problems.count(it => it.day == day and it.trouble is :short_rest(_, _))
+}
+
 pub fn tally_by_day(problems: [Problem]) -> Map<Day, Tally> {
+  claim every day: Day { is_tally_on(day, result.get(day) else Tally {}, problems) }
+
   var tallies = Map<Day, Tally>()
-  for problem in problems {
+  for at, problem in problems {
+    invariant every day: Day {
+      is_tally_on(day, tallies.get(day) else Tally {}, problems[..at])
+    }
+
     tallies.get_or_insert(problem.day, Tally {}).add(problem.trouble)
   }
 
