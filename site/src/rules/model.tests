@@ -25,9 +25,47 @@ type DayOfSeason = Int where 0 <= it < season_length
 type Delay = Int where -8 <= it <= 8
 type Who = one(Member) | two(Member, Member) | valley | all
 
+type LiftName = gondola | chair | tow
+type Count = Int where 0 <= it <= 3
+
 data Crew { first: Kind, more_days: List<Kind>, stagger: Delay, offset: Delay, anchor: Place? }
-data Change { dates: Dates, spelling: Spelling, who: Who, kind: Kind }
-data Resort { period: Period, crews: [Crew; 2], offsets: [Delay; 4], changes: List<Change> }
+data Employee { offset: Delay, lacks: List<LiftName> }
+data Change { dates: Dates, spelling: Spelling, who: Who, kind: Kind, lift: LiftName? }
+
+// With no lift it's for all of them, and with no needs they're closed.
+data LiftChange { dates: Dates, lift: LiftName?, needs: Needs }
+data Needs { counts: List<(Kind, Count)> }
+
+data Resort {
+  period: Period,
+  lifts: [Needs; 3],
+  crews: [Crew; 2],
+  people: [Employee; 4],
+  changes: List<Change>,
+  lift_changes: List<LiftChange>,
+}
+
+const shifts: List<Kind> = [:early, :late, :watch, :night, :grooming]
+
+fn Needs.count_for(self, shift: Kind) -> Int? { @counts.first_where(it => it.0 == shift)?.1 }
+
+fn Needs.text(self) -> Text? {
+  items = shifts.filter_map(shift => @count_for(shift).map(count => "{count} {shift.name}"))
+  if items.is_empty() { none } else { items.join(", ") }
+}
+
+fn Employee.text(self) -> Text {
+  names = LiftName.all.filter(lift => not @lacks.has(lift)).map(lift => Text(lift.name))
+  lifts = if @lacks.is_empty() {
+    "all"
+  } else if names.is_empty() {
+    "none"
+  } else {
+    names.join(", ")
+  }
+
+  "{lifts}, offset {@offset}"
+}
 
 fn Who.has(self, member: Int) -> Bool {
   match self {
@@ -59,8 +97,14 @@ fn Crew.text(self, name: Str, period: Period) -> Text {
     """
 }
 
-fn Resort.written_changes(self) -> List<Change> {
-  @changes.filter(change => change.dates.is_in_season(@period))
+// The reader refuses a line that sends someone to a lift that they can't run, so that names none.
+fn Resort.lift_of(self, change: Change) -> LiftName? {
+  lift = try change.lift
+  for member, person in @people {
+    if change.who.has(member) and person.lacks.has(lift) { return none }
+  }
+
+  if shifts.has(change.kind) { lift } else { none }
 }
 
 fn Resort.notation(self) -> Text {
@@ -72,43 +116,47 @@ fn Resort.notation(self) -> Text {
     shift watch: 22:00-07:30
     shift night: 20:00-02:45
     shift grooming: 02:15-08:00
-    lift Gondola: early, watch
-    lift Chair: early, 2 late
+    lift Gondola: {@lifts[0].text() else "none"}
+    lift Chair: {@lifts[1].text() else "none"}
+    lift Tow: {@lifts[2].text() else "none"}
     {@crews[0].text("Valley", @period)}
-      P0: all, offset {@offsets[0]}
-      P1: Gondola, offset {@offsets[1]}
-      P2: Chair, offset {@offsets[2]}
+      P0: {@people[0].text()}
+      P1: {@people[1].text()}
+      P2: {@people[2].text()}
     {@crews[1].text("Summit", @period)}
-      P3: all, offset {@offsets[3]}
+      P3: {@people[3].text()}
     """
-  for change in @written_changes() {
-    verb = if change.kind is :off | :leave { "" } else { "works" }
+  for change in @changes.filter(it => it.dates.is_in_season(@period)) {
+    verb = if shifts.has(change.kind) { "works" } else { "" }
     dates = change.dates.text(@period, change.spelling)
     text.add("\n{dates}: {change.who.text()} {verb} {change.kind.name}")
+    if @lift_of(change) is some(lift) { text.add(" on {lift.name}") }
+  }
+
+  for change in @lift_changes.filter(it => it.dates.is_in_season(@period)) {
+    what = change.needs.text().map(needs => "needs {needs}") else "closed"
+    text.add("\n{change.dates.text(@period, :short)}: {change.lift?.name else "all"} {what}")
   }
 
   text
 }
 
+data Posting { kind: Kind, sent_to: LiftName? = none }
+
 // Turns the pattern like a wheel, and then writes the exceptions over what that gave.
-fn Resort.days_of(self, member: Int) -> List<Kind> {
+fn Resort.days_of(self, member: Int) -> List<Posting> {
   crew = @crews[member / 3]
-  behind = (crew.anchor else first_place)
-    - first_place
-    + crew.offset
-    + member % 3 * crew.stagger
-    + @offsets[member]
-  var wheel = crew.pattern(), days = List<Kind>()
+  crew_behind = (crew.anchor else first_place) - first_place + crew.offset
+  behind = crew_behind + member % 3 * crew.stagger + @people[member].offset
+  var wheel = crew.pattern().map(kind => Posting { kind }), days = List<Posting>()
   for _ in 0..behind { wheel = [wheel[wheel.size - 1]] + wheel[..wheel.size - 1] }
   for _ in 0..-behind { wheel = wheel[1..] + [wheel[0]] }
   while days.size < season_length { days.extend(wheel) }
   days.truncate(season_length)
-  for change in @written_changes() {
+  for change in @changes.filter(it => it.who.has(member) and it.dates.is_in_season(@period)) {
     for at in 0..season_length {
-      if change.who.has(member)
-          and change.dates.has(@period, first_place + at)
-          and days[at] != :leave {
-        days[at] = change.kind
+      if change.dates.has(@period, first_place + at) and days[at].kind != :leave {
+        days[at] = Posting { kind: change.kind, sent_to: @lift_of(change) }
       }
     }
   }
@@ -116,10 +164,60 @@ fn Resort.days_of(self, member: Int) -> List<Kind> {
   days
 }
 
+fn Resort.needed(self, at: Int, lift: LiftName, shift: Kind) -> Int {
+  var needed = @lifts[Int(lift)].count_for(shift) else 0
+  for change in @lift_changes.filter(it => it.dates.is_in_season(@period)) {
+    if (change.lift else lift) != lift or not change.dates.has(@period, first_place + at) {
+      continue
+    }
+
+    needed = if change.needs.text() is none { 0 } else { change.needs.count_for(shift) else needed }
+  }
+
+  needed
+}
+
+// The lifts that someone who works `days` could count toward, on one shift.
+fn Employee.choices(self, days: [Posting], at: Int, shift: Kind) -> List<LiftName> {
+  is_still_at_work = at > 0 and days[at - 1].kind.end > 1440 + shift.start
+  if days[at].kind != shift or is_still_at_work { return [] }
+  LiftName.all.filter(lift => not @lacks.has(lift) and (days[at].sent_to else lift) == lift)
+}
+
+// Tries every placing of the people, and gives the fewest missing from each lift, earlier ones
+// first.
+fn fewest_missing(missing: List<Int>, choices: [List<LiftName>]) -> List<Int> {
+  if choices.is_empty() { return missing }
+  var best = fewest_missing(missing, choices[1..])
+  for lift in choices[0].filter(it => missing[Int(it)] > 0) {
+    var fewer = copy missing
+    fewer[Int(lift)] -= 1
+    found = fewest_missing(fewer, choices[1..])
+    if found < best { best = found }
+  }
+
+  best
+}
+
+// Each lift's shifts on a day, as the people that they have and the people that they need.
+fn Resort.counts_at(self, at: Int, days: [List<Posting>]) -> List<(LiftName, Kind, Int, Int)> {
+  var counts = List<(LiftName, Kind, Int, Int)>()
+  for shift in shifts {
+    needs = LiftName.all.map(lift => @needed(at, lift, shift))
+    choices = List.filled_by(crew_size, id => @people[id].choices(days[id], at, shift))
+    for place, missing in fewest_missing(needs, choices) {
+      counts.push((LiftName.all[place], shift, needs[place] - missing, needs[place]))
+    }
+  }
+
+  counts.sorted_by(count => Int(count.0))
+}
+
 // The minutes of rest before each day's shift.
 fn Resort.rests_of(self, member: Int) -> List<Int?> {
   var rests = List<Int?>.filled(season_length, none), last_end: Int? = none
-  for at, kind in @days_of(member) {
+  for at, posting in @days_of(member) {
+    kind = posting.kind
     if kind is :off | :leave { continue }
     rests[at] = last_end.map(end => @period.moment(first_place + at, kind.start) - end)
     last_end = @period.moment(first_place + at, kind.end)
@@ -133,11 +231,29 @@ test "duties and rests agree with the model" (resort: Resort) {
   days = season.plan.season.days()
   for member in 0..crew_size {
     expect days.map(day => wording.duty(season.entry(member, day).duty()))
-      == resort.days_of(member).map(kind => Text(kind.name))
+      == resort.days_of(member).map(posting => Text(posting.kind.name))
     rests = resort.rests_of(member)
     expect days.map(day => season.rest_before(member, day)?.minutes) == rests
     expect days.map(day => season.short_rest(member, day) is not none)
       == rests.map(rest => rest is some(minutes) and minutes < 765)
+  }
+}
+
+test "each lift's people and needs agree with the model" (resort: Resort) {
+  season = unroll(plan_of(resort.notation()))
+  days = List.filled_by(crew_size, member => resort.days_of(member))
+  for at, day in season.plan.season.days() {
+    counts = season.covers_on(day).map(cover => {
+      demand = cover.demand
+      (
+        LiftName.all[demand.lift],
+        shifts[demand.shift.id],
+        Int(cover.staff.size),
+        Int(demand.needed),
+      )
+    })
+
+    expect counts == resort.counts_at(at, days)
   }
 }
 
