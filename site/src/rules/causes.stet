@@ -1,12 +1,25 @@
 // Traces a gap or a short rest back to the lines that cause it.
 import ./calendar { Day }
-import ./coverage { Cover, Presence, can_cover, usual_demand }
+import ./coverage { Cover, Presence, can_cover, demand_on, usual_demand }
 import ./duties { Entry }
 import ./plan { Duty, LineNumber, PersonId, Shift }
 import ./rota { Rota }
 
 // Someone whom `lines` took off a shift or tied to one lift, and how they'd be there otherwise.
 data Absence { person: PersonId, presence: Presence, lines: List<LineNumber> }
+
+// What a shift's covers would be if one line were deleted.
+data Trial { line: LineNumber, covers: List<Cover> }
+
+// One shift on one day. It's worked out once, for all of that shift's gaps.
+pub type Scene {
+  day: Day,
+  covers: List<Cover>,
+  presences: List<Presence>,
+  winners: List<(PersonId, LineNumber)>,
+  absences: List<Absence>,
+  trials: List<Trial> = [],
+}
 
 // A rest is caused by the exceptions that set either of its shifts, or else by the pattern.
 pub fn of_rest(rota: Rota, id: PersonId, since: Day, day: Day) -> List<LineNumber> {
@@ -23,21 +36,43 @@ pub fn of_rest(rota: Rota, id: PersonId, since: Day, day: Day) -> List<LineNumbe
   if lines.is_empty() { [rota.plan.people[id].pattern.line] } else { lines }
 }
 
+pub fn scene_of(rota: Rota, day: Day, shift: Shift) -> Scene {
+  var scene = Scene {
+    day,
+    covers: rota.covers_on(day).filter(cover => cover.demand.shift == shift),
+    presences: rota.presences(day),
+    winners: winners_near(rota, day),
+    absences: absences_from(rota, day, shift),
+  }
+
+  scene.trials = suspects(rota, scene, shift)
+    .map(line => Trial { line, covers: covers_without([line], rota, scene) })
+  scene
+}
+
 // A gap is caused by the exceptions that took away people who could have closed it, or drew them
 // to another lift. If there would be a gap even without those, the line that asks for the people
 // is a cause too.
-pub fn of_gap(rota: Rota, day: Day, gap: Cover) -> List<LineNumber> {
+pub fn of_gap(rota: Rota, scene: Scene, gap: Cover) -> List<LineNumber> {
   claim not result.is_empty()
 
-  rivals = rota.covers_on(day).filter(cover => cover.demand.shift == gap.demand.shift)
-  absences = absences_from(rota, day, gap.demand.shift)
-  still_missing = missing_undisturbed(rota, day, gap, rivals, absences)
-  var lines = List<LineNumber>()
-  if still_missing < gap.missing() {
-    lines = lines_draining(rota, pool_of(rota, day, gap, rivals), absences)
+  if scene.absences.is_empty() and scene.trials.is_empty() { return [gap.demand.line] }
+  var staff = staff_undisturbed(rota, scene, gap), lines = List<LineNumber>()
+  if staff > gap.staff.size {
+    lines = lines_draining(rota, pool_of(rota, scene, gap), scene.absences)
   }
 
-  if still_missing > 0 or lines.is_empty() { add_line(edit lines, gap.demand.line) }
+  // Undoing everything at once can hide a cause. It frees someone who was tied to a lift, who may
+  // then leave for an earlier one, and it goes back to the usual and not to an overruled line.
+  for trial in scene.trials {
+    if staff_at(gap, trial.covers) > gap.staff.size { add_line(edit lines, trial.line) }
+  }
+
+  if staff < gap.demand.needed and not lines.is_empty() {
+    staff = staff_at(gap, covers_without(lines, rota, scene))
+  }
+
+  if staff < gap.demand.needed or lines.is_empty() { add_line(edit lines, gap.demand.line) }
   lines
 }
 
@@ -89,33 +124,79 @@ fn line_calling_in(entry: Entry, shift: Shift) -> LineNumber? {
   if otherwise == winner.duty { none } else { winner.line }
 }
 
-// How many would be missing with everyone back, and no other lift asking for more than usual.
-fn missing_undisturbed(
-  rota: Rota,
-  day: Day,
-  gap: Cover,
-  rivals: [Cover],
-  absences: [Absence],
-) -> Int {
-  var presences = rota.presences(day), demands = rivals.map(rival => rival.demand)
-  for absence in absences { presences[absence.person] = absence.presence }
+// How many the gap's lift would have with everyone back, and no other asking for more than usual.
+fn staff_undisturbed(rota: Rota, scene: Scene, gap: Cover) -> Int {
+  var presences = copy scene.presences, demands = scene.covers.map(rival => rival.demand)
+  for absence in scene.absences { presences[absence.person] = absence.presence }
+
+  // The lifts that are listed later only get whoever is left, so they make no difference.
+  demands.retain(demand => demand.lift <= gap.demand.lift)
   for edit demand in demands {
     if demand.lift == gap.demand.lift { continue }
     demand.needed = min(demand.needed, usual_demand(rota.plan, demand.lift, demand.shift).needed)
   }
 
-  covers = coverage.cover(demands, rota.plan.people, presences)
-  covers.filter(cover => cover.demand.lift == gap.demand.lift).sum(cover => cover.missing())
+  staff_at(gap, coverage.cover(demands, rota.plan.people, presences))
+}
+
+fn covers_without(deleted: [LineNumber], rota: Rota, scene: Scene) -> List<Cover> {
+  var presences = copy scene.presences, demands = scene.covers.map(rival => rival.demand)
+  for (id, line) in scene.winners {
+    if deleted.has(line) {
+      presences[id] = rota.presence_without(id, scene.day, deleted)
+    }
+  }
+
+  for edit demand in demands {
+    if not deleted.has(demand.line) { continue }
+    demand = demand_on(rota.plan, scene.day, demand.lift, demand.shift, deleted: deleted)
+  }
+
+  coverage.cover(demands, rota.plan.people, presences)
+}
+
+fn staff_at(gap: Cover, covers: [Cover]) -> Int {
+  covers.filter(cover => cover.demand.lift == gap.demand.lift).sum(cover => cover.staff.size)
+}
+
+// The lines that set anyone's duty on this day, or on the one before, whose shift may run into it.
+fn winners_near(rota: Rota, day: Day) -> List<(PersonId, LineNumber)> {
+  var winners = List<(PersonId, LineNumber)>()
+  for near in max(day - 1, rota.plan.season.first)..=day {
+    for id in 0..rota.plan.people.size {
+      if rota.entry(id, near).winner is some(change) { winners.push((id, change.line)) }
+    }
+  }
+
+  winners
+}
+
+// The exceptions that could leave one of a shift's lifts short: those that set what they need, and
+// those without which someone would come onto the shift, or could run other lifts.
+fn suspects(rota: Rota, scene: Scene, shift: Shift) -> List<LineNumber> {
+  var lines = List<LineNumber>()
+  for cover in scene.covers {
+    if cover.demand.line != rota.plan.lifts[cover.demand.lift].line {
+      add_line(edit lines, cover.demand.line)
+    }
+  }
+
+  for (id, line) in scene.winners {
+    otherwise = rota.presence_without(id, scene.day, [line])
+    if otherwise.shift == shift and otherwise != scene.presences[id] { add_line(edit lines, line) }
+  }
+
+  lines
 }
 
 // The gap, and then each cover where one more person would set off swaps that end in closing it.
-fn pool_of(rota: Rota, day: Day, gap: Cover, rivals: [Cover]) -> List<Cover> {
-  presences = rota.presences(day)
+fn pool_of(rota: Rota, scene: Scene, gap: Cover) -> List<Cover> {
   var pool: List<Cover> = [gap], searched = 0
   while searched < pool.size {
     wanted = pool[searched].demand
-    for rival in rivals {
-      could_lend = rival.staff.any(id => can_cover(rota.plan.people[id], presences[id], wanted))
+    for rival in scene.covers {
+      could_lend =
+        rival.staff.any(id => can_cover(rota.plan.people[id], scene.presences[id], wanted))
       if could_lend and not pool.has(rival) { pool.push(rival) }
     }
 

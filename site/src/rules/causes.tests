@@ -6,11 +6,11 @@ import ./problems { Problem, problems_of }
 import ./rota { unroll }
 import ./stand_ins { stand_ins_for }
 
-// There are only two days and three people, so that lines often meet. A watch runs into the next
+// There are only two days and four people, so that lines often meet. A watch runs into the next
 // day's early.
 type Kind = early | watch | off | leave
-type LiftName = gondola | chair
-type Member = Int where 0 <= it < 3
+type LiftName = gondola | chair | tow
+type Member = Int where 0 <= it < 4
 type DayOfMonth = Int where 1 <= it <= 2
 type Count = Int where 0 <= it <= 3
 
@@ -21,34 +21,103 @@ table Cycle | days: Str {
   nights    | "watch, off"
 }
 
+data Employee { cycle: Cycle, lacks: List<LiftName> }
 data Change { day: DayOfMonth, members: (Member, Member?), kind: Kind, lift: LiftName? }
-data Resort { cycles: [Cycle; 3], needs: [(Count, Count); 2], changes: List<Change> }
+
+// With no lift, it's for all of them.
+data LiftChange { day: DayOfMonth, lift: LiftName?, early: Count }
+
+data Resort {
+  people: [Employee; 4],
+  needs: [(Count, Count); 3],
+  changes: List<Change>,
+  lift_changes: List<LiftChange>,
+}
+
+// This is for tests that unroll the notation again for each of its lines.
+type SmallResort = Resort where it.changes.size + it.lift_changes.size <= 12
+
+fn Employee.lifts(self) -> Text {
+  names = LiftName.all.filter(lift => not @lacks.has(lift)).map(lift => Text(lift.name))
+  if names.is_empty() { "none" } else { names.join(", ") }
+}
 
 fn Change.people(self) -> List<Int> { [@members.0, @members.1 else @members.0] }
 
-fn Change.text(self) -> Text {
+// The reader refuses a line that sends someone to a lift that they can't run, so that names none.
+fn Change.text(self, people: [Employee]) -> Text {
   head = "{@day} Feb: {@people().map(id => "P{id}").join(", ")}"
   if @kind is :off | :leave { return "{head} {@kind.name}" }
-  lift = @lift else return "{head} work {@kind.name}"
-  "{head} work {@kind.name} on {lift.name}"
+  if @lift is some(lift) and not @people().any(id => people[id].lacks.has(lift)) {
+    return "{head} work {@kind.name} on {lift.name}"
+  }
+
+  "{head} work {@kind.name}"
 }
 
-// The changes come first, so the one at place 0 is line 1.
+fn Resort.exception_count(self) -> Int { @changes.size + @lift_changes.size }
+
+// The exceptions come first, so the change at place 0 is line 1.
 fn Resort.notation(self) -> Text {
-  var lines = @changes.map(change => change.text())
+  var lines = @changes.map(change => change.text(@people))
+  for change in @lift_changes {
+    lines.push("{change.day} Feb: {change.lift?.name else "all"} needs {change.early} early")
+  }
+
   lines.push("season: 1 Feb 2027 to 2 Feb 2027\nshift early: 07:00-13:00\nshift watch: 22:00-07:30")
   for place, (early, watch) in @needs {
     lines.push("lift {LiftName.all[place].name}: {early} early, {watch} watch")
   }
 
-  for id, cycle in @cycles {
-    lines.push("pattern cycle{id}: {cycle.days}\ncrew Crew{id}: cycle{id}\n  P{id}: all")
+  for id, person in @people {
+    lines.push("pattern cycle{id}: {person.cycle.days}\ncrew Crew{id}: cycle{id}")
+    lines.push("  P{id}: {person.lifts()}")
   }
 
   lines.join("\n")
 }
 
+// The people that the gap's lift has for that shift and day, once these lines are deleted.
+fn staff_without(deleted: [Int], text: Str, day: Int, gap: Cover) -> Int {
+  var lines = text.lines().map(line => Text(line))
+  for line in deleted { lines[line - 1] = "" }
+  unroll(plan_of(lines.join("\n")))
+    .covers_on(day)
+    .filter(it => it.demand.lift == gap.demand.lift and it.demand.shift == gap.demand.shift)
+    .sum(it => it.staff.size)
+}
+
 fn problems_in(text: Str) -> List<Problem> { problems_of(unroll(plan_of(text))) }
+
+test "an exception is blamed if deleting it would give the short lift more people" (
+  resort: SmallResort,
+) {
+  text = resort.notation()
+  for problem in problems_in(text) {
+    :gap(gap) = problem.trouble else continue
+    for line in 1..=resort.exception_count() {
+      expect problem.lines.has(line)
+        or staff_without([line], text, problem.day, gap) <= gap.staff.size
+    }
+  }
+}
+
+test "the line that asks for people isn't blamed if deleting the other causes closes the gap" (
+  resort: Resort,
+) {
+  text = resort.notation()
+  for problem in problems_in(text) {
+    :gap(gap) = problem.trouble else continue
+
+    // A line for all the lifts may be blamed for drawing people to another.
+    is_for_all = resort.lift_changes.get(gap.demand.line - 1 - resort.changes.size) is some(change)
+      and change.lift is none
+    if is_for_all or not problem.lines.has(gap.demand.line) { continue }
+    others =
+      problem.lines.filter(line => line != gap.demand.line and line <= resort.exception_count())
+    expect staff_without(others, text, problem.day, gap) < gap.demand.needed
+  }
+}
 
 test "a line is only blamed on its own shift if someone it names would be there without it" (
   resort: Resort,

@@ -68,16 +68,25 @@ pub fn demands_on(plan: Plan, day: Day) -> List<Demand> {
   demands
 }
 
-fn demand_on(plan: Plan, day: Day, lift: LiftId, shift: Shift) -> Demand {
+// With `deleted`, it's what the lift would need without the exceptions on those lines.
+pub fn demand_on(
+  plan: Plan,
+  day: Day,
+  lift: LiftId,
+  shift: Shift,
+  deleted: [LineNumber] = [],
+) -> Demand {
   require 0 <= lift < plan.lifts.size
-  claim result.lift == lift and result.shift == shift and is_asked_for(result, plan, day)
+  claim result.lift == lift and result.shift == shift
+  claim if deleted.is_empty() { is_asked_for(result, plan, day) }
 
   for at, exception in reverse plan.need_exceptions {
     invariant every lower in at..plan.need_exceptions.size {
-      not sets_need(plan.need_exceptions[lower], day, lift, shift)
+      not deleted.is_empty() or not sets_need(plan.need_exceptions[lower], day, lift, shift)
     }
 
     if not exception.days.has(day) or not exception.lifts.has(lift) { continue }
+    if deleted.has(exception.line) { continue }
     needed = count_for(exception.needs, shift) else continue
     return Demand { lift, shift, needed, line: exception.line }
   }

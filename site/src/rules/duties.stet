@@ -1,6 +1,6 @@
 // What one person does on one day: their pattern, and the exceptions that beat it.
 import ./calendar { Day }
-import ./plan { Duty, DutyChange, LiftId, Person, PersonId, Plan }
+import ./plan { Duty, DutyChange, LiftId, LineNumber, Person, PersonId, Plan }
 
 pub data Entry {
   // The place in the pattern, from 0, and what the pattern has there.
@@ -14,6 +14,13 @@ pub data Entry {
 pub fn Entry.duty(self) -> Duty { @winner?.duty else @planned }
 
 pub fn Entry.only_on(self) -> LiftId? { (try @winner).only_on }
+
+// What the day would be if these lines were deleted.
+pub fn Entry.without(self, deleted: [LineNumber]) -> Entry {
+  changes = @changes.filter(change => not deleted.has(change.line))
+  winner = winner_of(changes)
+  Entry { position: @position, planned: @planned, changes, winner }
+}
 
 // The position depends on the date alone, so no exception can shift the cycle.
 pub spec fn follows_cycle(entry: Entry, person: Person, day: Day) -> Bool {

@@ -6,10 +6,11 @@ pub const season_length = 10
 
 // The dates run from `day` of `month`, which has `month_length` days, into the next month. Monday
 // is 0. The clocks go forward by `change` minutes on the day at `change_place`.
-pub table Period | year: Int | month: Int | day: Int | month_length: Int | weekday: Int | change_place: Int | change: Int {
+pub table Period | year: Int | month: Int | day: Int | month_length: Int | weekday: Int
+    | change_place: Int | change: Int {
   spring      | 2027 | 3  | 21 | 31 | 6 | 7 | 60
   autumn      | 2027 | 10 | 24 | 31 | 6 | 7 | -60
-  spring_25th  | 2029 | 3 | 22 | 31 | 3 | 3 | 60
+  spring_25th | 2029 | 3  | 22 | 31 | 3 | 3 | 60
   new_year    | 2026 | 12 | 25 | 31 | 4 | 0 | 0
   leap_day    | 2028 | 2  | 22 | 29 | 1 | 0 | 0
   february    | 2027 | 1  | 30 | 31 | 5 | 0 | 0
@@ -84,7 +85,12 @@ pub fn Dates.text(self, period: Period, spelling: Spelling) -> Text {
     :both(one, span) => "{period.date(one, spelling)}, {span.text(period, spelling)}"
     :during(span) => span.text(period, spelling)
     :weekly(first, last, span) => {
-      names = if first == last { Text(weekdays[first]) } else { "{weekdays[first]} to {weekdays[last]}" }
+      names = if first == last {
+        Text(weekdays[first])
+      } else {
+        "{weekdays[first]} to {weekdays[last]}"
+      }
+
       limit = span else return "every {names}"
       "every {names} {if limit is :between(_, _) { "from " } else { "" }}{limit.text(period, spelling)}"
     }

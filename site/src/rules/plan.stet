@@ -17,6 +17,9 @@ pub fn Shift.starts(self, day: Day) -> WallTime { day * minutes_per_day + @start
 
 pub fn Shift.ends(self, day: Day) -> WallTime { @starts(day) + @length }
 
+// Whether this shift is still going on when `next` starts on the day after.
+pub fn Shift.runs_into(self, next: Shift) -> Bool { @ends(0) > next.starts(1) }
+
 pub type Duty = off | leave | work(Shift)
 
 pub fn Duty.shift(self) -> Shift? {

@@ -56,10 +56,13 @@ pub fn problems_on(rota: Rota, day: Day) -> List<Problem> {
   claim lists_all(result, rota, day)
   claim result.size == trouble_count(rota, day - rota.plan.season.first)
 
-  var found = List<Problem>()
+  var found = List<Problem>(), scenes = Map<Int, causes.Scene>()
   for cover in rota.covers_on(day) {
     if cover.missing() > 0 {
-      found.push(Problem { day, trouble: :gap(cover), lines: causes.of_gap(rota, day, cover) })
+      shift = cover.demand.shift
+      if not scenes.has(shift.id) { scenes[shift.id] = causes.scene_of(rota, day, shift) }
+      lines = causes.of_gap(rota, scenes[shift.id], cover)
+      found.push(Problem { day, trouble: :gap(cover), lines })
     }
   }
 

@@ -61,6 +61,28 @@ test "a line that draws someone to one lift is blamed for the gap on another" {
   expect listed(with_lines(drawn)) == ["4 Jan Piz Chair early -1 by 15"]
 }
 
+test "leave is blamed even if undoing another line too would send someone to an earlier lift" {
+  lines = [
+    "5 Jan: Chair needs 2 early",
+    "5 Jan: Anna works early on Chair",
+    "5 Jan: Zoe leave",
+    "crew Juniors: days",
+    "  Zoe: Chair",
+  ]
+  without_beat = with_reserve(lines).replace("Beat: all", "Beat: none")
+  expect listed(without_beat) == ["5 Jan Gondola early -1 by 16", "5 Jan Chair early -1 by 17"]
+}
+
+test "a line that reopens a lift is blamed for the people that it draws from a later one" {
+  lines = ["5 Jan: Beat leave", "5 Jan: Gondola closed", "5 Jan: Gondola needs 1 early"]
+  expect listed(with_reserve(lines)) == ["5 Jan Chair early -1 by 15 17"]
+}
+
+test "a line that frees someone from a lift is blamed for the gap that they leave there" {
+  lines = ["5 Jan: Beat leave", "5 Jan: Anna works early on Chair", "5 Jan: Anna works early"]
+  expect listed(with_reserve(lines)) == ["5 Jan Chair early -1 by 15 17"]
+}
+
 test "a line that calls someone in to one lift isn't blamed for the gap on another" {
   (gondola, chair) = ("8 Jan: Gondola needs 1 night", "8 Jan: Chair needs 1 night")
   expect listed(with_reserve([gondola, chair, "8 Jan: Curdin works night on Chair"]))

@@ -3,7 +3,7 @@
 import ./calendar { Day }
 import ./coverage { Cover, Demand, Presence, are_demands_on, counts_each_once }
 import ./duties { Entry }
-import ./plan { PersonId, Plan }
+import ./plan { LineNumber, PersonId, Plan }
 import ./rests { Rest }
 import ./schedule { Schedule, is_schedule_of, schedule_for }
 
@@ -133,6 +133,10 @@ pub fn Rota.clashes(self, id: PersonId, day: Day) -> Bool {
 
 pub fn Rota.presences(self, day: Day) -> List<Presence> {
   @schedules.map(it => it.presence(day - @plan.season.first))
+}
+
+pub fn Rota.presence_without(self, id: PersonId, day: Day, deleted: [LineNumber]) -> Presence {
+  @schedules[id].presence_without(day - @plan.season.first, deleted)
 }
 
 pub fn Rota.covers_on(self, day: Day) -> [Cover] { @covers[day - @plan.season.first] }

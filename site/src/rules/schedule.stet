@@ -1,7 +1,7 @@
 // One person's whole season.
 import ./coverage { Presence }
 import ./duties { Entry, entry_for, follows_cycle, follows_winner, honours_leave, obeys_exceptions }
-import ./plan { PersonId, Plan, Shift }
+import ./plan { LineNumber, PersonId, Plan, Shift }
 import ./rests { Rest, is_rest_before, rests_before }
 
 // Each list has an item for each day of the season.
@@ -39,11 +39,24 @@ pub fn Schedule.clashes(self, at: Int) -> Bool {
   if at == 0 { return false }
   today = @shifts[at] else return false
   yesterday = @shifts[at - 1] else return false
-  yesterday.ends(0) > today.starts(1)
+  yesterday.runs_into(today)
 }
 
 // Someone who can't be there when a shift starts doesn't count toward it.
 pub fn Schedule.presence(self, at: Int) -> Presence {
   if @clashes(at) { return Presence { shift: none } }
   Presence { shift: @shifts[at], only_on: @entries[at].only_on() }
+}
+
+// How they'd be there if these lines were deleted.
+pub fn Schedule.presence_without(self, at: Int, deleted: [LineNumber]) -> Presence {
+  today = @entries[at].without(deleted)
+  shift = today.duty().shift() else return Presence { shift: none }
+  if at > 0
+      and @entries[at - 1].without(deleted).duty() is :work(before)
+      and before.runs_into(shift) {
+    return Presence { shift: none }
+  }
+
+  Presence { shift, only_on: today.only_on() }
 }

@@ -71,9 +71,10 @@ view Lift(day: Day, cover: Cover) {
       </span>
     </p>
     if cover.missing() > 0 {
+      scene = causes.scene_of(document.shown, day, cover.demand.shift)
       <p class="cause">
         "Caused by "
-        for line in causes.of_gap(document.shown, day, cover) { <LineLink line={line}/> }
+        for line in causes.of_gap(document.shown, scene, cover) { <LineLink line={line}/> }
       </p>
       <StandIns day={day} demand={cover.demand}/>
     }
