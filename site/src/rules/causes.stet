@@ -57,9 +57,13 @@ pub fn of_gap(rota: Rota, scene: Scene, gap: Cover) -> List<LineNumber> {
   claim not result.is_empty()
 
   if scene.absences.is_empty() and scene.trials.is_empty() { return [gap.demand.line] }
-  var staff = staff_undisturbed(rota, scene, gap), lines = List<LineNumber>()
+
+  // Someone who is tied to a lift is drawn off the others, and not off that one.
+  sent_here = Presence { shift: gap.demand.shift, only_on: gap.demand.lift }
+  absences = scene.absences.filter(absence => scene.presences[absence.person] != sent_here)
+  var staff = staff_undisturbed(rota, scene, gap, absences), lines = List<LineNumber>()
   if staff > gap.staff.size {
-    lines = lines_draining(rota, pool_of(rota, scene, gap), scene.absences)
+    lines = lines_draining(rota, pool_of(rota, scene, gap), absences)
   }
 
   // Undoing everything at once can hide a cause. It frees someone who was tied to a lift, who may
@@ -93,17 +97,18 @@ fn absences_from(rota: Rota, day: Day, shift: Shift) -> List<Absence> {
 fn absence_of(rota: Rota, person: PersonId, day: Day, shift: Shift) -> Absence? {
   entry = rota.entry(person, day)
   working = Duty.work(shift)
-
-  // A line that brings someone onto the shift takes them from none of its lifts.
-  calling_in = line_calling_in(entry, shift)
   if entry.duty() == working and rota.clashes(person, day) {
-    lines = of_rest(rota, person, day - 1, day).filter(line => line != calling_in)
+    // It's yesterday's shift that keeps them away, and not a line that gives them today's.
+    lines = of_rest(rota, person, day - 1, day).filter(line => line != entry.winner?.line)
     if lines.is_empty() { return none }
     return Absence { person, presence: Presence { shift, only_on: entry.only_on() }, lines }
   }
 
   winner = try entry.winner
-  if winner.line == calling_in { return none }
+
+  // A line that brings someone onto the shift takes them from none of its lifts.
+  if winner.line == line_calling_in(entry, shift) { return none }
+  if is_kept_by_pattern(rota, person, day, shift) { return none }
   if winner.duty == working and winner.only_on is none { return none }
   var presence = Presence { shift }
   if entry.planned != working and winner.duty != working {
@@ -111,6 +116,15 @@ fn absence_of(rota: Rota, person: PersonId, day: Day, shift: Shift) -> Absence? 
   }
 
   Absence { person, presence, lines: [winner.line] }
+}
+
+// Whether yesterday's shift is the pattern's own, and is still going on when this one starts.
+fn is_kept_by_pattern(rota: Rota, person: PersonId, day: Day, shift: Shift) -> Bool {
+  if day == rota.plan.season.first { return false }
+  yesterday = rota.entry(person, day - 1)
+  yesterday.duty() == yesterday.planned
+    and yesterday.planned is :work(before)
+    and before.runs_into(shift)
 }
 
 // The line that puts someone on a shift that they wouldn't be working that day without it.
@@ -125,9 +139,9 @@ fn line_calling_in(entry: Entry, shift: Shift) -> LineNumber? {
 }
 
 // How many the gap's lift would have with everyone back, and no other asking for more than usual.
-fn staff_undisturbed(rota: Rota, scene: Scene, gap: Cover) -> Int {
+fn staff_undisturbed(rota: Rota, scene: Scene, gap: Cover, absences: [Absence]) -> Int {
   var presences = copy scene.presences, demands = scene.covers.map(rival => rival.demand)
-  for absence in scene.absences { presences[absence.person] = absence.presence }
+  for absence in absences { presences[absence.person] = absence.presence }
 
   // The lifts that are listed later only get whoever is left, so they make no difference.
   demands.retain(demand => demand.lift <= gap.demand.lift)

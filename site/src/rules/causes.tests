@@ -139,6 +139,23 @@ test "a line is only blamed on its own shift if someone it names would be there 
   }
 }
 
+test "a line that sends people to a lift isn't blamed for that lift's gap" (resort: Resort) {
+  text = resort.notation()
+  for problem in problems_in(text) {
+    :gap(gap) = problem.trouble else continue
+    sending = "work {gap.demand.shift.name} on {LiftName.all[gap.demand.lift].name}"
+    for line in problem.lines.map(number => text.lines()[number - 1]) {
+      expect not (line.starts_with("{date_of(problem.day).day} Feb") and line.ends_with(sending))
+    }
+  }
+}
+
+test "leave isn't blamed if its person's pattern would still have them at work" (resort: Resort) {
+  head = "{resort.notation()}\npattern guards: watch, early\ncrew Guards: guards\n  Guard: all"
+  text = "{head}\n2 Feb: Guard leave"
+  expect not problems_in(text).any(it => it.lines.has(text.lines().size))
+}
+
 test "calling someone in to one lift leaves the blame as if they could run no other" (
   resort: Resort,
   date: DayOfMonth,

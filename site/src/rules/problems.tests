@@ -127,6 +127,35 @@ test "a line that ties someone to a lift is blamed, if they'd be on that shift a
   expect listed(with_reserve(by_exception)) == ["8 Jan Gondola night -1 by 17"]
 }
 
+test "a line that ties someone to a lift isn't blamed for that lift's own gap" {
+  lines = [
+    "5 Jan: Chair needs 2 early",
+    "5 Jan: Beat works early on Chair",
+    "5 Jan: Zoe leave",
+    "crew Juniors: days",
+    "  Zoe: Chair",
+  ]
+  expect listed(with_reserve(lines)) == ["5 Jan Chair early -1 by 17"]
+}
+
+test "no line for today is blamed for someone whose pattern still has them on yesterday's shift" {
+  guards = [
+    "5 Jan: Chair needs 2 early",
+    "shift watch: 22:00-08:00",
+    "crew Guards: nights",
+    "  Elio: all",
+  ]
+  on_leave = ["pattern nights: watch, early, 5 off", "5 Jan: Elio leave"]
+  expect listed(with_reserve(guards[..] + on_leave)) == ["5 Jan Chair early -1 by 15"]
+  called_twice = [
+    "pattern nights: watch, off",
+    "5 Jan: Elio works early",
+    "5 Jan: Elio works early on Chair",
+  ]
+  expect listed(with_reserve(guards[..] + called_twice))
+    == ["5 Jan Chair early -1 by 15", "5 Jan Elio -60 by 21"]
+}
+
 test "a line that calls someone back from a day off that was granted isn't blamed" {
   lines = ["5 Jan: Anna leave", "5 Jan: Beat off", "5 Jan: Beat works early on Chair"]
   expect listed(with_reserve(lines)) == ["5 Jan Gondola early -1 by 15"]
