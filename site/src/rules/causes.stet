@@ -5,8 +5,8 @@ import ./duties { Entry }
 import ./plan { Duty, LineNumber, PersonId, Shift }
 import ./rota { Rota }
 
-// Someone whom `lines` took off a shift or tied to one lift, and how they'd be there otherwise.
-data Absence { person: PersonId, presence: Presence, lines: List<LineNumber> }
+// Someone whom `line` took off a shift or tied to one lift, and how they'd be there otherwise.
+data Absence { person: PersonId, presence: Presence, line: LineNumber }
 
 // What a shift's covers would be if one line were deleted.
 data Trial { line: LineNumber, covers: List<Cover> }
@@ -61,9 +61,21 @@ pub fn of_gap(rota: Rota, scene: Scene, gap: Cover) -> List<LineNumber> {
   // Someone who is tied to a lift is drawn off the others, and not off that one.
   sent_here = Presence { shift: gap.demand.shift, only_on: gap.demand.lift }
   absences = scene.absences.filter(absence => scene.presences[absence.person] != sent_here)
-  var staff = staff_undisturbed(rota, scene, gap, absences), lines = List<LineNumber>()
+  disturbing = absences.map(absence => absence.line) + lines_raising(rota, scene, gap)
+  var staff = staff_undoing(disturbing, rota, scene, gap, absences), lines = List<LineNumber>()
   if staff > gap.staff.size {
     lines = lines_draining(rota, pool_of(rota, scene, gap), absences)
+
+    // An earlier lift might take those who came back, unless more lines were undone with these.
+    var together = copy disturbing
+    for line in disturbing.filter(it => not lines.has(it)) {
+      fewer = together.filter(other => other != line)
+      if staff_undoing(fewer, rota, scene, gap, absences) >= staff {
+        together = fewer
+      } else {
+        add_line(edit lines, line)
+      }
+    }
   }
 
   // Undoing everything at once can hide a cause. It frees someone who was tied to a lift, who may
@@ -78,6 +90,17 @@ pub fn of_gap(rota: Rota, scene: Scene, gap: Cover) -> List<LineNumber> {
 
   if staff < gap.demand.needed or lines.is_empty() { add_line(edit lines, gap.demand.line) }
   lines
+}
+
+// The lines that have a lift ask for more than usual, if it's listed before the gap's.
+fn lines_raising(rota: Rota, scene: Scene, gap: Cover) -> List<LineNumber> {
+  scene.covers
+    .map(rival => rival.demand)
+    .filter(
+      it => it.lift < gap.demand.lift
+        and it.needed > usual_demand(rota.plan, it.lift, it.shift).needed
+    )
+    .map(it => it.line)
 }
 
 // Keeps the lines in order, with each there once.
@@ -99,9 +122,8 @@ fn absence_of(rota: Rota, person: PersonId, day: Day, shift: Shift) -> Absence? 
   working = Duty.work(shift)
   if entry.duty() == working and rota.clashes(person, day) {
     // It's yesterday's shift that keeps them away, and not a line that gives them today's.
-    lines = of_rest(rota, person, day - 1, day).filter(line => line != entry.winner?.line)
-    if lines.is_empty() { return none }
-    return Absence { person, presence: Presence { shift, only_on: entry.only_on() }, lines }
+    line = try of_rest(rota, person, day - 1, day).first_where(it => it != entry.winner?.line)
+    return Absence { person, presence: Presence { shift, only_on: entry.only_on() }, line }
   }
 
   winner = try entry.winner
@@ -115,7 +137,7 @@ fn absence_of(rota: Rota, person: PersonId, day: Day, shift: Shift) -> Absence? 
     presence.only_on = (try entry.changes.last_where(change => change.duty == working)).only_on
   }
 
-  Absence { person, presence, lines: [winner.line] }
+  Absence { person, presence, line: winner.line }
 }
 
 // Whether yesterday's shift is the pattern's own, and is still going on when this one starts.
@@ -138,15 +160,24 @@ fn line_calling_in(entry: Entry, shift: Shift) -> LineNumber? {
   if otherwise == winner.duty { none } else { winner.line }
 }
 
-// How many the gap's lift would have with everyone back, and no other asking for more than usual.
-fn staff_undisturbed(rota: Rota, scene: Scene, gap: Cover, absences: [Absence]) -> Int {
+// How many the gap's lift would have if those whom `lines` keep away were back, and the other lifts
+// that they name asked for no more than usual.
+fn staff_undoing(
+  lines: [LineNumber],
+  rota: Rota,
+  scene: Scene,
+  gap: Cover,
+  absences: [Absence],
+) -> Int {
   var presences = copy scene.presences, demands = scene.covers.map(rival => rival.demand)
-  for absence in absences { presences[absence.person] = absence.presence }
+  for absence in absences {
+    if lines.has(absence.line) { presences[absence.person] = absence.presence }
+  }
 
   // The lifts that are listed later only get whoever is left, so they make no difference.
   demands.retain(demand => demand.lift <= gap.demand.lift)
   for edit demand in demands {
-    if demand.lift == gap.demand.lift { continue }
+    if demand.lift == gap.demand.lift or not lines.has(demand.line) { continue }
     demand.needed = min(demand.needed, usual_demand(rota.plan, demand.lift, demand.shift).needed)
   }
 
@@ -225,7 +256,7 @@ fn lines_draining(rota: Rota, pool: [Cover], absences: [Absence]) -> List<LineNu
   for absence in absences {
     person = rota.plan.people[absence.person]
     if pool.any(cover => can_cover(person, absence.presence, cover.demand)) {
-      for line in absence.lines { add_line(edit lines, line) }
+      add_line(edit lines, absence.line)
     }
   }
 

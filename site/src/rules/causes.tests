@@ -78,7 +78,7 @@ fn Resort.notation(self) -> Text {
 }
 
 // The people that the gap's lift has for that shift and day, once these lines are deleted.
-fn staff_without(deleted: [Int], text: Str, day: Int, gap: Cover) -> Int {
+fn staff_after_deleting(deleted: [Int], text: Str, day: Int, gap: Cover) -> Int {
   var lines = text.lines().map(line => Text(line))
   for line in deleted { lines[line - 1] = "" }
   unroll(plan_of(lines.join("\n")))
@@ -97,7 +97,7 @@ test "an exception is blamed if deleting it would give the short lift more peopl
     :gap(gap) = problem.trouble else continue
     for line in 1..=resort.exception_count() {
       expect problem.lines.has(line)
-        or staff_without([line], text, problem.day, gap) <= gap.staff.size
+        or staff_after_deleting([line], text, problem.day, gap) <= gap.staff.size
     }
   }
 }
@@ -115,7 +115,36 @@ test "the line that asks for people isn't blamed if deleting the other causes cl
     if is_for_all or not problem.lines.has(gap.demand.line) { continue }
     others =
       problem.lines.filter(line => line != gap.demand.line and line <= resort.exception_count())
-    expect staff_without(others, text, problem.day, gap) < gap.demand.needed
+    expect staff_after_deleting(others, text, problem.day, gap) < gap.demand.needed
+  }
+}
+
+// Keeps one line for each person and each lift, so that none overrules another or does two things.
+fn Resort.untangled(self) -> Resort {
+  var changes = List<Change>(), lift_changes = List<LiftChange>()
+  for change in @changes {
+    if changes.any(it => it.members.0 == change.members.0) { continue }
+    changes.push(Change { ..change, members: (change.members.0, none) })
+  }
+
+  for change in @lift_changes {
+    if change.lift is none or lift_changes.any(it => it.lift == change.lift) { continue }
+    lift_changes.push(change)
+  }
+
+  Resort { ..self, changes, lift_changes }
+}
+
+test "a gap that's put down to exceptions alone is closed by deleting them" (drawn: Resort) {
+  resort = drawn.untangled()
+  text = resort.notation()
+  for problem in problems_in(text) {
+    :gap(gap) = problem.trouble else continue
+    if problem.lines.any(line => line == gap.demand.line or line > resort.exception_count()) {
+      continue
+    }
+
+    expect staff_after_deleting(problem.lines, text, problem.day, gap) == gap.demand.needed
   }
 }
 

@@ -73,6 +73,30 @@ test "leave is blamed even if undoing another line too would send someone to an 
   expect listed(without_beat) == ["5 Jan Gondola early -1 by 16", "5 Jan Chair early -1 by 17"]
 }
 
+test "lines that only cause a gap together are all blamed" {
+  raised = ["5 Jan: Gondola needs 2 early", "5 Jan: Beat leave"]
+  expect listed(with_reserve(raised))
+    == ["5 Jan Gondola early -1 by 16", "5 Jan Chair early -1 by 15 16"]
+
+  // Beat would go to the Gondola unless Anna came back too, though she can't run the Chair.
+  both_away =
+    with_reserve(["5 Jan: Anna leave", "5 Jan: Beat leave"]).replace("Anna: all", "Anna: Gondola")
+  expect listed(both_away) == ["5 Jan Gondola early -1 by 15 16", "5 Jan Chair early -1 by 15 16"]
+}
+
+test "a pattern whose shifts overlap is blamed, if a tie only causes a gap together with it" {
+  lines = [
+    "5 Jan: Beat works early on Gondola",
+    "shift watch: 22:00-08:00",
+    "pattern nights: watch, early, 5 off",
+    "crew Guards: nights",
+    "  Elio: Gondola",
+  ]
+  without_anna = with_reserve(lines).replace("Anna: all", "Anna: none")
+  expect listed(without_anna).filter(it => it.starts_with("5 Jan"))
+    == ["5 Jan Chair early -1 by 15 17", "5 Jan Elio -60 by 17"]
+}
+
 test "a line that reopens a lift is blamed for the people that it draws from a later one" {
   lines = ["5 Jan: Beat leave", "5 Jan: Gondola closed", "5 Jan: Gondola needs 1 early"]
   expect listed(with_reserve(lines)) == ["5 Jan Chair early -1 by 15 17"]
