@@ -21,9 +21,27 @@ pub type Scene {
   trials: List<Trial> = [],
 }
 
-// A rest is caused by the exceptions that set either of its shifts, or else by the pattern.
+// The winning line, if it leaves the day other than the pattern has it.
+spec fn line_changing(entry: Entry) -> LineNumber? {
+  if entry.duty() == entry.planned { none } else { entry.winner?.line }
+}
+
+// A rest is caused by the exceptions that changed either of its shifts, or else by the pattern.
 pub fn of_rest(rota: Rota, id: PersonId, since: Day, day: Day) -> List<LineNumber> {
+  require 0 <= id < rota.plan.people.size
+    and rota.plan.season.has(since)
+    and rota.plan.season.has(day)
+  spec earlier = line_changing(rota.entry(id, since))
+  spec later = line_changing(rota.entry(id, day))
   claim not result.is_empty()
+  claim every line: LineNumber {
+    result.has(line)
+      == (if earlier is none and later is none {
+        line == rota.plan.people[id].pattern.line
+      } else {
+        line == earlier or line == later
+      })
+  }
 
   var lines = List<LineNumber>()
   for worked in [since, day] {
