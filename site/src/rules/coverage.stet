@@ -1,6 +1,6 @@
 // What each lift needs on one day, and who counts toward it.
 import ./calendar { Day }
-import ./matching { Job, match_people }
+import ./matching { Job, match_people, staff_count }
 import ./plan { LiftId, LineNumber, Need, NeedException, Person, PersonId, Plan, Shift }
 
 // `line` is the one that set the number: the lift's own, or an exception's.
@@ -121,7 +121,7 @@ fn job_for(demand: Demand, people: [Person], presences: [Presence]) -> Job {
 }
 
 fn staff_of(posts: [Int?], job: Int) -> List<PersonId> {
-  claim result.size == matching.staff_count(posts, job)
+  claim result.size == staff_count(posts, job)
   claim every id: Int {
     result.has(id) == (0 <= id < posts.size and posts[id] == job)
   }
@@ -148,6 +148,29 @@ pub spec fn counts_each_once(covers: [Cover]) -> Bool {
   }
 }
 
+// `placing` has the place of each person's cover. This is whether it narrows a gap in `covers`,
+// and takes nobody from a lift that's listed earlier.
+pub spec fn narrows_a_gap(placing: [Int?], covers: [Cover]) -> Bool {
+  any at in 0..covers.size {
+    covers[at].staff.size < covers[at].demand.needed
+      and staff_count(placing, at) > covers[at].staff.size
+      and every earlier in 0..at { staff_count(placing, earlier) >= covers[earlier].staff.size }
+  }
+}
+
+spec fn is_possible(
+  placing: [Int?],
+  demands: [Demand],
+  people: [Person],
+  presences: [Presence],
+) -> Bool {
+  placing.size == people.size and presences.size == people.size and every id in 0..placing.size {
+    if placing[id] is some(at) {
+      0 <= at < demands.size and can_cover(people[id], presences[id], demands[at])
+    }
+  }
+}
+
 // If there are too few people, the lifts that are listed first get them.
 pub fn cover(demands: [Demand], people: [Person], presences: [Presence]) -> List<Cover> {
   require presences.size == people.size
@@ -170,6 +193,10 @@ pub fn cover(demands: [Demand], people: [Person], presences: [Presence]) -> List
         any busy in result { busy.staff.has(id) }
       }
     }
+  }
+
+  claim every placing: List<Int?> {
+    if is_possible(placing, demands, people, presences) { not narrows_a_gap(placing, result) }
   }
 
   jobs = demands.map(demand => job_for(demand, people, presences))

@@ -34,6 +34,18 @@ pub spec fn is_used_up(job: Job, posts: [Int?], group: [Bool]) -> Bool {
   every id in job.candidates { 0 <= id < posts.size and is_among(posts[id], group) }
 }
 
+// Whether the placing `other` gives `job` more people than `posts` does, and no earlier job fewer.
+spec fn does_better(other: [Int?], posts: [Int?], job: Int) -> Bool {
+  staff_count(other, job) > staff_count(posts, job)
+    and every earlier in 0..job { staff_count(other, earlier) >= staff_count(posts, earlier) }
+}
+
+spec fn cannot_do_better(jobs: [Job], posts: [Int?], job: Int) -> Bool {
+  every other: List<Int?> {
+    if other.size == posts.size and is_allowed(jobs, other) { not does_better(other, posts, job) }
+  }
+}
+
 // If there are too few people, the earlier jobs get them.
 pub fn match_people(jobs: [Job], people: Size) -> Matching {
   proved require every job in jobs {
@@ -54,16 +66,39 @@ pub fn match_people(jobs: [Job], people: Size) -> Matching {
     if result.is_exhausted[at] { is_used_up(jobs[at], result.posts, result.is_exhausted) }
   }
 
+  // No other placing could give a short job more people, except by taking them from an earlier one.
+  claim every at in 0..jobs.size {
+    staff_count(result.posts, at) == jobs[at].needed or cannot_do_better(jobs, result.posts, at)
+  }
+
   var posts = List<Int?>.filled(people, none), is_exhausted = List.filled(jobs.size, false)
   for job in 0..jobs.size {
+    invariant every at in job..jobs.size { staff_count(posts, at) == 0 }
+    invariant every at in 0..job {
+      staff_count(posts, at) == jobs[at].needed or cannot_do_better(jobs, posts, at)
+    }
+
+    spec before = posts
     var found = 0
     while found < jobs[job].needed and not is_exhausted[job] {
+      invariant every at in 0..jobs.size {
+        at == job or staff_count(posts, at) == staff_count(before, at)
+      }
+
       var is_tried = is_exhausted
       if add_person(jobs, job, edit posts, edit is_tried) {
         found += 1
       } else {
         is_exhausted = is_tried
       }
+    }
+
+    prove every at in 0..job {
+      if cannot_do_better(jobs, before, at) { cannot_do_better(jobs, posts, at) }
+    }
+
+    prove if is_exhausted[job] { cannot_do_better(jobs, posts, job) } by {
+      used_up_cannot_do_better(jobs, posts, is_exhausted, job)
     }
   }
 
@@ -119,4 +154,60 @@ fn add_person(jobs: [Job], job: Int, edit posts: List<Int?>, edit is_tried: List
   }
 
   false
+}
+
+// Whoever could work in a group that's used up already does. So one of its jobs can only gain
+// someone if another loses them, and the later jobs have nobody to lose.
+proof fn used_up_cannot_do_better(jobs: [Job], posts: [Int?], group: [Bool], job: Int) {
+  require group.size == jobs.size and 0 <= job < jobs.size and group[job]
+  require every at in 0..jobs.size {
+    if group[at] { is_used_up(jobs[at], posts, group) }
+  }
+
+  require every at in job + 1..jobs.size { staff_count(posts, at) == 0 }
+  claim cannot_do_better(jobs, posts, job)
+
+  prove every other: List<Int?> {
+    if other.size == posts.size and is_allowed(jobs, other) { not does_better(other, posts, job) }
+  } by {
+    group_only_shrinks(other, posts, group)
+    if does_better(other, posts, job) { group_grows(other, posts, group, job, jobs.size) }
+  }
+}
+
+// The people who work in the jobs of `group` that come before `end`.
+spec fn group_staff(posts: [Int?], group: [Bool], end: Int) -> Int {
+  posts.count(post => is_among(post, group) and post is some(job) and job < end)
+}
+
+proof fn group_only_shrinks(other: [Int?], posts: [Int?], group: [Bool]) {
+  require other.size == posts.size
+  require every id in 0..posts.size {
+    if is_among(other[id], group) { is_among(posts[id], group) }
+  }
+
+  claim group_staff(other, group, group.size) <= group_staff(posts, group, group.size)
+
+  if posts.size > 0 {
+    group_only_shrinks(other[..posts.size - 1], posts[..posts.size - 1], group)
+  }
+}
+
+proof fn group_grows(other: [Int?], posts: [Int?], group: [Bool], job: Int, end: Int) {
+  require 0 <= end <= group.size and 0 <= job < group.size and group[job]
+  require every at in 0..group.size { staff_count(other, at) >= staff_count(posts, at) }
+  require staff_count(other, job) > staff_count(posts, job)
+  claim group_staff(other, group, end) >= group_staff(posts, group, end) + Int(job < end)
+
+  if end > 0 {
+    group_grows(other, posts, group, job, end - 1)
+    next_job_adds_its_staff(other, group, end - 1)
+    next_job_adds_its_staff(posts, group, end - 1)
+  }
+}
+
+proof fn next_job_adds_its_staff(posts: [Int?], group: [Bool], job: Int) {
+  require 0 <= job < group.size
+  claim group_staff(posts, group, job + 1)
+    == group_staff(posts, group, job) + (if group[job] { staff_count(posts, job) } else { 0 })
 }

@@ -1,7 +1,7 @@
 // A plan, unrolled over its season. The page only draws from a Rota, so the claims on that type
 // hold for all that it shows.
 import ./calendar { Day }
-import ./coverage { Cover, Demand, Presence, are_demands_on, counts_each_once }
+import ./coverage { Cover, Demand, Presence, are_demands_on, counts_each_once, narrows_a_gap }
 import ./duties { Entry }
 import ./plan { LineNumber, PersonId, Plan }
 import ./rests { Rest }
@@ -29,6 +29,8 @@ pub type Rota {
   }
   // No lift is short while someone who could run it stands idle.
   claim every at in 0..@covers.size { leaves_nobody_idle(@covers[at], @plan, @schedules, at) }
+  // No other placing of a day's people narrows a gap, except at the cost of an earlier lift.
+  claim every at in 0..@covers.size { is_best_placing(@covers[at], @plan, @schedules, at) }
 
 spec fn matches_needs(covers: [Cover], plan: Plan, at: Int) -> Bool {
   are_demands_on(covers.map(cover => cover.demand), plan, plan.season.first + at)
@@ -78,6 +80,22 @@ spec fn leaves_nobody_idle(covers: [Cover], plan: Plan, schedules: [Schedule], a
   }
 }
 
+spec fn is_best_placing(covers: [Cover], plan: Plan, schedules: [Schedule], at: Int) -> Bool {
+  every placing: List<Int?> {
+    is_possible = placing.size == plan.people.size
+      and schedules.size == plan.people.size
+      and every id in 0..placing.size {
+        if placing[id] is some(place) {
+          0 <= place < covers.size
+            and plan.people[id].lifts.has(covers[place].demand.lift)
+            and is_free_for(schedules[id], at, covers[place].demand)
+        }
+      }
+
+    not (is_possible and narrows_a_gap(placing, covers))
+  }
+}
+
 // They're on that shift, aren't still on yesterday's, and haven't been sent to another lift.
 spec fn is_free_for(schedule: Schedule, at: Int, demand: Demand) -> Bool {
   if not 0 <= at < min(schedule.shifts.size, schedule.entries.size) { return false }
@@ -99,7 +117,7 @@ pub fn unroll(take plan: Plan) -> Rota {
 
 fn cover_day(plan: Plan, schedules: [Schedule], at: Int) -> List<Cover> {
   require schedules.size == plan.people.size
-  claim matches_needs(result, plan, at)
+  claim matches_needs(result, plan, at) and is_best_placing(result, plan, schedules, at)
   claim counts_each_once(result) and counts_only_the_able(result, plan, schedules, at)
   claim keeps_to_lift(result, schedules, at) and leaves_nobody_idle(result, plan, schedules, at)
   claim every cover in result {
