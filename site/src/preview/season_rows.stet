@@ -1,9 +1,11 @@
 // What the season's grid shows, row by row.
 import unicode
 import ../rules/calendar { Day, date_of }
-import ../rules/plan { Duty, LineNumber, PersonId, Season, Shift }
+import ../rules/coverage { Cover }
+import ../rules/plan { Duty, LineNumber, PersonId, Plan, Season, Shift }
 import ../rules/rests { Rest }
 import ../rules/rota { Rota }
+import ../rules/schedule { Schedule }
 
 // The part of a month that's in the season.
 pub data Month { key first: Day, length: Int }
@@ -21,22 +23,67 @@ pub fn months_of(season: Season) -> List<Month> {
 pub data CoverCell { key day: Day, present: Int, needed: Int, changed_by: LineNumber? }
 pub data CoverRow { lift: Text, line: LineNumber, shift: Shift, cells: List<CoverCell> }
 
+// The row is headed by the cover's lift and shift, and has its counts on the season's day `at`.
+spec fn shows_cover(row: CoverRow, at: Int, cover: Cover, plan: Plan) -> Bool {
+  cell = row.cells.get(at) else return false
+  row.lift == plan.lifts.get(cover.demand.lift)?.name
+    and row.shift == cover.demand.shift
+    and cell.day == plan.season.first + at
+    and cell.present == cover.staff.size
+    and cell.needed == cover.demand.needed
+}
+
+// The row has the cover at `place` for each day of the season.
+spec fn shows_place(row: CoverRow, place: Int, rota: Rota) -> Bool {
+  row.cells.size == rota.covers.size and every at in 0..rota.covers.size {
+    rota.covers[at].get(place) is some(cover) and shows_cover(row, at, cover, rota.plan)
+  }
+}
+
 // There's a row for each lift and shift that needs anyone at some time in the season.
 pub fn cover_rows(rota: Rota) -> List<CoverRow> {
-  var rows = List<CoverRow>()
-  for place, sample in (rota.covers.first() else []) {
-    if rota.covers.all(covers => covers[place].demand.needed == 0) { continue }
-    lift = rota.plan.lifts[sample.demand.lift]
-    cells = rota.plan.season.days().map(day => {
-      cover = rota.covers_on(day)[place]
-      changed_by = if cover.demand.line == lift.line { none } else { some(cover.demand.line) }
-      CoverCell { day, present: cover.staff.size, needed: cover.demand.needed, changed_by }
-    })
+  claim every row in result {
+    any place: Size { shows_place(row, place, rota) }
+  }
 
-    rows.push(CoverRow { lift: lift.name, line: lift.line, shift: sample.demand.shift, cells })
+  claim every covers in rota.covers {
+    every place, cover in covers {
+      cover.demand.needed == 0 or any row in result { shows_place(row, place, rota) }
+    }
+  }
+
+  var rows = List<CoverRow>()
+  for place in 0..(rota.covers.first()?.size else 0) {
+    invariant every row in rows {
+      any done: Size { shows_place(row, done, rota) }
+    }
+
+    invariant every covers in rota.covers {
+      every done in 0..min(place, covers.size) {
+        covers[done].demand.needed == 0 or any row in rows { shows_place(row, done, rota) }
+      }
+    }
+
+    if rota.covers.any(covers => covers[place].demand.needed > 0) {
+      rows.push(cover_row(rota, place))
+    }
   }
 
   rows
+}
+
+fn cover_row(rota: Rota, place: Int) -> CoverRow {
+  claim shows_place(result, place, rota)
+
+  sample = rota.covers[0][place].demand
+  lift = rota.plan.lifts[sample.lift]
+  cells = rota.plan.season.days().map(day => {
+    cover = rota.covers_on(day)[place]
+    changed_by = if cover.demand.line == lift.line { none } else { some(cover.demand.line) }
+    CoverCell { day, present: cover.staff.size, needed: cover.demand.needed, changed_by }
+  })
+
+  CoverRow { lift: lift.name, line: lift.line, shift: sample.shift, cells }
 }
 
 // The people who are at work on a day, but whom no lift takes.
@@ -59,7 +106,24 @@ pub data DutyCell {
 
 pub data PersonRow { key name: Text, crew: Text, line: LineNumber, cells: List<DutyCell> }
 
+// Each of the person's days has their duty, and is underlined just if the rest before it is short.
+spec fn shows_schedule(cells: [DutyCell], schedule: Schedule, plan: Plan) -> Bool {
+  cells.size == plan.season.length and every at in 0..cells.size {
+    rest = schedule.rests.get(at) else none
+    is_short = rest is some(found) and found.minutes < plan.rest_limit
+    cells[at].day == plan.season.first + at
+      and cells[at].duty == schedule.entries.get(at)?.duty()
+      and cells[at].short_rest == (if is_short { rest } else { none })
+  }
+}
+
 pub fn person_rows(rota: Rota) -> List<PersonRow> {
+  claim result.size == rota.plan.people.size
+  claim every id in 0..result.size {
+    result[id].name == rota.plan.people[id].name
+      and shows_schedule(result[id].cells, rota.schedules[id], rota.plan)
+  }
+
   letters = letters_for(rota.plan.shifts.map(shift => shift.name))
   List.filled_by(rota.plan.people.size, id => {
     person = rota.plan.people[id]

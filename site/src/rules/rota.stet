@@ -161,5 +161,12 @@ pub fn Rota.covers_on(self, day: Day) -> [Cover] { @covers[day - @plan.season.fi
 
 // The lift that someone counts toward.
 pub fn Rota.lift_of(self, id: PersonId, day: Day) -> Int? {
+  require @plan.season.has(day)
+  spec today = @covers[day - @plan.season.first]
+  claim (result is none) == every cover in today { not cover.staff.has(id) }
+  claim every cover in today {
+    if cover.staff.has(id) { result == cover.demand.lift }
+  }
+
   @covers_on(day).first_where(cover => cover.staff.has(id))?.demand.lift
 }
