@@ -113,7 +113,8 @@ pub fn read_date(words: [Word], season: Season?, month_of: Day? = none) -> Day {
   day
 }
 
-// A date with no year gets the one that puts it nearest to the middle of the season.
+// A date with no year gets the one that puts it nearest to the middle of the season. That's within
+// half a year, so 29 February isn't taken from another winter.
 fn nearest_day(words: [Word], written: WrittenDate, season: Season?) -> Day? {
   if written.year is some(year) {
     if not first_year <= year <= last_year {
@@ -127,5 +128,10 @@ fn nearest_day(words: [Word], written: WrittenDate, season: Season?) -> Day? {
   middle = date_of(around.first + around.length / 2).year
   [middle - 1, middle, middle + 1]
     .filter_map(year => written.in_year(year))
-    .min_by(day => (2 * day - around.first - around.last()).abs())
+    .filter(day => half_days_from_middle(day, around) <= 366)
+    .min_by(day => half_days_from_middle(day, around))
+}
+
+fn half_days_from_middle(day: Day, season: Season) -> Int {
+  (2 * day - season.first - season.last()).abs()
 }

@@ -54,6 +54,23 @@ test "dates that can't be meant are refused" {
   expect days(each("24", "from", "24 Dec to", "from to 3 Jan")).starts_with("Write a date like")
 }
 
+test "29 February is refused in a winter without one, and isn't looked for in the next" {
+  expect days(each("29 Feb", "20 Feb to 29 Feb", "until 29 Feb"))
+    == "There's no such date as 29 Feb."
+}
+
+test "every other date is read without its year, wherever the season lies" {
+  season = Season {
+    first: day_of(each("2026-12-12", "2027-08-20", "2027-12-01")),
+    length: each(1, 2, 121, 365),
+  }
+
+  for day in day_of("2027-01-01")..day_of("2028-01-01") {
+    written = wording.day_and_month(day)
+    expect wording.day_and_month(read_date(split_words(written), season)) == written
+  }
+}
+
 test "a season runs forwards, for a year at most" {
   expect season_length("12 Dec 2026 to 11 Apr 2027") == "121"
   expect season_length("1 Jan 2027 to 31 Dec 2027") == "365"
