@@ -9,3 +9,9 @@ test "there's a row for each person and day" {
   expect rows[8] == "2027-01-06;Beat;Valley;early;07:00;13:00;Gondola;390"
   expect rows[9] == "2027-01-06;Jürg;Valley;off;;;;"
 }
+
+test "someone who is still on yesterday's shift is given no lift, and their overlap" {
+  lines = ["shift watch: 22:00-08:00", "5 Jan: Beat works watch"]
+  rows = spreadsheet_of(unroll(plan_of(with_lines(lines)))).replace("\"", "").lines()
+  expect rows[8] == "2027-01-06;Beat;Valley;early;07:00;13:00;not counted;-60"
+}

@@ -36,6 +36,12 @@ test "an exception that can't be meant is refused" {
       "[sick] Nothing comes after “off”. To give a reason, put a # before it.",
     ),
     ("5 Jan: Anna works", "[5 Jan] The name of a shift is missing."),
+    ("5 Jan: closed", "[5 Jan] The name of a lift is missing."),
+    ("every Fry: Anna off", "[Fry] Write weekdays like Fri, or Sat and Sun, or Mon to Fri."),
+    (
+      "every Mon Fri: Anna off",
+      "[Mon Fri] Write weekdays like Fri, or Sat and Sun, or Mon to Fri.",
+    ),
     ("5 Jan: leave", "[5 Jan] Say who this is about."),
     ("5 Feb: Anna off", "[5 Feb] “5 Feb” is outside the season."),
   )

@@ -38,6 +38,12 @@ test "a mistake marks its words and says what to write" {
     ("lift Up and Down: early", "[and] A name can't have “and” in it."),
     ("pattern idle: 0 off", "[0 off] List the pattern's days, like 2 early, 2 late, 2 off."),
     ("rest: 9h", "[rest] The rest is already given on line 2."),
+    (
+      "shift 2 late: 14:00-20:00",
+      "[2 late] A shift's name can't start with a number, which would read as a count.",
+    ),
+    ("lift: 1 early", "[lift] Write a name before the colon."),
+    ("crew Summit: rolling, offset 1, offset 2", "[offset 2] “offset” is given twice."),
     ("crew Summit:", "[crew Summit] The name of a pattern is missing."),
     (
       "crew Summit: rolling, stagger two",

@@ -1,5 +1,5 @@
 import test_tabs { css }
-import ../notation/samples { small_resort, with_lines }
+import ../notation/samples { small_resort, with_lines, with_reserve }
 import ../pages { open_resort, replace_text }
 
 with test_tabs
@@ -48,6 +48,30 @@ test "the hour that summer time takes is missing from the rest" {
   expect tab.is_visible("The clocks go forward an hour at 02:00.")
   expect tab.texts(css(".day .short-rest-text")) == ["10h30 rest before"]
   expect tab.is_disabled("Next day")
+}
+
+test "the hour that winter time gives back is added to the rest" {
+  tab = open_resort([])
+  autumn =
+    with_lines(["30 Oct: Anna works night"]).replace("4 Jan", "29 Oct").replace("10 Jan", "31 Oct")
+  replace_text(tab, autumn)
+  tab.click("Sunday 31 October")
+  expect tab.is_visible("The clocks go back an hour at 03:00.")
+  expect tab.texts(css(".day .rest")) == ["12h30 rest before"]
+  expect tab.count(css(".day .short-rest-text")) == 0
+}
+
+test "each of a day's gaps has its own causes, and the list has the same" {
+  tab = open_resort([])
+  replace_text(tab, with_reserve([
+    "5 Jan: Gondola needs 2 early",
+    "5 Jan: Beat leave",
+    "5 Jan: Chair needs late",
+  ]))
+  tab.click("Tuesday 5 January")
+  expect tab.texts(css(".cause button")) == ["line 16", "line 15", "line 16", "line 17"]
+  expect tab.texts(css(".problem button:not(.date)")) == tab.texts(css(".cause button"))
+  expect tab.texts(css(".note")) == ["1 gap", "2 gaps", "1 gap"]
 }
 
 test "the arrows move between days within the season, and Escape closes the day" {

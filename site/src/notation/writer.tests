@@ -1,0 +1,32 @@
+import ../rules/rota { unroll }
+import ./samples { plan_of }
+
+// The season is a whole year, so that a date with no year has the most room to be misread.
+const long_season = """
+  season: 1 Mar 2027 to 29 Feb 2028
+  shift early: 07:00-13:00
+  shift half day: 09:00-12:00
+  lift Gondola: none
+  lift Piz 3: none
+  pattern days: early
+  crew Valley: days
+    Gian: all
+    Gian Luca: all
+  every day: Valley works early on Gondola  # The text ends in a comment.
+  """
+
+test "a button's line changes just that person's day, to what it says" {
+  before = plan_of(long_season)
+  day = before.season.first + each(0, 183, 365)
+  half_day = before.shifts[1]
+  (line, duty, lift) = each<(Text, Duty, Int?)>(
+    (exception_line(day, "Gian Luca", :off), :off, none),
+    (exception_line(day, "Gian Luca", :leave), :leave, none),
+    (exception_line(day, "Gian Luca", :work(half_day)), :work(half_day), none),
+    (stand_in_line(day, "Gian Luca", half_day, "Piz 3"), :work(half_day), 1),
+  )
+  after = unroll(plan_of(with_line_added(long_season, line)))
+  expect after.plan.duty_exceptions.map(it => (it.days.size, it.people))
+    == [(366, [0, 1]), (1, [1])]
+  expect after.entry(1, day).duty() == duty and after.entry(1, day).only_on() == lift
+}
