@@ -84,6 +84,46 @@ test "lines that only cause a gap together are all blamed" {
   expect listed(both_away) == ["5 Jan Gondola early -1 by 15 16", "5 Jan Chair early -1 by 15 16"]
 }
 
+test "if any two of three lines would have to go, all three are blamed" {
+  juniors = with_reserve([
+    "5 Jan: Uma leave", "5 Jan: Vera leave", "5 Jan: Zoe leave", "crew Juniors: days",
+    "  Uma: Gondola", "  Vera: Gondola", "  Zoe: Gondola",
+  ]).replace("Gondola: 1 early", "Gondola: 3 early")
+  expect listed(juniors)
+    == ["5 Jan Gondola early -1 by 15 16 17", "5 Jan Chair early -1 by 15 16 17"]
+  drawn = [
+    "5 Jan: Gondola needs 2 early",
+    "5 Jan: Curdin leave",
+    "5 Jan: Daniela leave",
+    "5 Jan: Pool works early",
+    "5 Jan: Tow needs early",
+    "lift Tow: none",
+  ]
+  expect listed(with_reserve(drawn))
+    == ["5 Jan Chair early -1 by 15 16 17", "5 Jan Tow early -1 by 15 16 17"]
+}
+
+test "of two lines that each keep someone away, the one that sets that day's duty is blamed" {
+  expect listed(with_reserve(["5 Jan: Anna leave", "5 Jan: Anna off"]))
+    == ["5 Jan Chair early -1 by 15"]
+  lines = ["5 Jan: Anna leave", "4 Jan: Anna works watch", "shift watch: 22:00-08:00"]
+  expect listed(with_reserve(lines)) == ["4 Jan Chair early -1 by 16", "5 Jan Chair early -1 by 15"]
+}
+
+test "leave is blamed once the pattern's overlapping shift has been taken away" {
+  lines = [
+    "5 Jan: Elio leave",
+    "5 Jan: Elio off",
+    "4 Jan: Elio off",
+    "5 Jan: Chair needs 2 early",
+    "shift watch: 22:00-08:00",
+    "pattern nights: watch, early, 5 off",
+    "crew Guards: nights",
+    "  Elio: all",
+  ]
+  expect listed(with_reserve(lines)) == ["5 Jan Chair early -1 by 15"]
+}
+
 test "a pattern whose shifts overlap is blamed, if a tie only causes a gap together with it" {
   lines = [
     "5 Jan: Beat works early on Gondola",
