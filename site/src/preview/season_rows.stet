@@ -54,10 +54,6 @@ pub fn cover_rows(rota: Rota) -> List<CoverRow> {
 
   var rows = List<CoverRow>()
   for place in 0..(rota.covers.first()?.size else 0) {
-    invariant every row in rows {
-      any done: Size { shows_place(row, done, rota) }
-    }
-
     invariant every covers in rota.covers {
       every done in 0..min(place, covers.size) {
         covers[done].demand.needed == 0 or any row in rows { shows_place(row, done, rota) }

@@ -73,7 +73,10 @@ pub fn match_people(jobs: [Job], people: Size) -> Matching {
 
   var posts = List<Int?>.filled(people, none), is_exhausted = List.filled(jobs.size, false)
   for job in 0..jobs.size {
+    // The later jobs have nobody yet.
     invariant every at in job..jobs.size { staff_count(posts, at) == 0 }
+
+    // Each earlier job is as well off as it can be.
     invariant every at in 0..job {
       staff_count(posts, at) == jobs[at].needed or cannot_do_better(jobs, posts, at)
     }
@@ -81,6 +84,7 @@ pub fn match_people(jobs: [Job], people: Size) -> Matching {
     spec before = posts
     var found = 0
     while found < jobs[job].needed and not is_exhausted[job] {
+      // Swaps change who has the other jobs, but not how many.
       invariant every at in 0..jobs.size {
         at == job or staff_count(posts, at) == staff_count(before, at)
       }
@@ -93,6 +97,7 @@ pub fn match_people(jobs: [Job], people: Size) -> Matching {
       }
     }
 
+    // So the earlier jobs are still as well off.
     prove every at in 0..job {
       if cannot_do_better(jobs, before, at) { cannot_do_better(jobs, posts, at) }
     }
@@ -201,6 +206,8 @@ proof fn group_grows(other: [Int?], posts: [Int?], group: [Bool], job: Int, end:
 
   if end > 0 {
     group_grows(other, posts, group, job, end - 1)
+
+    // Each placing's count grows by the people that it has in that job.
     next_job_adds_its_staff(other, group, end - 1)
     next_job_adds_its_staff(posts, group, end - 1)
   }

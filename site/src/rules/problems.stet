@@ -87,7 +87,6 @@ pub fn problems_of(rota: Rota) -> List<Problem> {
   var found = List<Problem>()
   for at in 0..rota.plan.season.length {
     invariant every day in season.first..season.first + at { lists_all(found, rota, day) }
-    invariant found.size == range_list(0, at).sum(before => trouble_count(rota, before))
     invariant every problem in found { is_real(problem, rota) and problem.day < season.first + at }
 
     found.append(problems_on(rota, rota.plan.season.first + at))
