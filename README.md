@@ -43,7 +43,8 @@ Where the brief is silent, these were chosen:
 
 - Leave beats every other exception. Otherwise the lower line wins.
 - A person has at most one shift a day, and stays on one lift for it. A shift belongs to the day
-  that it starts on, so a night shift may end in the first hours of someone's leave.
+  that it starts on, so a night shift may end in the first hours of someone's leave. A start of
+  24:00 is read as 00:00 of that same day.
 - A need is for a named shift. Someone on another shift doesn't count, even if the hours overlap.
 - People are swapped between lifts to close gaps. If there are too few, the lifts listed first get
   them. Someone who is still on yesterday's shift when today's starts doesn't count for today's.
@@ -51,44 +52,82 @@ Where the brief is silent, these were chosen:
 - A gap is put down to the exceptions that took away or drew off someone who could have closed it.
   If it would be there without them, it's put down to the line that asks for the people. A short
   rest is put down to the exceptions that changed either of its shifts, or else to the pattern.
+- So an exception is always named if deleting it would give the short lift more people, and lines
+  that only cause a gap together are named together. Of two lines that each keep the same person
+  away, the one that sets that day's duty is named. If someone's own pattern still has them on
+  yesterday's shift, their absence can be put down to the pattern, but not to a line for today.
 - A line that puts someone on a shift that they wouldn't be working that day without it isn't, on
   their account, a cause of any gap on that shift and day, even if it names a lift. It can still
   cause a gap on the shift that it took them from, and a short rest. A line that ties someone to one
-  lift, when they'd be on that shift anyway, counts as drawing them off the others.
+  lift, when they'd be on that shift anyway, counts as drawing them off the others, but not
+  off that one.
 - **Call in** offers nobody whose shifts would overlap, even with a limit of 0h. So the line that it
   has just written is never the cause of a gap.
 - A rota is never drawn from just some of the lines. While one can't be read, the page keeps the
   last rota and says so, and its buttons won't change or export that.
 - A season is at most a year long. A time that the clocks skip counts as 03:00, and one that comes
-  twice counts as the first.
+  twice counts as the first. 29 February is refused in a winter that has none.
 
 ## What's proved
 
-These hold for every rota that's unrolled from a plan. Most are claims on the type in
-[rota.stet](site/src/rules/rota.stet).
+The proofs start from a plan, which is what the notation has been read into, and stop at the values
+that the page draws. Most are claims on the type in [rota.stet](site/src/rules/rota.stet).
+
+**Duties**
 
 - A person's place in the pattern depends on the date alone, whatever the exceptions are.
 - A person's day lists every exception that names them and that day. If there's none, they follow
-  the pattern. Otherwise they get the lowest line's duty, or leave if any line gives it.
-- Whoever counts toward a lift is qualified for it, and works that shift on that day.
+  the pattern. Otherwise the lowest line that gives leave wins, or else the lowest of all.
+
+**Lifts**
+
+- Every day has a count for every lift and shift. It needs what the lowest exception for it says,
+  or else what the lift's own line does, and never has more people than that.
+- Whoever counts toward a lift is qualified for it, and works that shift on that day. If the winning
+  line sends them to one lift, they count toward no other. An overruled line doesn't hold them.
 - Nobody counts twice on a day, or toward shifts of different days whose hours overlap.
 - No lift is short while someone qualified is idle on that shift, unless they were sent to another
-  lift or are still on yesterday's shift.
+  lift or are still on yesterday's shift. No other placing of the day's people would narrow a gap,
+  except by leaving a lift that's listed earlier with fewer.
+
+**Rests**
+
 - Every shift after a person's first has a rest, from the end of the shift before it. That's marked
-  short exactly when it's under the limit, and is within an hour of what a wall clock would show.
-- A day's problems include every gap and short rest, and each has at least one line to show beside.
+  short exactly when it's under the limit.
+- A rest is exact to the minute. It's what the wall clock shows, but for the hour that's skipped at
+  02:00 on the last Sunday of March, and the one that's repeated on the last Sunday of October.
+  [real_time.stet](site/src/rules/real_time.stet) says so, and shares no code with the clock.
+
+**What's shown**
+
+- The season's problems are every gap and short rest, once each and by date, and nothing else. Each
+  has at least one line to show beside. Their totals, for the season and for each day, are right.
+- The lines that are worked out for a short rest are the winning exceptions that changed either of
+  its shifts, or else the pattern's.
+- **Call in** offers exactly those who are qualified, are off by their pattern with no exception,
+  and would have enough rest and no overlap on either side.
+- The grid has a row for every lift and shift that ever needs anyone, with each day's counts, and
+  one for every person, with each day's duty and short rest.
+- A person's totals of shifts, hours, leave and short rests are those of their schedule.
+
+These hold whenever the code gives an answer. That it always does, and doesn't panic, is proved only
+for the clock and the rests, on any day from 1970 to 2199. No claim assumes that other code returns.
+A few functions also check at run time that they're given a person and a day that exist.
 
 ## What's only tested
 
-- Reading the notation into a plan, including dates, staggers and offsets. Duties and rests are also
-  compared with a separate model, on generated notation.
-- The exact minutes of a rest, and when the clocks change. The clock is compared with the time zone
-  database for twelve years.
-- How many people a lift needs on a day, and which lines a problem is put down to. That a line isn't
-  blamed for bringing someone in is also tried on generated notation, with and without that line.
-- That no other placing of people would do better, which is compared with trying them all for four
-  people and three lifts.
-- Stand-ins, totals, downloads, saving, and all that the page draws.
+- Reading the notation into a plan, and keeping its lines in order. Generated notation is compared
+  with a separate model for duties, rests, needs and each lift's count. It has ranges, weekdays,
+  anchors, staggers, offsets, qualifications, lifts' exceptions and both changes of the clocks.
+- That Swiss clocks really keep that rule. The clock is compared with the time zone database for
+  2023 to 2034.
+- Which lines a gap is put down to. Generated notation is unrolled again with lines deleted, to look
+  both for a line that's wrongly named and for one that's missed.
+- That each problem is handed the lines that were worked out for it, and the counts in the margin.
+- Which of several people gets a lift, when the counts would be the same.
+- That a button's line reads back as it was meant, and that calling someone in narrows the gap.
+- Spare people, weekend totals, downloads, saving, and all that the page draws, including its words
+  for dates and lengths of time.
 
 ## The code
 
