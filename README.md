@@ -96,7 +96,7 @@ that the page draws. Most are claims on the type in [rota.stet](site/src/rules/r
   short exactly when it's under the limit.
 - A rest is exact to the minute. It's what the wall clock shows, but for the hour that's skipped at
   02:00 on the last Sunday of March, and the one that's repeated on the last Sunday of October.
-  [real_time.stet](site/src/rules/real_time.stet) says so, and shares no code with the clock.
+  [real_time.stet](site/src/rules/real_time.stet) says so, without calling the page's own clock.
 
 **What's shown**
 
@@ -110,9 +110,9 @@ that the page draws. Most are claims on the type in [rota.stet](site/src/rules/r
   one for every person, with each day's duty and short rest.
 - A person's totals of shifts, hours, leave and short rests are those of their schedule.
 
-These hold whenever the code gives an answer. That it always does, and doesn't panic, is proved only
-for the clock and the rests, on any day from 1970 to 2199. No claim assumes that other code returns.
-A few functions also check at run time that they're given a person and a day that exist.
+These hold whenever the code gives an answer. That it doesn't panic instead is proved only for the
+clock and the rests, on any day from 1970 to 2199. No claim assumes that other code returns. A few
+functions also check at run time that they're given a person and a day that exist.
 
 ## What's only tested
 
