@@ -65,3 +65,9 @@ test "a mistake in a definition isn't repeated where its name is used" {
 test "a notation needs a season" {
   expect mistakes_in("") == ["1 [] Say when the season is, like season: 12 Dec 2026 to 11 Apr 2027"]
 }
+
+test "a shift that starts at 24:00 is refused, and isn't worked a day early" {
+  expect mistakes_in(with_lines(["shift snow: 24:00-06:00", "5 Jan: Beat works snow"])) == [
+    "13 [24:00-06:00] A shift belongs to the day that it starts on. Write 00:00, and put it on the next day.",
+  ]
+}
