@@ -6,6 +6,19 @@ test "hours are read as a start and a length" {
   expect read_hours(split_words("18:00-24:00")) == (1080, 360)
 }
 
+// Minutes count from the midnight that starts the shift's day, so 24:00 is 1440.
+test "a shift starts when it's written to, and ends the next time that the clock shows its end" {
+  start = each(0..=25) * 60 + each(0, 1, 59)
+  end = each(0..=25) * 60 + each(0, 1, 59)
+  text = "{start / 60}:{(start % 60).zero_pad(2)}-{end / 60}:{(end % 60).zero_pad(2)}"
+  (starts, length) = read_hours(split_words(text)) catch _ {
+    expect start >= 1440 or end > 1440 or start == end % 1440
+    return
+  }
+
+  expect starts == start and starts + length == (if end > start { end } else { end + 1440 })
+}
+
 test "hours that aren't on a clock are refused" {
   text = each(
     "",
