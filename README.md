@@ -43,8 +43,8 @@ Where the brief is silent, these were chosen:
 
 - Leave beats every other exception. Otherwise the lower line wins.
 - A person has at most one shift a day, and stays on one lift for it. A shift belongs to the day
-  that it starts on, so a night shift may end in the first hours of someone's leave. A start of
-  24:00 is read as 00:00 of that same day.
+  that it starts on, so a night shift may end in the first hours of someone's leave. A shift can end
+  at 24:00, but a start at 24:00 is refused.
 - A need is for a named shift. Someone on another shift doesn't count, even if the hours overlap.
 - People are swapped between lifts to close gaps. If there are too few, the lifts listed first get
   them. Someone who is still on yesterday's shift when today's starts doesn't count for today's.
