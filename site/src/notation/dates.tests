@@ -59,6 +59,14 @@ test "29 February is refused in a winter without one, and isn't looked for in th
     == "There's no such date as 29 Feb."
 }
 
+test "a range with one wrong year is refused, and doesn't run to an end of the season" {
+  expect days("20 Dec to 22 Dec 2027")
+    == "This would run from 20 Dec 2026 to 22 Dec 2027. Check the year, or write both."
+  expect days("10 Jan 2026 to 20 Jan")
+    == "This would run from 10 Jan 2026 to 20 Jan 2027. Check the year, or write both."
+  expect days("1 Dec 2025 to 13 Dec 2026") == "12 Dec, 13 Dec"
+}
+
 test "every other date is read without its year, wherever the season lies" {
   season = Season {
     first: day_of(each("2026-12-12", "2027-08-20", "2027-12-01")),
