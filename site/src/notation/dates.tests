@@ -67,6 +67,23 @@ test "a range with one wrong year is refused, and doesn't run to an end of the s
   expect days("1 Dec 2025 to 13 Dec 2026") == "12 Dec, 13 Dec"
 }
 
+// The ranges start from a year before the season to a year after it.
+test "a range that has a year on either end gives just the days that were meant, or is refused" {
+  first = winter.first + each(-24..=32) * 15
+  last = first + each(0, 2, 20, 120, 364)
+  (from, to) = each(
+    (wording.date_with_year(first), wording.day_and_month(last)),
+    (wording.day_and_month(first), wording.date_with_year(last)),
+    (wording.date_with_year(first), wording.date_with_year(last)),
+  )
+  found = read_days(split_words("{each("", "every day from ")}{from} to {to}"), winter) catch _ {
+    expect not (winter.has(first) and winter.has(last))
+    return
+  }
+
+  expect found == Set.of(winter.days().filter(day => first <= day <= last))
+}
+
 test "every other date is read without its year, wherever the season lies" {
   season = Season {
     first: day_of(each("2026-12-12", "2027-08-20", "2027-12-01")),
