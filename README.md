@@ -67,6 +67,8 @@ Where the brief is silent, these were chosen:
   last rota and says so, and its buttons won't change or export that.
 - A season is at most a year long. A time that the clocks skip counts as 03:00, and one that comes
   twice counts as the first. 29 February is refused in a winter that has none.
+- A date with no year gets the one that's nearest to the season. A range that's longer than a year
+  needs the year on both ends.
 
 ## What's proved
 

@@ -18,12 +18,16 @@ pub fn read_season(words: [Word]) -> Season {
   if last < first { fail unreadable(words, "The season ends before it starts.") }
 
   // This lets an exception leave out its year.
-  (opens, closes) = (date_of(first), date_of(last))
-  if (closes.year - 1, closes.month, closes.day) >= (Int(opens.year), opens.month, opens.day) {
+  if is_longer_than_a_year(first, last) {
     fail unreadable(words, "A season can't be longer than a year.")
   }
 
   Season { first, length: last - first + 1 }
+}
+
+fn is_longer_than_a_year(first: Day, last: Day) -> Bool {
+  (opens, closes) = (date_of(first), date_of(last))
+  (closes.year - 1, closes.month, closes.day) >= (Int(opens.year), opens.month, opens.day)
 }
 
 // Reads "24 Dec", "1 to 7 Feb, 3 Mar", "from 1 Mar" or "every Fri from 8 Jan to 12 Mar".
@@ -94,10 +98,21 @@ fn read_ends(words: [Word], season: Season) -> (Day?, Day?) {
     return (day, if start == 1 { none } else { day })
   }
 
-  last = read_date(words[at + 1..], season)
+  (from, to) = (words[start..at], words[at + 1..])
+  last = read_date(to, season)
   if at == 0 { return (none, last) }
-  (read_date(words[start..at], season, month_of: last), last)
+  first = read_date(from, season, month_of: last)
+
+  // An end with no year gets the season's, though its writer meant it to go with the other end's.
+  if is_longer_than_a_year(first, last) and not (has_year(from) and has_year(to)) {
+    span = "{wording.date_with_year(first)} to {wording.date_with_year(last)}"
+    fail unreadable(words, "This would run from {span}. Check the year, or write both.")
+  }
+
+  (first, last)
 }
+
+fn has_year(date: [Word]) -> Bool { parse_date(date, none)?.year is not none }
 
 // Without a season, the date needs its year. With `month_of`, it may leave out its month too, as
 // the first one does in "1 to 7 Feb".
