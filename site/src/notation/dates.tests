@@ -84,6 +84,13 @@ test "a range that has a year on either end gives just the days that were meant,
   expect found == Set.of(winter.days().filter(day => first <= day <= last))
 }
 
+test "a range that a comma has cut in two is refused, and isn't read as a list" {
+  expect days(
+    each("from 8 Jan, until 12 Jan", "from 8 Jan and until 12 Jan", "8 Jan, until 12 Jan")
+  ) == "“until 12 Jan” would run from the season's start. Write a range like 8 Jan to 12 Jan."
+  expect days("from 11 Apr, until 13 Dec") == "11 Apr, 12 Dec, 13 Dec"
+}
+
 test "every other date is read without its year, wherever the season lies" {
   season = Season {
     first: day_of(each("2026-12-12", "2027-08-20", "2027-12-01")),
