@@ -91,6 +91,22 @@ test "a range that a comma has cut in two is refused, and isn't read as a list" 
   expect days("from 11 Apr, until 13 Dec") == "11 Apr, 12 Dec, 13 Dec"
 }
 
+test "a stray comma or and, anywhere in a range, never changes its days" {
+  start = each("", "from ", "every Fri from ", "every Mon to Wed from ")
+  first = each("1 Dec", "Fri 8 Jan", "8 Jan 2027", "8", "12 Jan")
+  last = each("12 Jan", "Tue 12 Jan 2027", "30 Apr")
+  range = "{start}{first} {each("to", "until", "-", "–")} {last}"
+  meant = read_days(split_words(range), winter) catch _ { return }
+  parts = range.split(' ').list()
+  for at in 1..parts.size {
+    for stray in [",", "and"] {
+      text = "{parts[..at].join(" ")} {stray} {parts[at..].join(" ")}"
+      found = read_days(split_words(text), winter) catch _ { continue }
+      expect found == meant
+    }
+  }
+}
+
 test "every other date is read without its year, wherever the season lies" {
   season = Season {
     first: day_of(each("2026-12-12", "2027-08-20", "2027-12-01")),
