@@ -68,7 +68,7 @@ Where the brief is silent, these were chosen:
 - A season is at most a year long. A time that the clocks skip counts as 03:00, and one that comes
   twice counts as the first. 29 February is refused in a winter that has none.
 - A date with no year gets the one that's nearest to the season. A range that's longer than a year
-  needs the year on both ends.
+  needs the year on both ends. "8 Jan, until 12 Jan" is refused, since it could be a list or a range.
 
 ## What's proved
 

@@ -35,7 +35,17 @@ pub fn read_days(words: [Word], season: Season) -> Set<Day> {
   if words.first()?.key == "every" { return Set.of(read_weekly(words, season)) }
   var days = Set<Day>()
   for item in split_items(words) {
-    for day in read_range(item, season) { _ = days.add(day) }
+    range = read_range(item, season)
+
+    // In "from 8 Jan, until 12 Jan", the second item is really the end of the first.
+    if range_words.has(item[0].key) and range.any(day => days.has(day)) {
+      fail unreadable(
+        item,
+        "“{text_of(item)}” would run from the season's start. Write a range like 8 Jan to 12 Jan.",
+      )
+    }
+
+    for day in range { _ = days.add(day) }
   }
 
   days

@@ -126,14 +126,14 @@ fn Resort.notation(self) -> Text {
     {@crews[1].text("Summit", @period)}
       P3: {@people[3].text()}
     """
-  for change in @changes.filter(it => it.dates.is_in_season(@period)) {
+  for change in @changes.filter(it => it.dates.is_accepted(@period)) {
     verb = if shifts.has(change.kind) { "works" } else { "" }
     dates = change.dates.text(@period, change.spelling)
     text.add("\n{dates}: {change.who.text()} {verb} {change.kind.name}")
     if @lift_of(change) is some(lift) { text.add(" on {lift.name}") }
   }
 
-  for change in @lift_changes.filter(it => it.dates.is_in_season(@period)) {
+  for change in @lift_changes.filter(it => it.dates.is_accepted(@period)) {
     what = change.needs.text().map(needs => "needs {needs}") else "closed"
     text.add("\n{change.dates.text(@period, :short)}: {change.lift?.name else "all"} {what}")
   }
@@ -153,7 +153,7 @@ fn Resort.days_of(self, member: Int) -> List<Posting> {
   for _ in 0..-behind { wheel = wheel[1..] + [wheel[0]] }
   while days.size < season_length { days.extend(wheel) }
   days.truncate(season_length)
-  for change in @changes.filter(it => it.who.has(member) and it.dates.is_in_season(@period)) {
+  for change in @changes.filter(it => it.who.has(member) and it.dates.is_accepted(@period)) {
     for at in 0..season_length {
       if change.dates.has(@period, first_place + at) and days[at].kind != :leave {
         days[at] = Posting { kind: change.kind, sent_to: @lift_of(change) }
@@ -166,7 +166,7 @@ fn Resort.days_of(self, member: Int) -> List<Posting> {
 
 fn Resort.needed(self, at: Int, lift: LiftName, shift: Kind) -> Int {
   var needed = @lifts[Int(lift)].count_for(shift) else 0
-  for change in @lift_changes.filter(it => it.dates.is_in_season(@period)) {
+  for change in @lift_changes.filter(it => it.dates.is_accepted(@period)) {
     if (change.lift else lift) != lift or not change.dates.has(@period, first_place + at) {
       continue
     }
@@ -257,13 +257,13 @@ test "each lift's people and needs agree with the model" (resort: Resort) {
   }
 }
 
-test "dates are refused just if they miss the season" (
+test "dates are refused just if they miss the season, or are a range cut in two" (
   period: Period,
   dates: Dates,
   spelling: Spelling,
 ) {
   text = "{period.season_line()}\n{dates.text(period, spelling)}: all off"
-  expect mistakes_in(text).is_empty() == dates.is_in_season(period)
+  expect mistakes_in(text).is_empty() == dates.is_accepted(period)
 }
 
 test "calling in a stand-in narrows that gap, and causes no other problem" (

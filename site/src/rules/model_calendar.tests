@@ -97,10 +97,12 @@ pub fn Dates.text(self, period: Period, spelling: Spelling) -> Text {
   }
 }
 
-// The reader refuses dates, or a part of a list of them, that have no day in the season.
-pub fn Dates.is_in_season(self, period: Period) -> Bool {
+// The reader refuses dates, or a part of a list of them, that have no day in the season. It also
+// refuses a list such as "8 Jan, until 12 Jan", which is a range that has been cut in two.
+pub fn Dates.is_accepted(self, period: Period) -> Bool {
+  if self is :both(one, :until(last)) and one <= last { return false }
   if self is :both(one, span) {
-    return Dates.on(one).is_in_season(period) and Dates.during(span).is_in_season(period)
+    return Dates.on(one).is_accepted(period) and Dates.during(span).is_accepted(period)
   }
 
   for place in first_place..first_place + season_length {
