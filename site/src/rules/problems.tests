@@ -256,6 +256,19 @@ test "a short rest is put down to the exceptions on either side of it" {
   expect listed(with_lines(lines)) == ["5 Jan Beat 690 by 13 14"]
 }
 
+test "a line that cuts a rest short is blamed, even if it gives back the pattern's own shift" {
+  nights = ["6 to 7 Jan: Anna works night", "7 Jan: Anna works early", "6 Jan: Curdin works early"]
+  expect listed(with_reserve(nights)) == ["7 Jan Anna 540 by 15 16"]
+  tight = [
+    "5 Jan: Zoe works late",
+    "5 Jan: Zoe works early",
+    "pattern tight: night, early, 5 off",
+    "crew Juniors: tight",
+    "  Zoe: all",
+  ]
+  expect listed(with_reserve(tight)) == ["5 Jan Zoe 540 by 16 17"]
+}
+
 test "a short rest within the pattern is put down to the pattern" {
   strict = small_resort.replace("12h", "18h")
   expect listed(strict) == ["5 Jan Jürg 1065 by 6", "7 Jan Anna 1065 by 6", "9 Jan Beat 1065 by 6"]
