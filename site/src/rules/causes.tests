@@ -1,4 +1,4 @@
-// Tries the causes of gaps on generated notation, by changing its text and unrolling it again.
+// Tries the causes of problems on generated notation, by changing its text and unrolling it again.
 import ../notation/samples { plan_of }
 import ../notation/writer { stand_in_line, with_line_added }
 import ./calendar { date_of }
@@ -77,11 +77,15 @@ fn Resort.notation(self) -> Text {
   lines.join("\n")
 }
 
-// The people that the gap's lift has for that shift and day, once these lines are deleted.
-fn staff_after_deleting(deleted: [Int], text: Str, day: Int, gap: Cover) -> Int {
+fn rota_after_deleting(deleted: [Int], text: Str) -> Rota {
   var lines = text.lines().map(line => Text(line))
   for line in deleted { lines[line - 1] = "" }
   unroll(plan_of(lines.join("\n")))
+}
+
+// The people that the gap's lift has for that shift and day, once these lines are deleted.
+fn staff_after_deleting(deleted: [Int], text: Str, day: Int, gap: Cover) -> Int {
+  rota_after_deleting(deleted, text)
     .covers_on(day)
     .filter(it => it.demand.lift == gap.demand.lift and it.demand.shift == gap.demand.shift)
     .sum(it => it.staff.size)
@@ -98,6 +102,17 @@ test "an exception is blamed if deleting it would give the short lift more peopl
     for line in 1..=resort.exception_count() {
       expect problem.lines.has(line)
         or staff_after_deleting([line], text, problem.day, gap) <= gap.staff.size
+    }
+  }
+}
+
+test "an exception is blamed if deleting it would give someone enough rest" (resort: SmallResort) {
+  text = resort.notation()
+  for problem in problems_in(text) {
+    :short_rest(id, _) = problem.trouble else continue
+    for line in 1..=resort.changes.size {
+      expect problem.lines.has(line)
+        or rota_after_deleting([line], text).short_rest(id, problem.day) is not none
     }
   }
 }
