@@ -51,7 +51,8 @@ Where the brief is silent, these were chosen:
 - A rest of exactly the limit is enough. Nothing is measured before a person's first shift.
 - A gap is put down to the exceptions that took away or drew off someone who could have closed it.
   If it would be there without them, it's put down to the line that asks for the people. A short
-  rest is put down to the exceptions that changed either of its shifts, or else to the pattern.
+  rest is put down to the exceptions that changed either of its shifts, even back to the pattern's
+  own, and to the pattern if both shifts are its own.
 - So an exception is always named if deleting it would give the short lift more people, and lines
   that only cause a gap together are named together. Of two lines that each keep the same person
   away, the one that sets that day's duty is named. If someone's own pattern still has them on
@@ -105,7 +106,7 @@ that the page draws. Most are claims on the type in [rota.stet](site/src/rules/r
 - The season's problems are every gap and short rest, once each and by date, and nothing else. Each
   has at least one line to show beside. Their totals, for the season and for each day, are right.
 - The lines that are worked out for a short rest are the winning exceptions that changed either of
-  its shifts, or else the pattern's.
+  its shifts, from the pattern's or from the next line up, and the pattern's if both are its own.
 - **Call in** offers exactly those who are qualified, are off by their pattern with no exception,
   and would have enough rest and no overlap on either side.
 - The grid has a row for every lift and shift that ever needs anyone, with each day's counts, and

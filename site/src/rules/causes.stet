@@ -21,37 +21,49 @@ pub type Scene {
   trials: List<Trial> = [],
 }
 
-// The winning line, if it leaves the day other than the pattern has it.
+// The winning line, unless both the pattern and the next line up give the same duty as it does.
 spec fn line_changing(entry: Entry) -> LineNumber? {
-  if entry.duty() == entry.planned { none } else { entry.winner?.line }
+  winner = try entry.winner
+  overruled = entry.changes.last_where(change => change.line != winner.line)
+  is_repeated = overruled is none or overruled?.duty == winner.duty
+  if winner.duty == entry.planned and is_repeated { none } else { winner.line }
 }
 
-// A rest is caused by the exceptions that changed either of its shifts, or else by the pattern.
+// A rest is caused by the exceptions that changed either of its shifts, and by the pattern if both
+// shifts are its own.
 pub fn of_rest(rota: Rota, id: PersonId, since: Day, day: Day) -> List<LineNumber> {
   require 0 <= id < rota.plan.people.size
     and rota.plan.season.has(since)
     and rota.plan.season.has(day)
-  spec earlier = line_changing(rota.entry(id, since))
-  spec later = line_changing(rota.entry(id, day))
+  spec earlier = rota.entry(id, since)
+  spec later = rota.entry(id, day)
+  spec is_patterns_own = earlier.duty() == earlier.planned and later.duty() == later.planned
   claim not result.is_empty()
   claim every line: LineNumber {
     result.has(line)
-      == (if earlier is none and later is none {
-        line == rota.plan.people[id].pattern.line
-      } else {
-        line == earlier or line == later
-      })
+      == (line == line_changing(earlier)
+        or line == line_changing(later)
+        or (is_patterns_own and line == rota.plan.people[id].pattern.line))
   }
 
-  var lines = List<LineNumber>()
+  var lines = List<LineNumber>(), keeps_to_pattern = true
   for worked in [since, day] {
     entry = rota.entry(id, worked)
-    if entry.winner is some(change) and change.duty != entry.planned {
-      add_line(edit lines, change.line)
+    winner = entry.winner else continue
+    if winner.duty != entry.planned { keeps_to_pattern = false }
+    if winner.duty != entry.planned or winner.duty != duty_beaten_by(winner.line, entry) {
+      add_line(edit lines, winner.line)
     }
   }
 
-  if lines.is_empty() { [rota.plan.people[id].pattern.line] } else { lines }
+  if keeps_to_pattern { add_line(edit lines, rota.plan.people[id].pattern.line) }
+  lines
+}
+
+// What someone would do without the line that has them work. Leave would have won, so there's none,
+// and the next line up would take this one's place.
+fn duty_beaten_by(winning: LineNumber, entry: Entry) -> Duty {
+  entry.changes.last_where(change => change.line != winning)?.duty else entry.planned
 }
 
 pub fn scene_of(rota: Rota, day: Day, shift: Shift) -> Scene {
@@ -139,8 +151,7 @@ fn absence_of(rota: Rota, person: PersonId, day: Day, shift: Shift) -> Absence? 
   entry = rota.entry(person, day)
   working = Duty.work(shift)
   if entry.duty() == working and rota.clashes(person, day) {
-    // It's yesterday's shift that keeps them away, and not a line that gives them today's.
-    line = try of_rest(rota, person, day - 1, day).first_where(it => it != entry.winner?.line)
+    line = try line_overlapping(rota, person, day)
     return Absence { person, presence: Presence { shift, only_on: entry.only_on() }, line }
   }
 
@@ -158,6 +169,13 @@ fn absence_of(rota: Rota, person: PersonId, day: Day, shift: Shift) -> Absence? 
   Absence { person, presence, line: winner.line }
 }
 
+// It's yesterday's shift that keeps someone away, and not a line that gives them today's.
+fn line_overlapping(rota: Rota, person: PersonId, day: Day) -> LineNumber? {
+  (yesterday, today) = (rota.entry(person, day - 1), rota.entry(person, day))
+  if yesterday.duty() != yesterday.planned { return yesterday.winner?.line }
+  if today.duty() == today.planned { rota.plan.people[person].pattern.line } else { none }
+}
+
 // Whether yesterday's shift is the pattern's own, and is still going on when this one starts.
 fn is_kept_by_pattern(rota: Rota, person: PersonId, day: Day, shift: Shift) -> Bool {
   if day == rota.plan.season.first { return false }
@@ -171,11 +189,7 @@ fn is_kept_by_pattern(rota: Rota, person: PersonId, day: Day, shift: Shift) -> B
 fn line_calling_in(entry: Entry, shift: Shift) -> LineNumber? {
   winner = try entry.winner
   if winner.duty != :work(shift) { return none }
-
-  // Leave would have won, so there's none, and the next line up would take this one's place.
-  otherwise =
-    entry.changes.last_where(change => change.line != winner.line)?.duty else entry.planned
-  if otherwise == winner.duty { none } else { winner.line }
+  if duty_beaten_by(winner.line, entry) == winner.duty { none } else { winner.line }
 }
 
 // How many the gap's lift would have if those whom `lines` keep away were back, and the other lifts
