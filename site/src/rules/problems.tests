@@ -110,6 +110,18 @@ test "of two lines that each keep someone away, the one that sets that day's dut
   expect listed(with_reserve(lines)) == ["4 Jan Chair early -1 by 16", "5 Jan Chair early -1 by 15"]
 }
 
+test "a tie to another lift is blamed, even if yesterday's exception keeps that person away too" {
+  lines = [
+    "5 Jan: Anna works early on Tow",
+    "4 Jan: Anna works watch",
+    "5 Jan: Tow needs early",
+    "shift watch: 22:00-08:00",
+    "lift Tow: none",
+  ]
+  expect listed(with_reserve(lines)).filter(it => it.starts_with("5 Jan"))
+    == ["5 Jan Chair early -1 by 15", "5 Jan Tow early -1 by 16", "5 Jan Anna -60 by 16"]
+}
+
 test "leave is blamed once the pattern's overlapping shift has been taken away" {
   lines = [
     "5 Jan: Elio leave",
