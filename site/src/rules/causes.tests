@@ -83,12 +83,15 @@ fn rota_after_deleting(deleted: [Int], text: Str) -> Rota {
   unroll(plan_of(lines.join("\n")))
 }
 
-// The people that the gap's lift has for that shift and day, once these lines are deleted.
-fn staff_after_deleting(deleted: [Int], text: Str, day: Int, gap: Cover) -> Int {
-  rota_after_deleting(deleted, text)
-    .covers_on(day)
+// The people that the gap's lift has for that shift and day, in another rota.
+fn staff_in(other: Rota, day: Int, gap: Cover) -> Int {
+  other.covers_on(day)
     .filter(it => it.demand.lift == gap.demand.lift and it.demand.shift == gap.demand.shift)
     .sum(it => it.staff.size)
+}
+
+fn staff_after_deleting(deleted: [Int], text: Str, day: Int, gap: Cover) -> Int {
+  staff_in(rota_after_deleting(deleted, text), day, gap)
 }
 
 fn problems_in(text: Str) -> List<Problem> { problems_of(unroll(plan_of(text))) }
@@ -160,6 +163,25 @@ test "a gap that's put down to exceptions alone is closed by deleting them" (dra
     }
 
     expect staff_after_deleting(problem.lines, text, problem.day, gap) == gap.demand.needed
+  }
+}
+
+test "of someone's lines for two days, one is blamed if deleting both would narrow a gap" (
+  resort: SmallResort,
+  cycle: Cycle,
+) {
+  duties: List<Text> = ["off", "leave", "works early", "works watch"]
+    + LiftName.all.map(lift => "works early on {lift.name}")
+  head = "{resort.notation()}\npattern extra: {cycle.days}\ncrew Extras: extra\n  Extra: all"
+  (before, count) = (unroll(plan_of(head)), head.lines().size)
+  for first in duties {
+    for second in duties {
+      for problem in problems_in("{head}\n1 Feb: Extra {first}\n2 Feb: Extra {second}") {
+        :gap(gap) = problem.trouble else continue
+        expect problem.lines.any(line => line > count)
+          or staff_in(before, problem.day, gap) <= gap.staff.size
+      }
+    }
   }
 }
 
