@@ -2,11 +2,11 @@
 import ./calendar { Day }
 import ./coverage { Cover, Presence, can_cover, demand_on, usual_demand }
 import ./duties { Entry }
-import ./plan { Duty, LineNumber, PersonId, Shift }
+import ./plan { Duty, LiftId, LineNumber, PersonId, Shift }
 import ./rota { Rota }
 
 // Someone whom `line` took off a shift or tied to one lift, and how they'd be there otherwise.
-data Absence { person: PersonId, presence: Presence, line: LineNumber }
+data Absence { person: PersonId, presence: Presence, line: LineNumber, tied_to: LiftId? = none }
 
 // What a shift's covers would be if one line were deleted.
 data Trial { line: LineNumber, covers: List<Cover> }
@@ -89,8 +89,7 @@ pub fn of_gap(rota: Rota, scene: Scene, gap: Cover) -> List<LineNumber> {
   if scene.absences.is_empty() and scene.trials.is_empty() { return [gap.demand.line] }
 
   // Someone who is tied to a lift is drawn off the others, and not off that one.
-  sent_here = Presence { shift: gap.demand.shift, only_on: gap.demand.lift }
-  absences = scene.absences.filter(absence => scene.presences[absence.person] != sent_here)
+  absences = scene.absences.filter(absence => absence.tied_to != gap.demand.lift)
   disturbing = absences.map(absence => absence.line) + lines_raising(rota, scene, gap)
   var staff = staff_undoing(disturbing, rota, scene, gap, absences), lines = List<LineNumber>()
   if staff > gap.staff.size {
@@ -138,42 +137,50 @@ fn add_line(edit lines: List<LineNumber>, line: LineNumber) {
   if not lines.has(line) { lines.insert(lines.count(other => other < line), line) }
 }
 
+// Someone may be kept away by both days' lines. Today's comes last, so it has the last word when
+// both are undone.
 fn absences_from(rota: Rota, day: Day, shift: Shift) -> List<Absence> {
   var absences = List<Absence>()
   for id in 0..rota.plan.people.size {
-    if absence_of(rota, id, day, shift) is some(absence) { absences.push(absence) }
+    if absence_by_overlap(rota, id, day, shift) is some(absence) { absences.push(absence) }
+    if absence_by_winner(rota, id, day, shift) is some(absence) { absences.push(absence) }
   }
 
   absences
 }
 
-fn absence_of(rota: Rota, person: PersonId, day: Day, shift: Shift) -> Absence? {
-  entry = rota.entry(person, day)
-  working = Duty.work(shift)
-  if entry.duty() == working and rota.clashes(person, day) {
-    line = try line_overlapping(rota, person, day)
-    return Absence { person, presence: Presence { shift, only_on: entry.only_on() }, line }
+// It's yesterday's shift that keeps them away, and not a line that gives them today's.
+fn absence_by_overlap(rota: Rota, person: PersonId, day: Day, shift: Shift) -> Absence? {
+  today = rota.entry(person, day)
+  if today.duty() != :work(shift) or not rota.clashes(person, day) { return none }
+  yesterday = rota.entry(person, day - 1)
+  presence = Presence { shift, only_on: today.only_on() }
+  if yesterday.winner is some(change) and change.duty != yesterday.planned {
+    return Absence { person, presence, line: change.line }
   }
 
+  if today.duty() != today.planned { return none }
+  Absence { person, presence, line: rota.plan.people[person].pattern.line }
+}
+
+fn absence_by_winner(rota: Rota, person: PersonId, day: Day, shift: Shift) -> Absence? {
+  entry = rota.entry(person, day)
   winner = try entry.winner
+  working = Duty.work(shift)
 
   // A line that brings someone onto the shift takes them from none of its lifts.
   if winner.line == line_calling_in(entry, shift) { return none }
   if is_kept_by_pattern(rota, person, day, shift) { return none }
-  if winner.duty == working and winner.only_on is none { return none }
   var presence = Presence { shift }
-  if entry.planned != working and winner.duty != working {
+  if winner.duty == working {
+    return Absence { person, presence, line: winner.line, tied_to: try winner.only_on }
+  }
+
+  if entry.planned != working {
     presence.only_on = (try entry.changes.last_where(change => change.duty == working)).only_on
   }
 
   Absence { person, presence, line: winner.line }
-}
-
-// It's yesterday's shift that keeps someone away, and not a line that gives them today's.
-fn line_overlapping(rota: Rota, person: PersonId, day: Day) -> LineNumber? {
-  (yesterday, today) = (rota.entry(person, day - 1), rota.entry(person, day))
-  if yesterday.duty() != yesterday.planned { return yesterday.winner?.line }
-  if today.duty() == today.planned { rota.plan.people[person].pattern.line } else { none }
 }
 
 // Whether yesterday's shift is the pattern's own, and is still going on when this one starts.
