@@ -49,3 +49,13 @@ test "a deleted notation can still be brought back after the window is narrowed"
   tab.press_in(field(), "ctrl+z")
   expect tab.value(field()) == with_lines(["5 Jan: Anna leave"])
 }
+
+test "a narrow window has no divider, and shows the notation even if its pane was collapsed" {
+  tab = open_resort([])
+  tab.press_in(css("[role=separator]"), "enter")
+  expect tab.is_visible(css("[role=separator]")) and not tab.is_visible(css(".switch"))
+  tab.resize(390, 800)
+  tab.click(css(".switch button", text: "Notation"))
+  expect tab.bounding_box(css(".editor")).width == 390.0
+  expect not tab.is_visible(css("[role=separator]")) and not tab.is_visible(css(".season"))
+}
