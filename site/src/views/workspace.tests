@@ -59,3 +59,11 @@ test "a narrow window has no divider, and shows the notation even if its pane wa
   expect tab.bounding_box(css(".editor")).width == 390.0
   expect not tab.is_visible(css("[role=separator]")) and not tab.is_visible(css(".season"))
 }
+
+test "a link to a line opens the notation's pane, if that was collapsed" {
+  tab = open_resort(["5 Jan: Anna leave"])
+  tab.press_in(css("[role=separator]"), "enter")
+  tab.click("Tuesday 5 January")
+  tab.click(css(".cause button"))
+  expect tab.is_visible(field()) and tab.is_focused(field())
+}
