@@ -67,3 +67,21 @@ test "a link to a line opens the notation's pane, if that was collapsed" {
   tab.click(css(".cause button"))
   expect tab.is_visible(field()) and tab.is_focused(field())
 }
+
+type Layout = side_by_side | collapsed | narrow
+
+test "each of the preview's links puts the caret on its line, in every layout" {
+  set_time_limit(120s)
+  tab = open_resort(["5 Jan: Anna leave # ", "6 Jan: Anna off"])
+  layout = each(Layout.side_by_side, Layout.collapsed, Layout.narrow)
+  if layout == :narrow { tab.resize(390, 800) }
+  for (link, key) in [(".cause", "a"), (".quoted", "b")] {
+    if layout == :narrow { tab.click("Rota") }
+    if layout == :collapsed { tab.press_in(css("[role=separator]"), "enter") }
+    tab.click("Tuesday 5 January")
+    tab.click(css("{link} button"))
+    tab.press(key)
+  }
+
+  expect tab.value(field()).lines()[12] == "5 Jan: Anna leave # ab"
+}
