@@ -1,4 +1,5 @@
 // What the supervisor is looking at.
+import extra/panes { Pane, Panes }
 import ./document
 import ./rules/calendar { Day }
 import ./rules/plan { LineNumber }
@@ -18,6 +19,16 @@ pub fn choose_tab(chosen: Tab) { @tab = chosen }
 pub var shows_notation = false
 
 pub fn show_notation(is_shown: Bool) { @shows_notation = is_shown }
+
+// This is empty until the divider is moved. The notation's width is 0 while it's collapsed.
+var pane_widths: List<Int> = []
+
+// This view is here because only a var's own file can tie the panes to it.
+pub view Halves(layout: [Pane], half: view(Int)) {
+  <Panes panes={layout} sizes={edit @pane_widths}>
+    view pane(index) { half(index) }
+  </Panes>
+}
 
 var chosen_day: Day? = none
 
@@ -78,6 +89,7 @@ pub fn show_line(chosen: LineNumber) {
 // Puts the caret at the end of the line.
 pub fn edit_line(chosen: LineNumber) {
   @shows_notation = true
+  if @pane_widths.first() == 0 { @pane_widths = [] }
   lines = document.text.lines()
   Window.focus("notation")
   Window.place_caret("notation", lines[..min(chosen, lines.size)].join("\n"))

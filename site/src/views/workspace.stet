@@ -1,5 +1,5 @@
 // Lays out the notation and its preview: side by side if there's room, or else one at a time.
-import extra/panes { Pane, Panes }
+import extra/panes { Pane }
 import ../selection
 import ./editor { Editor }
 import ./preview { Preview }
@@ -13,13 +13,13 @@ const side_by_side = [
 // Only the styles change with the window, so that the field keeps its caret and its undo history.
 pub view Workspace() {
   <main>
-    <Panes panes={side_by_side}>
-      view pane(index) {
+    <selection.Halves layout={side_by_side}>
+      view half(index) {
         <div class="half" class.behind={(index == 0) != selection.shows_notation}>
           if index == 0 { <Notation/> } else { <Preview/> }
         </div>
       }
-    </Panes>
+    </selection.Halves>
   </main>
   <div class="switch segmented">
     <button aria-pressed={selection.shows_notation} on.click={selection.show_notation(true)}>
