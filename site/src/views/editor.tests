@@ -22,6 +22,18 @@ test "a note is level with its line, however far down that is" {
   expect (note.y + note.height / 2.0 - comment.y - comment.height / 2.0).abs() < 2.0
 }
 
+// Each of `count` more people has a line of leave, and all of those cause one gap.
+fn crowded_gap(count: Size) -> List<Text> {
+  ["5 Jan: Gondola needs {count + 1} early", "crew Reserve: rolling"]
+    + List.filled_by(count, at => "  P{at}: all\n5 Jan: P{at} leave")
+}
+
+test "a problem with many causes shows all of them within the list" {
+  tab = open_resort(crowded_gap(9))
+  expect tab.count(css(".problem button:not(.date)")) == 9
+  expect not tab.overflows_horizontally(css(".problems ul"))
+}
+
 test "a note narrows the list to its own line's problems" {
   tab = open_resort(troubled)
   tab.click("Line 15: 1 short rest")
