@@ -34,6 +34,22 @@ test "a problem with many causes shows all of them within the list" {
   expect not tab.overflows_horizontally(css(".problems ul"))
 }
 
+test "a problem's causes fit in the list and the day, however many and however narrow" {
+  set_time_limit(120s)
+  tab = open_resort([])
+  for count in [1, 4, 20] {
+    tab.resize(1280, 800)
+    replace_text(tab, with_lines(crowded_gap(count)))
+    for width in [1280, 360] {
+      tab.resize(width, 800)
+      if width < 1000 { tab.click(css(".switch button", text: "Notation")) }
+      expect not tab.overflows_horizontally(css(".problems ul"))
+      tab.click("Tue 5 Jan")
+      expect not tab.overflows_horizontally(css("#day-details"))
+    }
+  }
+}
+
 test "a note narrows the list to its own line's problems" {
   tab = open_resort(troubled)
   tab.click("Line 15: 1 short rest")
