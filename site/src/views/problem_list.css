@@ -34,6 +34,12 @@ li :global(button) {
   flex: none;
 }
 
+.problem {
+  flex-wrap: wrap;
+  justify-content: end;
+  row-gap: 0;
+}
+
 .mistake {
   background: var(--mistake-wash);
 }
@@ -46,7 +52,7 @@ li :global(button) {
 }
 
 .description {
-  flex: 1;
+  flex: auto;
 }
 
 .all-clear {
