@@ -35,8 +35,8 @@ pub fn of_rest(rota: Rota, id: PersonId, since: Day, day: Day) -> List<LineNumbe
   require 0 <= id < rota.plan.people.size
     and rota.plan.season.has(since)
     and rota.plan.season.has(day)
-  spec earlier = rota.entry(id, since)
-  spec later = rota.entry(id, day)
+  spec earlier = rota.schedules[id].entries[since - rota.plan.season.first]
+  spec later = rota.schedules[id].entries[day - rota.plan.season.first]
   spec is_patterns_own = earlier.duty() == earlier.planned and later.duty() == later.planned
   claim not result.is_empty()
   claim every line: LineNumber {

@@ -23,6 +23,9 @@ pub fn Shift.runs_into(self, next: Shift) -> Bool { @ends(0) > next.starts(1) }
 pub type Duty = off | leave | work(Shift)
 
 pub fn Duty.shift(self) -> Shift? {
+  // The claims on a Rota call this too, so they would miss a shift that it dropped.
+  claim if result is some(shift) { self == :work(shift) } else { self is :off | :leave }
+
   if self is :work(shift) { shift } else { none }
 }
 

@@ -137,6 +137,14 @@ pub fn Rota.rest_before(self, id: PersonId, day: Day) -> Rest? {
 }
 
 pub fn Rota.rest_after(self, id: PersonId, day: Day) -> Rest? {
+  require 0 <= id < @schedules.size
+  spec measured = @schedules[id].rests
+  claim if result is some(found) {
+    measured.has(found) and found.since == day
+  } else {
+    every rest in measured { rest?.since != day }
+  }
+
   try @schedules[id].rests.first_where(rest => rest?.since == day)
 }
 
