@@ -24,7 +24,8 @@ cause them.
   you can change a duty, or call in someone who is off, qualified and rested. Both just add a line.
 - **Schedules** has each person's calendar, to print or to put on a phone. **Totals** compares
   them, and counts leave only on days that the pattern would have had them work.
-- The notation is kept in this browser and is sent nowhere. **Download** saves it, or the rota as CSV.
+- The notation is kept in this browser and is sent nowhere. **Download** saves it, or the rota as
+  CSV.
 
 It's written in Stet, whose pages are experimental, and has only been tried in Chromium.
 
@@ -32,6 +33,25 @@ It's written in Stet, whose pages are experimental, and has only been tried in C
     stet prove --thorough
     stet test --thorough --scripts
     stet release                      # writes the site to site/dist
+
+## Open questions for the owner
+
+- **Should a pattern share the blame for a rest that an exception only lengthened?** If the pattern
+  leaves 9h and a line makes that 10h, only the line is named, though deleting it makes things
+  worse.
+- **Should a line be named for a gap that deleting it wouldn't narrow?** Leave is named if the
+  person could have run the short lift, even when an earlier lift's raised need would have taken
+  them.
+- **Should a day off be named once a line calls that person back to another lift?** Neither line is
+  named for the lift that they'd have run, though deleting both may close its gap.
+- **Should a tie be named for its own lift's gap?** It's only named for the others'.
+- **Is the browser's ordinary storage enough?** A browser that's killed can lose the last minute of
+  typing. Stet's `:unsent` area outlasts that, but saved notations would have to be moved into it,
+  and an older build wouldn't find them there.
+- **Should the field's undo outlast a button?** A line that a button writes clears its history, and
+  the toast that takes that line back goes after 10 seconds.
+- **Should a calendar file cancel shifts?** It has only the current shifts, so importing it over an
+  older one can leave a shift on the phone that has since become a day off.
 
 ## The rules
 
@@ -54,9 +74,10 @@ Where the brief is silent, these were chosen:
   rest is put down to the exceptions that changed either of its shifts, even back to the pattern's
   own, and to the pattern if both shifts are its own.
 - So an exception is always named if deleting it would give the short lift more people, and lines
-  that only cause a gap together are named together. Of two lines that each keep the same person
-  away, the one that sets that day's duty is named. If someone's own pattern still has them on
-  yesterday's shift, their absence can be put down to the pattern, but not to a line for today.
+  that only cause a gap together are named together, unless one calls someone in. Of two lines that
+  each keep the same person away, the one that sets that day's duty is named. If someone's own
+  pattern still has them on yesterday's shift, their absence can be put down to the pattern, but
+  not to a line for today.
 - A line that puts someone on a shift that they wouldn't be working that day without it isn't, on
   their account, a cause of any gap on that shift and day, even if it names a lift. It can still
   cause a gap on the shift that it took them from, and a short rest. A line that ties someone to one
@@ -69,7 +90,8 @@ Where the brief is silent, these were chosen:
 - A season is at most a year long. A time that the clocks skip counts as 03:00, and one that comes
   twice counts as the first. 29 February is refused in a winter that has none.
 - A date with no year gets the one that's nearest to the season. A range that's longer than a year
-  needs the year on both ends. "8 Jan, until 12 Jan" is refused, since it could be a list or a range.
+  needs the year on both ends. "8 Jan, until 12 Jan" is refused, since it could be a list or a
+  range.
 
 ## What's proved
 
@@ -125,7 +147,9 @@ functions also check at run time that they're given a person and a day that exis
 - That Swiss clocks really keep that rule. The clock is compared with the time zone database for
   2023 to 2034.
 - Which lines a gap is put down to. Generated notation is unrolled again with lines deleted, to look
-  both for a line that's wrongly named and for one that's missed.
+  both for a line that's wrongly named and for one that's missed. The same goes for a line that's
+  missed as the cause of a short rest.
+- That no notation makes the page panic. Damaged notation is read, unrolled and exported.
 - That each problem is handed the lines that were worked out for it, and the counts in the margin.
 - Which of several people gets a lift, when the counts would be the same.
 - That a button's line reads back as it was meant, and that calling someone in narrows the gap.
