@@ -34,25 +34,6 @@ It's written in Stet, whose pages are experimental, and has only been tried in C
     stet test --thorough --scripts
     stet release                      # writes the site to site/dist
 
-## Open questions for the owner
-
-- **Should a pattern share the blame for a rest that an exception only lengthened?** If the pattern
-  leaves 9h and a line makes that 10h, only the line is named, though deleting it makes things
-  worse.
-- **Should a line be named for a gap that deleting it wouldn't narrow?** Leave is named if the
-  person could have run the short lift, even when an earlier lift's raised need would have taken
-  them.
-- **Should a day off be named once a line calls that person back to another lift?** Neither line is
-  named for the lift that they'd have run, though deleting both may close its gap.
-- **Should a tie be named for its own lift's gap?** It's only named for the others'.
-- **Is the browser's ordinary storage enough?** A browser that's killed can lose the last minute of
-  typing. Stet's `:unsent` area outlasts that, but saved notations would have to be moved into it,
-  and an older build wouldn't find them there.
-- **Should the field's undo outlast a button?** A line that a button writes clears its history, and
-  the toast that takes that line back goes after 10 seconds.
-- **Should a calendar file cancel shifts?** It has only the current shifts, so importing it over an
-  older one can leave a shift on the phone that has since become a day off.
-
 ## The rules
 
 - A dated exception beats the pattern, and doesn't shift the rest of the cycle.
@@ -82,7 +63,12 @@ Where the brief is silent, these were chosen:
   their account, a cause of any gap on that shift and day, even if it names a lift. It can still
   cause a gap on the shift that it took them from, and a short rest. A line that ties someone to one
   lift, when they'd be on that shift anyway, counts as drawing them off the others, but not
-  off that one.
+  off that one: a tie is never named for its own lift's gap.
+- If the pattern leaves 9h of rest and a line makes that 10h, only the line is named.
+- Leave is named if the person could have run the short lift, even when an earlier lift's raised
+  need would have taken them, so that deleting the leave wouldn't narrow the gap.
+- If someone is given a day off, and a line calls them back to another lift, neither line is named
+  for the lift that they'd have run, though deleting both may close its gap.
 - **Call in** offers nobody whose shifts would overlap, even with a limit of 0h. So the line that it
   has just written is never the cause of a gap.
 - A rota is never drawn from just some of the lines. While one can't be read, the page keeps the
@@ -92,6 +78,15 @@ Where the brief is silent, these were chosen:
 - A date with no year gets the one that's nearest to the season. A range that's longer than a year
   needs the year on both ends. "8 Jan, until 12 Jan" is refused, since it could be a list or a
   range.
+
+## Limits
+
+- The notation is in the browser's ordinary storage. A browser that's killed can lose the last
+  minute of typing.
+- A line that a button writes clears the field's undo history, and the toast that takes that line
+  back goes after 10 seconds.
+- A calendar file has only the current shifts, and cancels none. **Delete the old calendar before
+  you import a new one,** or a shift that has since been dropped can stay on the phone.
 
 ## What's proved
 
