@@ -37,18 +37,40 @@ It's written in Stet, whose pages are experimental, and has only been tried in C
 ## The rules
 
 - A dated exception beats the pattern, and doesn't shift the rest of the cycle.
-- Nobody counts toward two lifts at once, or toward one that they aren't qualified for.
+- Nobody counts toward two lifts at the same minute, or toward one that they aren't qualified for.
 - Rest is measured in exact minutes, across midnight and across a change of the Swiss clocks.
+- Every double that's too long or overlaps is shown, and no other.
+- Calling someone in narrows that gap, and causes no new problem.
+
+A day with two or more shifts is a *double*:
+
+- Leave beats everything. Otherwise the lowest `works` or `off` line, or else the pattern, sets the
+  day. `also works` lines below that add a shift to it, and those above are overruled.
+- Nobody has the same shift twice in a day. The lowest line that names a shift decides whether it's
+  tied to a lift, and `on` ties that shift alone.
+- Each shift is staffed on its own. Nobody counts for a shift that starts while they're still on
+  another, today's or yesterday's, whether or not they counted there. Of two that start together,
+  the one whose `shift` line comes first counts.
+- Time between one day's shifts is a break, and never a short rest. A rest runs from the last end of
+  one working day to the first start of the next.
+- A double runs from its first start to its last end, in exact minutes. It's a problem if that's
+  over `longest double`, which is 13h if it's left out, or if its shifts overlap. That's one problem
+  for each person and day, beside the lowest exception for each of the day's shifts. A single shift
+  is never too long.
+- **Call in** offers those with an ordinary day off, and then, as a double, those who work that day
+  but not that shift. With the shift added, their day has to be within the limit, with no overlap,
+  and with enough rest on both sides. Changing a duty replaces the whole day.
+- Totals count every shift, and hours count each minute once. The CSV has a row for each shift, with
+  the rest on the day's first, and the calendar file has an event for each.
 
 Where the brief is silent, these were chosen:
 
-- Leave beats every other exception. Otherwise the lower line wins.
-- A person has at most one shift a day, and stays on one lift for it. A shift belongs to the day
-  that it starts on, so a night shift may end in the first hours of someone's leave. A shift can end
-  at 24:00, but a start at 24:00 is refused.
+- A person stays on one lift for a shift. A shift belongs to the day that it starts on, so a night
+  shift may end in the first hours of someone's leave. A shift can end at 24:00, but a start at
+  24:00 is refused.
 - A need is for a named shift. Someone on another shift doesn't count, even if the hours overlap.
 - People are swapped between lifts to close gaps. If there are too few, the lifts listed first get
-  them. Someone who is still on yesterday's shift when today's starts doesn't count for today's.
+  them.
 - A rest of exactly the limit is enough. Nothing is measured before a person's first shift.
 - A gap is put down to the exceptions that took away or drew off someone who could have closed it.
   If it would be there without them, it's put down to the line that asks for the people. A short
