@@ -86,7 +86,7 @@ fn cover_row(rota: Rota, place: Int) -> CoverRow {
 pub fn spare_people(rota: Rota, day: Day) -> List<PersonId> {
   var spare = List<PersonId>()
   for id, presence in rota.presences(day) {
-    if presence.shift is not none and rota.lift_of(id, day) is none { spare.push(id) }
+    if presence.shift is some(shift) and rota.lift_of(id, day, shift) is none { spare.push(id) }
   }
 
   spare

@@ -25,7 +25,7 @@ pub fn usual_demand(plan: Plan, lift: LiftId, shift: Shift) -> Demand {
 
 // The number comes from the lowest exception that names the day, the lift and the shift, or else
 // from the lift's own line. A shift that neither names needs nobody.
-spec fn is_asked_for(demand: Demand, plan: Plan, day: Day) -> Bool {
+pub spec fn is_asked_for(demand: Demand, plan: Plan, day: Day) -> Bool {
   if not 0 <= demand.lift < plan.lifts.size { return false }
   lowest = plan.need_exceptions.last_where(it => sets_need(it, day, demand.lift, demand.shift))
   match lowest {
@@ -57,15 +57,14 @@ pub spec fn are_demands_on(demands: [Demand], plan: Plan, day: Day) -> Bool {
     and every demand in demands { is_asked_for(demand, plan, day) }
 }
 
-pub fn demands_on(plan: Plan, day: Day) -> List<Demand> {
-  claim are_demands_on(result, plan, day)
-
-  var demands = List<Demand>()
-  for lift in 0..plan.lifts.size {
-    for shift in plan.shifts { demands.push(demand_on(plan, day, lift, shift)) }
+// What each lift needs for one shift.
+pub fn demands_on(plan: Plan, day: Day, shift: Shift) -> List<Demand> {
+  claim result.size == plan.lifts.size
+  claim every lift, demand in result {
+    demand.lift == lift and demand.shift == shift and is_asked_for(demand, plan, day)
   }
 
-  demands
+  List.filled_by(plan.lifts.size, lift => demand_on(plan, day, lift, shift))
 }
 
 // With `deleted`, it's what the lift would need without the exceptions on those lines.

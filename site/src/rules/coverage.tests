@@ -49,7 +49,10 @@ test "an exception changes a need for its own days and shifts, and the lower lin
     },
   ]
   needs = [0, 1, 2].map(
-    day => demands_on(resort, day).map(demand => "{demand.needed}@{demand.line}").join(" ")
+    day => resort.shifts
+      .flat_map(shift => demands_on(resort, day, shift))
+      .map(demand => "{demand.needed}@{demand.line}")
+      .join(" ")
   )
   expect needs == ["1@3 0@3 0@3", "1@3 0@3 2@7", "1@3 0@3 0@8"]
 }

@@ -1,9 +1,10 @@
 // A plan, unrolled over its season. The page only draws from a Rota, so the claims on that type
 // hold for all that it shows.
 import ./calendar { Day }
-import ./coverage { Cover, Demand, Presence, are_demands_on, counts_each_once, narrows_a_gap }
+import ./coverage { Cover, Presence, are_demands_on }
 import ./duties { Entry }
-import ./plan { LineNumber, PersonId, Plan }
+import ./matching { staff_count }
+import ./plan { LiftId, LineNumber, PersonId, Plan, Shift }
 import ./rests { Rest }
 import ./schedule { Schedule, is_schedule_of, schedule_for }
 
@@ -22,14 +23,14 @@ pub type Rota {
   claim every at in 0..@covers.size { counts_only_the_able(@covers[at], @plan, @schedules, at) }
   // Someone who is sent to one lift counts toward no other.
   claim every at in 0..@covers.size { keeps_to_lift(@covers[at], @schedules, at) }
-  // Nobody counts twice on one day, or toward shifts of different days that overlap.
-  claim every covers in @covers { counts_each_once(covers) }
+  // Nobody counts twice at the same minute, on one day or on different days.
+  claim every covers in @covers { counts_once_at_a_time(covers) }
   claim every later in 0..@covers.size {
     every earlier in 0..later { are_apart(@covers[earlier], @covers[later], later - earlier) }
   }
   // No lift is short while someone who could run it stands idle.
   claim every at in 0..@covers.size { leaves_nobody_idle(@covers[at], @plan, @schedules, at) }
-  // No other placing of a day's people narrows a gap, except at the cost of an earlier lift.
+  // No other placing of a shift's people narrows a gap, except at the cost of an earlier lift.
   claim every at in 0..@covers.size { is_best_placing(@covers[at], @plan, @schedules, at) }
 
 spec fn matches_needs(covers: [Cover], plan: Plan, at: Int) -> Bool {
@@ -58,6 +59,20 @@ spec fn keeps_to_lift(covers: [Cover], schedules: [Schedule], at: Int) -> Bool {
   }
 }
 
+// Nobody is twice in one cover, or in two whose hours overlap.
+spec fn counts_once_at_a_time(covers: [Cover]) -> Bool {
+  every first in covers {
+    (every place in 1..first.staff.size { first.staff[place - 1] < first.staff[place] })
+      and every second in covers {
+        (one, other) = (first.demand.shift, second.demand.shift)
+        (first.demand.lift == second.demand.lift and one.id == other.id)
+          or one.start + one.length <= other.start
+          or other.start + other.length <= one.start
+          or every id in first.staff { not second.staff.has(id) }
+      }
+  }
+}
+
 spec fn are_apart(earlier: [Cover], later: [Cover], days_between: Int) -> Bool {
   every first in earlier {
     every second in later {
@@ -73,41 +88,67 @@ spec fn leaves_nobody_idle(covers: [Cover], plan: Plan, schedules: [Schedule], a
     every id in 0..min(plan.people.size, schedules.size) {
       is_wanted =
         short.staff.size < short.demand.needed and plan.people[id].lifts.has(short.demand.lift)
-      if is_wanted and is_free_for(schedules[id], at, short.demand) {
-        any busy in covers { busy.staff.has(id) }
+      if is_wanted and is_free_for(schedules[id], at, short.demand.shift, short.demand.lift) {
+        any busy in covers {
+          busy.demand.shift == short.demand.shift and busy.staff.has(id)
+        }
       }
     }
   }
 }
 
+// A placing has the lift that each person would run on the short lift's shift.
 spec fn is_best_placing(covers: [Cover], plan: Plan, schedules: [Schedule], at: Int) -> Bool {
-  every placing: List<Int?> {
-    is_possible = placing.size == plan.people.size
-      and schedules.size == plan.people.size
-      and every id in 0..placing.size {
-        if placing[id] is some(place) {
-          0 <= place < covers.size
-            and plan.people[id].lifts.has(covers[place].demand.lift)
-            and is_free_for(schedules[id], at, covers[place].demand)
-        }
-      }
-
-    not (is_possible and narrows_a_gap(placing, covers))
+  every short in covers {
+    every placing: List<LiftId?> {
+      not (is_possible(placing, short.demand.shift, plan, schedules, at)
+        and narrows_gap(placing, short, covers))
+    }
   }
+}
+
+spec fn is_possible(
+  placing: [LiftId?],
+  shift: Shift,
+  plan: Plan,
+  schedules: [Schedule],
+  at: Int,
+) -> Bool {
+  placing.size == plan.people.size
+    and schedules.size == plan.people.size
+    and every id in 0..placing.size {
+      if placing[id] is some(lift) {
+        0 <= lift < plan.lifts.size
+          and plan.people[id].lifts.has(lift)
+          and is_free_for(schedules[id], at, shift, lift)
+      }
+    }
+}
+
+// It gives the short lift more people, and takes nobody from a lift that's listed earlier.
+spec fn narrows_gap(placing: [LiftId?], short: Cover, covers: [Cover]) -> Bool {
+  short.staff.size < short.demand.needed
+    and staff_count(placing, short.demand.lift) > short.staff.size
+    and every rival in covers {
+      if rival.demand.shift == short.demand.shift and rival.demand.lift < short.demand.lift {
+        staff_count(placing, rival.demand.lift) >= rival.staff.size
+      }
+    }
 }
 
 // They're on that shift, aren't still on yesterday's, and haven't been sent to another lift.
-spec fn is_free_for(schedule: Schedule, at: Int, demand: Demand) -> Bool {
+spec fn is_free_for(schedule: Schedule, at: Int, shift: Shift, lift: LiftId) -> Bool {
   if not 0 <= at < min(schedule.shifts.size, schedule.entries.size) { return false }
   if at > 0 and schedule.shifts[at - 1] is some(before) {
-    if before.start + before.length > 1440 + demand.shift.start { return false }
+    if before.start + before.length > 1440 + shift.start { return false }
   }
 
   sent_to = schedule.entries[at].only_on()
-  schedule.shifts[at] == demand.shift and (sent_to is none or sent_to == demand.lift)
+  schedule.shifts[at] == shift and (sent_to is none or sent_to == lift)
 }
 
 pub fn unroll(take plan: Plan) -> Rota {
+  require every place, shift in plan.shifts { shift.id == place }
   claim result.plan == plan
 
   schedules = List.filled_by(plan.people.size, id => schedule_for(plan, id))
@@ -115,17 +156,28 @@ pub fn unroll(take plan: Plan) -> Rota {
   Rota { plan, schedules, covers }
 }
 
+// Each shift is staffed on its own.
 fn cover_day(plan: Plan, schedules: [Schedule], at: Int) -> List<Cover> {
   require schedules.size == plan.people.size
+  proved require every place, shift in plan.shifts { shift.id == place }
   claim matches_needs(result, plan, at) and is_best_placing(result, plan, schedules, at)
-  claim counts_each_once(result) and counts_only_the_able(result, plan, schedules, at)
+  claim counts_once_at_a_time(result) and counts_only_the_able(result, plan, schedules, at)
   claim keeps_to_lift(result, schedules, at) and leaves_nobody_idle(result, plan, schedules, at)
   claim every cover in result {
     every id in cover.staff { not schedules[id].clashes(at) }
   }
 
-  demands = coverage.demands_on(plan, plan.season.first + at)
-  coverage.cover(demands, plan.people, schedules.map(it => it.presence(at)))
+  by_shift = plan.shifts.map(shift => {
+    demands = coverage.demands_on(plan, plan.season.first + at, shift)
+    coverage.cover(demands, plan.people, schedules.map(it => it.presence(at)))
+  })
+
+  var covers = List<Cover>()
+  for lift in 0..plan.lifts.size {
+    for of_shift in by_shift { covers.push(of_shift[lift]) }
+  }
+
+  covers
 }
 
 pub fn Rota.entry(self, id: PersonId, day: Day) -> read Entry {
@@ -167,14 +219,16 @@ pub fn Rota.presence_without(self, id: PersonId, day: Day, deleted: [LineNumber]
 
 pub fn Rota.covers_on(self, day: Day) -> [Cover] { @covers[day - @plan.season.first] }
 
-// The lift that someone counts toward.
-pub fn Rota.lift_of(self, id: PersonId, day: Day) -> Int? {
+// The lift that someone counts toward on one shift.
+pub fn Rota.lift_of(self, id: PersonId, day: Day, shift: Shift) -> LiftId? {
   require @plan.season.has(day)
   spec today = @covers[day - @plan.season.first]
-  claim (result is none) == every cover in today { not cover.staff.has(id) }
+  claim (result is none)
+    == every cover in today { not (cover.demand.shift == shift and cover.staff.has(id)) }
+
   claim every cover in today {
-    if cover.staff.has(id) { result == cover.demand.lift }
+    if cover.demand.shift == shift and cover.staff.has(id) { result == cover.demand.lift }
   }
 
-  @covers_on(day).first_where(cover => cover.staff.has(id))?.demand.lift
+  @covers_on(day).first_where(it => it.staff.has(id) and it.demand.shift == shift)?.demand.lift
 }

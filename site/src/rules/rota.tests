@@ -1,5 +1,5 @@
 import ./fixtures { early, exception_on, person_with, plan_for }
-import ./plan { Lift, Need, Shift }
+import ./plan { Lift, Need }
 
 // One person works a watch that starts at 22:00, and then an early on another lift.
 fn watch_then_early(watch_minutes: Int) -> Plan {
@@ -15,13 +15,13 @@ fn watch_then_early(watch_minutes: Int) -> Plan {
 
 test "someone who is still on last night's shift doesn't count toward the morning's" {
   season = unroll(watch_then_early(9 * 60 + 1))
-  expect season.lift_of(0, 0) == 0
-  expect season.lift_of(0, 1) is none and season.clashes(0, 1)
+  expect season.lift_of(0, 0, season.plan.shifts[1]) == 0
+  expect season.lift_of(0, 1, early) is none and season.clashes(0, 1)
 }
 
 test "a shift that ends as the next begins counts, with no rest" {
   season = unroll(watch_then_early(9 * 60))
-  expect season.lift_of(0, 1) == 1
+  expect season.lift_of(0, 1, early) == 1
   expect season.rest_before(0, 1) == Rest { since: 0, minutes: 0, is_short: true }
 }
 
@@ -29,5 +29,5 @@ test "someone on leave counts toward nothing" {
   var resort = watch_then_early(60)
   resort.duty_exceptions = [exception_on(5, [0], 0, :leave)]
   season = unroll(resort)
-  expect season.lift_of(0, 0) is none and season.lift_of(0, 1) == 1
+  expect season.lift_of(0, 0, resort.shifts[1]) is none and season.lift_of(0, 1, early) == 1
 }
