@@ -57,9 +57,9 @@ pub fn duty(of: Duty) -> Text {
 
 // Where someone works on a day. It's empty if they don't.
 pub fn post(rota: Rota, id: PersonId, day: Day) -> Text {
-  shift = rota.entry(id, day).duty().shift() else return ""
+  shift = rota.entry(id, day).base_duty().shift() else return ""
   if rota.lift_of(id, day, shift) is some(lift) { return rota.plan.lifts[lift].name }
-  if rota.clashes(id, day) { "not counted" } else { "spare" }
+  if rota.clashes(id, day, shift) { "not counted" } else { "spare" }
 }
 
 expect short_date(20_826) == "Fri 8 Jan" and long_date(20_826) == "Friday 8 January"

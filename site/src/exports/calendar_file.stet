@@ -11,7 +11,7 @@ const max_line_bytes = 75
 pub fn calendar_file_of(rota: Rota, id: PersonId, now: Moment) -> Text {
   var lines: List<Text> = ["BEGIN:VCALENDAR", "VERSION:2.0", "PRODID:-//Lift Crew Rota//EN"]
   for day in rota.plan.season.days() {
-    shift = rota.entry(id, day).duty().shift() else continue
+    shift = rota.entry(id, day).base_duty().shift() else continue
     summary = "{shift.name}: {wording.post(rota, id, day)}"
     lines.append([
       "BEGIN:VEVENT",

@@ -17,7 +17,7 @@ pub fn spreadsheet_of(rota: Rota) -> Text {
 }
 
 fn row_for(rota: Rota, id: PersonId, day: Day) -> List<Text> {
-  (person, duty) = (rota.plan.people[id], rota.entry(id, day).duty())
+  (person, duty) = (rota.plan.people[id], rota.entry(id, day).base_duty())
   [
     "{date_of(day)}",
     person.name,

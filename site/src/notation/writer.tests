@@ -28,5 +28,5 @@ test "a button's line changes just that person's day, to what it says" {
   after = unroll(plan_of(with_line_added(long_season, line)))
   expect after.plan.duty_exceptions.map(it => (it.days.size, it.people))
     == [(366, [0, 1]), (1, [1])]
-  expect after.entry(1, day).duty() == duty and after.entry(1, day).only_on() == lift
+  expect after.entry(1, day).base_duty() == duty and after.entry(1, day).only_on(half_day) == lift
 }

@@ -82,14 +82,12 @@ fn cover_row(rota: Rota, place: Int) -> CoverRow {
   CoverRow { lift: lift.name, line: lift.line, shift: sample.shift, cells }
 }
 
-// The people who are at work on a day, but whom no lift takes.
+// The people who are there for a shift on a day, but whom no lift takes for it.
 pub fn spare_people(rota: Rota, day: Day) -> List<PersonId> {
-  var spare = List<PersonId>()
-  for id, presence in rota.presences(day) {
-    if presence.shift is some(shift) and rota.lift_of(id, day, shift) is none { spare.push(id) }
-  }
-
-  spare
+  rota.plan.person_ids().filter(
+    id => rota.shifts(id, day)
+      .any(shift => not rota.clashes(id, day, shift) and rota.lift_of(id, day, shift) is none)
+  )
 }
 
 pub data DutyCell {
@@ -108,7 +106,7 @@ spec fn shows_schedule(cells: [DutyCell], schedule: Schedule, plan: Plan) -> Boo
     rest = schedule.rests.get(at) else none
     is_short = rest is some(found) and found.minutes < plan.rest_limit
     cells[at].day == plan.season.first + at
-      and cells[at].duty == schedule.entries.get(at)?.duty()
+      and cells[at].duty == schedule.entries.get(at)?.base_duty()
       and cells[at].short_rest == (if is_short { rest } else { none })
   }
 }
@@ -130,14 +128,20 @@ pub fn person_rows(rota: Rota) -> List<PersonRow> {
 
 fn duty_cell(rota: Rota, id: PersonId, day: Day, shift_letters: [Text]) -> DutyCell {
   entry = rota.entry(id, day)
-  letters = match entry.duty() {
+  letters = match entry.base_duty() {
     :off => "·"
     :leave => "✕"
     :work(shift) => shift_letters[shift.id]
   }
 
   changed_by = entry.changes.map(change => change.line)
-  DutyCell { day, duty: entry.duty(), letters, changed_by, short_rest: rota.short_rest(id, day) }
+  DutyCell {
+    day,
+    duty: entry.base_duty(),
+    letters,
+    changed_by,
+    short_rest: rota.short_rest(id, day),
+  }
 }
 
 // A shift goes by its initial, with a number if other shifts share that.

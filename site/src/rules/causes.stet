@@ -1,8 +1,9 @@
 // Traces a gap or a short rest back to the lines that cause it.
 import ./calendar { Day }
 import ./coverage { Cover, Presence, can_cover, demand_on, usual_demand }
-import ./duties { Entry }
-import ./plan { Duty, LiftId, LineNumber, PersonId, Shift }
+import ./duties { Entry, is_worked }
+import ./plan { LiftId, LineNumber, PersonId, Shift, first_to_start, last_to_end }
+import ./rests { ends_last, starts_first }
 import ./rota { Rota }
 
 // Someone whom `line` took off a shift or tied to one lift, and how they'd be there otherwise.
@@ -14,6 +15,7 @@ data Trial { line: LineNumber, covers: List<Cover> }
 // One shift on one day. It's worked out once, for all of that shift's gaps.
 pub type Scene {
   day: Day,
+  shift: Shift,
   covers: List<Cover>,
   presences: List<Presence>,
   winners: List<(PersonId, LineNumber)>,
@@ -21,38 +23,48 @@ pub type Scene {
   trials: List<Trial> = [],
 }
 
-// The winning line, unless both the pattern and the next line up give the same duty as it does.
-spec fn line_changing(entry: Entry) -> LineNumber? {
-  winner = try entry.winner
-  overruled = entry.changes.last_where(change => change.line != winner.line)
-  is_repeated = overruled is none or overruled?.duty == winner.duty
-  if winner.duty == entry.planned and is_repeated { none } else { winner.line }
+// The lowest line that names the shift, unless it's the pattern's, and is worked without that line.
+spec fn line_changing(entry: Entry, shift: Shift) -> LineNumber? {
+  lowest = try entry.changes.last_where(change => change.duty == :work(shift))
+  others = entry.changes.filter(change => change.line != lowest.line)
+  is_repeated = entry.planned == :work(shift) and is_worked(shift, entry.planned, others)
+  if is_repeated { none } else { lowest.line }
 }
 
-// A rest is caused by the exceptions that changed either of its shifts, and by the pattern if both
-// shifts are its own.
+// A rest is caused by the exceptions that changed the shift at either end of it, and by the pattern
+// if both shifts are its own.
 pub fn of_rest(rota: Rota, id: PersonId, since: Day, day: Day) -> List<LineNumber> {
   require 0 <= id < rota.plan.people.size
     and rota.plan.season.has(since)
     and rota.plan.season.has(day)
-  spec earlier = rota.schedules[id].entries[since - rota.plan.season.first]
-  spec later = rota.schedules[id].entries[day - rota.plan.season.first]
-  spec is_patterns_own = earlier.duty() == earlier.planned and later.duty() == later.planned
+  spec schedule = rota.schedules[id]
+  spec earlier = since - rota.plan.season.first
+  spec later = day - rota.plan.season.first
   claim not result.is_empty()
-  claim every line: LineNumber {
-    result.has(line)
-      == (line == line_changing(earlier)
-        or line == line_changing(later)
-        or (is_patterns_own and line == rota.plan.people[id].pattern.line))
+  claim any previous in schedule.shifts[earlier] {
+    any next in schedule.shifts[later] {
+      is_patterns_own = schedule.entries[earlier].planned == :work(previous)
+        and schedule.entries[later].planned == :work(next)
+      ends_last(previous, schedule.shifts[earlier])
+        and starts_first(next, schedule.shifts[later])
+        and every line: LineNumber {
+          result.has(line)
+            == (line == line_changing(schedule.entries[earlier], previous)
+              or line == line_changing(schedule.entries[later], next)
+              or (is_patterns_own and line == rota.plan.people[id].pattern.line))
+        }
+    }
   }
 
+  previous = last_to_end(rota.shifts(id, since)) else panic("a rest follows a working day")
+  next = first_to_start(rota.shifts(id, day)) else panic("a rest ends on a working day")
   var lines = List<LineNumber>(), keeps_to_pattern = true
-  for worked in [since, day] {
+  for (worked, shift) in [(since, previous), (day, next)] {
     entry = rota.entry(id, worked)
-    winner = entry.winner else continue
-    if winner.duty != entry.planned { keeps_to_pattern = false }
-    if winner.duty != entry.planned or winner.duty != duty_beaten_by(winner.line, entry) {
-      add_line(edit lines, winner.line)
+    change = entry.change_for(shift) else continue
+    if change.duty != entry.planned { keeps_to_pattern = false }
+    if change.duty != entry.planned or change.line == line_calling_in(entry, shift) {
+      add_line(edit lines, change.line)
     }
   }
 
@@ -60,23 +72,18 @@ pub fn of_rest(rota: Rota, id: PersonId, since: Day, day: Day) -> List<LineNumbe
   lines
 }
 
-// What someone would do without the line that has them work. Leave would have won, so there's none,
-// and the next line up would take this one's place.
-fn duty_beaten_by(winning: LineNumber, entry: Entry) -> Duty {
-  entry.changes.last_where(change => change.line != winning)?.duty else entry.planned
-}
-
 pub fn scene_of(rota: Rota, day: Day, shift: Shift) -> Scene {
   var scene = Scene {
     day,
+    shift,
     covers: rota.covers_on(day).filter(cover => cover.demand.shift == shift),
-    presences: rota.presences(day),
+    presences: rota.presences(day, shift),
     winners: winners_near(rota, day),
     absences: absences_from(rota, day, shift),
   }
 
-  scene.trials = suspects(rota, scene, shift)
-    .map(line => Trial { line, covers: covers_without([line], rota, scene) })
+  scene.trials =
+    suspects(rota, scene).map(line => Trial { line, covers: covers_without([line], rota, scene) })
   scene
 }
 
@@ -137,66 +144,86 @@ fn add_line(edit lines: List<LineNumber>, line: LineNumber) {
   if not lines.has(line) { lines.insert(lines.count(other => other < line), line) }
 }
 
-// Someone may be kept away by both days' lines. Today's comes last, so it has the last word when
-// both are undone.
+// Someone may be kept away both by an overlap and by a tie. The tie comes last, so it has the last
+// word when both are undone.
 fn absences_from(rota: Rota, day: Day, shift: Shift) -> List<Absence> {
   var absences = List<Absence>()
   for id in 0..rota.plan.people.size {
-    if absence_by_overlap(rota, id, day, shift) is some(absence) { absences.push(absence) }
-    if absence_by_winner(rota, id, day, shift) is some(absence) { absences.push(absence) }
+    if rota.shifts(id, day).has(shift) {
+      if rota.clashes(id, day, shift) { absences.append(absences_by_overlap(rota, id, day, shift)) }
+      if absence_by_tie(rota, id, day, shift) is some(absence) { absences.push(absence) }
+    } else if absence_by_winner(rota, id, day, shift) is some(absence) {
+      absences.push(absence)
+    }
   }
 
   absences
 }
 
-// It's yesterday's shift that keeps them away, and not a line that gives them today's.
-fn absence_by_overlap(rota: Rota, person: PersonId, day: Day, shift: Shift) -> Absence? {
+// It's the shifts that they're still on that keep them away, and not a line that gives them this.
+fn absences_by_overlap(rota: Rota, person: PersonId, day: Day, shift: Shift) -> List<Absence> {
   today = rota.entry(person, day)
-  if today.duty() != :work(shift) or not rota.clashes(person, day) { return none }
-  yesterday = rota.entry(person, day - 1)
-  presence = Presence { shift, only_on: today.only_on() }
-  if yesterday.winner is some(change) and change.duty != yesterday.planned {
-    return Absence { person, presence, line: change.line }
+  presence = Presence { shift, only_on: today.only_on(shift) }
+  if is_kept_by_pattern(rota, person, day, today, shift) {
+    if today.planned != :work(shift) { return [] }
+    return [Absence { person, presence, line: rota.plan.people[person].pattern.line }]
   }
 
-  if today.duty() != today.planned { return none }
-  Absence { person, presence, line: rota.plan.people[person].pattern.line }
+  var lines = today.lines_behind(rota.shifts(person, day).filter(it => it.runs_over(shift)))
+  if day > rota.plan.season.first {
+    overrunning = rota.shifts(person, day - 1).filter(it => it.runs_into(shift))
+    lines.append(rota.entry(person, day - 1).lines_behind(overrunning))
+  }
+
+  lines.map(line => Absence { person, presence, line })
 }
 
+fn absence_by_tie(rota: Rota, person: PersonId, day: Day, shift: Shift) -> Absence? {
+  entry = rota.entry(person, day)
+  change = try entry.change_for(shift)
+  lift = try change.only_on
+
+  // A line that brings someone onto the shift takes them from none of its lifts.
+  if change.line == line_calling_in(entry, shift) { return none }
+  if is_kept_by_pattern(rota, person, day, entry, shift) { return none }
+  Absence { person, presence: Presence { shift }, line: change.line, tied_to: lift }
+}
+
+// The line that sets their day took the shift away, from the pattern or from an overruled line.
 fn absence_by_winner(rota: Rota, person: PersonId, day: Day, shift: Shift) -> Absence? {
   entry = rota.entry(person, day)
   winner = try entry.winner
-  working = Duty.work(shift)
-
-  // A line that brings someone onto the shift takes them from none of its lifts.
-  if winner.line == line_calling_in(entry, shift) { return none }
-  if is_kept_by_pattern(rota, person, day, shift) { return none }
-  var presence = Presence { shift }
-  if winner.duty == working {
-    return Absence { person, presence, line: winner.line, tied_to: try winner.only_on }
+  if entry.planned == :work(shift) {
+    if is_kept_by_pattern(rota, person, day, entry, shift) { return none }
+    return Absence { person, presence: Presence { shift }, line: winner.line }
   }
 
-  if entry.planned != working {
-    presence.only_on = (try entry.changes.last_where(change => change.duty == working)).only_on
-  }
-
-  Absence { person, presence, line: winner.line }
+  giver = try entry.change_for(shift)
+  overruling = entry.changes.filter(it => it.line > giver.line or it.duty == :leave)
+  restored = entry.without(overruling.map(it => it.line))
+  if is_kept_by_pattern(rota, person, day, restored, shift) { return none }
+  Absence { person, presence: Presence { shift, only_on: giver.only_on }, line: winner.line }
 }
 
-// Whether yesterday's shift is the pattern's own, and is still going on when this one starts.
-fn is_kept_by_pattern(rota: Rota, person: PersonId, day: Day, shift: Shift) -> Bool {
-  if day == rota.plan.season.first { return false }
-  yesterday = rota.entry(person, day - 1)
-  yesterday.duty() == yesterday.planned
-    and yesterday.planned is :work(before)
+// Whether the pattern's own shift, today's or yesterday's, is still going on when this one starts.
+fn is_kept_by_pattern(rota: Rota, person: PersonId, day: Day, today: Entry, shift: Shift) -> Bool {
+  if today.planned is :work(own)
+      and own.runs_over(shift)
+      and today.shifts().has(own)
+      and line_calling_in(today, own) is none {
+    return true
+  }
+
+  day > rota.plan.season.first
+    and rota.entry(person, day - 1).planned is :work(before)
     and before.runs_into(shift)
+    and rota.shifts(person, day - 1).has(before)
 }
 
-// The line that puts someone on a shift that they wouldn't be working that day without it.
+// The line behind one of the day's shifts, if they wouldn't be working that shift without it.
 fn line_calling_in(entry: Entry, shift: Shift) -> LineNumber? {
-  winner = try entry.winner
-  if winner.duty != :work(shift) { return none }
-  if duty_beaten_by(winner.line, entry) == winner.duty { none } else { winner.line }
+  line = (try entry.change_for(shift)).line
+  if entry.without([line]).shifts().has(shift) { none } else { line }
 }
 
 // How many the gap's lift would have if those whom `lines` keep away were back, and the other lifts
@@ -227,7 +254,7 @@ fn covers_without(deleted: [LineNumber], rota: Rota, scene: Scene) -> List<Cover
   var presences = copy scene.presences, demands = scene.covers.map(rival => rival.demand)
   for (id, line) in scene.winners {
     if deleted.has(line) {
-      presences[id] = rota.presence_without(id, scene.day, deleted)
+      presences[id] = rota.presence_without(id, scene.day, scene.shift, deleted)
     }
   }
 
@@ -243,12 +270,15 @@ fn staff_at(gap: Cover, covers: [Cover]) -> Int {
   covers.filter(cover => cover.demand.lift == gap.demand.lift).sum(cover => cover.staff.size)
 }
 
-// The lines that set anyone's duty on this day, or on the one before, whose shift may run into it.
+// The lines that have a say in anyone's day, or in the one before, whose shifts may run into it.
 fn winners_near(rota: Rota, day: Day) -> List<(PersonId, LineNumber)> {
   var winners = List<(PersonId, LineNumber)>()
   for near in max(day - 1, rota.plan.season.first)..=day {
     for id in 0..rota.plan.people.size {
-      if rota.entry(id, near).winner is some(change) { winners.push((id, change.line)) }
+      entry = rota.entry(id, near)
+      for change in entry.changes {
+        if not entry.is_overruled(change) { winners.push((id, change.line)) }
+      }
     }
   }
 
@@ -257,7 +287,7 @@ fn winners_near(rota: Rota, day: Day) -> List<(PersonId, LineNumber)> {
 
 // The exceptions that could leave one of a shift's lifts short: those that set what they need, and
 // those without which someone would come onto the shift, or could run other lifts.
-fn suspects(rota: Rota, scene: Scene, shift: Shift) -> List<LineNumber> {
+fn suspects(rota: Rota, scene: Scene) -> List<LineNumber> {
   var lines = List<LineNumber>()
   for cover in scene.covers {
     if cover.demand.line != rota.plan.lifts[cover.demand.lift].line {
@@ -266,8 +296,10 @@ fn suspects(rota: Rota, scene: Scene, shift: Shift) -> List<LineNumber> {
   }
 
   for (id, line) in scene.winners {
-    otherwise = rota.presence_without(id, scene.day, [line])
-    if otherwise.shift == shift and otherwise != scene.presences[id] { add_line(edit lines, line) }
+    otherwise = rota.presence_without(id, scene.day, scene.shift, [line])
+    if otherwise.shift == scene.shift and otherwise != scene.presences[id] {
+      add_line(edit lines, line)
+    }
   }
 
   lines

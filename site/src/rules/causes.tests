@@ -199,8 +199,7 @@ test "a line is only blamed on its own shift if someone it names would be there 
       var others = resort
       _ = others.changes.remove(line - 1)
       without = unroll(plan_of(others.notation()))
-      expect change.people()
-        .any(id => without.entry(id, problem.day).duty() == :work(gap.demand.shift))
+      expect change.people().any(id => without.shifts(id, problem.day).has(gap.demand.shift))
     }
   }
 }

@@ -230,7 +230,7 @@ test "duties and rests agree with the model" (resort: Resort) {
   season = unroll(plan_of(resort.notation()))
   days = season.plan.season.days()
   for member in 0..crew_size {
-    expect days.map(day => wording.duty(season.entry(member, day).duty()))
+    expect days.map(day => wording.duty(season.entry(member, day).base_duty()))
       == resort.days_of(member).map(posting => Text(posting.kind.name))
     rests = resort.rests_of(member)
     expect days.map(day => season.rest_before(member, day)?.minutes) == rests

@@ -20,6 +20,21 @@ pub fn Shift.ends(self, day: Day) -> WallTime { @starts(day) + @length }
 // Whether this shift is still going on when `next` starts on the day after.
 pub fn Shift.runs_into(self, next: Shift) -> Bool { @ends(0) > next.starts(1) }
 
+// One day's shifts go in order of start, and those that start together as they're listed.
+pub fn Shift.comes_before(self, other: Shift) -> Bool {
+  @start < other.start or (@start == other.start and @id < other.id)
+}
+
+// Whether this shift is still going on when `next` starts on the same day.
+pub fn Shift.runs_over(self, next: Shift) -> Bool {
+  @comes_before(next) and @ends(0) > next.starts(0)
+}
+
+pub fn first_to_start(shifts: [Shift]) -> Shift? { shifts.min_by(shift => shift.start) }
+
+// This needn't be the last to start, since one shift can lie within another.
+pub fn last_to_end(shifts: [Shift]) -> Shift? { shifts.max_by(shift => shift.ends(0)) }
+
 pub type Duty = off | leave | work(Shift)
 
 pub fn Duty.shift(self) -> Shift? {
@@ -46,8 +61,14 @@ pub data Person {
   lifts: List<LiftId>,
 }
 
-// What an exception does to someone's day. With `only_on`, they can't be put on any other lift.
-pub data DutyChange { line: LineNumber, duty: Duty, only_on: LiftId? = none }
+// What an exception does to someone's day. It sets the day, or with `is_added` adds a shift to it.
+// With `only_on`, they can't be put on any other lift for that shift.
+pub data DutyChange {
+  line: LineNumber,
+  duty: Duty,
+  only_on: LiftId? = none,
+  is_added: Bool = false,
+} where not is_added or duty is :work(_)
 
 pub data DutyException { days: Set<Day>, people: List<PersonId>, change: DutyChange }
 

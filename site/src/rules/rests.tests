@@ -1,7 +1,8 @@
 import ./fixtures { day_of, early, late, night }
 
 fn minutes_of(shifts: List<Shift?>, first: Str = "2027-01-08") -> List<Int?> {
-  rests_before(shifts, day_of(first), 660).map(rest => rest?.minutes)
+  days = shifts.map(it => [it].filter_map(shift => shift))
+  rests_before(days, day_of(first), 660).map(rest => rest?.minutes)
 }
 
 test "a rest runs from the end of one shift to the start of the next" {
@@ -21,11 +22,18 @@ test "the night on which the clocks change is an hour shorter or longer" {
 }
 
 test "a rest of exactly the limit is enough, and a minute less is short" {
-  expect rests_before([night, early], 0, 390)[1]?.is_short == false
-  expect rests_before([night, early], 0, 391)[1]?.is_short == true
+  expect rests_before([[night], [early]], 0, 390)[1]?.is_short == false
+  expect rests_before([[night], [early]], 0, 391)[1]?.is_short == true
 }
 
 test "shifts that overlap are short of rest even with no limit" {
   watch = Shift { id: 3, name: "watch", start: 22 * 60, length: 10 * 60 }
-  expect rests_before([watch, early], 0, 0)[1] == Rest { since: 0, minutes: -60, is_short: true }
+  expect rests_before([[watch], [early]], 0, 0)[1]
+    == Rest { since: 0, minutes: -60, is_short: true }
+}
+
+test "a rest runs from a double's last end to the next one's first start, and a break isn't one" {
+  lunch = Shift { id: 3, name: "lunch", start: 13 * 60, length: 60 }
+  expect rests_before([[late, lunch], [early, night]], 0, 660).map(rest => rest?.minutes)
+    == [none, 13 * 60]
 }

@@ -2,7 +2,7 @@
 // hold for all that it shows.
 import ./calendar { Day }
 import ./coverage { Cover, Presence, are_demands_on }
-import ./duties { Entry }
+import ./duties { Entry, tie_of }
 import ./matching { staff_count }
 import ./plan { LiftId, LineNumber, PersonId, Plan, Shift }
 import ./rests { Rest }
@@ -19,9 +19,10 @@ pub type Rota {
   claim every id in 0..@schedules.size { is_schedule_of(@schedules[id], @plan, id) }
   // Each day has a cover for every lift and shift, which needs what the plan asks for that day.
   claim every at in 0..@covers.size { matches_needs(@covers[at], @plan, at) }
-  // Whoever is counted is qualified for the lift, and works that shift on that day.
+  // Whoever is counted is qualified for the lift, works that shift on that day, and isn't still on
+  // another when it starts.
   claim every at in 0..@covers.size { counts_only_the_able(@covers[at], @plan, @schedules, at) }
-  // Someone who is sent to one lift counts toward no other.
+  // Someone who is sent to one lift counts toward no other on that shift.
   claim every at in 0..@covers.size { keeps_to_lift(@covers[at], @schedules, at) }
   // Nobody counts twice at the same minute, on one day or on different days.
   claim every covers in @covers { counts_once_at_a_time(covers) }
@@ -44,7 +45,7 @@ spec fn counts_only_the_able(covers: [Cover], plan: Plan, schedules: [Schedule],
       0 <= id < plan.people.size
         and plan.people[id].lifts.has(cover.demand.lift)
         and id < schedules.size
-        and schedules[id].shifts.get(at) == some(some(cover.demand.shift))
+        and is_free_for(schedules[id], at, cover.demand.shift, cover.demand.lift)
     }
   }
 }
@@ -52,7 +53,8 @@ spec fn counts_only_the_able(covers: [Cover], plan: Plan, schedules: [Schedule],
 spec fn keeps_to_lift(covers: [Cover], schedules: [Schedule], at: Int) -> Bool {
   every cover in covers {
     every id in cover.staff {
-      if schedules.get(id)?.entries.get(at)?.winner?.only_on is some(lift) {
+      if schedules.get(id)?.entries.get(at) is some(entry)
+          and tie_of(entry, cover.demand.shift) is some(lift) {
         lift == cover.demand.lift
       }
     }
@@ -136,15 +138,20 @@ spec fn narrows_gap(placing: [LiftId?], short: Cover, covers: [Cover]) -> Bool {
     }
 }
 
-// They're on that shift, aren't still on yesterday's, and haven't been sent to another lift.
+// They're on that shift, aren't still on another when it starts, and haven't been sent to another
+// lift.
 spec fn is_free_for(schedule: Schedule, at: Int, shift: Shift, lift: LiftId) -> Bool {
   if not 0 <= at < min(schedule.shifts.size, schedule.entries.size) { return false }
-  if at > 0 and schedule.shifts[at - 1] is some(before) {
-    if before.start + before.length > 1440 + shift.start { return false }
-  }
-
-  sent_to = schedule.entries[at].only_on()
-  schedule.shifts[at] == shift and (sent_to is none or sent_to == lift)
+  sent_to = tie_of(schedule.entries[at], shift)
+  schedule.shifts[at].has(shift)
+    and (sent_to is none or sent_to == lift)
+    and (at == 0 or every before in schedule.shifts[at - 1] {
+      before.start + before.length <= 1440 + shift.start
+    })
+    and every other in schedule.shifts[at] {
+      (other.start, other.id) >= (shift.start, shift.id)
+        or other.start + other.length <= shift.start
+    }
 }
 
 pub fn unroll(take plan: Plan) -> Rota {
@@ -163,13 +170,10 @@ fn cover_day(plan: Plan, schedules: [Schedule], at: Int) -> List<Cover> {
   claim matches_needs(result, plan, at) and is_best_placing(result, plan, schedules, at)
   claim counts_once_at_a_time(result) and counts_only_the_able(result, plan, schedules, at)
   claim keeps_to_lift(result, schedules, at) and leaves_nobody_idle(result, plan, schedules, at)
-  claim every cover in result {
-    every id in cover.staff { not schedules[id].clashes(at) }
-  }
 
   by_shift = plan.shifts.map(shift => {
     demands = coverage.demands_on(plan, plan.season.first + at, shift)
-    coverage.cover(demands, plan.people, schedules.map(it => it.presence(at)))
+    coverage.cover(demands, plan.people, schedules.map(it => it.presence(at, shift)))
   })
 
   var covers = List<Cover>()
@@ -182,6 +186,10 @@ fn cover_day(plan: Plan, schedules: [Schedule], at: Int) -> List<Cover> {
 
 pub fn Rota.entry(self, id: PersonId, day: Day) -> read Entry {
   @schedules[id].entries[day - @plan.season.first]
+}
+
+pub fn Rota.shifts(self, id: PersonId, day: Day) -> [Shift] {
+  @schedules[id].shifts[day - @plan.season.first]
 }
 
 pub fn Rota.rest_before(self, id: PersonId, day: Day) -> Rest? {
@@ -205,16 +213,22 @@ pub fn Rota.short_rest(self, id: PersonId, day: Day) -> Rest? {
   if rest.is_short { rest } else { none }
 }
 
-pub fn Rota.clashes(self, id: PersonId, day: Day) -> Bool {
-  @schedules[id].clashes(day - @plan.season.first)
+pub fn Rota.clashes(self, id: PersonId, day: Day, shift: Shift) -> Bool {
+  @schedules[id].clashes(day - @plan.season.first, shift)
 }
 
-pub fn Rota.presences(self, day: Day) -> List<Presence> {
-  @schedules.map(it => it.presence(day - @plan.season.first))
+pub fn Rota.presences(self, day: Day, shift: Shift) -> List<Presence> {
+  @schedules.map(it => it.presence(day - @plan.season.first, shift))
 }
 
-pub fn Rota.presence_without(self, id: PersonId, day: Day, deleted: [LineNumber]) -> Presence {
-  @schedules[id].presence_without(day - @plan.season.first, deleted)
+pub fn Rota.presence_without(
+  self,
+  id: PersonId,
+  day: Day,
+  shift: Shift,
+  deleted: [LineNumber],
+) -> Presence {
+  @schedules[id].presence_without(day - @plan.season.first, shift, deleted)
 }
 
 pub fn Rota.covers_on(self, day: Day) -> [Cover] { @covers[day - @plan.season.first] }

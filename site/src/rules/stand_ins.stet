@@ -3,7 +3,7 @@ import ./calendar { Day }
 import ./coverage { Demand }
 import ./plan { PersonId, Plan, Shift }
 import ./real_time { minutes_passed }
-import ./rests { rests_before }
+import ./rests { ends_last, rests_before, starts_first }
 import ./rota { Rota }
 
 // They're qualified, and off by their pattern with no exception. The shift wouldn't overlap one of
@@ -14,26 +14,33 @@ spec fn can_be_called_in(rota: Rota, id: PersonId, at: Int, demand: Demand) -> B
   rota.plan.people[id].lifts.has(demand.lift)
     and entry.planned == :off
     and entry.changes.is_empty()
-    and fits_in(demand.shift, at, rota.schedules[id].shifts, rota.plan)
+    and fits_in([demand.shift], at, rota.schedules[id].shifts, rota.plan)
 }
 
-spec fn fits_in(shift: Shift, at: Int, shifts: [Shift?], plan: Plan) -> Bool {
+// The shifts `worked` on the day `at` are rested from those of the nearest working days.
+spec fn fits_in(worked: [Shift], at: Int, shifts: [List<Shift>], plan: Plan) -> Bool {
   every near in 0..shifts.size {
-    if shifts[near] is some(other) and is_free_between(shifts, min(at, near), max(at, near)) {
-      (if near < at { is_rested(other, near, shift, at, plan) })
-        and (if near > at { is_rested(shift, at, other, near, plan) })
+    if is_free_between(shifts, min(at, near), max(at, near)) {
+      (if near < at { is_rested(shifts[near], near, worked, at, plan) })
+        and (if near > at { is_rested(worked, at, shifts[near], near, plan) })
     }
   }
 }
 
-spec fn is_free_between(shifts: [Shift?], from: Int, to: Int) -> Bool {
-  every between in from + 1..to { shifts.get(between) == some(none) }
+spec fn is_free_between(shifts: [List<Shift>], from: Int, to: Int) -> Bool {
+  every between in from + 1..to { shifts.get(between)?.size == 0 }
 }
 
-spec fn is_rested(previous: Shift, since: Int, next: Shift, at: Int, plan: Plan) -> Bool {
-  ended = (plan.season.first + since) * 1440 + previous.start + previous.length
-  starts = (plan.season.first + at) * 1440 + next.start
-  ended <= starts and minutes_passed(ended, starts) >= plan.rest_limit
+spec fn is_rested(earlier: [Shift], since: Int, later: [Shift], at: Int, plan: Plan) -> Bool {
+  every previous in earlier {
+    every next in later {
+      ended = (plan.season.first + since) * 1440 + previous.start + previous.length
+      starts = (plan.season.first + at) * 1440 + next.start
+      if ends_last(previous, earlier) and starts_first(next, later) {
+        ended <= starts and minutes_passed(ended, starts) >= plan.rest_limit
+      }
+    }
+  }
 }
 
 // A stand-in is qualified, has an ordinary day off, and wouldn't be left with a short rest. A day
@@ -49,22 +56,24 @@ pub fn stand_ins_for(rota: Rota, day: Day, demand: Demand) -> List<PersonId> {
     entry.planned == :off
       and entry.changes.is_empty()
       and rota.plan.people[id].lifts.has(demand.lift)
-      and stays_rested(rota, id, day, demand.shift)
+      and stays_rested(rota, id, day, [demand.shift])
   })
 }
 
-fn stays_rested(rota: Rota, id: PersonId, day: Day, shift: Shift) -> Bool {
+fn stays_rested(rota: Rota, id: PersonId, day: Day, worked: [Shift]) -> Bool {
   require 0 <= id < rota.plan.people.size and rota.plan.season.has(day)
-  claim result == fits_in(shift, day - rota.plan.season.first, rota.schedules[id].shifts, rota.plan)
+  claim result
+    == fits_in(worked, day - rota.plan.season.first, rota.schedules[id].shifts, rota.plan)
 
   first = rota.plan.season.first
-  var schedule = copy rota.schedules[id]
-  schedule.shifts[day - first] = shift
-  for at, rest in rests_before(schedule.shifts, first, rota.plan.rest_limit) {
-    is_next_to_day = first + at == day or rest?.since == day
+  var shifts = copy rota.schedules[id].shifts
+  shifts[day - first] = worked
+  for at, rest in rests_before(shifts, first, rota.plan.rest_limit) {
+    if first + at != day and rest?.since != day { continue }
 
     // Shifts that overlap in the hour that the clocks skip have a rest of 0, which may be enough.
-    if is_next_to_day and (rest?.is_short == true or schedule.clashes(at)) { return false }
+    overlaps = at > 0 and shifts[at - 1].any(before => shifts[at].any(it => before.runs_into(it)))
+    if rest?.is_short == true or overlaps { return false }
   }
 
   true

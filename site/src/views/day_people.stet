@@ -41,7 +41,7 @@ view Person(id: PersonId, day: Day) {
     <div class="summary">
       <b>{@person.name}</b>
       <span class="post muted">{wording.post(document.shown, id, day)}</span>
-      <DutyMenu day={day} person={@person.name} duty={@entry.duty()}/>
+      <DutyMenu day={day} person={@person.name} duty={@entry.base_duty()}/>
     </div>
     <Cycle pattern={@person.pattern} position={@entry.position}/>
     for change in @entry.changes key change.line {

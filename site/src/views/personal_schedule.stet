@@ -66,16 +66,16 @@ view Square(id: PersonId, day: Day) {
 
   <button
     id="day-{day}"
-    class="plain square {class_for(@entry.duty())}"
+    class="plain square {class_for(@entry.base_duty())}"
     class.changed={not @entry.changes.is_empty()}
     aria-pressed={selection.day == day}
     on.click={selection.open_day(day, about: document.shown.plan.people[id].name)}
   >
     <span>
       <b>{date_of(day).day}</b>
-      if @entry.duty() != :off { " {wording.duty(@entry.duty())} " }
+      if @entry.base_duty() != :off { " {wording.duty(@entry.base_duty())} " }
     </span>
-    if @entry.duty() is :work(shift) {
+    if @entry.base_duty() is :work(shift) {
       <span>"{wording.hours(shift)} "</span>
       <span>"{wording.post(document.shown, id, day)} "</span>
     }
