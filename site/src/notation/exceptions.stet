@@ -7,7 +7,7 @@ import ./words { Word, find_key, key_of, split_items, unreadable }
 import ./written_date { parse_weekday }
 
 const verbs: [Str] = ["off", "leave", "work", "works", "need", "needs", "closed"]
-const verb_hint = "Say what changes, like Anna leave, Anna off, Anna works night, Chair needs 2 night or Chair closed."
+const verb_hint = "Say what changes, like Anna leave, Anna off, Anna works night, Anna also works night, Chair needs 2 night or Chair closed."
 
 pub fn starts_with_date(head: [Word]) -> Bool {
   match head {
@@ -37,15 +37,33 @@ pub fn add_exception(edit draft: Draft, line: Int, head: [Word], body: [Word]) {
     draft.plan.need_exceptions.push(NeedException { line, days, lifts, needs })
   } else {
     is_on_leave = verb == "leave" and subject.last()?.key == "on"
-    people = find_people(draft, if is_on_leave { subject[..at - 1] } else { subject })
+    who = if is_on_leave { subject[..at - 1] } else { subject }
+    is_added = ends_in_also(draft, who)
+    people = find_people(draft, if is_added { who[..who.size - 1] } else { who })
+    if is_added and rest.is_empty() {
+      fail unreadable(
+        body[who.size - 1..],
+        "“also” can only add a shift. Write it like Anna also works night.",
+      )
+    }
+
     change = match verb {
       "off" => DutyChange { line, duty: :off }
       "leave" => DutyChange { line, duty: :leave }
       else => read_work(draft, line, people, rest)
     }
 
-    draft.plan.duty_exceptions.push(DutyException { days, people, change })
+    draft.plan.duty_exceptions.push(DutyException {
+      days,
+      people,
+      change: DutyChange { ..change, is_added },
+    })
   }
+}
+
+// The word isn't reserved, so that a notation which has it in someone's name still reads the same.
+fn ends_in_also(draft: Draft, who: [Word]) -> Bool {
+  who.last()?.key == "also" and not draft.people_names.has(split_items(who).last() else [])
 }
 
 fn find_people(draft: Draft, list: [Word]) -> List<PersonId> {

@@ -19,6 +19,33 @@ test "someone can be sent to one lift" {
   expect resort.duty_exceptions[0].change.only_on == 1
 }
 
+test "“also” takes the same people and lifts as “works”" {
+  who = each("Anna", "Anna and Jürg", "Jürg, Anna,", "Valley", "all")
+  what = each("works night", "work late on Gondola")
+  [plain] = plan_of(with_lines(["5 Jan: {who} {what}"])).duty_exceptions else panic("there's one")
+  expect not plain.change.is_added
+  expect plan_of(with_lines(["5 Jan: {who} Also {what}"])).duty_exceptions
+    == [DutyException { ..plain, change: DutyChange { ..plain.change, is_added: true } }]
+}
+
+test "“also” without a shift is refused" {
+  words = each("also off", "also leave", "also on leave", "also works")
+  expect mistakes_in(with_lines(["8 Jan: Beat {words}"]))
+    == ["13 [{words}] “also” can only add a shift. Write it like Anna also works night."]
+}
+
+test "a name that ends in “also” is still a name" {
+  name = each("Also", "Beat Also")
+  resort = plan_of(with_lines([
+    "  {name}: all",
+    "5 Jan: Anna and {name} work night",
+    "6 Jan: {name} off",
+    "7 Jan: {name} also works night",
+  ]))
+  expect resort.duty_exceptions.map(it => (it.people, it.change.is_added))
+    == [([0, 3], false), ([3], false), ([3], true)]
+}
+
 test "an exception for lifts sets the shifts that it names, and closing sets them all" {
   resort = plan_of(with_lines(["5 Jan: Piz Chair needs 2 night", "6 Jan: all closed"]))
   expect resort.need_exceptions.map(it => it.lifts) == [[1], [0, 1]]
@@ -43,6 +70,16 @@ test "an exception that can't be meant is refused" {
       "[Mon Fri] Write weekdays like Fri, or Sat and Sun, or Mon to Fri.",
     ),
     ("5 Jan: leave", "[5 Jan] Say who this is about."),
+    ("5 Feb: Anna also works late", "[5 Feb] “5 Feb” is outside the season."),
+    ("5 Jan: also works late", "[5 Jan] Say who this is about."),
+    (
+      "5 Jan: Ana also works late",
+      "[Ana] There's no person or crew called “Ana”. Did you mean “Anna”?",
+    ),
+    (
+      "5 Jan: Valley also works late on Piz Chair",
+      "[Piz Chair] Beat isn't qualified for Piz Chair.",
+    ),
     ("5 Feb: Anna off", "[5 Feb] “5 Feb” is outside the season."),
   )
   expect mistakes_in(with_lines([line])) == ["13 {expected}"]
@@ -53,6 +90,7 @@ test "no half-typed or half-deleted line makes the reader panic" {
   lines = with_lines([
     "every Mon to Wed, Fri from 5 Jan to 2027-01-09: Anna, Jürg work night on Piz Chair",
     "Tue 5 to 6.1.2027 and until 8 Jan: Beat on leave",
+    "6 Jan: Anna and Jürg also work late on Gondola",
     "from 9 Jan: all need 2 night, 0 early",
     "crew Summit: rolling, offset -1, anchor 1 Jan",
     "  Zoë: none, offset 2",

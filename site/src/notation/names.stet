@@ -28,6 +28,8 @@ pub fn Names.define(edit self, words: [Word], line: Int) -> Text {
   text_of(words)
 }
 
+pub fn Names.has(self, words: [Word]) -> Bool { @by_key.has(key_of(words)) }
+
 // Returns the name's place in the order of definition.
 pub fn Names.find(self, words: [Word]) -> Int {
   if words.is_empty() { fail unreadable(words, "The name of a {@kind} is missing.") }

@@ -7,13 +7,15 @@ import ./problems { problems_of, tally }
 import ./rota { Rota, unroll }
 import ./stand_ins { stand_ins_for }
 
-// A night ends, and grooming starts, in the hour that the clocks skip or repeat.
+// A night ends, and grooming starts, in the hour that the clocks skip or repeat. A lunch starts
+// with the late, and ends within it.
 table Kind | start: Int | end: Int {
   early    | 420        | 780
   late     | 720        | 1095
   watch    | 1320       | 1890
   night    | 1200       | 1605
   grooming | 135        | 480
+  lunch    | 720        | 840
   off      | 0          | 0
   leave    | 0          | 0
 }
@@ -30,7 +32,7 @@ type Count = Int where 0 <= it <= 3
 
 data Crew { first: Kind, more_days: List<Kind>, stagger: Delay, offset: Delay, anchor: Place? }
 data Employee { offset: Delay, lacks: List<LiftName> }
-data Change { dates: Dates, spelling: Spelling, who: Who, kind: Kind, lift: LiftName? }
+data Change { dates: Dates, spelling: Spelling, who: Who, kind: Kind, lift: LiftName?, also: Bool }
 
 // With no lift it's for all of them, and with no needs they're closed.
 data LiftChange { dates: Dates, lift: LiftName?, needs: Needs }
@@ -45,7 +47,7 @@ data Resort {
   lift_changes: List<LiftChange>,
 }
 
-const shifts: List<Kind> = [:early, :late, :watch, :night, :grooming]
+const shifts: List<Kind> = [:early, :late, :watch, :night, :grooming, :lunch]
 
 fn Needs.count_for(self, shift: Kind) -> Int? { @counts.first_where(it => it.0 == shift)?.1 }
 
@@ -97,6 +99,9 @@ fn Crew.text(self, name: Str, period: Period) -> Text {
     """
 }
 
+// The reader refuses "also off" and "also leave".
+fn Change.adds(self) -> Bool { @also and shifts.has(@kind) }
+
 // The reader refuses a line that sends someone to a lift that they can't run, so that names none.
 fn Resort.lift_of(self, change: Change) -> LiftName? {
   lift = try change.lift
@@ -116,6 +121,7 @@ fn Resort.notation(self) -> Text {
     shift watch: 22:00-07:30
     shift night: 20:00-02:45
     shift grooming: 02:15-08:00
+    shift lunch: 12:00-14:00
     lift Gondola: {@lifts[0].text() else "none"}
     lift Chair: {@lifts[1].text() else "none"}
     lift Tow: {@lifts[2].text() else "none"}
@@ -127,7 +133,7 @@ fn Resort.notation(self) -> Text {
       P3: {@people[3].text()}
     """
   for change in @changes.filter(it => it.dates.is_accepted(@period)) {
-    verb = if shifts.has(change.kind) { "works" } else { "" }
+    verb = if change.adds() { "also works" } else if shifts.has(change.kind) { "works" } else { "" }
     dates = change.dates.text(@period, change.spelling)
     text.add("\n{dates}: {change.who.text()} {verb} {change.kind.name}")
     if @lift_of(change) is some(lift) { text.add(" on {lift.name}") }
@@ -143,21 +149,23 @@ fn Resort.notation(self) -> Text {
 
 data Posting { kind: Kind, sent_to: LiftName? = none }
 
-// Turns the pattern like a wheel, and then writes the exceptions over what that gave.
-fn Resort.days_of(self, member: Int) -> List<Posting> {
+// Turns the pattern like a wheel, and then writes the exceptions over what that gave. Each day has
+// its shifts in order, or else just off or leave.
+fn Resort.days_of(self, member: Int) -> List<List<Posting>> {
   crew = @crews[member / 3]
   crew_behind = (crew.anchor else first_place) - first_place + crew.offset
   behind = crew_behind + member % 3 * crew.stagger + @people[member].offset
-  var wheel = crew.pattern().map(kind => Posting { kind }), days = List<Posting>()
+  var wheel = crew.pattern().map(kind => [Posting { kind }].list()), days = List<List<Posting>>()
   for _ in 0..behind { wheel = [wheel[wheel.size - 1]] + wheel[..wheel.size - 1] }
   for _ in 0..-behind { wheel = wheel[1..] + [wheel[0]] }
   while days.size < season_length { days.extend(wheel) }
   days.truncate(season_length)
   for change in @changes.filter(it => it.who.has(member) and it.dates.is_accepted(@period)) {
     for at in 0..season_length {
-      if change.dates.has(@period, first_place + at) and days[at].kind != :leave {
-        days[at] = Posting { kind: change.kind, sent_to: @lift_of(change) }
-      }
+      if not change.dates.has(@period, first_place + at) or days[at][0].kind == :leave { continue }
+      days[at].retain(it => change.adds() and it.kind != :off and it.kind != change.kind)
+      days[at].push(Posting { kind: change.kind, sent_to: @lift_of(change) })
+      days[at].sort_by(it => (it.kind.start, Int(it.kind)))
     }
   }
 
@@ -178,10 +186,11 @@ fn Resort.needed(self, at: Int, lift: LiftName, shift: Kind) -> Int {
 }
 
 // The lifts that someone who works `days` could count toward, on one shift.
-fn Employee.choices(self, days: [Posting], at: Int, shift: Kind) -> List<LiftName> {
-  is_still_at_work = at > 0 and days[at - 1].kind.end > 1440 + shift.start
-  if days[at].kind != shift or is_still_at_work { return [] }
-  LiftName.all.filter(lift => not @lacks.has(lift) and (days[at].sent_to else lift) == lift)
+fn Employee.choices(self, days: [List<Posting>], at: Int, shift: Kind) -> List<LiftName> {
+  place = days[at].find_where(it => it.kind == shift) else return []
+  if at > 0 and days[at - 1].any(it => it.kind.end > 1440 + shift.start) { return [] }
+  if days[at][..place].any(it => it.kind.end > shift.start) { return [] }
+  LiftName.all.filter(lift => not @lacks.has(lift) and (days[at][place].sent_to else lift) == lift)
 }
 
 // Tries every placing of the people, and gives the fewest missing from each lift, earlier ones
@@ -200,7 +209,11 @@ fn fewest_missing(missing: List<Int>, choices: [List<LiftName>]) -> List<Int> {
 }
 
 // Each lift's shifts on a day, as the people that they have and the people that they need.
-fn Resort.counts_at(self, at: Int, days: [List<Posting>]) -> List<(LiftName, Kind, Int, Int)> {
+fn Resort.counts_at(
+  self,
+  at: Int,
+  days: [List<List<Posting>>],
+) -> List<(LiftName, Kind, Int, Int)> {
   var counts = List<(LiftName, Kind, Int, Int)>()
   for shift in shifts {
     needs = LiftName.all.map(lift => @needed(at, lift, shift))
@@ -213,14 +226,13 @@ fn Resort.counts_at(self, at: Int, days: [List<Posting>]) -> List<(LiftName, Kin
   counts.sorted_by(count => Int(count.0))
 }
 
-// The minutes of rest before each day's shift.
+// The minutes of rest before each day's first shift.
 fn Resort.rests_of(self, member: Int) -> List<Int?> {
   var rests = List<Int?>.filled(season_length, none), last_end: Int? = none
-  for at, posting in @days_of(member) {
-    kind = posting.kind
-    if kind is :off | :leave { continue }
-    rests[at] = last_end.map(end => @period.moment(first_place + at, kind.start) - end)
-    last_end = @period.moment(first_place + at, kind.end)
+  for at, day in @days_of(member) {
+    if day[0].kind is :off | :leave { continue }
+    rests[at] = last_end.map(end => @period.moment(first_place + at, day[0].kind.start) - end)
+    last_end = day.map(it => @period.moment(first_place + at, it.kind.end)).max()
   }
 
   rests
@@ -230,8 +242,8 @@ test "duties and rests agree with the model" (resort: Resort) {
   season = unroll(plan_of(resort.notation()))
   days = season.plan.season.days()
   for member in 0..crew_size {
-    expect days.map(day => wording.duty(season.entry(member, day).base_duty()))
-      == resort.days_of(member).map(posting => Text(posting.kind.name))
+    expect days.map(day => season.entry(member, day).duties().map(wording.duty))
+      == resort.days_of(member).map(day => day.map(posting => Text(posting.kind.name)))
     rests = resort.rests_of(member)
     expect days.map(day => season.rest_before(member, day)?.minutes) == rests
     expect days.map(day => season.short_rest(member, day) is not none)
