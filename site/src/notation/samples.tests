@@ -48,6 +48,29 @@ const resort_with_reserve = """
 // The first of the lines is line 15.
 pub fn with_reserve(lines: [Str]) -> Text { "{resort_with_reserve}\n{lines.join("\n")}" }
 
+// This is 15 lines, for the same week. Every day, Anna is on the early and Beat on the late, and
+// Curdin is off. It has no problems.
+const resort_for_doubles = """
+  season: 4 Jan 2027 to 10 Jan 2027
+  shift early: 07:00-13:00
+  shift late: 12:00-18:00
+  shift night: 18:00-22:00
+  lift Gondola: 1 early
+  lift Chair: 1 late
+  pattern mornings: early
+  pattern afternoons: late
+  pattern reserve: off
+  crew First: mornings
+    Anna: all
+  crew Second: afternoons
+    Beat: all
+  crew Pool: reserve
+    Curdin: all
+  """
+
+// The first of the lines is line 16.
+pub fn with_doubles(lines: [Str]) -> Text { "{resort_for_doubles}\n{lines.join("\n")}" }
+
 pub fn plan_of(text: Str) -> Plan {
   match read_notation(text) {
     :plan(found) => found

@@ -7,8 +7,8 @@ import ./rota { unroll }
 import ./stand_ins { stand_ins_for }
 
 // There are only two days and four people, so that lines often meet. A watch runs into the next
-// day's early.
-type Kind = early | watch | off | leave
+// day's early, and a dawn into the same day's.
+type Kind = early | watch | dawn | off | leave
 type LiftName = gondola | chair | tow
 type Member = Int where 0 <= it < 4
 type DayOfMonth = Int where 1 <= it <= 2
@@ -19,10 +19,11 @@ table Cycle | days: Str {
   reserve   | "off"
   turning   | "watch, early"
   nights    | "watch, off"
+  dawns     | "dawn"
 }
 
 data Employee { cycle: Cycle, lacks: List<LiftName> }
-data Change { day: DayOfMonth, members: (Member, Member?), kind: Kind, lift: LiftName? }
+data Change { day: DayOfMonth, members: (Member, Member?), kind: Kind, lift: LiftName?, also: Bool }
 
 // With no lift, it's for all of them.
 data LiftChange { day: DayOfMonth, lift: LiftName?, early: Count }
@@ -48,11 +49,12 @@ fn Change.people(self) -> List<Int> { [@members.0, @members.1 else @members.0] }
 fn Change.text(self, people: [Employee]) -> Text {
   head = "{@day} Feb: {@people().map(id => "P{id}").join(", ")}"
   if @kind is :off | :leave { return "{head} {@kind.name}" }
+  verb = if @also { "also work" } else { "work" }
   if @lift is some(lift) and not @people().any(id => people[id].lacks.has(lift)) {
-    return "{head} work {@kind.name} on {lift.name}"
+    return "{head} {verb} {@kind.name} on {lift.name}"
   }
 
-  "{head} work {@kind.name}"
+  "{head} {verb} {@kind.name}"
 }
 
 fn Resort.exception_count(self) -> Int { @changes.size + @lift_changes.size }
@@ -65,6 +67,7 @@ fn Resort.notation(self) -> Text {
   }
 
   lines.push("season: 1 Feb 2027 to 2 Feb 2027\nshift early: 07:00-13:00\nshift watch: 22:00-07:30")
+  lines.push("shift dawn: 05:00-07:15")
   for place, (early, watch) in @needs {
     lines.push("lift {LiftName.all[place].name}: {early} early, {watch} watch")
   }
@@ -172,6 +175,7 @@ test "of someone's lines for two days, one is blamed if deleting both would narr
 ) {
   duties: List<Text> = ["off", "leave", "works early", "works watch"]
     + LiftName.all.map(lift => "works early on {lift.name}")
+    + ["also works watch", "also works dawn", "also works early on tow"]
   head = "{resort.notation()}\npattern extra: {cycle.days}\ncrew Extras: extra\n  Extra: all"
   (before, count) = (unroll(plan_of(head)), head.lines().size)
   for first in duties {
@@ -215,9 +219,9 @@ test "a line that sends people to a lift isn't blamed for that lift's gap" (reso
   }
 }
 
-test "leave isn't blamed if its person's pattern would still have them at work" (resort: Resort) {
+test "no line is blamed for someone whose pattern would still have them at work" (resort: Resort) {
   head = "{resort.notation()}\npattern guards: watch, early\ncrew Guards: guards\n  Guard: all"
-  text = "{head}\n2 Feb: Guard leave"
+  text = "{head}\n2 Feb: Guard {each("leave", "also works early on tow")}"
   expect not problems_in(text).any(it => it.lines.has(text.lines().size))
 }
 
@@ -227,8 +231,9 @@ test "calling someone in to one lift leaves the blame as if they could run no ot
   lift: LiftName,
 ) {
   head = "{resort.notation()}\npattern spare: off\ncrew Pool: spare"
-  sent = "{head}\n  Spare: all\n{date} Feb: Spare works early on {lift.name}"
-  limited = "{head}\n  Spare: {lift.name}\n{date} Feb: Spare works early"
+  verb = each("works", "also works")
+  sent = "{head}\n  Spare: all\n{date} Feb: Spare {verb} early on {lift.name}"
+  limited = "{head}\n  Spare: {lift.name}\n{date} Feb: Spare {verb} early"
   expect problems_in(sent).map(it => it.lines) == problems_in(limited).map(it => it.lines)
 }
 

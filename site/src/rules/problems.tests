@@ -1,4 +1,4 @@
-import ../notation/samples { plan_of, small_resort, with_lines, with_reserve }
+import ../notation/samples { plan_of, small_resort, with_doubles, with_lines, with_reserve }
 import ../wording
 import ./rota { unroll }
 
@@ -298,4 +298,64 @@ test "a problem with two causes is tallied beside both, and once in the total" {
   ]))))
   expect tally(found) == Tally { gaps: 2 }
   expect tally_by_line(found).map((line, total) => (line, total.gaps)) == [(13, 1), (14, 2)]
+}
+
+fn gaps_with(lines: [Str]) -> List<Text> {
+  listed(with_doubles(lines)).filter(it => it.contains("Gondola") or it.contains("Chair"))
+}
+
+test "an added shift closes a gap without opening one" {
+  expect listed(with_doubles(["8 Jan: Gondola needs 1 night", "8 Jan: Beat also works night"]))
+    .is_empty()
+}
+
+test "the lower of two lines that add the same shift is blamed for tying it to another lift" {
+  lines = [
+    "8 Jan: Gondola needs 1 night",
+    "8 Jan: Chair needs 1 night",
+    "8 Jan: Beat also works night on Gondola",
+    "8 Jan: Beat also works night on Chair",
+  ]
+  expect listed(with_doubles(lines)) == ["8 Jan Gondola night -1 by 19"]
+  season = unroll(plan_of(with_doubles(lines)))
+  friday = season.plan.season.first + 4
+  expect season.shifts(1, friday).map(it => (it.name, season.lift_of(1, friday, it)))
+    == [("late", 1), ("night", 1)]
+}
+
+test "added shifts that are still going on when another starts are blamed for its gap" {
+  expect gaps_with(["6 Jan: Beat also works early"]) == ["6 Jan Chair late -1 by 16"]
+  both = ["6 Jan: Beat also works early", "6 Jan: Beat also works noon", "shift noon: 11:00-14:00"]
+  expect gaps_with(both) == ["6 Jan Chair late -1 by 16 17"]
+}
+
+test "a line that adds a shift isn't blamed for a gap on it, even if its person can't count" {
+  expect gaps_with(["6 Jan: Chair needs 2 late", "6 Jan: Anna also works late"])
+    == ["6 Jan Chair late -1 by 16"]
+}
+
+test "a line that overrules an added shift is blamed for its gap, unless it couldn't have counted" {
+  night = ["8 Jan: Chair needs night", "8 Jan: Beat also works night", "8 Jan: Beat works late"]
+  expect gaps_with(night) == ["8 Jan Chair night -1 by 18"]
+  late = ["8 Jan: Chair needs 2 late", "8 Jan: Anna also works late", "8 Jan: Anna leave"]
+  expect gaps_with(late) == ["8 Jan Gondola early -1 by 18", "8 Jan Chair late -1 by 16"]
+}
+
+test "a day off is blamed for the shift that it takes, and not the line that adds one to it" {
+  expect gaps_with(["8 Jan: Beat off", "8 Jan: Beat also works early"])
+    == ["8 Jan Chair late -1 by 16"]
+}
+
+test "a short rest is put down to the shifts at its ends, and not to the rest of a double" {
+  doubles = [
+    "8 Jan: Curdin works late",
+    "8 Jan: Curdin also works night",
+    "9 Jan: Curdin also works early",
+    "9 Jan: Curdin also works noon",
+    "shift noon: 13:00-15:00",
+  ]
+  expect listed(with_doubles(doubles)) == ["9 Jan Curdin 540 by 17 18"]
+  strict = ["rest: 18h01", "8 Jan: Beat also works lunch", "shift lunch: 13:00-14:00"]
+  expect listed(with_doubles(strict)).filter(it => it.starts_with("9 Jan Beat"))
+    == ["9 Jan Beat 1080 by 8"]
 }
