@@ -4,7 +4,7 @@ import ./dates { read_season }
 import ./draft { Draft }
 import ./exceptions { add_exception, starts_with_date }
 import ./times { read_duration }
-import ./words { Line, split_lines, unreadable }
+import ./words { Line, key_of, split_lines, unreadable }
 
 // The span is in the line's bytes.
 pub data Mistake { line: Int, start: Size, end: Size, message: Text }
@@ -13,16 +13,22 @@ pub data Mistake { line: Int, start: Size, end: Size, message: Text }
 pub type Reading = plan(Plan) | mistakes(List<Mistake>)
 
 // A line only uses names from an earlier pass, so the lines can be written in any order.
-table Kind  | pass: Int | is_keyword: Bool | example: Str {
-  season    | 0         | true             | "season: 12 Dec 2026 to 11 Apr 2027"
-  rest      | 0         | true             | "rest: 11h"
-  shift     | 0         | true             | "shift early: 07:30-13:00"
-  pattern   | 1         | true             | "pattern rolling: 2 early, 2 late, 2 off"
-  lift      | 1         | true             | "lift Gondola: 2 early, 2 late"
-  crew      | 2         | true             | "crew Valley: rolling, stagger 2"
-  person    | 2         | false            | "Anna: Gondola, Chair"
-  exception | 3         | false            | "24 Dec: Anna leave"
+table Kind       | pass: Int | keywords: Str?   | example: Str {
+  season         | 0         | "season"         | "season: 12 Dec 2026 to 11 Apr 2027"
+  rest           | 0         | "rest"           | "rest: 11h"
+  longest_double | 0         | "longest double" | "longest double: 13h"
+  shift          | 0         | "shift"          | "shift early: 07:30-13:00"
+  pattern        | 1         | "pattern"        | "pattern rolling: 2 early, 2 late, 2 off"
+  lift           | 1         | "lift"           | "lift Gondola: 2 early, 2 late"
+  crew           | 2         | "crew"           | "crew Valley: rolling, stagger 2"
+  person         | 2         | none             | "Anna: Gondola, Chair"
+  exception      | 3         | none             | "24 Dec: Anna leave"
 }
+
+fn Kind.keyword_count(self) -> Size { (@keywords else return 0).split(' ').list().size }
+
+// These have no name, and are given once.
+fn Kind.is_setting(self) -> Bool { self is :season | :rest | :longest_double }
 
 pub fn read_notation(text: Str) -> Reading {
   var draft = Draft {}, mistakes = List<Mistake>()
@@ -56,9 +62,11 @@ fn classify(take lines: List<Line>, edit mistakes: List<Mistake>) -> List<(Kind,
 }
 
 fn kind_of(line: Line, above: [(Kind, Line)]) -> Kind {
-  if Kind.from_name(line.head.first()?.key else "") is some(kind) and kind.is_keyword {
-    if kind is :season | :rest and above.first_where(it => it.0 == kind) is some((_, earlier)) {
-      fail unreadable(line.head, "The {kind.name} is already given on line {earlier.number}.")
+  for kind in Kind.all {
+    keywords = kind.keywords else continue
+    if key_of(line.head.first_items(kind.keyword_count())) != keywords { continue }
+    if kind.is_setting() and above.first_where(it => it.0 == kind) is some((_, earlier)) {
+      fail unreadable(line.head, "The {keywords} is already given on line {earlier.number}.")
     }
 
     return kind
@@ -68,18 +76,22 @@ fn kind_of(line: Line, above: [(Kind, Line)]) -> Kind {
   if line.is_indented and above.any(it => it.0 == :crew) { return :person }
   fail unreadable(
     line.head,
-    "Start with season, rest, shift, pattern, lift, crew or a date. Indent people under their crew.",
+    "Start with season, rest, longest double, shift, pattern, lift, crew or a date. Indent people under their crew.",
   )
 }
 
 fn read_statement(edit draft: Draft, kind: Kind, line: Line) {
-  name = if kind.is_keyword { line.head[1..] } else { line.head[..] }
+  name = line.head[kind.keyword_count()..]
   body = line.body else fail unreadable([], "This line needs a colon, like {kind.example}")
+  if kind.is_setting() and not name.is_empty() {
+    fail unreadable(name, "Write this line like {kind.example}")
+  }
+
   match kind {
-    :season | :rest if not name.is_empty() =>
-      fail unreadable(name, "Write this line like {kind.example}")
     :season => draft.plan.season = read_season(body)
-    :rest => draft.plan.rest_limit = read_duration(body)
+    :rest => draft.plan.rest_limit = read_duration(body, "the shortest rest like 11h or 11h30")
+    :longest_double =>
+      draft.plan.double_limit = read_duration(body, "the longest double like 13h or 13h30")
     :shift => draft.add_shift(line.number, name, body)
     :pattern => draft.add_pattern(line.number, name, body)
     :lift => draft.add_lift(line.number, name, body)

@@ -29,6 +29,18 @@ test "a name can be used above its definition, in any case, and the rest is 11 h
   expect resort.lifts[0].needs[0].shift.name == "Day" and resort.rest_limit == 660
 }
 
+test "the longest double is written like a rest, once, and is 13 hours unless it's given" {
+  expect plan_of(small_resort).double_limit == 780
+  line = each("longest double: 14h59", "  Longest  Double: 899 min")
+  expect plan_of(with_lines([line])).double_limit == 899
+  expect mistakes_in(with_lines([line, "longest double: 9h"]))
+    == ["14 [longest double] The longest double is already given on line 13."]
+}
+
+test "someone can still be called Longest" {
+  expect plan_of(with_lines(["  Longest: all"])).people[3].name == "Longest"
+}
+
 test "a mistake marks its words and says what to write" {
   (line, expected) = each(
     ("lift T-bar: 1 erly", "[erly] There's no shift called “erly”. Did you mean “early”?"),
@@ -42,6 +54,9 @@ test "a mistake marks its words and says what to write" {
       "shift 2 late: 14:00-20:00",
       "[2 late] A shift's name can't start with a number, which would read as a count.",
     ),
+    ("longest double: soon", "[soon] Write the longest double like 13h or 13h30."),
+    ("longest double Anna: 14h", "[Anna] Write this line like longest double: 13h"),
+    ("longest double", "[longest double] This line needs a colon, like longest double: 13h"),
     ("lift: 1 early", "[lift] Write a name before the colon."),
     ("crew Summit: rolling, offset 1, offset 2", "[offset 2] “offset” is given twice."),
     ("crew Summit:", "[crew Summit] The name of a pattern is missing."),
@@ -60,6 +75,11 @@ test "a mistake in a definition isn't repeated where its name is used" {
   (good, bad) =
     each(("07:00-", "07:-"), ("2 off", "2 of"), ("stagger 2", "stagger"), ("4 Jan", "4 Ja"))
   expect mistakes_in(small_resort.replace(good, bad)).size == 1
+}
+
+test "a rest that can't be read says how to write it" {
+  expect mistakes_in(small_resort.replace("12h", "long"))
+    == ["2 [long] Write the shortest rest like 11h or 11h30."]
 }
 
 test "a notation needs a season" {

@@ -1,4 +1,4 @@
-// Reads a shift's hours, and a length of rest.
+// Reads a shift's hours, and a length of time.
 import ../rules/plan { MinuteOfDay, ShiftLength }
 import ../rules/calendar { minutes_per_day }
 import ./words { Word, key_of, unreadable }
@@ -36,10 +36,9 @@ fn parse_clock(text: Str) -> ClockTime? {
   ClockTime.of(hour * 60 + minute)
 }
 
-// Reads "11h", "11h30", "11 h 30 min" or "690 min" as minutes.
-pub fn read_duration(words: [Word]) -> Size {
-  parse_duration(words.map(word => word.key).join(" "))
-    else fail unreadable(words, "Write the shortest rest like 11h or 11h30.")
+// Reads "11h", "11h30", "11 h 30 min" or "690 min" as minutes. `hint` says what to write.
+pub fn read_duration(words: [Word], hint: Str) -> Size {
+  parse_duration(words.map(word => word.key).join(" ")) else fail unreadable(words, "Write {hint}.")
 }
 
 fn parse_duration(text: Str) -> Size? {

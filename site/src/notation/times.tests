@@ -34,11 +34,11 @@ test "hours that aren't on a clock are refused" {
 }
 
 test "a rest is read as minutes" {
-  expect read_duration(split_words(each("11h", "11 hours", "660 min"))) == 660
-  expect read_duration(split_words(each("11h30", "11 h 30 min"))) == 690
+  expect read_duration(split_words(each("11h", "11 hours", "660 min")), "") == 660
+  expect read_duration(split_words(each("11h30", "11 h 30 min")), "") == 690
 }
 
 test "a rest without a clear unit is refused" {
   text = each("", "11", "11.5h", "11h60", "h", "1 1h", "99999999999999999999h")
-  expect read_duration(split_words(text)) fails Unreadable { .. }
+  expect read_duration(split_words(text), "") fails Unreadable { .. }
 }

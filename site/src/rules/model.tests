@@ -116,6 +116,7 @@ fn Resort.notation(self) -> Text {
   var text: Text = """
     {@period.season_line()}
     rest: 12h45
+    longest double: 14h45
     shift early: 07:00-13:00
     shift late: 12:00-18:15
     shift watch: 22:00-07:30
@@ -236,6 +237,34 @@ fn Resort.rests_of(self, member: Int) -> List<Int?> {
   }
 
   rests
+}
+
+// How many of a day's shifts are going on in each real minute, from the first start to the last
+// end.
+fn Resort.load_of(self, day: [Posting], at: Int) -> List<Int> {
+  starts = day.map(it => @period.moment(first_place + at, it.kind.start))
+  ends = day.map(it => @period.moment(first_place + at, it.kind.end))
+  var load = List.filled((ends.max() else 0) - starts[0], 0)
+  for place, start in starts {
+    for minute in start..ends[place] { load[minute - starts[0]] += 1 }
+  }
+
+  load
+}
+
+// A late and a night make a double of exactly the limit.
+test "doubles agree with the model" (resort: Resort) {
+  season = unroll(plan_of(resort.notation()))
+  for member in 0..crew_size {
+    for at, day in resort.days_of(member) {
+      found = season.double(member, season.plan.season.first + at)
+      expect (found is none) == (day.size < 2)
+      double = found else continue
+      load = resort.load_of(day, at)
+      expect (double.minutes, double.is_too_long, double.overlap)
+        == (Int(load.size), load.size > 885, Int(load.count(going_on => going_on > 1)))
+    }
+  }
 }
 
 test "duties and rests agree with the model" (resort: Resort) {

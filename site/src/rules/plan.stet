@@ -86,8 +86,10 @@ pub fn Season.has(self, day: Day) -> Bool { @first <= day < @first + @length }
 // Each list is in the order of its lines.
 pub data Plan {
   season: Season,
-  // The fewest minutes that anyone should have between two shifts.
+  // The fewest minutes that anyone should have between two working days.
   rest_limit: Size,
+  // The most minutes from the first start to the last end of a day with several shifts.
+  double_limit: Size = 13 * 60,
   shifts: List<Shift> = [],
   lifts: List<Lift> = [],
   people: List<Person> = [],

@@ -2,6 +2,7 @@
 // hold for all that it shows.
 import ./calendar { Day }
 import ./coverage { Cover, Presence, are_demands_on }
+import ./doubles { Double }
 import ./duties { Entry, tie_of }
 import ./matching { staff_count }
 import ./plan { LiftId, LineNumber, PersonId, Plan, Shift }
@@ -15,7 +16,7 @@ pub type Rota {
   pub readonly covers: List<List<Cover>>,
 }
   claim @schedules.size == @plan.people.size and @covers.size == @plan.season.length
-  // Exceptions beat patterns without shifting them, and every rest is measured.
+  // Exceptions beat patterns without shifting them, and every rest and double is measured.
   claim every id in 0..@schedules.size { is_schedule_of(@schedules[id], @plan, id) }
   // Each day has a cover for every lift and shift, which needs what the plan asks for that day.
   claim every at in 0..@covers.size { matches_needs(@covers[at], @plan, at) }
@@ -211,6 +212,15 @@ pub fn Rota.rest_after(self, id: PersonId, day: Day) -> Rest? {
 pub fn Rota.short_rest(self, id: PersonId, day: Day) -> Rest? {
   rest = try @rest_before(id, day)
   if rest.is_short { rest } else { none }
+}
+
+pub fn Rota.double(self, id: PersonId, day: Day) -> Double? {
+  @schedules[id].doubles[day - @plan.season.first]
+}
+
+pub fn Rota.bad_double(self, id: PersonId, day: Day) -> Double? {
+  double = try @double(id, day)
+  if double.is_bad() { double } else { none }
 }
 
 pub fn Rota.clashes(self, id: PersonId, day: Day, shift: Shift) -> Bool {

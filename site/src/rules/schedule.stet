@@ -1,5 +1,6 @@
 // One person's whole season.
 import ./coverage { Presence }
+import ./doubles { Double, double_of, is_double_of }
 import ./duties {
   Entry, are_shifts_of, entry_for, follows_cycle, follows_winner, honours_leave, obeys_exceptions,
 }
@@ -7,7 +8,7 @@ import ./plan { LineNumber, PersonId, Plan, Shift }
 import ./rests { Rest, is_rest_before, rests_before }
 
 // Each list has an item for each day of the season.
-pub data Schedule { entries: List<Entry>, shifts: List<List<Shift>>, rests: List<Rest?> }
+pub data Schedule { entries: List<Entry>, shifts: List<List<Shift>>, rests: List<Rest?>, doubles: List<Double?> }
 
 pub spec fn is_schedule_of(schedule: Schedule, plan: Plan, id: PersonId) -> Bool {
   require 0 <= id < plan.people.size
@@ -16,6 +17,7 @@ pub spec fn is_schedule_of(schedule: Schedule, plan: Plan, id: PersonId) -> Bool
   schedule.entries.size == length
     and schedule.shifts.size == length
     and schedule.rests.size == length
+    and schedule.doubles.size == length
     and every at in 0..length {
       follows_cycle(schedule.entries[at], plan.people[id], first + at)
         and obeys_exceptions(schedule.entries[at], plan, id, first + at)
@@ -23,6 +25,7 @@ pub spec fn is_schedule_of(schedule: Schedule, plan: Plan, id: PersonId) -> Bool
         and honours_leave(schedule.entries[at], plan, id, first + at)
         and are_shifts_of(schedule.shifts[at], schedule.entries[at])
         and is_rest_before(schedule.rests[at], at, schedule.shifts, first, plan.rest_limit)
+        and is_double_of(schedule.doubles[at], schedule.shifts[at], first + at, plan.double_limit)
     }
 }
 
@@ -33,7 +36,8 @@ pub fn schedule_for(plan: Plan, id: PersonId) -> Schedule {
   entries = List.filled_by(plan.season.length, at => entry_for(plan, id, plan.season.first + at))
   shifts = entries.map(entry => entry.shifts())
   found = rests_before(shifts, plan.season.first, plan.rest_limit)
-  Schedule { entries, shifts, rests: found }
+  measured = List.filled_by(shifts.size, at => double_of(shifts[at], plan.season.first + at, plan.double_limit))
+  Schedule { entries, shifts, rests: found, doubles: measured }
 }
 
 // Whether another shift, today's or yesterday's, is still going on when this one starts.
