@@ -5,11 +5,12 @@
 :root {
   --font-size: 14px;
 
-  /* Each of the two kinds of problem has one color, wherever it shows. */
+  /* Each of the three kinds of problem has one color, wherever it shows. */
   --gap-color: light-dark(#cf1f2e, #ff7b82);
   --gap-wash: light-dark(#fde9ea, #451c21);
   --rest-color: light-dark(#a21caf, #ee9bf7);
   --rest-wash: light-dark(#f9e8fb, #3c1e42);
+  --double-color: light-dark(#0b7285, #5fd4e8);
   --mistake-color: light-dark(#8f4d00, #f5bd62);
   --mistake-wash: light-dark(#fff1d6, #3f2e10);
   --chosen-wash: light-dark(#e1eefb, #1b3149);
@@ -35,6 +36,11 @@ ul, ol {
   font-weight: 600;
   text-decoration: underline 2px;
   text-underline-offset: 3px;
+}
+
+.bad-double-text {
+  color: var(--double-color);
+  font-weight: 600;
 }
 
 .duty-0 { --fill: light-dark(#ffe29e, #5e4510); --ink: light-dark(#5c3d00, #ffe7b0); }

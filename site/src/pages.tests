@@ -1,11 +1,18 @@
 // Helpers for the page tests.
 import test_tabs { BrowserTab, css, open_tab }
-import ./notation/samples { with_lines }
+import ./notation/samples { with_doubles, with_lines }
 
 // Opens the page on the small resort of notation/samples.tests, with more lines from line 13 on.
 pub fn open_resort(lines: [Str]) -> BrowserTab {
   tab = open_tab("/")
   replace_text(tab, with_lines(lines))
+  tab
+}
+
+// Opens it on the resort for doubles, with more lines from line 16 on.
+pub fn open_doubles(lines: [Str]) -> BrowserTab {
+  tab = open_tab("/")
+  replace_text(tab, with_doubles(lines))
   tab
 }
 

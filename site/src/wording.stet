@@ -1,6 +1,7 @@
 // How days, times and duties are put into words.
 import time
 import ./rules/calendar { Day, date_of, minutes_per_day, weekday_of }
+import ./rules/doubles { Double }
 import ./rules/plan { Duty, PersonId, Shift }
 import ./rules/problems { Tally }
 import ./rules/rota { Rota }
@@ -37,6 +38,14 @@ pub fn rest(minutes: Int) -> Text {
   if minutes < 0 { "{duration(-minutes)} overlap" } else { "{duration(minutes)} rest" }
 }
 
+// What's wrong with a bad double.
+pub fn fault(double: Double) -> Text {
+  var parts = List<Text>()
+  if double.is_too_long { parts.push("is too long at {duration(double.minutes)}") }
+  if double.overlap > 0 { parts.push("overlaps by {duration(double.overlap)}") }
+  "double {parts.join(" and ")}"
+}
+
 pub fn tally(total: Tally) -> Text {
   var parts = List<Text>()
   if total.gaps > 0 { parts.push(total.gaps.with_noun("gap", "gaps")) }
@@ -44,7 +53,12 @@ pub fn tally(total: Tally) -> Text {
     parts.push(total.short_rests.with_noun("short rest", "short rests"))
   }
 
-  if parts.is_empty() { "no problems" } else { parts.join(" and ") }
+  if total.bad_doubles > 0 {
+    parts.push(total.bad_doubles.with_noun("bad double", "bad doubles"))
+  }
+
+  last = parts.pop() else return "no problems"
+  if parts.is_empty() { last } else { "{parts.join(", ")} and {last}" }
 }
 
 pub fn duty(of: Duty) -> Text {
@@ -66,3 +80,6 @@ expect short_date(20_826) == "Fri 8 Jan" and long_date(20_826) == "Friday 8 Janu
 expect hours(Shift { id: 0, name: "night", start: 1080, length: 390 }) == "18:00–00:30"
 expect duration(660) == "11h" and duration(605) == "10h05"
 expect rest(390) == "6h30 rest" and rest(-60) == "1h overlap"
+
+expect fault(Double { minutes: 845, is_too_long: true, overlap: 30 })
+  == "double is too long at 14h05 and overlaps by 0h30"

@@ -1,4 +1,4 @@
-// Traces a gap or a short rest back to the lines that cause it.
+// Traces a gap, a short rest or a bad double back to the lines that cause it.
 import ./calendar { Day }
 import ./coverage { Cover, Presence, can_cover, demand_on, usual_demand }
 import ./duties { Entry, is_worked }
@@ -70,6 +70,22 @@ pub fn of_rest(rota: Rota, id: PersonId, since: Day, day: Day) -> List<LineNumbe
 
   if keeps_to_pattern { add_line(edit lines, rota.plan.people[id].pattern.line) }
   lines
+}
+
+// A double is put down to the lowest exception for each of its shifts. The pattern gives one at
+// most.
+pub fn of_double(rota: Rota, id: PersonId, day: Day) -> List<LineNumber> {
+  require 0 <= id < rota.plan.people.size and rota.plan.season.has(day)
+  spec entry = rota.schedules[id].entries[day - rota.plan.season.first]
+  spec shifts = rota.schedules[id].shifts[day - rota.plan.season.first]
+  claim if shifts.size >= 2 { not result.is_empty() }
+  claim every line: LineNumber {
+    result.has(line) == any shift in shifts {
+      entry.changes.last_where(change => change.duty == :work(shift))?.line == line
+    }
+  }
+
+  rota.entry(id, day).lines_behind(rota.shifts(id, day)).sorted()
 }
 
 pub fn scene_of(rota: Rota, day: Day, shift: Shift) -> Scene {

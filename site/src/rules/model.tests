@@ -255,6 +255,7 @@ fn Resort.load_of(self, day: [Posting], at: Int) -> List<Int> {
 // A late and a night make a double of exactly the limit.
 test "doubles agree with the model" (resort: Resort) {
   season = unroll(plan_of(resort.notation()))
+  var bad = List<(Int, Int)>()
   for member in 0..crew_size {
     for at, day in resort.days_of(member) {
       found = season.double(member, season.plan.season.first + at)
@@ -263,8 +264,16 @@ test "doubles agree with the model" (resort: Resort) {
       load = resort.load_of(day, at)
       expect (double.minutes, double.is_too_long, double.overlap)
         == (Int(load.size), load.size > 885, Int(load.count(going_on => going_on > 1)))
+      if load.size > 885 or load.any(going_on => going_on > 1) { bad.push((at, member)) }
     }
   }
+
+  shown = problems_of(season).filter_map(problem => match problem.trouble {
+    :bad_double(id, _) => some((problem.day - season.plan.season.first, id))
+    else => none
+  })
+
+  expect shown == bad.sorted()
 }
 
 test "duties and rests agree with the model" (resort: Resort) {

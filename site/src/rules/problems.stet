@@ -1,13 +1,17 @@
-// The uncovered lifts and short rests of a rota.
+// The uncovered lifts, short rests and bad doubles of a rota.
 import ./calendar { Day }
 import ./causes
 import ./coverage { Cover }
+import ./doubles { Double }
 import ./plan { LineNumber, PersonId }
 import ./rests { Rest }
 import ./rota { Rota }
 import ./schedule { Schedule }
 
-pub type Trouble = gap(Cover) | short_rest(person: PersonId, rest: Rest)
+pub type Trouble =
+  | gap(Cover)
+  | short_rest(person: PersonId, rest: Rest)
+  | bad_double(person: PersonId, double: Double)
 
 // A short rest belongs to the day of the shift that cuts it short.
 pub data Problem { day: Day, trouble: Trouble, lines: List<LineNumber> }
@@ -21,10 +25,13 @@ spec fn is_real(problem: Problem, rota: Rota) -> Bool {
     :short_rest(id, rest) => 0 <= id < rota.schedules.size
       and rota.schedules[id].rests[at] == rest
       and rest.minutes < rota.plan.rest_limit
+    :bad_double(id, double) => 0 <= id < rota.schedules.size
+      and rota.schedules[id].doubles[at] == double
+      and is_bad_at(rota.schedules[id], at, rota.plan.double_limit)
   }
 }
 
-// None of the day's gaps and short rests is missing from `problems`.
+// None of the day's gaps, short rests and bad doubles is missing from `problems`.
 spec fn lists_all(problems: [Problem], rota: Rota, day: Day) -> Bool {
   at = day - rota.plan.season.first
   if not 0 <= at < rota.plan.season.length { return false }
@@ -37,17 +44,28 @@ spec fn lists_all(problems: [Problem], rota: Rota, day: Day) -> Bool {
         any it in problems { it.day == day and it.trouble == :short_rest(id, rest) }
       }
     }
+    and every id in 0..rota.schedules.size {
+      if rota.schedules[id].doubles[at] is some(double)
+          and is_bad_at(rota.schedules[id], at, rota.plan.double_limit) {
+        any it in problems { it.day == day and it.trouble == :bad_double(id, double) }
+      }
+    }
 }
 
-// How many gaps and short rests the season's day `at` has.
+// How many gaps, short rests and bad doubles the season's day `at` has.
 spec fn trouble_count(rota: Rota, at: Int) -> Int {
   if not 0 <= at < rota.plan.season.length { return 0 }
   rota.covers[at].count(cover => cover.staff.size < cover.demand.needed)
     + rota.schedules.count(it => is_short_at(it, at, rota.plan.rest_limit))
+    + rota.schedules.count(it => is_bad_at(it, at, rota.plan.double_limit))
 }
 
 spec fn is_short_at(schedule: Schedule, at: Int, limit: Int) -> Bool {
   schedule.rests.get(at) is some(some(rest)) and rest.minutes < limit
+}
+
+spec fn is_bad_at(schedule: Schedule, at: Int, limit: Int) -> Bool {
+  schedule.doubles.get(at) is some(some(double)) and (double.minutes > limit or double.overlap > 0)
 }
 
 pub fn problems_on(rota: Rota, day: Day) -> List<Problem> {
@@ -73,10 +91,17 @@ pub fn problems_on(rota: Rota, day: Day) -> List<Problem> {
     }
   }
 
+  for id in 0..rota.plan.people.size {
+    if rota.bad_double(id, day) is some(double) {
+      lines = causes.of_double(rota, id, day)
+      found.push(Problem { day, trouble: :bad_double(id, double), lines })
+    }
+  }
+
   found
 }
 
-// This is what the page lists. It has every gap and short rest once, by date, and nothing else.
+// This is what the page lists. It has every problem once, by date, and nothing else.
 pub fn problems_of(rota: Rota) -> List<Problem> {
   spec season = rota.plan.season
   claim every problem in result { is_real(problem, rota) }
@@ -95,18 +120,20 @@ pub fn problems_of(rota: Rota) -> List<Problem> {
   found
 }
 
-pub data Tally { gaps: Int = 0, short_rests: Int = 0 }
+pub data Tally { gaps: Int = 0, short_rests: Int = 0, bad_doubles: Int = 0 }
 
 fn Tally.add(edit self, trouble: Trouble) {
   match trouble {
     :gap(_) => @gaps += 1
     :short_rest(_, _) => @short_rests += 1
+    :bad_double(_, _) => @bad_doubles += 1
   }
 }
 
 pub fn tally(problems: [Problem]) -> Tally {
   claim result.gaps == problems.count(it => it.trouble is :gap(_))
-  claim result.gaps + result.short_rests == problems.size
+  claim result.bad_doubles == problems.count(it => it.trouble is :bad_double(_, _))
+  claim result.gaps + result.short_rests + result.bad_doubles == problems.size
 
   var total = Tally {}
   for problem in problems { total.add(problem.trouble) }
@@ -130,6 +157,7 @@ pub fn tally_by_line(problems: [Problem]) -> Map<LineNumber, Tally> {
 spec fn is_tally_on(day: Day, total: Tally, problems: [Problem]) -> Bool {
   total.gaps == problems.count(it => it.day == day and it.trouble is :gap(_))
     and total.short_rests == problems.count(it => it.day == day and it.trouble is :short_rest(_, _))
+    and total.bad_doubles == problems.count(it => it.day == day and it.trouble is :bad_double(_, _))
 }
 
 pub fn tally_by_day(problems: [Problem]) -> Map<Day, Tally> {

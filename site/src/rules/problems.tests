@@ -1,4 +1,6 @@
-import ../notation/samples { plan_of, small_resort, with_doubles, with_lines, with_reserve }
+import ../notation/samples {
+  plan_of, small_resort, with_doubles, with_lines, with_reserve, with_snow_on,
+}
 import ../wording
 import ./rota { unroll }
 
@@ -9,6 +11,7 @@ fn listed(text: Str) -> List<Text> {
       :gap(gap) =>
         "{season.plan.lifts[gap.demand.lift].name} {gap.demand.shift.name} -{gap.missing()}"
       :short_rest(id, rest) => "{season.plan.people[id].name} {rest.minutes}"
+      :bad_double(id, double) => "{season.plan.people[id].name}'s {wording.fault(double)}"
     }
 
     "{wording.day_and_month(problem.day)} {what} by {problem.lines.map(line => "{line}").join(" ")}"
@@ -358,4 +361,63 @@ test "a short rest is put down to the shifts at its ends, and not to the rest of
   strict = ["rest: 18h01", "8 Jan: Beat also works lunch", "shift lunch: 13:00-14:00"]
   expect listed(with_doubles(strict)).filter(it => it.starts_with("9 Jan Beat"))
     == ["9 Jan Beat 1080 by 8"]
+}
+
+test "a double that's over the limit is a problem, beside the line that adds to the day" {
+  lines: List<Str> = ["8 Jan: Gondola needs 1 night", "8 Jan: Anna also works night"]
+  both: List<Text> = ["8 Jan Anna's double is too long at 15h by 17", "9 Jan Anna 540 by 17"]
+  expect listed(with_doubles(lines)) == both
+  expect listed(with_doubles(lines + ["longest double: 15h"])) == both[1..]
+  expect listed(with_doubles(lines + ["longest double: 14h59"])) == both
+}
+
+test "a double whose shifts overlap is a problem, and no short rest" {
+  expect listed(with_doubles(["6 Jan: Beat also works early"]))
+    == ["6 Jan Chair late -1 by 16", "6 Jan Beat's double overlaps by 1h by 16"]
+}
+
+test "a double that's too long and overlaps is one problem, beside the lowest line for each shift" {
+  lines = [
+    "10 Jan: Curdin works late",
+    "10 Jan: Curdin also works night",
+    "10 Jan: Curdin also works early",
+    "10 Jan: Curdin also works late on Chair",
+  ]
+  expect listed(with_doubles(lines))
+    == ["10 Jan Curdin's double is too long at 15h and overlaps by 1h by 17 18 19"]
+}
+
+test "a shift is added to the day that the lines above it set" {
+  (lines, duties, doubles) = each<(List<Str>, Str, List<Text>)>(
+    (["also works night", "works early"], "early", []),
+    (
+      ["works early", "also works night"],
+      "early night",
+      ["8 Jan Beat's double is too long at 15h by 16 17"],
+    ),
+    (["off", "also works night"], "night", []),
+    (["leave", "also works night"], "leave", []),
+    (["also works night", "leave"], "leave", []),
+  )
+  text = with_doubles(["8 Jan: Beat {lines[0]}", "8 Jan: Beat {lines[1]}"])
+  season = unroll(plan_of(text))
+  friday = season.plan.season.first + 4
+  expect season.entry(1, friday).duties().map(wording.duty).join(" ") == duties
+  expect season.entry(1, friday).changes.map(change => change.line) == [16, 17]
+  expect season.shifts(1, friday + 1).map(shift => shift.name) == ["late"]
+  expect listed(text).filter(it => it.contains("double")) == doubles
+}
+
+test "a double that runs into the next morning is blamed for the rest and the gap there too" {
+  expect listed(with_doubles(["shift snow: 22:00-08:00", "8 Jan: Anna also works snow"])) == [
+    "8 Jan Anna's double is too long at 25h by 17",
+    "9 Jan Gondola early -1 by 17",
+    "9 Jan Anna -60 by 17",
+  ]
+}
+
+test "a double is an hour shorter on the night when the clocks go forward" {
+  expect listed(with_snow_on("27 Mar")) == ["28 Mar Beat 480 by 18"]
+  expect listed(with_snow_on("26 Mar"))
+    == ["26 Mar Beat's double is too long at 16h by 18", "27 Mar Beat 480 by 18"]
 }

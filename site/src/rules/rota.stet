@@ -223,6 +223,10 @@ pub fn Rota.bad_double(self, id: PersonId, day: Day) -> Double? {
   if double.is_bad() { double } else { none }
 }
 
+pub fn Rota.has_doubles(self) -> Bool {
+  @schedules.any(schedule => schedule.doubles.any(double => double is not none))
+}
+
 pub fn Rota.clashes(self, id: PersonId, day: Day, shift: Shift) -> Bool {
   @schedules[id].clashes(day - @plan.season.first, shift)
 }

@@ -86,6 +86,12 @@ button:hover, button[aria-pressed=true] {
   box-shadow: 0 0 0 1px var(--background);
 }
 
+/* Three cabins only fit under the cable if they're lower. */
+button:has(.cabin:nth-child(3)) .cabin {
+  height: 10px;
+  border-bottom-width: 4px;
+}
+
 .cabin::before {
   content: "";
   position: absolute;
@@ -96,3 +102,4 @@ button:hover, button[aria-pressed=true] {
 
 .gaps { color: var(--gap-color); }
 .rests { color: var(--rest-color); }
+.doubles { color: var(--double-color); }

@@ -46,5 +46,6 @@ view Stop(day: Day, sag: F64, tally: Tally) {
   >
     if tally.gaps > 0 { <i class="cabin gaps"></i> }
     if tally.short_rests > 0 { <i class="cabin rests"></i> }
+    if tally.bad_doubles > 0 { <i class="cabin doubles"></i> }
   </button>
 }

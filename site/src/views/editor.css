@@ -31,6 +31,7 @@
 
 .gaps { --ink: var(--gap-color); }
 .rests { --ink: var(--rest-color); }
+.doubles { --ink: var(--double-color); }
 .mistake { --ink: var(--mistake-color); }
 .chosen { --ink: var(--primary-text); }
 

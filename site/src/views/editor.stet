@@ -35,7 +35,13 @@ pub view Editor() {
 }
 
 view Note(line: Int, tally: Tally) {
-  <div class="band" class.gaps={tally.gaps > 0} class.rests={tally.gaps == 0} style.--line="{line}">
+  <div
+    class="band"
+    class.gaps={tally.gaps > 0}
+    class.rests={tally.gaps == 0 and tally.short_rests > 0}
+    class.doubles={tally.gaps + tally.short_rests == 0}
+    style.--line="{line}"
+  >
     <button
       class="plain note"
       aria-label="Line {line}: {wording.tally(tally)}"
@@ -47,6 +53,9 @@ view Note(line: Int, tally: Tally) {
       }
       if tally.short_rests > 0 {
         <span class="rests">{tally.short_rests.with_noun("rest", "rests")}</span>
+      }
+      if tally.bad_doubles > 0 {
+        <span class="doubles">{tally.bad_doubles.with_noun("double", "doubles")}</span>
       }
     </button>
   </div>

@@ -1,6 +1,6 @@
 import test_tabs { css, open_tab }
 import ../notation/samples { with_lines }
-import ../pages { field, open_resort, replace_text }
+import ../pages { field, open_doubles, open_resort, replace_text }
 
 with test_tabs
 
@@ -13,6 +13,21 @@ test "problems are listed by date, and noted beside the lines that cause them" {
     == ["Gondola early has 0 of 1", "Gondola early has 0 of 1", "Beat has 6h30 rest"]
   expect tab.texts(css(".note")) == ["2 gaps", "1 rest"]
   expect tab.is_visible("Line 13: 2 gaps") and tab.is_visible("Line 15: 1 short rest")
+}
+
+test "a bad double is listed, noted beside its line, and opens its person's day" {
+  tab = open_doubles(["shift snow: 22:00-08:00", "8 Jan: Anna also works snow"])
+  expect tab.texts(css(".problem p"))
+    == ["Anna's double is too long at 25h", "Gondola early has 0 of 1", "Anna has 1h overlap"]
+  expect tab.texts(css(".note span")) == ["1 gap", "1 rest", "1 double"]
+  expect tab.is_visible("The season has 1 gap, 1 short rest and 1 bad double")
+  tab.click("Fri 8 Jan")
+  expect tab.texts(css(".day h2")) == ["Friday 8 January"]
+}
+
+test "a rota whose doubles are all allowed says so" {
+  tab = open_doubles(["8 Jan: Beat also works night"])
+  expect tab.has_text(css(".all-clear"), "No double overlaps or is over 13h.")
 }
 
 test "a note is level with its line, however far down that is" {

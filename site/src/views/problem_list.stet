@@ -43,6 +43,9 @@ view Problems() {
     <p class="all-clear">
       <Icon name={icons.circle_check}/>
       "Every lift has the people that it needs, and no rest is under {wording.duration(document.shown.plan.rest_limit)}."
+      if document.shown.has_doubles() {
+        " No double overlaps or is over {wording.duration(document.shown.plan.double_limit)}."
+      }
     </p>
   }
   <ul>
@@ -70,6 +73,10 @@ view Description(trouble: Trouble) {
       :short_rest(person, rest) => {
         "{document.shown.plan.people[person].name} has "
         <span class="short-rest-text">{wording.rest(rest.minutes)}</span>
+      }
+      :bad_double(person, double) => {
+        "{document.shown.plan.people[person].name}'s "
+        <span class="bad-double-text">{wording.fault(double)}</span>
       }
     }
   </p>
