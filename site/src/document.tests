@@ -12,6 +12,8 @@ const sample = with_lines([
   "  Zoë: none , offset 2",
   "every Mon to Wed from 5 Jan to 9 Jan: Anna and Jürg work watch on Piz Chair",
   "Tue 5 to 6.1.2027 , 8 Jan: Beat on leave",
+  "6 to 9 Jan: Beat also works night on Gondola",
+  "longest double: 12h",
   "from 9 Jan: all need 2 night , 0 early",
 ])
 
@@ -47,7 +49,8 @@ fn expect_shown(rota: Rota) {
   expect person_rows(rota).size == people.size
   expect cover_rows(rota).all(row => row.cells.size == days.size)
   expect days.all(day => spare_people(rota, day).size <= people.size)
-  expect spreadsheet_of(rota).lines().size == 1 + people.size * days.size
+  expect spreadsheet_of(rota).lines().size
+    == 1 + people.sum(id => days.sum(day => max(rota.shifts(id, day).size, 1)))
   for problem in problems_of(rota) {
     :gap(gap) = problem.trouble else continue
     expect stand_ins_for(rota, problem.day, gap.demand).all(id => not gap.staff.has(id))

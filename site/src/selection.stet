@@ -57,7 +57,8 @@ pub fn open_day(chosen: Day, about: Text? = none) {
 pub fn open_problem(problem: Problem) {
   match problem.trouble {
     :gap(_) => open_day(problem.day)
-    :short_rest(id, _) | :bad_double(id, _) => open_day(problem.day, about: document.shown.plan.people[id].name)
+    :short_rest(id, _) | :bad_double(id, _) =>
+      open_day(problem.day, about: document.shown.plan.people[id].name)
   }
 }
 

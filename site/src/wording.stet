@@ -69,9 +69,8 @@ pub fn duty(of: Duty) -> Text {
   }
 }
 
-// Where someone works on a day. It's empty if they don't.
-pub fn post(rota: Rota, id: PersonId, day: Day) -> Text {
-  shift = rota.entry(id, day).base_duty().shift() else return ""
+// Where someone works one of their shifts.
+pub fn post(rota: Rota, id: PersonId, day: Day, shift: Shift) -> Text {
   if rota.lift_of(id, day, shift) is some(lift) { return rota.plan.lifts[lift].name }
   if rota.clashes(id, day, shift) { "not counted" } else { "spare" }
 }

@@ -11,17 +11,21 @@ const max_line_bytes = 75
 pub fn calendar_file_of(rota: Rota, id: PersonId, now: Moment) -> Text {
   var lines: List<Text> = ["BEGIN:VCALENDAR", "VERSION:2.0", "PRODID:-//Lift Crew Rota//EN"]
   for day in rota.plan.season.days() {
-    shift = rota.entry(id, day).base_duty().shift() else continue
-    summary = "{shift.name}: {wording.post(rota, id, day)}"
-    lines.append([
-      "BEGIN:VEVENT",
-      "UID:{date_of(day)}-{codec.hex(rota.plan.people[id].name)}@lift-crew-rota",
-      "DTSTAMP:{stamp(now)}",
-      "DTSTART:{stamp(moment_of(shift.starts(day)))}",
-      "DTEND:{stamp(moment_of(shift.ends(day)))}",
-      "SUMMARY:{escaped(summary)}",
-      "END:VEVENT",
-    ])
+    for place, shift in rota.shifts(id, day) {
+      summary = "{shift.name}: {wording.post(rota, id, day, shift)}"
+
+      // A day's first shift has the same id in a double as alone, so a new file updates that event.
+      suffix = if place == 0 { "" } else { "-{place + 1}" }
+      lines.append([
+        "BEGIN:VEVENT",
+        "UID:{date_of(day)}-{codec.hex(rota.plan.people[id].name)}{suffix}@lift-crew-rota",
+        "DTSTAMP:{stamp(now)}",
+        "DTSTART:{stamp(moment_of(shift.starts(day)))}",
+        "DTEND:{stamp(moment_of(shift.ends(day)))}",
+        "SUMMARY:{escaped(summary)}",
+        "END:VEVENT",
+      ])
+    }
   }
 
   lines.push("END:VCALENDAR")

@@ -1,4 +1,4 @@
-import ../notation/samples { plan_of, with_lines }
+import ../notation/samples { plan_of, with_doubles, with_lines }
 import ../rules/rota { unroll }
 
 test "each shift is an event, in UTC" {
@@ -28,6 +28,21 @@ test "a shift through a change of the clocks starts and ends at the right moment
     """))
   lines = calendar_file_of(season, 0, Moment.epoch()).lines()
   expect lines.filter(line => line.cut(':').0 is "DTSTART" | "DTEND") == [starts, ends]
+}
+
+fn values_of(field: Str, lines: [Str]) -> List<Text> {
+  file = calendar_file_of(unroll(plan_of(with_doubles(lines))), 1, Moment.epoch())
+  file.lines().filter_map(line => line.strip_prefix("{field}:").map(value => Text(value)))
+}
+
+test "each shift of a double is an event with an id of its own, and no other id changes" {
+  lines = ["8 Jan: Gondola needs 1 night", "8 Jan: Beat also works night on Gondola"]
+  expect values_of("SUMMARY", lines)[4..6] == ["late: Chair", "night: Gondola"]
+  expect values_of("DTSTART", lines)[4..6] == ["20270108T110000Z", "20270108T170000Z"]
+  ids = values_of("UID", lines)
+  expect ids.size == 8 and Set.of(ids).size == 8
+  expect ids[4] == "2027-01-08-42656174@lift-crew-rota"
+  expect ids[..5] + ids[6..] == values_of("UID", [])
 }
 
 expect escaped(`a;b\`) == `a\;b\\`

@@ -1,4 +1,4 @@
-import ../notation/samples { plan_of, with_lines }
+import ../notation/samples { plan_of, with_doubles, with_lines }
 import ../rules/rota { unroll }
 
 test "there's a row for each person and day" {
@@ -14,4 +14,13 @@ test "someone who is still on yesterday's shift is given no lift, and their over
   lines = ["shift watch: 22:00-08:00", "5 Jan: Beat works watch"]
   rows = spreadsheet_of(unroll(plan_of(with_lines(lines)))).replace("\"", "").lines()
   expect rows[8] == "2027-01-06;Beat;Valley;early;07:00;13:00;not counted;-60"
+}
+
+test "a double has a row for each shift, with its own lift, and the rest on the first" {
+  lines = ["8 Jan: Gondola needs 1 night", "8 Jan: Beat also works night on Gondola"]
+  rows = spreadsheet_of(unroll(plan_of(with_doubles(lines)))).replace("\"", "").lines()
+  expect rows.filter(row => row.starts_with("2027-01-08;Beat")) == [
+    "2027-01-08;Beat;Second;late;12:00;18:00;Chair;1080",
+    "2027-01-08;Beat;Second;night;18:00;22:00;Gondola;",
+  ]
 }

@@ -8,7 +8,12 @@ import ./plan { LineNumber, PersonId, Plan, Shift }
 import ./rests { Rest, is_rest_before, rests_before }
 
 // Each list has an item for each day of the season.
-pub data Schedule { entries: List<Entry>, shifts: List<List<Shift>>, rests: List<Rest?>, doubles: List<Double?> }
+pub data Schedule {
+  entries: List<Entry>,
+  shifts: List<List<Shift>>,
+  rests: List<Rest?>,
+  doubles: List<Double?>,
+}
 
 pub spec fn is_schedule_of(schedule: Schedule, plan: Plan, id: PersonId) -> Bool {
   require 0 <= id < plan.people.size
@@ -36,7 +41,10 @@ pub fn schedule_for(plan: Plan, id: PersonId) -> Schedule {
   entries = List.filled_by(plan.season.length, at => entry_for(plan, id, plan.season.first + at))
   shifts = entries.map(entry => entry.shifts())
   found = rests_before(shifts, plan.season.first, plan.rest_limit)
-  measured = List.filled_by(shifts.size, at => double_of(shifts[at], plan.season.first + at, plan.double_limit))
+  measured = List.filled_by(
+    shifts.size,
+    at => double_of(shifts[at], plan.season.first + at, plan.double_limit),
+  )
   Schedule { entries, shifts, rests: found, doubles: measured }
 }
 

@@ -40,7 +40,9 @@ view Person(id: PersonId, day: Day) {
   <li class="person">
     <div class="summary">
       <b>{@person.name}</b>
-      <span class="post muted">{wording.post(document.shown, id, day)}</span>
+      <span class="post muted">
+        if @entry.base_duty() is :work(shift) { {wording.post(document.shown, id, day, shift)} }
+      </span>
       <DutyMenu day={day} person={@person.name} duty={@entry.base_duty()}/>
     </div>
     <Cycle pattern={@person.pattern} position={@entry.position}/>

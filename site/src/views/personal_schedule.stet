@@ -77,7 +77,7 @@ view Square(id: PersonId, day: Day) {
     </span>
     if @entry.base_duty() is :work(shift) {
       <span>"{wording.hours(shift)} "</span>
-      <span>"{wording.post(document.shown, id, day)} "</span>
+      <span>"{wording.post(document.shown, id, day, shift)} "</span>
     }
     if document.shown.short_rest(id, day) is some(rest) {
       <span class="short-rest-text">{wording.rest(rest.minutes)}</span>
