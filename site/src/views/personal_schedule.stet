@@ -41,6 +41,7 @@ view Heading(id: PersonId) {
     </select>
     <p class="muted">
       "{@totals.crew} · {@totals.shifts.with_noun("shift", "shifts")} · {wording.duration(@totals.minutes)}"
+      if @totals.doubles > 0 { " · {@totals.doubles.with_noun("double", "doubles")}" }
     </p>
     <button class="ghost small" disabled={not document.is_current} on.click={download()}>
       <Icon name={icons.calendar_plus}/>"Calendar file"

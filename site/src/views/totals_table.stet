@@ -11,6 +11,7 @@ pub view TotalsTable() {
     column("name", "Name", width: 110),
     column("crew", "Crew", width: 96),
     column("shifts", "Shifts", width: 84, numeric: true),
+    column("doubles", "Doubles", width: 100, numeric: true),
     column("minutes", "Hours", width: 90, numeric: true),
     column("weekend_shifts", "Sat & Sun", width: 110, numeric: true),
     column("leave_days", "Leave", width: 86, numeric: true),
@@ -26,6 +27,12 @@ pub view TotalsTable() {
             {row.name}
           </button>
           "minutes" => "{wording.duration(row.minutes)}"
+          "doubles" => {
+            "{row.doubles}"
+            if row.bad_doubles > 0 {
+              <span class="bad-double-text">" ({row.bad_doubles} bad)"</span>
+            }
+          }
           "short_rests" => <span class.short-rest-text={row.short_rests > 0}>
             {row.short_rests}
           </span>

@@ -1,16 +1,20 @@
-import test_tabs { css }
-import ../pages { open_resort, replace_text }
+import test_tabs { BrowserTab, css }
+import ../pages { open_doubles, open_resort, replace_text }
 
 with test_tabs
+
+fn rows_in(tab: BrowserTab) -> List<Text> {
+  tab.texts(css(".totals tbody :is(td, th)"))
+    .filter(it => it != "")
+    .chunks(8)
+    .map(row => row.join(" "))
+}
 
 test "the totals add up each person's season, and lead to their schedule" {
   tab = open_resort(["5 Jan: Beat works night", "7 to 9 Jan: Anna leave"])
   tab.click("Totals")
-  expect tab.texts(css(".totals tbody :is(td, th)"))
-      .filter(it => it != "")
-      .chunks(7)
-      .map(row => row.join(" "))
-    == ["Anna Valley 4 24h15 1 1 0", "Beat Valley 5 31h 1 0 1", "Jürg Valley 5 30h45 2 0 0"]
+  expect rows_in(tab)
+    == ["Anna Valley 4 0 24h15 1 1 0", "Beat Valley 5 0 31h 1 0 1", "Jürg Valley 5 0 30h45 2 0 0"]
   tab.click("Beat")
   expect tab.value("Person") == "Beat"
 }
@@ -26,4 +30,13 @@ test "a shift through the night when the clocks go forward is an hour shorter" {
     """)
   tab.click("Schedules")
   expect tab.is_visible("Guards · 1 shift · 7h")
+}
+
+test "the totals count doubles, and say how many of them are bad" {
+  tab = open_doubles(["8 Jan: Anna and Beat also work night"])
+  tab.click("Totals")
+  expect rows_in(tab)
+    == ["Anna First 8 1 (1 bad) 46h 2 0 1", "Beat Second 8 1 46h 2 0 0", "Curdin Pool 0 0 0h 0 0 0"]
+  tab.click("Beat")
+  expect tab.is_visible("Second · 8 shifts · 46h · 1 double")
 }
