@@ -12,7 +12,7 @@ pub fn spreadsheet_of(rota: Rota) -> Text {
   writer.write_row(["Date", "Name", "Crew", "Duty", "From", "To", "Lift", "Minutes of rest before"])
   for day in rota.plan.season.days() {
     for id in rota.plan.person_ids() {
-      for place, duty in rota.entry(id, day).duties() {
+      for place, duty in rota.duties(id, day) {
         rest = if place == 0 { rota.rest_before(id, day) } else { none }
         writer.write_row(row_for(rota, id, day, duty, rest))
       }

@@ -2,6 +2,7 @@
 import unicode
 import ../rules/calendar { Day, date_of }
 import ../rules/coverage { Cover }
+import ../rules/doubles { Double }
 import ../rules/plan { Duty, LineNumber, PersonId, Plan, Season, Shift }
 import ../rules/rests { Rest }
 import ../rules/rota { Rota }
@@ -90,25 +91,40 @@ pub fn spare_people(rota: Rota, day: Day) -> List<PersonId> {
   )
 }
 
+pub data DutyMark { duty: Duty, letters: Text }
+
 pub data DutyCell {
   key day: Day,
-  duty: Duty,
-  letters: Text,
+  marks: List<DutyMark>,
   changed_by: List<LineNumber>,
   short_rest: Rest?,
+  bad_double: Double?,
 }
 
 pub data PersonRow { key name: Text, crew: Text, line: LineNumber, cells: List<DutyCell> }
 
-// Each of the person's days has their duty, and is underlined just if the rest before it is short.
+// Each of the person's days has their shifts in order, or else that it's off or leave. It's
+// underlined just if the rest before it is short, and framed just if it's a bad double.
 spec fn shows_schedule(cells: [DutyCell], schedule: Schedule, plan: Plan) -> Bool {
   cells.size == plan.season.length and every at in 0..cells.size {
     rest = schedule.rests.get(at) else none
     is_short = rest is some(found) and found.minutes < plan.rest_limit
+    double = schedule.doubles.get(at) else none
+    is_bad = double is some(found) and (found.minutes > plan.double_limit or found.overlap > 0)
     cells[at].day == plan.season.first + at
-      and cells[at].duty == schedule.entries.get(at)?.base_duty()
+      and shows_duties(cells[at].marks, schedule, at)
+      and cells[at].bad_double == (if is_bad { double } else { none })
       and cells[at].short_rest == (if is_short { rest } else { none })
   }
+}
+
+spec fn shows_duties(marks: [DutyMark], schedule: Schedule, at: Int) -> Bool {
+  shifts = schedule.shifts.get(at) else return false
+  if shifts.is_empty() {
+    return marks.size == 1 and marks[0].duty == schedule.entries.get(at)?.base_duty()
+  }
+
+  marks.size == shifts.size and every place, shift in shifts { marks[place].duty == :work(shift) }
 }
 
 pub fn person_rows(rota: Rota) -> List<PersonRow> {
@@ -128,19 +144,21 @@ pub fn person_rows(rota: Rota) -> List<PersonRow> {
 
 fn duty_cell(rota: Rota, id: PersonId, day: Day, shift_letters: [Text]) -> DutyCell {
   entry = rota.entry(id, day)
-  letters = match entry.base_duty() {
-    :off => "·"
-    :leave => "✕"
-    :work(shift) => shift_letters[shift.id]
-  }
+  marks = rota.duties(id, day).map(duty => DutyMark {
+    duty,
+    letters: match duty {
+      :off => "·"
+      :leave => "✕"
+      :work(shift) => shift_letters[shift.id]
+    },
+  })
 
-  changed_by = entry.changes.map(change => change.line)
   DutyCell {
     day,
-    duty: entry.base_duty(),
-    letters,
-    changed_by,
+    marks,
+    changed_by: entry.changes.map(change => change.line),
     short_rest: rota.short_rest(id, day),
+    bad_double: rota.bad_double(id, day),
   }
 }
 

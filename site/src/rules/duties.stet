@@ -54,12 +54,6 @@ pub fn Entry.shifts(self) -> List<Shift> {
   shifts
 }
 
-// The day's shifts, or else that it's off or leave.
-pub fn Entry.duties(self) -> List<Duty> {
-  shifts = @shifts()
-  if shifts.is_empty() { [@base_duty()] } else { shifts.map(shift => Duty.work(shift)) }
-}
-
 // The lowest line that names a shift. If the shift is worked, this is the line behind it.
 pub fn Entry.change_for(self, shift: Shift) -> DutyChange? {
   @changes.last_where(change => change.duty == :work(shift))

@@ -280,7 +280,7 @@ test "duties and rests agree with the model" (resort: Resort) {
   season = unroll(plan_of(resort.notation()))
   days = season.plan.season.days()
   for member in 0..crew_size {
-    expect days.map(day => season.entry(member, day).duties().map(wording.duty))
+    expect days.map(day => season.duties(member, day).map(wording.duty))
       == resort.days_of(member).map(day => day.map(posting => Text(posting.kind.name)))
     rests = resort.rests_of(member)
     expect days.map(day => season.rest_before(member, day)?.minutes) == rests

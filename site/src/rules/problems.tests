@@ -402,7 +402,7 @@ test "a shift is added to the day that the lines above it set" {
   text = with_doubles(["8 Jan: Beat {lines[0]}", "8 Jan: Beat {lines[1]}"])
   season = unroll(plan_of(text))
   friday = season.plan.season.first + 4
-  expect season.entry(1, friday).duties().map(wording.duty).join(" ") == duties
+  expect season.duties(1, friday).map(wording.duty).join(" ") == duties
   expect season.entry(1, friday).changes.map(change => change.line) == [16, 17]
   expect season.shifts(1, friday + 1).map(shift => shift.name) == ["late"]
   expect listed(text).filter(it => it.contains("double")) == doubles

@@ -5,7 +5,7 @@ import ./coverage { Cover, Presence, are_demands_on }
 import ./doubles { Double }
 import ./duties { Entry, tie_of }
 import ./matching { staff_count }
-import ./plan { LiftId, LineNumber, PersonId, Plan, Shift }
+import ./plan { Duty, LiftId, LineNumber, PersonId, Plan, Shift }
 import ./rests { Rest }
 import ./schedule { Schedule, is_schedule_of, schedule_for }
 
@@ -191,6 +191,12 @@ pub fn Rota.entry(self, id: PersonId, day: Day) -> read Entry {
 
 pub fn Rota.shifts(self, id: PersonId, day: Day) -> [Shift] {
   @schedules[id].shifts[day - @plan.season.first]
+}
+
+// The day's shifts, or else that it's off or leave.
+pub fn Rota.duties(self, id: PersonId, day: Day) -> List<Duty> {
+  shifts = @shifts(id, day)
+  if shifts.is_empty() { [@entry(id, day).base_duty()] } else { shifts.map(it => Duty.work(it)) }
 }
 
 pub fn Rota.rest_before(self, id: PersonId, day: Day) -> Rest? {

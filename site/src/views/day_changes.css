@@ -27,3 +27,8 @@
   color: var(--ink);
   font-weight: 600;
 }
+
+.duty.double {
+  --fill: var(--muted);
+  --ink: var(--foreground);
+}

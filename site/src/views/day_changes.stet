@@ -37,22 +37,22 @@ pub view StandIns(day: Day, demand: Demand) {
   </div>
 }
 
-pub view DutyMenu(day: Day, person: Str, duty: Duty) {
+// Each choice replaces the whole day, so one of a double's own shifts is a change too.
+pub view DutyMenu(day: Day, person: Str, duties: [Duty]) {
   live choices = document.shown.plan.shifts.map(shift => Duty.work(shift)) + [:off, :leave]
+  live name: Text = if duties is [only] { wording.duty(only) } else { "double" }
+  live color: HtmlName = if duties is [only] { class_for(only) } else { "double" }
 
   // No other line can beat leave, so there's nothing to offer.
-  if duty == :leave or not document.is_current {
-    <span class="duty {class_for(duty)}">{wording.duty(duty)}</span>
+  if duties is [:leave] or not document.is_current {
+    <span class="duty {@color}">{@name}</span>
   } else {
-    <menus.Menu
-      class="plain duty {class_for(duty)}"
-      aria-label="Change {person}'s {wording.duty(duty)}"
-    >
+    <menus.Menu class="plain duty {@color}" aria-label="Change {person}'s {@name}">
       view label() {
-        {wording.duty(duty)}
+        {@name}
         <Icon name={icons.chevron_down}/>
       }
-      for choice in @choices.filter(it => it != duty) key wording.duty(choice) {
+      for choice in @choices.filter(it => duties != [it]) key wording.duty(choice) {
         <menus.MenuItem
           on.click={
             add_line(exception_line(day, person, choice))

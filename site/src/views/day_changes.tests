@@ -1,6 +1,6 @@
 import test_tabs { css, role }
 import ../notation/samples { with_lines, with_reserve }
-import ../pages { field, grid_rows, open_resort, replace_text }
+import ../pages { field, grid_rows, open_doubles, open_resort, replace_text }
 
 with test_tabs
 
@@ -69,4 +69,13 @@ test "a day can't be changed while the notation has a mistake" {
   expect tab.is_visible("Change Jürg's late")
   tab.press_in(field(), "x")
   expect tab.is_disabled("Call in Beat") and not tab.is_visible("Change Jürg's late")
+}
+
+test "changing a double's duty replaces the whole day, even with one of its own shifts" {
+  tab = open_doubles(["8 Jan: Beat also works night"])
+  tab.click("Friday 8 January")
+  tab.click("Change Beat's double")
+  tab.click(role(:menuitem, "late"))
+  expect tab.value(field()).lines()[16] == "8 Jan: Beat works late"
+  expect grid_rows(tab, "duties")[1] == "Beat L L L L L L L"
 }

@@ -1,6 +1,6 @@
 import test_tabs { css }
 import ../notation/samples { small_resort, with_lines, with_reserve }
-import ../pages { open_resort, replace_text }
+import ../pages { open_doubles, open_resort, replace_text }
 
 with test_tabs
 
@@ -100,4 +100,33 @@ test "the ringed bead is the person's place in the pattern" {
   for row, place in [2, 6, 4] {
     expect tab.count(css(".person:nth-child({row + 1}) .here:nth-child({place})")) == 1
   }
+}
+
+test "a day has each shift of a double with its own lift, and says what's wrong with a bad one" {
+  tab = open_doubles(["8 Jan: Gondola needs 1 night", "8 Jan: Anna and Beat also work night"])
+  tab.click("Friday 8 January")
+  expect tab.texts(css(".person .shift")) == [
+    "early 07:00–13:00 Gondola",
+    "night 18:00–22:00 Gondola",
+    "late 12:00–18:00 Chair",
+    "night 18:00–22:00 spare",
+  ]
+  expect tab.texts(css("p.double")) == ["This double is too long at 15h", "A double of 10h"]
+  expect tab.texts(css(".day .rest")) == ["18h rest before", "9h rest after", "18h rest before"]
+}
+
+test "a day lists every line for a double, and strikes out just those that have no say" {
+  lines: [Str] = [
+    "8 Jan: Beat also works early",
+    "8 Jan: Beat off",
+    "8 Jan: Beat also works night on Gondola",
+    "8 Jan: Beat also works night",
+    "8 Jan: Curdin leave",
+    "8 Jan: Curdin also works night",
+  ]
+  tab = open_doubles(lines)
+  tab.click("Friday 8 January")
+  expect tab.texts(css(".quoted code")) == lines.map(line => Text(line))
+  expect tab.texts(css(".overruled code")) == [lines[0], lines[2], lines[5]]
+  expect tab.texts(css(".person .duty")) == ["night", "leave", "early"]
 }

@@ -20,7 +20,22 @@
   margin-right: auto;
 }
 
-.position, .rest {
+.shift {
+  display: flex;
+  flex-wrap: wrap;
+  gap: 0 0.5rem;
+}
+
+.name {
+  min-width: 3.5rem;
+  padding-inline: 0.5rem;
+  border-radius: 4px;
+  background: var(--fill);
+  color: var(--ink);
+  font-weight: 600;
+}
+
+.position, .rest, .double {
   font-size: 0.75rem;
 }
 

@@ -1,6 +1,7 @@
 // The people in the day's panel, each with their place in the pattern and their exceptions.
 import ../document
 import ../rules/calendar { Day }
+import ../rules/doubles { Double }
 import ../rules/plan { Pattern, PersonId }
 import ../rules/rests { Rest }
 import ../selection
@@ -36,24 +37,43 @@ fn group_of(id: PersonId, day: Day) -> Group {
 view Person(id: PersonId, day: Day) {
   live person = document.shown.plan.people[id]
   live entry = document.shown.entry(id, day)
+  live duties = document.shown.duties(id, day)
 
   <li class="person">
     <div class="summary">
       <b>{@person.name}</b>
       <span class="post muted">
-        if @entry.base_duty() is :work(shift) { {wording.post(document.shown, id, day, shift)} }
+        if @duties is [:work(shift)] { {wording.post(document.shown, id, day, shift)} }
       </span>
-      <DutyMenu day={day} person={@person.name} duty={@entry.base_duty()}/>
+      <DutyMenu day={day} person={@person.name} duties={@duties}/>
     </div>
+    if document.shown.double(id, day) is some(double) {
+      <Shifts id={id} day={day} double={double}/>
+    }
     <Cycle pattern={@person.pattern} position={@entry.position}/>
     for change in @entry.changes key change.line {
-      <QuotedLine line={change.line} is_overruled={@entry.winner != change}/>
+      <QuotedLine line={change.line} is_overruled={@entry.is_overruled(change)}/>
     }
     if document.shown.rest_before(id, day) is some(rest) { <RestLine rest={rest} side="before"/> }
     if document.shown.rest_after(id, day) is some(rest) and rest.is_short {
       <RestLine rest={rest} side="after"/>
     }
   </li>
+}
+
+view Shifts(id: PersonId, day: Day, double: Double) {
+  for shift in document.shown.shifts(id, day) key shift.id {
+    <p class="shift">
+      <span class="name {class_for(:work(shift))}">"{shift.name} "</span>
+      <span>"{wording.hours(shift)} "</span>
+      <span class="muted">{wording.post(document.shown, id, day, shift)}</span>
+    </p>
+  }
+  if double.is_bad() {
+    <p class="double bad-double-text">"This {wording.fault(double)}"</p>
+  } else {
+    <p class="double muted">"A double of {wording.duration(double.minutes)}"</p>
+  }
 }
 
 view Cycle(pattern: Pattern, position: Int) {

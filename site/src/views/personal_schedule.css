@@ -43,13 +43,14 @@ h3 {
 }
 
 .square {
+  --inset: 0.3rem;
   position: relative;
   display: grid;
   align-content: start;
   justify-content: start;
   gap: 0;
   min-height: 3.375rem;
-  padding: 0.2rem 0.3rem;
+  padding: 0.2rem var(--inset);
   border-radius: 5px;
   background: var(--fill);
   color: var(--ink);
@@ -89,9 +90,23 @@ h3 {
   background: var(--background);
 }
 
+/* Each shift of a double has its own color, and all of the square's width. */
+.square:has(.shift) {
+  grid-template-columns: 100%;
+}
+
+.shift {
+  display: grid;
+  margin: 0 calc(-1 * var(--inset)) 2px;
+  padding: 0.1rem var(--inset);
+  border-radius: 5px;
+  background: var(--fill);
+  color: var(--ink);
+}
+
 @container (width < 28rem) {
   .weeks { gap: 2px; }
-  .square { padding-inline: 0.15rem; font-size: 0.625rem; }
+  .square { --inset: 0.15rem; font-size: 0.625rem; }
 }
 
 @media print {

@@ -6,7 +6,7 @@ import ../exports/calendar_file { calendar_file_of }
 import ../preview/season_rows { Month, months_of }
 import ../preview/totals { totals_for }
 import ../rules/calendar { Day, date_of, weekday_of }
-import ../rules/plan { PersonId }
+import ../rules/plan { PersonId, Shift }
 import ../selection
 import ../wording
 import ./duty_colors { class_for }
@@ -63,25 +63,39 @@ view MonthSheet(id: PersonId, month: Month) {
 }
 
 view Square(id: PersonId, day: Day) {
-  live entry = document.shown.entry(id, day)
+  live duties = document.shown.duties(id, day)
 
   <button
     id="day-{day}"
-    class="plain square {class_for(@entry.base_duty())}"
-    class.changed={not @entry.changes.is_empty()}
+    class="plain square {class_for(if @duties is [only] { only } else { :off })}"
+    class.changed={not document.shown.entry(id, day).changes.is_empty()}
     aria-pressed={selection.day == day}
     on.click={selection.open_day(day, about: document.shown.plan.people[id].name)}
   >
     <span>
       <b>{date_of(day).day}</b>
-      if @entry.base_duty() != :off { " {wording.duty(@entry.base_duty())} " }
+      if @duties is [only] and only != :off { " {wording.duty(only)} " }
     </span>
-    if @entry.base_duty() is :work(shift) {
-      <span>"{wording.hours(shift)} "</span>
-      <span>"{wording.post(document.shown, id, day, shift)} "</span>
+    if @duties is [:work(shift)] {
+      <Posting id={id} day={day} shift={shift}/>
+    } else {
+      for shift in document.shown.shifts(id, day) key shift.id {
+        <span class="shift {class_for(:work(shift))}">
+          <span>" {shift.name} "</span>
+          <Posting id={id} day={day} shift={shift}/>
+        </span>
+      }
     }
     if document.shown.short_rest(id, day) is some(rest) {
-      <span class="short-rest-text">{wording.rest(rest.minutes)}</span>
+      <span class="short-rest-text">"{wording.rest(rest.minutes)} "</span>
+    }
+    if document.shown.bad_double(id, day) is some(double) {
+      <span class="bad-double-text">{wording.fault(double)}</span>
     }
   </button>
+}
+
+view Posting(id: PersonId, day: Day, shift: Shift) {
+  <span>"{wording.hours(shift)} "</span>
+  <span>"{wording.post(document.shown, id, day, shift)} "</span>
 }

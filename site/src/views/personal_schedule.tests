@@ -1,6 +1,6 @@
 import test_tabs { css }
 import ../notation/samples { small_resort }
-import ../pages { field, open_resort, replace_text }
+import ../pages { field, open_doubles, open_resort, replace_text }
 
 with test_tabs
 
@@ -47,4 +47,23 @@ test "a schedule can be downloaded for a calendar, and prints by itself" {
   expect tab.is_visible(field())
   tab.set_printing(true)
   expect tab.count(css(".square")) == 7 and not tab.is_visible(field())
+}
+
+test "a schedule has each shift of a double with its own lift, on a phone and on paper too" {
+  tab = open_doubles([
+    "6 Jan: Beat also works early",
+    "8 Jan: Gondola needs 1 night",
+    "8 Jan: Beat also works night",
+  ])
+  tab.click("Beat's schedule")
+  doubles: List<Text> = [
+    "6 early 07:00–13:00 spare late 12:00–18:00 not counted double overlaps by 1h",
+    "8 late 12:00–18:00 Chair night 18:00–22:00 Gondola",
+  ]
+  expect tab.texts(css(".square.changed")) == doubles
+  tab.resize(390, 800)
+  expect tab.texts(css(".square.changed")) == doubles
+  expect not tab.overflows_horizontally(css(".calendar"))
+  tab.set_printing(true)
+  expect tab.texts(css(".square.changed")) == doubles
 }

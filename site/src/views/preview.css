@@ -75,6 +75,10 @@ header p {
   text-align: center;
 }
 
+.legend .framed {
+  box-shadow: inset 0 0 0 2.5px var(--double-color);
+}
+
 @media print {
   .preview, .beside, .main { display: block; height: auto; overflow: visible; }
   header, .preview :global(:is(.cable, .day)) { display: none; }

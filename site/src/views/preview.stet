@@ -79,5 +79,11 @@ view Legend() {
     <li><b class="duty-leave">"✕"</b>"leave"</li>
     <li><b class="changed"></b>"exception"</li>
     <li class="short-rest-text">"rest under {wording.duration(document.shown.plan.rest_limit)}"</li>
+    if document.shown.has_doubles() {
+      <li class="bad-double-text">
+        <b class="framed"></b>
+        "double that overlaps or is over {wording.duration(document.shown.plan.double_limit)}"
+      </li>
+    }
   </ul>
 }

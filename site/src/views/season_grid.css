@@ -129,6 +129,17 @@ td span {
   line-height: 1.25rem;
 }
 
+/* A double's shifts are stacked, so that each keeps its full width. */
+td span + span {
+  margin-top: 1px;
+}
+
+td.framed {
+  border-radius: 5px;
+  background: var(--double-color);
+  box-shadow: 0 0 0 1px var(--double-color);
+}
+
 .covers {
   --fill: light-dark(#e3f3e8, #173323);
   --ink: light-dark(#1c5c34, #9bdcb0);

@@ -133,12 +133,15 @@ view Duties(row: PersonRow) {
     </th>
     for cell in row.cells {
       <td
-        class={class_for(cell.duty)}
+        data-tip={cell.bad_double.map(double => "{row.name}'s {wording.fault(double)}")}
         class.underlined={cell.short_rest is not none}
+        class.framed={cell.bad_double is not none}
         class.changed={not cell.changed_by.is_empty()}
         class.traced={cell.changed_by.any(line => selection.line == line)}
       >
-        <Tile day={cell.day} text={cell.letters} person={row.name}/>
+        for place, mark in cell.marks key place {
+          <Tile day={cell.day} text={mark.letters} person={row.name} class={class_for(mark.duty)}/>
+        }
         if cell.short_rest is some(rest) {
           length = wording.rest(rest.minutes)
           <i
@@ -155,6 +158,8 @@ view Duties(row: PersonRow) {
 }
 
 // Clicking a tile is a shortcut for the pointer. The keyboard has the buttons in the heading.
-view Tile(day: Day, text: Str, person: Text? = none) {
-  <span role="presentation" on.click={selection.open_day(day, about: person)}>{text}</span>
+view Tile(day: Day, text: Str, person: Text? = none, class: HtmlName? = none) {
+  <span class={class} role="presentation" on.click={selection.open_day(day, about: person)}>
+    {text}
+  </span>
 }

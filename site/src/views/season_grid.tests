@@ -1,5 +1,5 @@
 import test_tabs { css }
-import ../pages { field, grid_rows, open_resort, replace_text }
+import ../pages { field, grid_rows, open_doubles, open_resort, replace_text }
 
 with test_tabs
 
@@ -88,4 +88,22 @@ test "the key has each shift's letter and hours, and the limit on rest" {
   tab = open_resort(["shift long: 06:00-18:00"])
   expect tab.texts(css(".legend b"))[..4] == ["E", "L1", "N", "L2"]
   expect tab.has_text(css(".legend"), "night 18:00–00:30") and tab.is_visible("rest under 12h")
+}
+
+test "the grid has every shift of a double in order of start, and frames a bad one" {
+  tab = open_doubles(["6 Jan: Beat also works early", "8 Jan: Beat also works night"])
+  expect tab.texts(css(".duties .changed span")) == ["E", "L", "L", "N"]
+  expect tab.texts(css("td.framed span")) == ["E", "L"]
+  expect tab.attribute(css("td.framed"), "data-tip") == "Beat's double overlaps by 1h"
+  expect tab.is_visible("double that overlaps or is over 13h")
+}
+
+test "someone is spare once, if no lift takes them for a shift that they can be there for" {
+  tab = open_doubles([
+    "6 Jan: Anna also works late",
+    "8 Jan: Beat also works night",
+    "10 Jan: Curdin works late",
+    "10 Jan: Curdin also works night",
+  ])
+  expect grid_rows(tab, "spare") == ["Spare people 0 0 0 0 1 0 1"]
 }
