@@ -8,9 +8,17 @@ pub fn exception_line(day: Day, person: Str, duty: Duty) -> Text {
   "{wording.day_and_month(day)}: {person} {verb}{wording.duty(duty)}"
 }
 
+pub fn added_shift_line(day: Day, person: Str, shift: Shift) -> Text {
+  exception_line(day, "{person} also", :work(shift))
+}
+
 // This names the lift, or else another that's short could take the person.
 pub fn stand_in_line(day: Day, person: Str, shift: Shift, lift: Str) -> Text {
   "{exception_line(day, person, :work(shift))} on {lift}"
+}
+
+pub fn doubler_line(day: Day, person: Str, shift: Shift, lift: Str) -> Text {
+  "{added_shift_line(day, person, shift)} on {lift}"
 }
 
 // The line goes at the end, since the lowest exception wins.

@@ -30,3 +30,18 @@ test "a button's line changes just that person's day, to what it says" {
     == [(366, [0, 1]), (1, [1])]
   expect after.entry(1, day).base_duty() == duty and after.entry(1, day).only_on(half_day) == lift
 }
+
+test "a button's “also” line adds just that shift to that person's day" {
+  before = plan_of(long_season)
+  day = before.season.first + each(0, 183, 365)
+  (early, half_day) = (before.shifts[0], before.shifts[1])
+  (line, lift) = each<(Text, Int?)>(
+    (added_shift_line(day, "Gian Luca", half_day), none),
+    (doubler_line(day, "Gian Luca", half_day, "Piz 3"), 1),
+  )
+  after = unroll(plan_of(with_line_added(long_season, line)))
+  expect after.plan.duty_exceptions.map(it => (it.days.size, it.people))
+    == [(366, [0, 1]), (1, [1])]
+  expect after.shifts(1, day) == [early, half_day]
+  expect after.entry(1, day).only_on(early) == 0 and after.entry(1, day).only_on(half_day) == lift
+}

@@ -1,10 +1,10 @@
 // Tries the causes of problems on generated notation, by changing its text and unrolling it again.
 import ../notation/samples { plan_of }
-import ../notation/writer { stand_in_line, with_line_added }
+import ../notation/writer { doubler_line, stand_in_line, with_line_added }
 import ./calendar { date_of }
 import ./problems { Problem, problems_of }
 import ./rota { unroll }
-import ./stand_ins { stand_ins_for }
+import ./stand_ins { doublers_for, stand_ins_for }
 
 // There are only two days and four people, so that lines often meet. A watch runs into the next
 // day's early, and a dawn into the same day's.
@@ -238,13 +238,16 @@ test "calling someone in to one lift leaves the blame as if they could run no ot
 }
 
 test "the line that calls in a stand-in is never blamed" (resort: Resort) {
-  before = unroll(plan_of(resort.notation()))
+  text = "{resort.notation()}\nrest: {each("0h", "11h")}\nlongest double: 30h"
+  before = unroll(plan_of(text))
   for problem in problems_of(before) {
     :gap(gap) = problem.trouble else continue
-    lift = before.plan.lifts[gap.demand.lift].name
-    for id in stand_ins_for(before, problem.day, gap.demand) {
-      line = stand_in_line(problem.day, "P{id}", gap.demand.shift, lift)
-      after = with_line_added(resort.notation(), line)
+    (day, shift, lift) = (problem.day, gap.demand.shift, before.plan.lifts[gap.demand.lift].name)
+    lines = stand_ins_for(before, day, gap.demand)
+        .map(id => stand_in_line(day, "P{id}", shift, lift))
+      + doublers_for(before, day, gap.demand).map(id => doubler_line(day, "P{id}", shift, lift))
+    for line in lines {
+      after = with_line_added(text, line)
       expect not problems_in(after).any(it => it.lines.has(after.lines().size))
     }
   }
@@ -272,4 +275,25 @@ test "a stand-in is offered just if they'd close the gap and cause nothing, as t
   [Problem { day, trouble: :gap(gap), .. }] = problems_of(before) else panic("there's one gap")
   after = with_line_added(text, stand_in_line(day, "Anna", gap.demand.shift, "Gondola"))
   expect stand_ins_for(before, day, gap.demand).has(0) == problems_in(after).is_empty()
+}
+
+// Anna works one shift on a Sunday, and the other has a gap.
+test "a double is offered just if it would close the gap and cause nothing, as the clocks change" {
+  sunday = each("28 Mar", "31 Oct", "7 Feb")
+  (worked, wanted) = each(("snow", "grooming"), ("grooming", "snow"))
+  text = """
+    season: {sunday} 2027 to {sunday} 2027
+    longest double: {each("7h", "8h", "9h")}
+    shift snow: 00:00-{each("01:45", "02:00", "02:30", "03:00", "03:15")}
+    shift grooming: {each("01:45", "02:00", "02:30", "03:00", "03:15")}-08:00
+    lift Gondola: snow, grooming
+    pattern sundays: {worked}
+    crew Valley: sundays
+      Anna: all
+    """
+  before = unroll(plan_of(text))
+  [Problem { day, trouble: :gap(gap), .. }] = problems_of(before) else panic("there's one gap")
+  expect gap.demand.shift.name == wanted
+  after = with_line_added(text, doubler_line(day, "Anna", gap.demand.shift, "Gondola"))
+  expect doublers_for(before, day, gap.demand).has(0) == problems_in(after).is_empty()
 }

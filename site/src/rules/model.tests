@@ -1,11 +1,11 @@
 // Compares the whole way from notation to rota with a model that walks through the season by hand.
 import ../notation/samples { mistakes_in, plan_of }
-import ../notation/writer { stand_in_line, with_line_added }
+import ../notation/writer { doubler_line, stand_in_line, with_line_added }
 import ../wording
 import ./model_calendar { Dates, Period, Place, Spelling, first_place, season_length }
-import ./problems { problems_of, tally }
+import ./problems { Trouble, problems_of }
 import ./rota { Rota, unroll }
-import ./stand_ins { stand_ins_for }
+import ./stand_ins { doublers_for, stand_ins_for }
 
 // A night ends, and grooming starts, in the hour that the clocks skip or repeat. A lunch starts
 // with the late, and ends within it.
@@ -324,15 +324,22 @@ test "calling in a stand-in narrows that gap, and causes no other problem" (
   day = before.plan.season.first + at
   for place, gap in before.covers_on(day) {
     if gap.missing() == 0 { continue }
-    for id in stand_ins_for(before, day, gap.demand) {
-      line = stand_in_line(day, "P{id}", gap.demand.shift, before.plan.lifts[gap.demand.lift].name)
+    (shift, lift) = (gap.demand.shift, before.plan.lifts[gap.demand.lift].name)
+    lines = stand_ins_for(before, day, gap.demand)
+        .map(id => stand_in_line(day, "P{id}", shift, lift))
+      + doublers_for(before, day, gap.demand).map(id => doubler_line(day, "P{id}", shift, lift))
+    for line in lines {
       after = unroll(plan_of(with_line_added(resort.notation(), line)))
       var expected = shortfalls(before)
       expected[at][place] -= 1
       expect shortfalls(after) == expected
-      expect tally(problems_of(after)).short_rests == tally(problems_of(before)).short_rests
+      expect personal_troubles(after) == personal_troubles(before)
     }
   }
+}
+
+fn personal_troubles(season: Rota) -> List<(Int, Trouble)> {
+  problems_of(season).filter(it => it.trouble is not :gap(_)).map(it => (it.day, it.trouble))
 }
 
 fn shortfalls(season: Rota) -> List<List<Int>> {

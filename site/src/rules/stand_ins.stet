@@ -1,6 +1,7 @@
 // Who could be called in to close a gap.
 import ./calendar { Day }
 import ./coverage { Demand }
+import ./doubles { double_of }
 import ./plan { PersonId, Plan, Shift }
 import ./real_time { minutes_passed }
 import ./rests { ends_last, rests_before, starts_first }
@@ -58,6 +59,66 @@ pub fn stand_ins_for(rota: Rota, day: Day, demand: Demand) -> List<PersonId> {
       and rota.plan.people[id].lifts.has(demand.lift)
       and stays_rested(rota, id, day, [demand.shift])
   })
+}
+
+// They're qualified, and work that day but not that shift. With it, their day would be within the
+// limit, have no overlap, and leave enough rest on both sides.
+spec fn can_stay_on(rota: Rota, id: PersonId, at: Int, demand: Demand) -> Bool {
+  if not (0 <= id < rota.plan.people.size and 0 <= at < rota.plan.season.length) { return false }
+  shifts = rota.schedules[id].shifts
+  rota.plan.people[id].lifts.has(demand.lift)
+    and not shifts[at].is_empty()
+    and not shifts[at].has(demand.shift)
+    and is_good_double(shifts[at] + [demand.shift], at, rota.plan)
+    and fits_in(shifts[at] + [demand.shift], at, shifts, rota.plan)
+}
+
+spec fn is_good_double(worked: [Shift], at: Int, plan: Plan) -> Bool {
+  midnight = (plan.season.first + at) * 1440
+  (every later in 0..worked.size {
+    every earlier in 0..later {
+      worked[earlier].start + worked[earlier].length <= worked[later].start
+        or worked[later].start + worked[later].length <= worked[earlier].start
+    }
+  })
+    and every first in worked {
+      every last in worked {
+        if starts_first(first, worked) and ends_last(last, worked) {
+          minutes_passed(midnight + first.start, midnight + last.start + last.length)
+            <= plan.double_limit
+        }
+      }
+    }
+}
+
+// Those who could add the shift to a day that they already work.
+pub fn doublers_for(rota: Rota, day: Day, demand: Demand) -> List<PersonId> {
+  require rota.plan.season.has(day)
+  claim every id: PersonId {
+    result.has(id) == can_stay_on(rota, id, day - rota.plan.season.first, demand)
+  }
+
+  rota.plan.person_ids().filter(id => {
+    shifts = rota.shifts(id, day)
+    if shifts.is_empty() or shifts.has(demand.shift) { return false }
+    worked = shifts + [demand.shift]
+    rota.plan.people[id].lifts.has(demand.lift)
+      and not has_overlap(worked)
+      and double_of(worked, day, rota.plan.double_limit)?.is_too_long == false
+      and stays_rested(rota, id, day, worked)
+  })
+}
+
+// This goes by the clock on the wall, as counting toward a lift does, even in the hour that it
+// skips.
+fn has_overlap(shifts: [Shift]) -> Bool {
+  for place, later in shifts {
+    if shifts[..place].any(it => it.starts(0) < later.ends(0) and later.starts(0) < it.ends(0)) {
+      return true
+    }
+  }
+
+  false
 }
 
 fn stays_rested(rota: Rota, id: PersonId, day: Day, worked: [Shift]) -> Bool {

@@ -1,4 +1,4 @@
-import ../notation/samples { plan_of, with_lines }
+import ../notation/samples { plan_of, with_doubles, with_lines }
 import ./fixtures { day_of }
 import ./rota { unroll }
 
@@ -42,4 +42,32 @@ test "nobody is offered whose shifts would overlap in the hour that the clocks s
   day = day_of("2027-03-27")
   gap = season.covers_on(day).first_where(cover => cover.missing() > 0) else panic("there's a gap")
   expect stand_ins_for(season, day, gap.demand).is_empty()
+}
+
+// Those who could work a double for a night on the Gondola, on 8 January.
+fn doubling(lines: [Str]) -> List<Text> {
+  season = unroll(plan_of(with_doubles(lines)))
+  demand = Demand { lift: 0, shift: season.plan.shifts[2], needed: 1, line: 5 }
+  doublers_for(season, day_of("2027-01-08"), demand).map(id => season.plan.people[id].name)
+}
+
+test "a double is offered to someone at work, if it's within the limit and leaves enough rest" {
+  expect doubling([]) == ["Beat"]
+  expect doubling(["longest double: 15h"]) == ["Beat"]
+  expect doubling(["rest: 9h"]) == ["Beat"]
+  expect doubling(["longest double: 15h", "rest: 9h"]) == ["Anna", "Beat"]
+  expect doubling(["8 Jan: Curdin also works late"]) == ["Beat", "Curdin"]
+}
+
+test "no double is offered to someone unqualified, away, on that shift or short of rest before" {
+  expect doubling(["crew Third: afternoons", "  Dario: Chair"]) == ["Beat"]
+  expect doubling(["8 Jan: Beat {each("leave", "off", "works night", "also works night")}"])
+    .is_empty()
+  expect doubling(["shift snow: 20:00-01:01", "7 Jan: Beat works snow"]).is_empty()
+}
+
+test "no double is offered that would have an overlap, even an old one" {
+  expect doubling(["shift long: 12:00-18:01", "8 Jan: Beat works long"]).is_empty()
+  expect doubling(["shift lunch: 13:00-14:00", "8 Jan: Beat also works lunch"]).is_empty()
+  expect doubling(["shift noon: 11:00-12:00", "8 Jan: Beat also works noon"]) == ["Beat"]
 }

@@ -2,11 +2,11 @@
 import icons { Icon }
 import widgets/menus
 import ../document
-import ../notation/writer { exception_line, stand_in_line, with_line_added }
+import ../notation/writer { doubler_line, exception_line, stand_in_line, with_line_added }
 import ../rules/calendar { Day }
 import ../rules/coverage { Demand }
 import ../rules/plan { Duty }
-import ../rules/stand_ins { stand_ins_for }
+import ../rules/stand_ins { doublers_for, stand_ins_for }
 import ../selection
 import ../wording
 import ./duty_colors { class_for }
@@ -20,10 +20,12 @@ pub view StandIns(day: Day, demand: Demand) {
   live lift = document.shown.plan.lifts[demand.lift].name
   live names =
     stand_ins_for(document.shown, day, demand).map(id => document.shown.plan.people[id].name)
+  live doublers =
+    doublers_for(document.shown, day, demand).map(id => document.shown.plan.people[id].name)
 
   <div class="stand-ins">
-    if @names.is_empty() {
-      "Nobody with an ordinary day off is both qualified and rested."
+    if @names.is_empty() and @doublers.is_empty() {
+      "Nobody who is qualified and rested has an ordinary day off, or room for a double."
     }
     for name in @names {
       <button
@@ -32,6 +34,15 @@ pub view StandIns(day: Day, demand: Demand) {
         on.click={add_line(stand_in_line(day, name, demand.shift, @lift))}
       >
         "Call in {name}"
+      </button>
+    }
+    for name in @doublers {
+      <button
+        class="small"
+        disabled={not document.is_current}
+        on.click={add_line(doubler_line(day, name, demand.shift, @lift))}
+      >
+        "Call in {name} (double)"
       </button>
     }
   </div>

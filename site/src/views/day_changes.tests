@@ -79,3 +79,22 @@ test "changing a double's duty replaces the whole day, even with one of its own 
   expect tab.value(field()).lines()[16] == "8 Jan: Beat works late"
   expect grid_rows(tab, "duties")[1] == "Beat L L L L L L L"
 }
+
+test "those who could work a double are offered last, and get an “also” line" {
+  tab = open_doubles(["8 Jan: Gondola needs 1 night"])
+  tab.click("Friday 8 January")
+  expect tab.texts(css(".stand-ins button")) == ["Call in Curdin", "Call in Beat (double)"]
+  tab.click("Call in Beat (double)")
+  expect tab.value(field()).lines()[16] == "8 Jan: Beat also works night on Gondola"
+  expect tab.is_visible("The season has no problems")
+  expect tab.texts(css(".person .shift")) == ["late 12:00–18:00 Chair", "night 18:00–22:00 Gondola"]
+}
+
+test "the day says that nobody can be called in, only if nobody can work a double either" {
+  nobody = "Nobody who is qualified and rested has an ordinary day off, or room for a double."
+  tab = open_doubles(["8 Jan: Gondola needs 1 night", "8 Jan: Curdin off", "longest double: 10h"])
+  tab.click("Friday 8 January")
+  expect tab.texts(css(".stand-ins")) == ["Call in Beat (double)"]
+  replace_text(tab, tab.value(field()).replace("10h", "9h59"))
+  expect tab.texts(css(".stand-ins")) == [nobody]
+}
