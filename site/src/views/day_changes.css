@@ -32,3 +32,15 @@
   --fill: var(--muted);
   --ink: var(--foreground);
 }
+
+.add {
+  display: inline-grid;
+  flex: none;
+  place-items: center;
+  width: 1.5rem;
+  min-height: 1.5rem;
+  padding: 0;
+  border: 1px solid var(--border);
+  border-radius: 4px;
+  color: var(--muted-foreground);
+}

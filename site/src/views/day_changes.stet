@@ -2,10 +2,12 @@
 import icons { Icon }
 import widgets/menus
 import ../document
-import ../notation/writer { doubler_line, exception_line, stand_in_line, with_line_added }
+import ../notation/writer {
+  added_shift_line, doubler_line, exception_line, stand_in_line, with_line_added,
+}
 import ../rules/calendar { Day }
 import ../rules/coverage { Demand }
-import ../rules/plan { Duty }
+import ../rules/plan { Duty, Shift }
 import ../rules/stand_ins { doublers_for, stand_ins_for }
 import ../selection
 import ../wording
@@ -71,6 +73,26 @@ pub view DutyMenu(day: Day, person: Str, duties: [Duty]) {
           }
         >
           {wording.duty(choice)}
+        </menus.MenuItem>
+      }
+    </menus.Menu>
+  }
+}
+
+pub view AddShiftMenu(day: Day, person: Str, worked: [Shift]) {
+  live choices = document.shown.plan.shifts.filter(shift => not worked.has(shift))
+
+  if document.is_current and not worked.is_empty() and not @choices.is_empty() {
+    <menus.Menu class="plain add" aria-label="Add a shift for {person}" data-tip="Add a shift">
+      view label() { <Icon name={icons.plus}/> }
+      for shift in @choices key shift.id {
+        <menus.MenuItem
+          on.click={
+            add_line(added_shift_line(day, person, shift))
+            selection.open_day(day, about: Text(person))
+          }
+        >
+          {shift.name}
         </menus.MenuItem>
       }
     </menus.Menu>

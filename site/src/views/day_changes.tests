@@ -66,9 +66,10 @@ test "Escape closes a duty's menu and leaves the day open" {
 test "a day can't be changed while the notation has a mistake" {
   tab = open_resort(["5 Jan: Anna leave"])
   tab.click("Tuesday 5 January")
-  expect tab.is_visible("Change Jürg's late")
+  expect tab.is_visible("Change Jürg's late") and tab.is_visible("Add a shift for Jürg")
   tab.press_in(field(), "x")
   expect tab.is_disabled("Call in Beat") and not tab.is_visible("Change Jürg's late")
+  expect not tab.is_visible("Add a shift for Jürg")
 }
 
 test "changing a double's duty replaces the whole day, even with one of its own shifts" {
@@ -97,4 +98,19 @@ test "the day says that nobody can be called in, only if nobody can work a doubl
   expect tab.texts(css(".stand-ins")) == ["Call in Beat (double)"]
   replace_text(tab, tab.value(field()).replace("10h", "9h59"))
   expect tab.texts(css(".stand-ins")) == [nobody]
+}
+
+test "anyone who's working can be given a shift that they don't have, until none is left" {
+  tab = open_doubles([])
+  tab.click("Friday 8 January")
+  expect tab.is_visible("Add a shift for Anna") and not tab.is_visible("Add a shift for Curdin")
+  tab.click("Add a shift for Beat")
+  expect tab.texts(role(:menuitem)) == ["early", "night"]
+  tab.click(role(:menuitem, "night"))
+  tab.click("Add a shift for Beat")
+  tab.click(role(:menuitem, "early"))
+  expect tab.value(field()).lines()[15..]
+    == ["8 Jan: Beat also works night", "8 Jan: Beat also works early"]
+  expect tab.texts(css(".shift .name")) == ["early", "late", "night"]
+  expect not tab.is_visible("Add a shift for Beat")
 }

@@ -6,7 +6,7 @@ import ../rules/plan { Pattern, PersonId }
 import ../rules/rests { Rest }
 import ../selection
 import ../wording
-import ./day_changes { DutyMenu }
+import ./day_changes { AddShiftMenu, DutyMenu }
 import ./duty_colors { class_for }
 import ./line_link { QuotedLine }
 
@@ -45,6 +45,7 @@ view Person(id: PersonId, day: Day) {
       <span class="post muted">
         if @duties is [:work(shift)] { {wording.post(document.shown, id, day, shift)} }
       </span>
+      <AddShiftMenu day={day} person={@person.name} worked={document.shown.shifts(id, day)}/>
       <DutyMenu day={day} person={@person.name} duties={@duties}/>
     </div>
     if document.shown.double(id, day) is some(double) {
