@@ -56,6 +56,21 @@ const topics = [
     ],
   },
   Topic {
+    title: "A second shift on the same day",
+    example: [
+      "15 Jan: Beat also works night",
+      "22 Jan: Anna and Beat also work night on Chair",
+      "longest double: 13h30",
+    ],
+    notes: [
+      "An also line adds a shift to the day, and its lift is for that shift alone.",
+      "Leave overrules it, and so does a works or off line below it.",
+      "A day with two or more shifts is a double, and the time between them is a break, not a rest.",
+      "It's a bad double if its shifts overlap, or if it's over your limit from first start to last end.",
+      "Without a longest double line, the limit is 13h.",
+    ],
+  },
+  Topic {
     title: "Exceptions for lifts",
     example: [
       "every Fri from 8 Jan to 12 Mar: Chair needs 2 night",

@@ -8,7 +8,9 @@ test "every example in the guide can be read" {
 test "the guide opens and closes" with test_tabs {
   tab = open_tab("/")
   tab.click("Guide")
-  expect tab.count(css(".guide pre")) == 5
+  expect tab.count(css(".guide pre")) == 6
+  expect tab.has_text(css(".guide"), "Beat also works night")
+  expect tab.has_text(css(".guide"), "longest double: 13h30")
   tab.click("Close the guide")
   expect tab.count(css(".guide pre")) == 0
 }
