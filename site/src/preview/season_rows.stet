@@ -93,12 +93,17 @@ pub fn spare_people(rota: Rota, day: Day) -> List<PersonId> {
 
 pub data DutyMark { duty: Duty, letters: Text }
 
+// What a double has besides its first shift.
+pub data DoubleCell { later: List<DutyMark>, fault: Double? }
+
+// Few days are doubles. A list of shifts in every cell made each key much slower on a large rota.
 pub data DutyCell {
   key day: Day,
-  marks: List<DutyMark>,
+  duty: Duty,
+  letters: Text,
   changed_by: List<LineNumber>,
   short_rest: Rest?,
-  bad_double: Double?,
+  double: DoubleCell?,
 }
 
 pub data PersonRow { key name: Text, crew: Text, line: LineNumber, cells: List<DutyCell> }
@@ -112,19 +117,22 @@ spec fn shows_schedule(cells: [DutyCell], schedule: Schedule, plan: Plan) -> Boo
     double = schedule.doubles.get(at) else none
     is_bad = double is some(found) and (found.minutes > plan.double_limit or found.overlap > 0)
     cells[at].day == plan.season.first + at
-      and shows_duties(cells[at].marks, schedule, at)
-      and cells[at].bad_double == (if is_bad { double } else { none })
+      and shows_duties(cells[at], schedule, at)
+      and cells[at].double?.fault == (if is_bad { double } else { none })
       and cells[at].short_rest == (if is_short { rest } else { none })
   }
 }
 
-spec fn shows_duties(marks: [DutyMark], schedule: Schedule, at: Int) -> Bool {
+spec fn shows_duties(cell: DutyCell, schedule: Schedule, at: Int) -> Bool {
   shifts = schedule.shifts.get(at) else return false
   if shifts.is_empty() {
-    return marks.size == 1 and marks[0].duty == schedule.entries.get(at)?.base_duty()
+    return cell.duty == schedule.entries.get(at)?.base_duty() and cell.double is none
   }
 
-  marks.size == shifts.size and every place, shift in shifts { marks[place].duty == :work(shift) }
+  later = cell.double?.later else []
+  cell.duty == :work(shifts[0])
+    and later.size == shifts.size - 1
+    and every place, mark in later { mark.duty == :work(shifts[place + 1]) }
 }
 
 pub fn person_rows(rota: Rota) -> List<PersonRow> {
@@ -143,23 +151,22 @@ pub fn person_rows(rota: Rota) -> List<PersonRow> {
 }
 
 fn duty_cell(rota: Rota, id: PersonId, day: Day, shift_letters: [Text]) -> DutyCell {
-  entry = rota.entry(id, day)
-  marks = rota.duties(id, day).map(duty => DutyMark {
-    duty,
-    letters: match duty {
-      :off => "·"
-      :leave => "✕"
-      :work(shift) => shift_letters[shift.id]
-    },
-  })
-
-  DutyCell {
-    day,
-    marks,
-    changed_by: entry.changes.map(change => change.line),
-    short_rest: rota.short_rest(id, day),
-    bad_double: rota.bad_double(id, day),
+  (entry, shifts) = (rota.entry(id, day), rota.shifts(id, day))
+  duty: Duty = if shifts.is_empty() { entry.base_duty() } else { :work(shifts[0]) }
+  letters = match duty {
+    :off => "·"
+    :leave => "✕"
+    :work(shift) => shift_letters[shift.id]
   }
+
+  var double: DoubleCell? = none
+  if shifts.size >= 2 {
+    later = shifts[1..].map(it => DutyMark { duty: :work(it), letters: shift_letters[it.id] })
+    double = DoubleCell { later, fault: rota.bad_double(id, day) }
+  }
+
+  changed_by = entry.changes.map(change => change.line)
+  DutyCell { day, duty, letters, changed_by, short_rest: rota.short_rest(id, day), double }
 }
 
 // A shift goes by its initial, with a number if other shifts share that.

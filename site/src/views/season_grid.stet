@@ -133,14 +133,23 @@ view Duties(row: PersonRow) {
     </th>
     for cell in row.cells {
       <td
-        data-tip={cell.bad_double.map(double => "{row.name}'s {wording.fault(double)}")}
+        class={class_for(cell.duty)}
+        data-tip={(cell.double?.fault).map(double => "{row.name}'s {wording.fault(double)}")}
         class.underlined={cell.short_rest is not none}
-        class.framed={cell.bad_double is not none}
+        class.framed={cell.double?.fault is not none}
         class.changed={not cell.changed_by.is_empty()}
         class.traced={cell.changed_by.any(line => selection.line == line)}
       >
-        for place, mark in cell.marks key place {
-          <Tile day={cell.day} text={mark.letters} person={row.name} class={class_for(mark.duty)}/>
+        <Tile day={cell.day} text={cell.letters} person={row.name}/>
+        if cell.double is some(double) {
+          for place, mark in double.later key place {
+            <Tile
+              day={cell.day}
+              text={mark.letters}
+              person={row.name}
+              class={class_for(mark.duty)}
+            />
+          }
         }
         if cell.short_rest is some(rest) {
           length = wording.rest(rest.minutes)
