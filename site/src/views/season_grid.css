@@ -130,6 +130,10 @@ td span {
 }
 
 /* A double's shifts are stacked, so that each keeps its full width. */
+.duties td {
+  vertical-align: top;
+}
+
 td span + span {
   margin-top: 1px;
 }

@@ -8,14 +8,14 @@ import ../wording
 pub view TotalsTable() {
   live rows = document.shown.plan.person_ids().map(id => totals_for(document.shown, id))
   live columns = [
-    column("name", "Name", width: 110),
-    column("crew", "Crew", width: 96),
-    column("shifts", "Shifts", width: 84, numeric: true),
-    column("doubles", "Doubles", width: 100, numeric: true),
-    column("minutes", "Hours", width: 90, numeric: true),
-    column("weekend_shifts", "Sat & Sun", width: 110, numeric: true),
-    column("leave_days", "Leave", width: 86, numeric: true),
-    column("short_rests", "Short rests", width: 114, numeric: true),
+    column("name", "Name", width: 102),
+    column("crew", "Crew", width: 84),
+    column("shifts", "Shifts", width: 70, numeric: true),
+    column("doubles", "Doubles", width: 94, numeric: true),
+    column("minutes", "Hours", width: 74, numeric: true),
+    column("weekend_shifts", "Sat & Sun", width: 96, numeric: true),
+    column("leave_days", "Leave", width: 72, numeric: true),
+    column("short_rests", "Short rests", width: 98, numeric: true),
   ]
   live table = data_table.table(@rows, row => row.name, @columns, is_paged: false)
 
