@@ -3,7 +3,7 @@ import fields
 import ../rules/calendar { is_weekend }
 import ../rules/plan { PersonId, Season, Shift }
 import ../rules/rota { Rota }
-import ../rules/stretches { Stretch, every_minute, is_on, minutes_covered, stretch_of }
+import ../rules/stretches { Stretch, every_minute, is_in_any, is_on, minutes_covered, stretches_of }
 
 pub data Totals {
   name: Text,
@@ -34,9 +34,18 @@ fn minutes_worked(shifts: [List<Shift>], season: Season) -> Int {
 
   var worked = List<Stretch>()
   for at, day in shifts {
-    for shift in day { worked.push(stretch_of(shift, season.first + at)) }
+    invariant every minute: Int {
+      is_in_any(worked, minute) == is_at_work(shifts[..at], season.first, minute)
+    }
+
+    worked.append(stretches_of(day, season.first + at))
   }
 
+  proof count_same(
+    every_minute(),
+    it => is_in_any(worked, it),
+    it => is_at_work(shifts, season.first, it),
+  )
   minutes_covered(worked)
 }
 
@@ -55,18 +64,17 @@ pub fn totals_for(rota: Rota, id: PersonId) -> Totals {
     it => it is some(double) and (double.minutes > rota.plan.double_limit or double.overlap > 0)
   )
 
-  var totals = Totals { name: rota.plan.people[id].name, crew: rota.plan.people[id].crew }
-  for day in rota.plan.season.days() {
-    entry = rota.entry(id, day)
-    if entry.base_duty() == :leave and entry.planned != :off { totals.leave_days += 1 }
-    shifts = rota.shifts(id, day)
-    totals.shifts += shifts.size
-    if shifts.size >= 2 { totals.doubles += 1 }
-    if is_weekend(day) { totals.weekend_shifts += shifts.size }
-    if rota.short_rest(id, day) is not none { totals.short_rests += 1 }
-    if rota.bad_double(id, day) is not none { totals.bad_doubles += 1 }
+  (person, entries) = (rota.plan.people[id], rota.schedules[id].entries)
+  (shifts, season) = (rota.schedules[id].shifts, rota.plan.season)
+  Totals {
+    name: person.name,
+    crew: person.crew,
+    shifts: shifts.sum(day => day.size),
+    minutes: minutes_worked(shifts, season),
+    doubles: shifts.count(day => day.size >= 2),
+    weekend_shifts: season.days().filter(is_weekend).sum(day => rota.shifts(id, day).size),
+    leave_days: entries.count(it => it.base_duty() == :leave and it.planned != :off),
+    short_rests: rota.schedules[id].rests.count(rest => rest?.is_short == true),
+    bad_doubles: rota.schedules[id].doubles.count(double => double?.is_bad() == true),
   }
-
-  totals.minutes = minutes_worked(rota.schedules[id].shifts, rota.plan.season)
-  totals
 }

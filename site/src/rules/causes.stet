@@ -58,18 +58,26 @@ pub fn of_rest(rota: Rota, id: PersonId, since: Day, day: Day) -> List<LineNumbe
 
   previous = last_to_end(rota.shifts(id, since)) else panic("a rest follows a working day")
   next = first_to_start(rota.shifts(id, day)) else panic("a rest ends on a working day")
-  var lines = List<LineNumber>(), keeps_to_pattern = true
-  for (worked, shift) in [(since, previous), (day, next)] {
-    entry = rota.entry(id, worked)
-    change = entry.change_for(shift) else continue
-    if change.duty != entry.planned { keeps_to_pattern = false }
-    if change.duty != entry.planned or change.line == line_calling_in(entry, shift) {
-      add_line(edit lines, change.line)
-    }
+  (before, after) = (rota.entry(id, since), rota.entry(id, day))
+  var lines = List<LineNumber>()
+  if line_behind(before, previous) is some(line) { add_line(edit lines, line) }
+  if line_behind(after, next) is some(line) { add_line(edit lines, line) }
+  if before.planned == :work(previous) and after.planned == :work(next) {
+    add_line(edit lines, rota.plan.people[id].pattern.line)
   }
 
-  if keeps_to_pattern { add_line(edit lines, rota.plan.people[id].pattern.line) }
   lines
+}
+
+// The line that changed one of the day's shifts, even back to the pattern's own.
+fn line_behind(entry: Entry, shift: Shift) -> LineNumber? {
+  claim result == line_changing(entry, shift)
+
+  if entry.planned == :work(shift) {
+    line_calling_in(entry, shift)
+  } else {
+    entry.change_for(shift)?.line
+  }
 }
 
 // A double is put down to the lowest exception for each of its shifts. The pattern gives one at

@@ -3,7 +3,9 @@ import ./calendar { Day, day_limit, minutes_between }
 import ./plan { Shift, first_to_start, last_to_end }
 import ./real_time { minutes_passed }
 import ./rests { ends_last, starts_first }
-import ./stretches { Stretch, is_on, minutes_covered, stretch_of }
+import ./stretches {
+  Stretch, every_minute, is_in_any, is_on, minutes_covered, stretch_of, stretches_of,
+}
 
 // `minutes` runs from the first start to the last end. `overlap` counts the minutes in which more
 // than one of the shifts is going on.
@@ -23,7 +25,7 @@ pub spec fn is_double_of(double: Double?, shifts: [Shift], day: Day, limit: Int)
   found = double else return shifts.size < 2
   shifts.size >= 2
     and found.is_too_long == (found.minutes > limit)
-    and (found.overlap > 0) == (any minute: Int { are_two_on(shifts, day, minute) })
+    and found.overlap == every_minute().count(minute => are_two_on(shifts, day, minute))
     and any first in shifts {
       any last in shifts {
         starts_first(first, shifts)
@@ -45,13 +47,30 @@ pub fn double_of(shifts: [Shift], day: Day, limit: Int) -> Double? {
 }
 
 fn overlap_of(shifts: [Shift], day: Day) -> Int {
-  stretches = shifts.map(shift => stretch_of(shift, day))
+  require 0 <= day < day_limit
+  claim result == every_minute().count(minute => are_two_on(shifts, day, minute))
+
   var shared = List<Stretch>()
-  for place, later in stretches {
-    for earlier in stretches[..place] {
-      shared.push(Stretch { from: max(earlier.from, later.from), to: min(earlier.to, later.to) })
+  for later in 0..shifts.size {
+    invariant every minute: Int {
+      is_in_any(shared, minute) == are_two_on(shifts[..later], day, minute)
     }
+
+    shared.append(shared_with(shifts[later], shifts[..later], day))
   }
 
+  proof count_same(every_minute(), it => is_in_any(shared, it), it => are_two_on(shifts, day, it))
   minutes_covered(shared)
+}
+
+fn shared_with(shift: Shift, others: [Shift], day: Day) -> List<Stretch> {
+  require 0 <= day < day_limit
+  claim every minute: Int {
+    is_in_any(result, minute)
+      == (is_on(shift, day, minute) and any other in others { is_on(other, day, minute) })
+  }
+
+  own = stretch_of(shift, day)
+  stretches_of(others, day)
+    .map(it => Stretch { from: max(own.from, it.from), to: min(own.to, it.to) })
 }

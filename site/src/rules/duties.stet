@@ -45,12 +45,19 @@ pub fn Entry.shifts(self) -> List<Shift> {
   var shifts = List<Shift>()
   if @changes.any(change => change.duty == :leave) { return shifts }
   if @planned is :work(shift) { shifts.push(shift) }
-  for change in @changes {
+  for at, change in @changes {
+    invariant shifts.all_distinct(shift => shift)
+    invariant every shift: Shift {
+      shifts.has(shift) == is_worked(shift, @planned, @changes[..at])
+    }
+
     if not change.is_added { shifts.clear() }
     if change.duty is :work(shift) and not shifts.has(shift) { shifts.push(shift) }
   }
 
+  spec unsorted = shifts
   shifts.sort_by(shift => (shift.start, shift.id))
+  proof permutation_distinct(shifts, unsorted, shift => shift)
   shifts
 }
 

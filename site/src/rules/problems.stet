@@ -33,23 +33,36 @@ spec fn is_real(problem: Problem, rota: Rota) -> Bool {
 
 // None of the day's gaps, short rests and bad doubles is missing from `problems`.
 spec fn lists_all(problems: [Problem], rota: Rota, day: Day) -> Bool {
+  lists_gaps(problems, rota, day)
+    and lists_short_rests(problems, rota, day)
+    and lists_bad_doubles(problems, rota, day)
+}
+
+spec fn lists_gaps(problems: [Problem], rota: Rota, day: Day) -> Bool {
   at = day - rota.plan.season.first
-  if not 0 <= at < rota.plan.season.length { return false }
-  (every cover in rota.covers[at] {
+  0 <= at < rota.plan.season.length and every cover in rota.covers[at] {
     cover.staff.size >= cover.demand.needed
       or any it in problems { it.day == day and it.trouble == :gap(cover) }
-  })
-    and every id in 0..rota.schedules.size {
-      if rota.schedules[id].rests[at] is some(rest) and rest.minutes < rota.plan.rest_limit {
-        any it in problems { it.day == day and it.trouble == :short_rest(id, rest) }
-      }
+  }
+}
+
+spec fn lists_short_rests(problems: [Problem], rota: Rota, day: Day) -> Bool {
+  at = day - rota.plan.season.first
+  0 <= at < rota.plan.season.length and every id in 0..rota.schedules.size {
+    if rota.schedules[id].rests[at] is some(rest) and rest.minutes < rota.plan.rest_limit {
+      any it in problems { it.day == day and it.trouble == :short_rest(id, rest) }
     }
-    and every id in 0..rota.schedules.size {
-      if rota.schedules[id].doubles[at] is some(double)
-          and is_bad_at(rota.schedules[id], at, rota.plan.double_limit) {
-        any it in problems { it.day == day and it.trouble == :bad_double(id, double) }
-      }
+  }
+}
+
+spec fn lists_bad_doubles(problems: [Problem], rota: Rota, day: Day) -> Bool {
+  at = day - rota.plan.season.first
+  0 <= at < rota.plan.season.length and every id in 0..rota.schedules.size {
+    if rota.schedules[id].doubles[at] is some(double)
+        and is_bad_at(rota.schedules[id], at, rota.plan.double_limit) {
+      any it in problems { it.day == day and it.trouble == :bad_double(id, double) }
     }
+  }
 }
 
 // How many gaps, short rests and bad doubles the season's day `at` has.
@@ -74,6 +87,16 @@ pub fn problems_on(rota: Rota, day: Day) -> List<Problem> {
   claim lists_all(result, rota, day)
   claim result.size == trouble_count(rota, day - rota.plan.season.first)
 
+  gaps_on(rota, day) + short_rests_on(rota, day) + bad_doubles_on(rota, day)
+}
+
+fn gaps_on(rota: Rota, day: Day) -> List<Problem> {
+  require rota.plan.season.has(day)
+  spec at = day - rota.plan.season.first
+  claim every problem in result { problem.day == day and is_real(problem, rota) }
+  claim lists_gaps(result, rota, day)
+  claim result.size == rota.covers[at].count(cover => cover.staff.size < cover.demand.needed)
+
   var found = List<Problem>(), scenes = Map<Int, causes.Scene>()
   for cover in rota.covers_on(day) {
     if cover.missing() > 0 {
@@ -84,6 +107,17 @@ pub fn problems_on(rota: Rota, day: Day) -> List<Problem> {
     }
   }
 
+  found
+}
+
+fn short_rests_on(rota: Rota, day: Day) -> List<Problem> {
+  require rota.plan.season.has(day)
+  spec at = day - rota.plan.season.first
+  claim every problem in result { problem.day == day and is_real(problem, rota) }
+  claim lists_short_rests(result, rota, day)
+  claim result.size == rota.schedules.count(it => is_short_at(it, at, rota.plan.rest_limit))
+
+  var found = List<Problem>()
   for id in 0..rota.plan.people.size {
     if rota.short_rest(id, day) is some(rest) {
       lines = causes.of_rest(rota, id, rest.since, day)
@@ -91,6 +125,17 @@ pub fn problems_on(rota: Rota, day: Day) -> List<Problem> {
     }
   }
 
+  found
+}
+
+fn bad_doubles_on(rota: Rota, day: Day) -> List<Problem> {
+  require rota.plan.season.has(day)
+  spec at = day - rota.plan.season.first
+  claim every problem in result { problem.day == day and is_real(problem, rota) }
+  claim lists_bad_doubles(result, rota, day)
+  claim result.size == rota.schedules.count(it => is_bad_at(it, at, rota.plan.double_limit))
+
+  var found = List<Problem>()
   for id in 0..rota.plan.people.size {
     if rota.bad_double(id, day) is some(double) {
       lines = causes.of_double(rota, id, day)

@@ -1,7 +1,7 @@
 // A plan, unrolled over its season. The page only draws from a Rota, so the claims on that type
 // hold for all that it shows.
 import ./calendar { Day }
-import ./coverage { Cover, Presence, are_demands_on }
+import ./coverage { Cover, Presence, are_demands_on, counts_each_once, is_asked_for }
 import ./doubles { Double }
 import ./duties { Entry, tie_of }
 import ./matching { staff_count }
@@ -172,14 +172,79 @@ fn cover_day(plan: Plan, schedules: [Schedule], at: Int) -> List<Cover> {
   claim counts_once_at_a_time(result) and counts_only_the_able(result, plan, schedules, at)
   claim keeps_to_lift(result, schedules, at) and leaves_nobody_idle(result, plan, schedules, at)
 
-  by_shift = plan.shifts.map(shift => {
-    demands = coverage.demands_on(plan, plan.season.first + at, shift)
-    coverage.cover(demands, plan.people, schedules.map(it => it.presence(at, shift)))
-  })
+  by_shift = plan.shifts.map(shift => cover_shift(plan, schedules, at, shift))
+  covers = by_lift(by_shift, plan)
+  prove every cover in covers {
+    shift = cover.demand.shift
+    plan.shifts.get(shift.id) == shift and by_shift[shift.id].get(cover.demand.lift) == cover
+  }
+
+  prove counts_only_the_able(covers, plan, schedules, at)
+
+  // Two covers of one shift share nobody.
+  prove every first in covers {
+    every second in covers {
+      if first.demand.shift.id == second.demand.shift.id
+          and first.demand.lift != second.demand.lift {
+        every id in first.staff { not second.staff.has(id) }
+      }
+    }
+  }
+
+  covers
+}
+
+spec fn has_each_lift(covers: [Cover], plan: Plan, shift: Shift) -> Bool {
+  covers.size == plan.lifts.size
+    and every lift, cover in covers { cover.demand.lift == lift and cover.demand.shift == shift }
+}
+
+fn cover_shift(plan: Plan, schedules: [Schedule], at: Int, shift: Shift) -> List<Cover> {
+  require schedules.size == plan.people.size
+  claim has_each_lift(result, plan, shift) and counts_each_once(result)
+  claim every cover in result {
+    is_asked_for(cover.demand, plan, plan.season.first + at)
+      and cover.staff.size <= cover.demand.needed
+  }
+
+  claim counts_only_the_able(result, plan, schedules, at)
+  claim leaves_nobody_idle(result, plan, schedules, at)
+  claim is_best_placing(result, plan, schedules, at)
+
+  demands = coverage.demands_on(plan, plan.season.first + at, shift)
+  coverage.cover(demands, plan.people, schedules.map(it => it.presence(at, shift)))
+}
+
+// Puts the same covers in the order of their lifts.
+fn by_lift(by_shift: [List<Cover>], plan: Plan) -> List<Cover> {
+  proved require by_shift.size == plan.shifts.size
+  proved require every place, covers in by_shift { has_each_lift(covers, plan, plan.shifts[place]) }
+  claim result.map(it => it.demand).map(it => (it.lift, it.shift))
+    == range_list(0, plan.lifts.size).flat_map(lift => plan.shifts.map(shift => (lift, shift)))
+  claim every cover in result {
+    any covers in by_shift { covers.has(cover) }
+  }
+
+  claim every covers in by_shift {
+    every cover in covers { result.has(cover) }
+  }
 
   var covers = List<Cover>()
   for lift in 0..plan.lifts.size {
-    for of_shift in by_shift { covers.push(of_shift[lift]) }
+    invariant covers.map(it => it.demand).map(it => (it.lift, it.shift))
+      == range_list(0, lift).flat_map(done => plan.shifts.map(shift => (done, shift)))
+    invariant every cover in covers {
+      any of_shift in by_shift { of_shift.has(cover) }
+    }
+
+    invariant every of_shift in by_shift {
+      every done in 0..lift { covers.has(of_shift[done]) }
+    }
+
+    row = by_shift.map(of_shift => of_shift[lift])
+    prove row.map(it => it.demand).map(it => (it.lift, it.shift))
+      == plan.shifts.map(shift => (lift, shift))
+    covers.append(row)
   }
 
   covers

@@ -1,10 +1,10 @@
 // Who could be called in to close a gap.
-import ./calendar { Day }
+import ./calendar { Day, minutes_between }
 import ./coverage { Demand }
 import ./doubles { double_of }
-import ./plan { PersonId, Plan, Shift }
+import ./plan { PersonId, Plan, Shift, first_to_start, last_to_end }
 import ./real_time { minutes_passed }
-import ./rests { ends_last, rests_before, starts_first }
+import ./rests { ends_last, starts_first }
 import ./rota { Rota }
 
 // They're qualified, and off by their pattern with no exception. The shift wouldn't overlap one of
@@ -126,16 +126,29 @@ fn stays_rested(rota: Rota, id: PersonId, day: Day, worked: [Shift]) -> Bool {
   claim result
     == fits_in(worked, day - rota.plan.season.first, rota.schedules[id].shifts, rota.plan)
 
-  first = rota.plan.season.first
-  var shifts = copy rota.schedules[id].shifts
-  shifts[day - first] = worked
-  for at, rest in rests_before(shifts, first, rota.plan.rest_limit) {
-    if first + at != day and rest?.since != day { continue }
+  (shifts, at) = (rota.schedules[id].shifts, day - rota.plan.season.first)
+  for since in reverse 0..at {
+    if shifts[since].is_empty() { continue }
+    if not leaves_rest(shifts[since], since, worked, at, rota.plan) { return false }
+    break
+  }
 
-    // Shifts that overlap in the hour that the clocks skip have a rest of 0, which may be enough.
-    overlaps = at > 0 and shifts[at - 1].any(before => shifts[at].any(it => before.runs_into(it)))
-    if rest?.is_short == true or overlaps { return false }
+  for next in at + 1..shifts.size {
+    if not shifts[next].is_empty() {
+      return leaves_rest(worked, at, shifts[next], next, rota.plan)
+    }
   }
 
   true
+}
+
+fn leaves_rest(earlier: [Shift], since: Int, later: [Shift], at: Int, plan: Plan) -> Bool {
+  require 0 <= since < at < plan.season.length
+  claim result == is_rested(earlier, since, later, at, plan)
+
+  ended = (last_to_end(earlier) else return true).ends(plan.season.first + since)
+  starts = (first_to_start(later) else return true).starts(plan.season.first + at)
+
+  // Shifts that overlap in the hour that the clocks skip have a rest of 0, which may be enough.
+  ended <= starts and minutes_between(ended, starts) >= plan.rest_limit
 }

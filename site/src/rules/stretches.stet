@@ -4,10 +4,17 @@ import ./plan { Shift }
 import ./real_time { summer_lead }
 
 // Its ends are minutes from the start of 1970 in UTC. It's empty unless `from` is before `to`.
-pub data Stretch { from: Int, to: Int }
+pub data Stretch { from: Int, to: Int } where first_minute <= from and to <= minute_limit
 
-// These are all the minutes of UTC that a shift can have.
-pub spec fn every_minute() -> [Int] { range_list(-120, (day_limit + 1) * 1440) }
+// No shift has a minute of UTC outside these.
+const first_minute = -120
+const minute_limit = (day_limit + 1) * 1440
+
+pub spec fn every_minute() -> [Int] { range_list(first_minute, minute_limit) }
+
+pub spec fn is_in_any(stretches: [Stretch], minute: Int) -> Bool {
+  any stretch in stretches { stretch.from <= minute < stretch.to }
+}
 
 // Whether the shift is going on in this minute of UTC.
 pub spec fn is_on(shift: Shift, day: Int, minute: Int) -> Bool {
@@ -17,27 +24,67 @@ pub spec fn is_on(shift: Shift, day: Int, minute: Int) -> Bool {
 
 pub fn stretch_of(shift: Shift, day: Day) -> Stretch {
   require 0 <= day < day_limit
+  claim every minute: Int {
+    is_on(shift, day, minute) == (result.from <= minute < result.to)
+  }
 
   Stretch { from: utc_minute(shift.starts(day)), to: utc_minute(shift.ends(day)) }
 }
 
-// A minute counts once, however many of the stretches have it.
-pub fn minutes_covered(stretches: [Stretch]) -> Int {
-  proved require every stretch in stretches {
-    -120 <= stretch.from and stretch.to <= (day_limit + 1) * 1440
+pub fn stretches_of(shifts: [Shift], day: Day) -> List<Stretch> {
+  require 0 <= day < day_limit
+  claim every minute: Int {
+    is_in_any(result, minute) == any shift in shifts { is_on(shift, day, minute) }
   }
 
-  claim result == every_minute().count(minute => any it in stretches { it.from <= minute < it.to })
+  shifts.map(shift => stretch_of(shift, day))
+}
 
-  var minutes = 0, reach: Int? = none
-  for stretch in stretches.sorted_by(it => it.from) {
-    from = max(stretch.from, reach else stretch.from)
+// A minute counts once, however many of the stretches have it.
+pub fn minutes_covered(stretches: [Stretch]) -> Int {
+  claim result == every_minute().count(minute => is_in_any(stretches, minute))
+
+  in_order = stretches.sorted_by(it => it.from)
+  var minutes = 0, reach = first_minute
+  for at, stretch in in_order {
+    invariant first_minute <= reach <= minute_limit
+    invariant minutes == covered_before(stretches, reach)
+    invariant every done in in_order[..at] { done.to <= reach or done.to <= done.from }
+
+    from = max(stretch.from, reach)
     if from < stretch.to {
-      (minutes, reach) = (minutes + stretch.to - from, some(stretch.to))
+      prove every minute in reach..from { not is_in_any(in_order, minute) }
+      proof count_in_gap(stretches, reach, from)
+      proof count_within(stretches, from, stretch.to)
+      (minutes, reach) = (minutes + stretch.to - from, stretch.to)
     }
   }
 
+  prove every minute in reach..minute_limit { not is_in_any(in_order, minute) }
+  proof count_in_gap(stretches, reach, minute_limit)
   minutes
+}
+
+spec fn covered_before(stretches: [Stretch], end: Int) -> Int {
+  range_list(first_minute, end).count(minute => is_in_any(stretches, minute))
+}
+
+proof fn count_in_gap(stretches: [Stretch], from: Int, to: Int) {
+  require first_minute <= from <= to
+  require every minute in from..to { not is_in_any(stretches, minute) }
+  claim covered_before(stretches, to) == covered_before(stretches, from)
+  decreases to - from
+
+  if from < to { count_in_gap(stretches, from, to - 1) }
+}
+
+proof fn count_within(stretches: [Stretch], from: Int, to: Int) {
+  require first_minute <= from <= to
+  require every minute in from..to { is_in_any(stretches, minute) }
+  claim covered_before(stretches, to) == covered_before(stretches, from) + to - from
+  decreases to - from
+
+  if from < to { count_within(stretches, from, to - 1) }
 }
 
 test "the minutes covered are those that any stretch has" (ends: List<(u8, u8)>) {
