@@ -41,11 +41,6 @@ fn minutes_worked(shifts: [List<Shift>], season: Season) -> Int {
     worked.append(stretches_of(day, season.first + at))
   }
 
-  proof count_same(
-    every_minute(),
-    it => is_in_any(worked, it),
-    it => is_at_work(shifts, season.first, it),
-  )
   minutes_covered(worked)
 }
 

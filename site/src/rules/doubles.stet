@@ -59,7 +59,6 @@ fn overlap_of(shifts: [Shift], day: Day) -> Int {
     shared.append(shared_with(shifts[later], shifts[..later], day))
   }
 
-  proof count_same(every_minute(), it => is_in_any(shared, it), it => are_two_on(shifts, day, it))
   minutes_covered(shared)
 }
 

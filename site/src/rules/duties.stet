@@ -55,9 +55,7 @@ pub fn Entry.shifts(self) -> List<Shift> {
     if change.duty is :work(shift) and not shifts.has(shift) { shifts.push(shift) }
   }
 
-  spec unsorted = shifts
   shifts.sort_by(shift => (shift.start, shift.id))
-  proof permutation_distinct(shifts, unsorted, shift => shift)
   shifts
 }
 

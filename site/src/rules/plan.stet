@@ -38,7 +38,6 @@ pub fn last_to_end(shifts: [Shift]) -> Shift? { shifts.max_by(shift => shift.end
 pub type Duty = off | leave | work(Shift)
 
 pub fn Duty.shift(self) -> Shift? {
-  // The claims on a Rota call this too, so they would miss a shift that it dropped.
   claim if result is some(shift) { self == :work(shift) } else { self is :off | :leave }
 
   if self is :work(shift) { shift } else { none }

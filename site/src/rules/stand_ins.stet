@@ -103,10 +103,16 @@ pub fn doublers_for(rota: Rota, day: Day, demand: Demand) -> List<PersonId> {
     if shifts.is_empty() or shifts.has(demand.shift) { return false }
     worked = shifts + [demand.shift]
     rota.plan.people[id].lifts.has(demand.lift)
-      and not has_overlap(worked)
-      and double_of(worked, day, rota.plan.double_limit)?.is_too_long == false
+      and makes_good_double(worked, day, rota.plan)
       and stays_rested(rota, id, day, worked)
   })
+}
+
+fn makes_good_double(worked: [Shift], day: Day, plan: Plan) -> Bool {
+  require worked.size >= 2 and plan.season.has(day)
+  claim result == is_good_double(worked, day - plan.season.first, plan)
+
+  not has_overlap(worked) and double_of(worked, day, plan.double_limit)?.is_too_long == false
 }
 
 // This goes by the clock on the wall, as counting toward a lift does, even in the hour that it

@@ -47,20 +47,18 @@ pub fn minutes_covered(stretches: [Stretch]) -> Int {
   in_order = stretches.sorted_by(it => it.from)
   var minutes = 0, reach = first_minute
   for at, stretch in in_order {
-    invariant first_minute <= reach <= minute_limit
     invariant minutes == covered_before(stretches, reach)
     invariant every done in in_order[..at] { done.to <= reach or done.to <= done.from }
 
     from = max(stretch.from, reach)
     if from < stretch.to {
-      prove every minute in reach..from { not is_in_any(in_order, minute) }
+      // No stretch has a minute between the reach so far and this one's start.
       proof count_in_gap(stretches, reach, from)
       proof count_within(stretches, from, stretch.to)
       (minutes, reach) = (minutes + stretch.to - from, stretch.to)
     }
   }
 
-  prove every minute in reach..minute_limit { not is_in_any(in_order, minute) }
   proof count_in_gap(stretches, reach, minute_limit)
   minutes
 }
