@@ -75,20 +75,23 @@ spec fn can_stay_on(rota: Rota, id: PersonId, at: Int, demand: Demand) -> Bool {
 
 spec fn is_good_double(worked: [Shift], at: Int, plan: Plan) -> Bool {
   midnight = (plan.season.first + at) * 1440
-  (every later in 0..worked.size {
+  are_apart(worked) and every first in worked {
+    every last in worked {
+      if starts_first(first, worked) and ends_last(last, worked) {
+        minutes_passed(midnight + first.start, midnight + last.start + last.length)
+          <= plan.double_limit
+      }
+    }
+  }
+}
+
+spec fn are_apart(worked: [Shift]) -> Bool {
+  every later in 0..worked.size {
     every earlier in 0..later {
       worked[earlier].start + worked[earlier].length <= worked[later].start
         or worked[later].start + worked[later].length <= worked[earlier].start
     }
-  })
-    and every first in worked {
-      every last in worked {
-        if starts_first(first, worked) and ends_last(last, worked) {
-          minutes_passed(midnight + first.start, midnight + last.start + last.length)
-            <= plan.double_limit
-        }
-      }
-    }
+  }
 }
 
 // Those who could add the shift to a day that they already work.
@@ -118,6 +121,8 @@ fn makes_good_double(worked: [Shift], day: Day, plan: Plan) -> Bool {
 // This goes by the clock on the wall, as counting toward a lift does, even in the hour that it
 // skips.
 fn has_overlap(shifts: [Shift]) -> Bool {
+  claim result == not are_apart(shifts)
+
   for place, later in shifts {
     if shifts[..place].any(it => it.starts(0) < later.ends(0) and later.starts(0) < it.ends(0)) {
       return true
