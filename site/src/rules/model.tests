@@ -320,7 +320,9 @@ test "calling in a stand-in narrows that gap, and causes no other problem" (
   resort: Resort,
   at: DayOfSeason,
 ) {
-  before = unroll(plan_of(resort.notation()))
+  // With no limit on rest, many more people are offered a double.
+  text = resort.notation().replace("rest: 12h45", each("rest: 12h45", "rest: 0h"))
+  before = unroll(plan_of(text))
   day = before.plan.season.first + at
   for place, gap in before.covers_on(day) {
     if gap.missing() == 0 { continue }
@@ -329,7 +331,7 @@ test "calling in a stand-in narrows that gap, and causes no other problem" (
         .map(id => stand_in_line(day, "P{id}", shift, lift))
       + doublers_for(before, day, gap.demand).map(id => doubler_line(day, "P{id}", shift, lift))
     for line in lines {
-      after = unroll(plan_of(with_line_added(resort.notation(), line)))
+      after = unroll(plan_of(with_line_added(text, line)))
       var expected = shortfalls(before)
       expected[at][place] -= 1
       expect shortfalls(after) == expected

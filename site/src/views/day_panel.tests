@@ -115,6 +115,17 @@ test "a day has each shift of a double with its own lift, and says what's wrong 
   expect tab.texts(css(".day .rest")) == ["18h rest before", "9h rest after", "18h rest before"]
 }
 
+test "an “also” line is listed with the line that it adds to, or that overrules it" {
+  other = each("8 Jan: Beat works early", "8 Jan: Beat off", "8 Jan: Beat leave")
+  lines = each<List<Str>>(
+    [other, "8 Jan: Beat also works night"],
+    ["8 Jan: Beat also works night", other],
+  )
+  tab = open_doubles(lines)
+  tab.click("Friday 8 January")
+  expect tab.texts(css(".quoted code")) == lines.map(line => Text(line))
+}
+
 test "a day lists every line for a double, and strikes out just those that have no say" {
   lines: [Str] = [
     "8 Jan: Beat also works early",
