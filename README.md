@@ -1,14 +1,15 @@
 # Lift Crew Rota
 
 A page for a ski resort's lift supervisor. You type shift patterns, what each lift needs and dated
-exceptions, and it unrolls the season. Uncovered lifts and short rests show beside the lines that
-cause them.
+exceptions, and it unrolls the season. Uncovered lifts, short rests and bad doubles show beside the
+lines that cause them.
 
     season: 12 Dec 2026 to 11 Apr 2027
     rest: 11h
+    longest double: 13h
     shift early: 07:00-13:30
     shift late: 12:00-18:00
-    shift night: 17:30-00:30
+    shift night: 18:00-00:30
     lift Chair: 1 early, 1 late
     pattern rolling: 2 early, 2 late, 2 off
     crew Valley: rolling, stagger 2
@@ -18,10 +19,12 @@ cause them.
     24 to 27 Dec: Anna leave
     every Fri from 8 Jan to 12 Feb: Chair needs 1 night
     8 Jan: Beat works night
+    15 Jan: Curdin also works night
 
 - **Guide** has all of the notation. The grid rings whatever the exception under the caret changes.
 - **Click a day** for each person's place in the pattern and every exception for that day. There
-  you can change a duty, or call in someone who is off, qualified and rested. Both just add a line.
+  you can change a duty, add a shift, or call in someone who is qualified and rested. Each just adds
+  a line.
 - **Schedules** has each person's calendar, to print or to put on a phone. **Totals** compares
   them, and counts leave only on days that the pattern would have had them work.
 - The notation is kept in this browser and is sent nowhere. **Download** saves it, or the rota as
@@ -53,10 +56,10 @@ A day with two or more shifts is a *double*:
   the one whose `shift` line comes first counts.
 - Time between one day's shifts is a break, and never a short rest. A rest runs from the last end of
   one working day to the first start of the next.
-- A double runs from its first start to its last end, in exact minutes. It's a problem if that's
-  over `longest double`, which is 13h if it's left out, or if its shifts overlap. That's one problem
-  for each person and day, beside the lowest exception for each of the day's shifts. A single shift
-  is never too long.
+- A double runs from its first start to its last end, in exact minutes. It's a *bad double* if
+  that's over `longest double`, which is 13h if it's left out, or if its shifts overlap. That's one
+  problem for each person and day, beside the lowest exception for each of the day's shifts. A
+  single shift is never too long.
 - **Call in** offers those with an ordinary day off, and then, as a double, those who work that day
   but not that shift. With the shift added, their day has to be within the limit, with no overlap,
   and with enough rest on both sides. Changing a duty replaces the whole day.
@@ -71,16 +74,24 @@ Where the brief is silent, these were chosen:
 - A need is for a named shift. Someone on another shift doesn't count, even if the hours overlap.
 - People are swapped between lifts to close gaps. If there are too few, the lifts listed first get
   them.
-- A rest of exactly the limit is enough. Nothing is measured before a person's first shift.
+- Someone is a spare person if there's a shift that they can be there for, and no lift takes them
+  for it. They count once that day, even if they run a lift on another shift.
+- A rest or a double of exactly the limit is allowed. No rest is measured before a person's first
+  shift.
+- A double's overlap is the minutes in which more than one of its shifts is going on. Shifts that
+  only overlap in the hour that the clocks skip make no bad double. But the later one isn't counted
+  or offered, just as it wouldn't be after yesterday's shift.
 - A gap is put down to the exceptions that took away or drew off someone who could have closed it.
   If it would be there without them, it's put down to the line that asks for the people. A short
   rest is put down to the exceptions that changed either of its shifts, even back to the pattern's
-  own, and to the pattern if both shifts are its own.
+  own, and to the pattern if both shifts are its own. Where a double's shifts start or end together,
+  that's the one that comes first in the day.
 - So an exception is always named if deleting it would give the short lift more people, and lines
   that only cause a gap together are named together, unless one calls someone in. Of two lines that
-  each keep the same person away, the one that sets that day's duty is named. If someone's own
-  pattern still has them on yesterday's shift, their absence can be put down to the pattern, but
-  not to a line for today.
+  each keep the same person away, the one that sets that day's duty is named. If several added
+  shifts are in the way, all their lines are. If someone's own pattern still has them on another
+  shift, yesterday's or today's, their absence can be put down to the pattern, but not to a line for
+  today.
 - A line that puts someone on a shift that they wouldn't be working that day without it isn't, on
   their account, a cause of any gap on that shift and day, even if it names a lift. It can still
   cause a gap on the shift that it took them from, and a short rest. A line that ties someone to one
@@ -109,6 +120,8 @@ Where the brief is silent, these were chosen:
   back goes after 10 seconds.
 - A calendar file has only the current shifts, and cancels none. **Delete the old calendar before
   you import a new one,** or a shift that has since been dropped can stay on the phone.
+- A name that ends in "also" is still read as a name. So if there's both a Beat and a Beat Also,
+  "Beat also works night" is about Beat Also. No person's name can start with "longest double".
 
 ## What's proved
 
@@ -119,48 +132,62 @@ that the page draws. Most are claims on the type in [rota.stet](site/src/rules/r
 
 - A person's place in the pattern depends on the date alone, whatever the exceptions are.
 - A person's day lists every exception that names them and that day. If there's none, they follow
-  the pattern. Otherwise the lowest line that gives leave wins, or else the lowest of all.
+  the pattern. Otherwise the lowest line that gives leave sets the day, or else the lowest `works`
+  or `off` line, or else the pattern.
+- On leave they have no shift. Otherwise they have just the shift that sets the day, if there is
+  one, and those of the `also` lines below it, each once and in order of start.
 
 **Lifts**
 
 - Every day has a count for every lift and shift. It needs what the lowest exception for it says,
   or else what the lift's own line does, and never has more people than that.
-- Whoever counts toward a lift is qualified for it, and works that shift on that day. If the winning
-  line sends them to one lift, they count toward no other. An overruled line doesn't hold them.
-- Nobody counts twice on a day, or toward shifts of different days whose hours overlap.
+- Whoever counts toward a lift is qualified for it, works that shift on that day, and isn't still
+  on another when it starts. If the lowest line that names the shift sends them to one lift, they
+  count toward no other on it. A higher line doesn't hold them.
+- Nobody counts twice at the same minute, on one day or across midnight.
 - No lift is short while someone qualified is idle on that shift, unless they were sent to another
-  lift or are still on yesterday's shift. No other placing of the day's people would narrow a gap,
+  lift or are still on another shift. No other placing of that shift's people would narrow a gap,
   except by leaving a lift that's listed earlier with fewer.
 
-**Rests**
+**Rests and doubles**
 
-- Every shift after a person's first has a rest, from the end of the shift before it. That's marked
-  short exactly when it's under the limit.
-- A rest is exact to the minute. It's what the wall clock shows, but for the hour that's skipped at
+- Every working day after a person's first has one rest, from the last end of the working day before
+  it to its own first start. That's marked short exactly when it's under the limit.
+- Every day with two or more shifts, and no other, is measured as a double, from its first start to
+  its last end. It's marked too long exactly when that's over the limit. Its overlap is the number
+  of minutes in which two of its shifts are going on.
+- Both are exact to the minute. That's what the wall clock shows, but for the hour that's skipped at
   02:00 on the last Sunday of March, and the one that's repeated on the last Sunday of October.
   [real_time.stet](site/src/rules/real_time.stet) says so, without calling the page's own clock.
 
 **What's shown**
 
-- The season's problems are every gap and short rest, once each and by date, and nothing else. Each
-  has at least one line to show beside. Their totals, for the season and for each day, are right.
-- The lines that are worked out for a short rest are the winning exceptions that changed either of
-  its shifts, from the pattern's or from the next line up, and the pattern's if both are its own.
+- The season's problems are every gap, short rest and bad double, once each and by date, and nothing
+  else. Each has at least one line to show beside. Their totals, for the season and for each day,
+  are right.
+- The lines that are worked out for a short rest are the lowest exception for the shift at each end,
+  unless that's the pattern's shift and would be worked without it, and the pattern's line if both
+  shifts are its own. For a bad double, they're the lowest exception for each of its shifts.
 - **Call in** offers exactly those who are qualified, are off by their pattern with no exception,
-  and would have enough rest and no overlap on either side.
+  and would have enough rest and no overlap on either side. As a double, it offers exactly those who
+  are qualified, work that day but not that shift, and would have all that too, on a day that's
+  within the limit and has no overlap.
 - The grid has a row for every lift and shift that ever needs anyone, with each day's counts, and
-  one for every person, with each day's duty and short rest.
-- A person's totals of shifts, hours, leave and short rests are those of their schedule.
+  one for every person, with each day's shifts in order, its short rest and its bad double.
+- A person's totals of shifts, doubles, bad doubles, leave and short rests are those of their
+  schedule. Their hours are the minutes in which any of their shifts is going on.
 
 These hold whenever the code gives an answer. That it doesn't panic instead is proved only for the
 clock and the rests, on any day from 1970 to 2199. No claim assumes that other code returns. A few
-functions also check at run time that they're given a person and a day that exist.
+functions also check at run time that they're given a person and a day that exist, and that the
+plan's shifts are numbered in order.
 
 ## What's only tested
 
 - Reading the notation into a plan, and keeping its lines in order. Generated notation is compared
-  with a separate model for duties, rests, needs and each lift's count. It has ranges, weekdays,
-  anchors, staggers, offsets, qualifications, lifts' exceptions and both changes of the clocks.
+  with a separate model for duties, rests, doubles, needs and each lift's count. It has ranges,
+  weekdays, anchors, staggers, offsets, qualifications, `also` lines, lifts' exceptions and both
+  changes of the clocks.
 - That Swiss clocks really keep that rule. The clock is compared with the time zone database for
   2023 to 2034.
 - Which lines a gap is put down to. Generated notation is unrolled again with lines deleted, to look
@@ -169,7 +196,8 @@ functions also check at run time that they're given a person and a day that exis
 - That no notation makes the page panic. Damaged notation is read, unrolled and exported.
 - That each problem is handed the lines that were worked out for it, and the counts in the margin.
 - Which of several people gets a lift, when the counts would be the same.
-- That a button's line reads back as it was meant, and that calling someone in narrows the gap.
+- That a button's line reads back as it was meant, and that calling someone in narrows the gap and
+  causes no new problem.
 - Spare people, weekend totals, downloads, saving, and all that the page draws, including its words
   for dates and lengths of time.
 
