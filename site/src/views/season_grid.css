@@ -130,7 +130,7 @@ td span {
 }
 
 /* A double's shifts are stacked, so that each keeps its full width. */
-.duties td {
+.duties > * {
   vertical-align: top;
 }
 
