@@ -55,7 +55,7 @@ pub fn Entry.shifts(self) -> List<Shift> {
     if change.duty is :work(shift) and not shifts.has(shift) { shifts.push(shift) }
   }
 
-  shifts.sort_by(shift => (shift.start, shift.id))
+  if shifts.size > 1 { shifts.sort_by(shift => (shift.start, shift.id)) }
   shifts
 }
 
@@ -158,7 +158,10 @@ pub fn entry_for(plan: Plan, id: PersonId, day: Day) -> Entry {
   position = (day - person.cycle_start).floor_mod(person.pattern.days.size)
   var changes = List<DutyChange>()
   for exception in plan.duty_exceptions {
-    if exception.people.has(id) and exception.days.has(day) { changes.push(exception.change) }
+    // This runs for each person, day and line, and `any` was quicker than `has` in Chromium.
+    if exception.people.any(it => it == id) and exception.days.has(day) {
+      changes.push(exception.change)
+    }
   }
 
   winner = winner_of(changes)
