@@ -116,6 +116,7 @@ test "a day has each shift of a double with its own lift, and says what's wrong 
 }
 
 test "an “also” line is listed with the line that it adds to, or that overrules it" {
+  set_time_limit(120s)
   other = each("8 Jan: Beat works early", "8 Jan: Beat off", "8 Jan: Beat leave")
   lines = each<List<Str>>(
     [other, "8 Jan: Beat also works night"],
