@@ -25,6 +25,8 @@ lines that cause them.
 - **Click a day** for each person's place in the pattern and every exception for that day. There
   you can change a duty, add a shift, or call in someone who is qualified and rested. Each just adds
   a line.
+- **Click a line's count** in the margin to list its problems. If any is a gap, **Call in for all**
+  calls people in for all of them at once.
 - **Schedules** has each person's calendar, to print or to put on a phone. **Totals** compares
   them, and counts leave only on days that the pattern would have had them work.
 - The notation is kept in this browser and is sent nowhere. **Download** saves it, or the rota as
@@ -66,6 +68,18 @@ A day with two or more shifts is a *double*:
 - Totals count every shift, and hours count each minute once. The CSV has a row for each shift, with
   the rest on the day's first, and the calendar file has an event for each.
 
+**Call in for all** is above one line's list, and never the whole season's:
+
+- It goes through the listed gaps in order, and no others. For each it calls in as many people as
+  it's short of, or else all that there are, from those whom **Call in** would offer by then.
+- People with a day off come before doubles. Then it takes whoever had the fewest hours in Totals
+  before the press, and then whoever is listed first.
+- It only adds lines: **Call in**'s own, at the end, in the order that they were chosen. Even blank
+  lines at the end are kept. One Undo gives back exactly the text from before.
+- Its toast says how many lines it added, and how many of the listed gaps are still open.
+- If nobody can be called in for any listed gap, it's disabled, and says why. While a line can't be
+  read, the mistakes take the place of the list and its button.
+
 Where the brief is silent, these were chosen:
 
 - A person stays on one lift for a shift. A shift belongs to the day that it starts on, so a night
@@ -104,6 +118,9 @@ Where the brief is silent, these were chosen:
   for the lift that they'd have run, though deleting both may close its gap.
 - **Call in** offers nobody whose shifts would overlap, even with a limit of 0h. So the line that it
   has just written is never the cause of a gap.
+- Someone whom **Call in for all** has called in on their day off is a double for that day's later
+  gaps. It never goes back on a choice, even if another would have closed more gaps. Afterward the
+  list is the whole season's, as it is after **Call in**.
 - A rota is never drawn from just some of the lines. While one can't be read, the page keeps the
   last rota and says so, and its buttons won't change or export that.
 - A season is at most a year long. A time that the clocks skip counts as 03:00, and one that comes
