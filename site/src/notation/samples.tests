@@ -71,8 +71,11 @@ const resort_for_doubles = """
 // The first of the lines is line 16.
 pub fn with_doubles(lines: [Str]) -> Text { "{resort_for_doubles}\n{lines.join("\n")}" }
 
-// The same resort in the week whose last night has the clocks go forward. Line 18 gives Beat a
-// double.
+// Daniela joins Curdin in the pool, so the first of the lines is line 17.
+pub fn with_pool(lines: [Str]) -> Text { "{with_doubles(["  Daniela: all"])}\n{lines.join("\n")}" }
+
+// The resort for doubles, in the week whose last night has the clocks go forward. Line 18 gives
+// Beat a double.
 pub fn with_snow_on(date: Str) -> Text {
   with_doubles(["shift snow: 22:00-04:00", "longest double: 15h", "{date}: Beat also works snow"])
     .replace("4 Jan 2027 to 10 Jan", "22 Mar 2027 to 28 Mar")

@@ -52,13 +52,10 @@ pub fn stand_ins_for(rota: Rota, day: Day, demand: Demand) -> List<PersonId> {
     result.has(id) == can_be_called_in(rota, id, day - rota.plan.season.first, demand)
   }
 
-  rota.plan.person_ids().filter(id => {
-    entry = rota.entry(id, day)
-    entry.planned == :off
-      and entry.changes.is_empty()
-      and rota.plan.people[id].lifts.has(demand.lift)
-      and stays_rested(rota, id, day, [demand.shift])
-  })
+  rota.plan.person_ids().filter(
+    id => rota.shifts(id, day).is_empty()
+      and is_offered(rota, id, rota.schedules[id].shifts, day, demand)
+  )
 }
 
 // They're qualified, and work that day but not that shift. With it, their day would be within the
@@ -101,14 +98,36 @@ pub fn doublers_for(rota: Rota, day: Day, demand: Demand) -> List<PersonId> {
     result.has(id) == can_stay_on(rota, id, day - rota.plan.season.first, demand)
   }
 
-  rota.plan.person_ids().filter(id => {
-    shifts = rota.shifts(id, day)
-    if shifts.is_empty() or shifts.has(demand.shift) { return false }
-    worked = shifts + [demand.shift]
-    rota.plan.people[id].lifts.has(demand.lift)
-      and makes_good_double(worked, day, rota.plan)
-      and stays_rested(rota, id, day, worked)
-  })
+  rota.plan.person_ids().filter(
+    id => not rota.shifts(id, day).is_empty()
+      and is_offered(rota, id, rota.schedules[id].shifts, day, demand)
+  )
+}
+
+// Whether someone could be called in, either way. `shifts` has what they work on each day, which
+// may be more than the rota has yet.
+pub fn is_offered(
+  rota: Rota,
+  id: PersonId,
+  shifts: [List<Shift>],
+  day: Day,
+  demand: Demand,
+) -> Bool {
+  require 0 <= id < rota.plan.people.size and rota.plan.season.has(day)
+  require shifts.size == rota.plan.season.length
+
+  if not rota.plan.people[id].lifts.has(demand.lift) { return false }
+  today = shifts[day - rota.plan.season.first]
+  if today.is_empty() {
+    entry = rota.entry(id, day)
+    return entry.planned == :off
+      and entry.changes.is_empty()
+      and stays_rested([demand.shift], day, shifts, rota.plan)
+  }
+
+  if today.has(demand.shift) { return false }
+  worked = today + [demand.shift]
+  makes_good_double(worked, day, rota.plan) and stays_rested(worked, day, shifts, rota.plan)
 }
 
 fn makes_good_double(worked: [Shift], day: Day, plan: Plan) -> Bool {
@@ -132,22 +151,19 @@ fn has_overlap(shifts: [Shift]) -> Bool {
   false
 }
 
-fn stays_rested(rota: Rota, id: PersonId, day: Day, worked: [Shift]) -> Bool {
-  require 0 <= id < rota.plan.people.size and rota.plan.season.has(day)
-  claim result
-    == fits_in(worked, day - rota.plan.season.first, rota.schedules[id].shifts, rota.plan)
+fn stays_rested(worked: [Shift], day: Day, shifts: [List<Shift>], plan: Plan) -> Bool {
+  require shifts.size == plan.season.length and plan.season.has(day)
+  claim result == fits_in(worked, day - plan.season.first, shifts, plan)
 
-  (shifts, at) = (rota.schedules[id].shifts, day - rota.plan.season.first)
+  at = day - plan.season.first
   for since in reverse 0..at {
     if shifts[since].is_empty() { continue }
-    if not leaves_rest(shifts[since], since, worked, at, rota.plan) { return false }
+    if not leaves_rest(shifts[since], since, worked, at, plan) { return false }
     break
   }
 
   for next in at + 1..shifts.size {
-    if not shifts[next].is_empty() {
-      return leaves_rest(worked, at, shifts[next], next, rota.plan)
-    }
+    if not shifts[next].is_empty() { return leaves_rest(worked, at, shifts[next], next, plan) }
   }
 
   true
