@@ -25,3 +25,14 @@ pub fn doubler_line(day: Day, person: Str, shift: Shift, lift: Str) -> Text {
 pub fn with_line_added(text: Str, line: Str) -> Text { "{text.trim_end()}\n{line}\n" }
 
 expect with_line_added("a\n\n", exception_line(20_826, "Anna", :leave)) == "a\n8 Jan: Anna leave\n"
+
+// Unlike `with_line_added`, this keeps any blank lines and spaces that the text ends in.
+pub fn with_lines_appended(text: Str, lines: [Text]) -> Text {
+  var longer = Text(text)
+  if not text.ends_with("\n") { longer.add("\n") }
+  for line in lines { longer.add("{line}\n") }
+  longer
+}
+
+expect with_lines_appended("a # ", ["b", "c"]) == "a # \nb\nc\n"
+expect with_lines_appended("a \n\n", ["b"]) == "a \n\nb\n"

@@ -1,9 +1,12 @@
 // Compares the whole way from notation to rota with a model that walks through the season by hand.
+import ../call_in_all { lines_for, outcome_of }
 import ../notation/samples { mistakes_in, plan_of }
 import ../notation/writer { doubler_line, stand_in_line, with_line_added }
+import ../preview/totals { totals_for }
 import ../wording
+import ./calls { Gap, gaps_among }
 import ./model_calendar { Dates, Period, Place, Spelling, first_place, season_length }
-import ./problems { Trouble, problems_of }
+import ./problems { Trouble, problems_of, tally_by_line }
 import ./rota { Rota, unroll }
 import ./stand_ins { doublers_for, stand_ins_for }
 
@@ -338,6 +341,64 @@ test "calling in a stand-in narrows that gap, and causes no other problem" (
       expect personal_troubles(after) == personal_troubles(before)
     }
   }
+}
+
+// Presses one "Call in" after another, and reads the whole notation again after each.
+fn lines_by_hand(text: Str, gaps: [Gap]) -> List<Text> {
+  var season = unroll(plan_of(text)), lines = List<Text>()
+  hours = season.plan.person_ids().map(id => totals_for(season, id).minutes)
+  for gap in gaps {
+    (day, demand) = (gap.day, gap.cover.demand)
+    lift = Text(season.plan.lifts[demand.lift].name)
+    while season.covers_on(day).any(cover => cover.demand == demand and cover.missing() > 0) {
+      if stand_ins_for(season, day, demand).min_by(id => (hours[id], id)) is some(id) {
+        lines.push(stand_in_line(day, "P{id}", demand.shift, lift))
+      } else {
+        id = doublers_for(season, day, demand).min_by(it => (hours[it], it)) else break
+        lines.push(doubler_line(day, "P{id}", demand.shift, lift))
+      }
+
+      season = unroll(plan_of("{text}\n{lines.join("\n")}"))
+    }
+  }
+
+  lines
+}
+
+test "calling in for all of a line's gaps is as if by hand, and causes no other problem" (
+  resort: Resort,
+  choice: u8,
+) {
+  text = resort.notation().replace("rest: 12h45", each("rest: 12h45", "rest: 0h"))
+  before = unroll(plan_of(text))
+  found = problems_of(before)
+  noted = tally_by_line(found).filter((_, total) => total.gaps > 0).keys()
+  if noted.is_empty() { return }
+  gaps = gaps_among(found.filter(it => it.lines.has(noted[Int(choice) % noted.size])))
+  lines = lines_for(before, gaps)
+  expect lines == lines_by_hand(text, gaps)
+
+  outcome = outcome_of(text, lines, gaps)
+  expect outcome.text.lines().map(line => Text(line)) == text.lines().map(it => Text(it)) + lines
+  after = unroll(plan_of(outcome.text))
+  expect personal_troubles(after) == personal_troubles(before)
+
+  // Each line gives a listed gap one more person, and no other count changes.
+  var gained = 0, open = 0
+  for at, covers in before.covers {
+    for place, cover in covers {
+      now = after.covers[at][place]
+      if gaps.has(Gap { day: before.plan.season.first + at, cover }) {
+        expect now.staff.size >= cover.staff.size
+        gained += now.staff.size - cover.staff.size
+        if now.missing() > 0 { open += 1 }
+      } else {
+        expect now.staff.size == cover.staff.size
+      }
+    }
+  }
+
+  expect (outcome.lines_added, outcome.gaps_open) == (gained, open)
 }
 
 fn personal_troubles(season: Rota) -> List<(Int, Trouble)> {

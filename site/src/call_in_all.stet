@@ -1,0 +1,43 @@
+// What "Call in for all" writes, and what it says afterward.
+import ./notation/reader { read_notation }
+import ./notation/writer { doubler_line, stand_in_line, with_lines_appended }
+import ./preview/totals { totals_for }
+import ./rules/calls { Call, Gap, calls_for }
+import ./rules/rota { Rota, unroll }
+
+pub fn lines_for(rota: Rota, gaps: [Gap]) -> List<Text> {
+  minutes = rota.plan.person_ids().map(id => totals_for(rota, id).minutes)
+  calls_for(rota, gaps, minutes).map(call => line_for(rota, call))
+}
+
+fn line_for(rota: Rota, call: Call) -> Text {
+  (name, lift) = (rota.plan.people[call.person].name, rota.plan.lifts[call.demand.lift].name)
+  if call.is_double {
+    doubler_line(call.day, name, call.demand.shift, lift)
+  } else {
+    stand_in_line(call.day, name, call.demand.shift, lift)
+  }
+}
+
+pub data Outcome { text: Text, lines_added: Int, gaps_open: Int }
+
+// The gaps are counted in the new text's own rota, so the toast agrees with what the page shows.
+pub fn outcome_of(text: Str, lines: [Text], gaps: [Gap]) -> Outcome {
+  longer = with_lines_appended(text, lines)
+  :plan(plan) = read_notation(longer) else panic("a line that calls someone in can be read")
+  Outcome { text: longer, lines_added: lines.size, gaps_open: count_open(gaps, unroll(plan)) }
+}
+
+fn count_open(gaps: [Gap], rota: Rota) -> Int {
+  gaps.count(
+    gap => rota.covers_on(gap.day).any(it => it.demand == gap.cover.demand and it.missing() > 0)
+  )
+}
+
+pub fn Outcome.notice(self) -> Text {
+  open = if @gaps_open == 0 { "no gap is" } else { @gaps_open.with_noun("gap is", "gaps are") }
+  "{@lines_added.with_noun("line was", "lines were")} added, and {open} still open."
+}
+
+expect Outcome { text: "", lines_added: 1, gaps_open: 2 }.notice()
+  == "1 line was added, and 2 gaps are still open."
