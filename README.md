@@ -138,7 +138,8 @@ Where the brief is silent, these were chosen:
 - A calendar file has only the current shifts, and cancels none. **Delete the old calendar before
   you import a new one,** or a shift that has since been dropped can stay on the phone.
 - A name that ends in "also" is still read as a name. So if there's both a Beat and a Beat Also,
-  "Beat also works night" is about Beat Also. No person's name can start with "longest double".
+  "Beat also works night" is about Beat Also, and **Call in for all** passes Beat over for doubles.
+  No person's name can start with "longest double".
 
 ## What's proved
 

@@ -1,7 +1,8 @@
 // Writes exceptions, for the buttons that change a day.
 import ../rules/calendar { Day }
-import ../rules/plan { Duty, Shift }
+import ../rules/plan { Duty, PersonId, Plan, Shift }
 import ../wording
+import ./words { key_of, split_lines, split_words }
 
 pub fn exception_line(day: Day, person: Str, duty: Duty) -> Text {
   verb = if duty is :work(_) { "works " } else { "" }
@@ -19,6 +20,15 @@ pub fn stand_in_line(day: Day, person: Str, shift: Shift, lift: Str) -> Text {
 
 pub fn doubler_line(day: Day, person: Str, shift: Shift, lift: Str) -> Text {
   "{added_shift_line(day, person, shift)} on {lift}"
+}
+
+// Those whose `also` line would be misread, as Beat's is if a person or a crew is named Beat Also.
+pub fn misread_as_doubles(text: Str, plan: Plan) -> List<PersonId> {
+  heads = Set.of(split_lines(text).map(line => key_of(line.head)))
+  plan.person_ids().filter(id => {
+    other = key_of(split_words("{plan.people[id].name} also"))
+    heads.has(other) or heads.has("crew {other}")
+  })
 }
 
 // The line goes at the end, since the lowest exception wins.

@@ -18,12 +18,12 @@ pub fn gaps_among(problems: [Problem]) -> List<Gap> {
 }
 
 // `minutes` has the time that each person works. The calls don't add to it, so that the same person
-// tends to get all of them.
-pub fn calls_for(rota: Rota, gaps: [Gap], minutes: [Int]) -> List<Call> {
+// tends to get all of them. Those in `no_doubles` are only called in on a day off.
+pub fn calls_for(rota: Rota, gaps: [Gap], minutes: [Int], no_doubles: [PersonId]) -> List<Call> {
   // A call can rule someone out for a later gap, or make them a double for it.
   var shifts = rota.schedules.map(schedule => schedule.shifts), calls = List<Call>()
   for gap in gaps {
-    for call in calls_for_one(rota, gap, shifts, minutes) {
+    for call in calls_for_one(rota, gap, shifts, minutes, no_doubles) {
       shifts[call.person][gap.day - rota.plan.season.first].push(call.demand.shift)
       calls.push(call)
     }
@@ -33,12 +33,19 @@ pub fn calls_for(rota: Rota, gaps: [Gap], minutes: [Int]) -> List<Call> {
 }
 
 // `shifts` has what each person works on each day, with the calls so far.
-fn calls_for_one(rota: Rota, gap: Gap, shifts: [List<List<Shift>>], minutes: [Int]) -> List<Call> {
+fn calls_for_one(
+  rota: Rota,
+  gap: Gap,
+  shifts: [List<List<Shift>>],
+  minutes: [Int],
+  no_doubles: [PersonId],
+) -> List<Call> {
   (day, demand) = (gap.day, gap.cover.demand)
   var offered = List<Call>()
   for person in 0..rota.plan.people.size {
     if not is_offered(rota, person, shifts[person], day, demand) { continue }
     is_double = not shifts[person][day - rota.plan.season.first].is_empty()
+    if is_double and no_doubles.has(person) { continue }
     offered.push(Call { day, demand, person, is_double })
   }
 

@@ -6,7 +6,7 @@ import ./rota { unroll }
 // The calls for all of the season's gaps. The minutes are Anna's, Beat's, Curdin's and Daniela's.
 fn chosen(lines: [Str], minutes: [Int] = [0, 0, 0, 0]) -> List<Text> {
   season = unroll(plan_of(with_pool(lines)))
-  calls_for(season, gaps_among(problems_of(season)), minutes).map(call => {
+  calls_for(season, gaps_among(problems_of(season)), minutes, []).map(call => {
     name = season.plan.people[call.person].name
     how = if call.is_double { " also" } else { "" }
     "{wording.day_and_month(call.day)} {name}{how} {call.demand.shift.name}"

@@ -375,7 +375,7 @@ test "calling in for all of a line's gaps is as if by hand, and causes no other 
   noted = tally_by_line(found).filter((_, total) => total.gaps > 0).keys()
   if noted.is_empty() { return }
   gaps = gaps_among(found.filter(it => it.lines.has(noted[Int(choice) % noted.size])))
-  lines = lines_for(before, gaps)
+  lines = lines_for(text, before, gaps)
   expect lines == lines_by_hand(text, gaps)
 
   outcome = outcome_of(text, lines, gaps)
