@@ -1,6 +1,6 @@
 // Helpers for the page tests.
 import test_tabs { BrowserTab, css, open_tab }
-import ./notation/samples { with_doubles, with_lines }
+import ./notation/samples { with_doubles, with_lines, with_pool }
 
 // Opens the page on the small resort of notation/samples.tests, with more lines from line 13 on.
 pub fn open_resort(lines: [Str]) -> BrowserTab {
@@ -13,6 +13,13 @@ pub fn open_resort(lines: [Str]) -> BrowserTab {
 pub fn open_doubles(lines: [Str]) -> BrowserTab {
   tab = open_tab("/")
   replace_text(tab, with_doubles(lines))
+  tab
+}
+
+// Opens it on that resort with two in its pool, and more lines from line 17 on.
+pub fn open_pool(lines: [Str]) -> BrowserTab {
+  tab = open_tab("/")
+  replace_text(tab, with_pool(lines))
   tab
 }
 

@@ -19,6 +19,24 @@ h2 {
   line-height: inherit;
 }
 
+/* On a short screen, the button would take most of the list's room. */
+.problems:has(.call-in) {
+  min-height: 10rem;
+}
+
+.call-in {
+  display: flex;
+  align-items: center;
+  gap: 0.625rem;
+  padding: 0 0.875rem 0.4rem;
+  background: var(--quiet-wash);
+  font-size: 0.75rem;
+}
+
+.call-in button {
+  flex: none;
+}
+
 ul {
   overflow-y: auto;
 }

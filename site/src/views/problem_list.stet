@@ -1,6 +1,8 @@
 // The list under the notation, which has its mistakes or else the rota's problems.
 import icons { Icon }
+import ../call_in_all { lines_for, outcome_of }
 import ../document
+import ../rules/calls { Gap, gaps_among }
 import ../rules/problems { Problem, Trouble, tally }
 import ../selection
 import ../wording
@@ -30,6 +32,7 @@ view Problems() {
   live of_line =
     document.all_problems.filter(it => selection.traced_line is some(line) and it.lines.has(line))
   live listed = if @of_line.is_empty() { document.all_problems } else { @of_line }
+  live gaps_of_line = gaps_among(@of_line)
 
   <header>
     if selection.traced_line is some(line) and not @of_line.is_empty() {
@@ -39,6 +42,7 @@ view Problems() {
       <h2>"The season has {wording.tally(tally(@listed))}"</h2>
     }
   </header>
+  if not @gaps_of_line.is_empty() { <CallInForAll gaps={@gaps_of_line}/> }
   if @listed.is_empty() {
     <p class="all-clear">
       <Icon name={icons.circle_check}/>
@@ -51,6 +55,25 @@ view Problems() {
   <ul>
     for place, problem in @listed key place row_height 28 { <ProblemRow problem={problem}/> }
   </ul>
+}
+
+view CallInForAll(gaps: [Gap]) {
+  live lines = lines_for(document.text, document.shown, gaps)
+
+  fn add_lines() {
+    outcome = outcome_of(document.text, @lines, gaps)
+    document.replace_text(outcome.text, outcome.notice())
+    selection.show_line(document.text.lines().size)
+  }
+
+  <div class="call-in">
+    <button class="primary small" disabled={@lines.is_empty()} on.click={add_lines()}>
+      "Call in for all"
+    </button>
+    if @lines.is_empty() {
+      <p>"Nobody who is qualified and rested has an ordinary day off, or room for a double."</p>
+    }
+  </div>
 }
 
 view ProblemRow(problem: Problem) {
