@@ -25,12 +25,26 @@ pub data Outcome { text: Text, lines_added: Int, gaps_open: Int }
 
 // The gaps are counted in the new text's own rota, so the toast agrees with what the page shows.
 pub fn outcome_of(text: Str, lines: [Text], gaps: [Gap]) -> Outcome {
+  claim result.text.starts_with(text)
+  claim result.text == with_lines_appended(text, lines) and result.lines_added == lines.size
+  claim read_notation(result.text) is :plan(read_back)
+    and result.gaps_open == count_open(gaps, unroll(read_back))
+
   longer = with_lines_appended(text, lines)
   :plan(plan) = read_notation(longer) else panic("a line that calls someone in can be read")
   Outcome { text: longer, lines_added: lines.size, gaps_open: count_open(gaps, unroll(plan)) }
 }
 
+spec fn is_open(gap: Gap, rota: Rota) -> Bool {
+  covers = rota.covers.get(gap.day - rota.plan.season.first) else return false
+  any cover in covers {
+    cover.demand == gap.cover.demand and cover.staff.size < cover.demand.needed
+  }
+}
+
 fn count_open(gaps: [Gap], rota: Rota) -> Int {
+  claim result == gaps.count(gap => is_open(gap, rota))
+
   gaps.count(
     gap => rota.covers_on(gap.day).any(it => it.demand == gap.cover.demand and it.missing() > 0)
   )

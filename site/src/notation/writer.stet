@@ -38,6 +38,11 @@ expect with_line_added("a\n\n", exception_line(20_826, "Anna", :leave)) == "a\n8
 
 // Unlike `with_line_added`, this keeps any blank lines and spaces that the text ends in.
 pub fn with_lines_appended(text: Str, lines: [Text]) -> Text {
+  claim result.bytes
+    == text.bytes
+      + (if text.ends_with("\n") { "" } else { "\n" }).bytes
+      + lines.flat_map(line => line.bytes + "\n".bytes)
+
   var longer = Text(text)
   if not text.ends_with("\n") { longer.add("\n") }
   for line in lines { longer.add("{line}\n") }

@@ -52,6 +52,15 @@ pub fn stand_ins_for(rota: Rota, day: Day, demand: Demand) -> List<PersonId> {
     result.has(id) == can_be_called_in(rota, id, day - rota.plan.season.first, demand)
   }
 
+  // An ordinary day off has no shifts.
+  spec at = day - rota.plan.season.first
+  prove every schedule in rota.schedules {
+    if schedule.shifts[at].first() is some(shift) {
+      schedule.shifts[at].has(shift)
+        and (schedule.entries[at].planned != :off or not schedule.entries[at].changes.is_empty())
+    }
+  }
+
   rota.plan.person_ids().filter(
     id => rota.shifts(id, day).is_empty()
       and is_offered(rota, id, rota.schedules[id].shifts, day, demand)
@@ -104,6 +113,32 @@ pub fn doublers_for(rota: Rota, day: Day, demand: Demand) -> List<PersonId> {
   )
 }
 
+// What `can_be_called_in` and `can_stay_on` ask between them, of someone who works `shifts`.
+pub spec fn can_take(
+  rota: Rota,
+  id: PersonId,
+  shifts: [List<Shift>],
+  day: Day,
+  demand: Demand,
+) -> Bool {
+  at = day - rota.plan.season.first
+  if not (0 <= id < rota.plan.people.size and 0 <= at < min(shifts.size, rota.plan.season.length)) {
+    return false
+  }
+
+  entry = rota.schedules[id].entries[at]
+  rota.plan.people[id].lifts.has(demand.lift)
+    and if shifts[at].is_empty() {
+      entry.planned == :off
+        and entry.changes.is_empty()
+        and fits_in([demand.shift], at, shifts, rota.plan)
+    } else {
+      not shifts[at].has(demand.shift)
+        and is_good_double(shifts[at] + [demand.shift], at, rota.plan)
+        and fits_in(shifts[at] + [demand.shift], at, shifts, rota.plan)
+    }
+}
+
 // Whether someone could be called in, either way. `shifts` has what they work on each day, which
 // may be more than the rota has yet.
 pub fn is_offered(
@@ -115,6 +150,7 @@ pub fn is_offered(
 ) -> Bool {
   require 0 <= id < rota.plan.people.size and rota.plan.season.has(day)
   require shifts.size == rota.plan.season.length
+  claim result == can_take(rota, id, shifts, day, demand)
 
   if not rota.plan.people[id].lifts.has(demand.lift) { return false }
   today = shifts[day - rota.plan.season.first]
