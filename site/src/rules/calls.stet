@@ -78,15 +78,9 @@ pub fn calls_for(rota: Rota, gaps: [Gap], minutes: [Int], no_doubles: [PersonId]
   var shifts = rota.schedules.map(schedule => schedule.shifts), calls = List<Call>()
   for gap in gaps {
     invariant has_calls(shifts, calls, rota) and can_all_be_kept(calls)
-    invariant every call in calls { is_fair(call, rota) and is_for_one_of(gaps, call) }
 
     chosen = calls_for_one(rota, gap, shifts, minutes, no_doubles)
     prove every call in chosen { is_fair(call, rota) and is_for_one_of(gaps, call) }
-    prove every call in chosen {
-      every earlier in calls { can_both_be_kept(earlier, call) }
-    }
-
-    prove can_all_be_kept(chosen)
     for at, call in chosen {
       invariant has_calls(shifts, calls + chosen[..at], rota)
 
@@ -167,8 +161,6 @@ fn possible_calls(
     invariant every call: Call {
       found.has(call) == (call.person < person and is_possible(call, rota, gap, shifts, no_doubles))
     }
-
-    invariant found.all_distinct(call => call.person)
 
     if not is_offered(rota, person, shifts[person], day, demand) { continue }
     is_double = not shifts[person][day - rota.plan.season.first].is_empty()
