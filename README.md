@@ -135,6 +135,8 @@ Where the brief is silent, these were chosen:
   minute of typing.
 - A line that a button writes clears the field's undo history, and the toast that takes that line
   back goes after 10 seconds.
+- Thousands of lines slow the page. With 72 people over a year, a press of **Call in for all** that
+  added 365 lines took about 1.5 seconds. One that added 13,000 took 15, and each key then took 4.
 - A calendar file has only the current shifts, and cancels none. **Delete the old calendar before
   you import a new one,** or a shift that has since been dropped can stay on the phone.
 - A name that ends in "also" is still read as a name. So if there's both a Beat and a Beat Also,
@@ -195,10 +197,20 @@ that the page draws. Most are claims on the type in [rota.stet](site/src/rules/r
 - A person's totals of shifts, doubles, bad doubles, leave and short rests are those of their
   schedule. Their hours are the minutes in which any of their shifts is going on.
 
+**Call in for all**
+
+- It calls people in only for the gaps that it's given, only to lifts that they can run, and never
+  from leave or a day off that a line grants. No two of its calls for one person and day overlap.
+- For one gap, given everyone's shifts and hours, it takes as many as are missing, or else all who
+  can be called in, with days off first, then the fewest hours, then the first listed.
+- The new text is all of the old, and then the lines, which the toast counts. The toast's other
+  number is how many of the given gaps are short in the rota that's read from the new text.
+
 These hold whenever the code gives an answer. That it doesn't panic instead is proved only for the
-clock and the rests, on any day from 1970 to 2199. No claim assumes that other code returns. A few
-functions also check at run time that they're given a person and a day that exist, and that the
-plan's shifts are numbered in order.
+clock and the rests, on any day from 1970 to 2199. Only the claim on the toast's open gaps assumes
+that other code returns: reading, unrolling and counting the new text. A few functions also check at
+run time that they're given a person and a day that exist, and that the plan's shifts are numbered
+in order. That **Call in for all**'s new text can be read is checked on every press.
 
 ## What's only tested
 
@@ -216,14 +228,18 @@ plan's shifts are numbered in order.
 - Which of several people gets a lift, when the counts would be the same.
 - That a button's line reads back as it was meant, and that calling someone in narrows the gap and
   causes no new problem.
+- That **Call in for all** is given the listed gaps in order, Totals' hours and the shifts that its
+  earlier calls add, and so leaves everyone rested. On generated notation it's compared with calling
+  people in one by one. Its Undo, and passing Beat over for Beat Also, are tested on examples.
 - Spare people, weekend totals, downloads, saving, and all that the page draws, including its words
   for dates and lengths of time.
 
 ## The code
 
 In site/src, notation/ reads the text into a plan, and rules/ unrolls it and finds its problems.
-preview/ and exports/ work out what's shown and downloaded. None of those has vars or views.
-document.stet and selection.stet hold the state, and views/ draws it.
+preview/ and exports/ work out what's shown and downloaded, and call_in_all.stet what that button
+writes. None of those has vars or views. document.stet and selection.stet hold the state, and views/
+draws it.
 
 The page uses Stet's look, code field, panes, data table, tabs, menus, dialogs, toasts, tooltips,
 file button and icons. It leaves these:
