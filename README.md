@@ -145,8 +145,9 @@ Where the brief is silent, these were chosen:
 
 ## What's proved
 
-The proofs start from a plan, which is what the notation has been read into, and stop at the values
-that the page draws. Most are claims on the type in [rota.stet](site/src/rules/rota.stet).
+The proofs start from a *plan*, which is what the notation has been read into, and stop at the
+values that are handed to the page. So for every rule below, reading the notation and drawing the
+answer are only tested. Most of the claims are in [rota.stet](site/src/rules/rota.stet).
 
 **Duties**
 
@@ -185,32 +186,43 @@ that the page draws. Most are claims on the type in [rota.stet](site/src/rules/r
 - The season's problems are every gap, short rest and bad double, once each and by date, and nothing
   else. Each has at least one line to show beside. Their totals, for the season and for each day,
   are right.
-- The lines that are worked out for a short rest are the lowest exception for the shift at each end,
-  unless that's the pattern's shift and would be worked without it, and the pattern's line if both
-  shifts are its own. For a bad double, they're the lowest exception for each of its shifts.
+- A short rest is put down to the lowest exception for the shift at each end of it, unless that line
+  only repeats the pattern. If both shifts are the pattern's own, the pattern's line is named. A bad
+  double is put down to the lowest exception for each of its shifts. Finding those lines is proved,
+  but passing them on to the list and the margin is only tested.
 - **Call in** offers exactly those who are qualified, are off by their pattern with no exception,
-  and would have enough rest and no overlap on either side. As a double, it offers exactly those who
-  are qualified, work that day but not that shift, and would have all that too, on a day that's
-  within the limit and has no overlap.
+  and would have enough rest and no overlap on either side.
+- As a double, it offers exactly those who are qualified, work that day but not that shift, and
+  would have enough rest on either side, no overlap, and a day that's within the limit.
 - The grid has a row for every lift and shift that ever needs anyone, with each day's counts, and
-  one for every person, with each day's shifts in order, its short rest and its bad double.
-- A person's totals of shifts, doubles, bad doubles, leave and short rests are those of their
-  schedule. Their hours are the minutes in which any of their shifts is going on.
+  one for every person, with each day's shifts in order, its short rest and its bad double. The
+  letter that stands for a shift is only tested.
+- A person's totals of shifts, doubles, bad doubles and short rests are those of their schedule.
+  Leave counts on the days that their pattern has them work. Their hours are the minutes in which
+  any of their shifts is going on.
 
 **Call in for all**
 
-- It calls people in only for the gaps that it's given, only to lifts that they can run, and never
-  from leave or a day off that a line grants. No two of its calls for one person and day overlap.
-- For one gap, given everyone's shifts and hours, it takes as many as are missing, or else all who
-  can be called in, with days off first, then the fewest hours, then the first listed.
-- The new text is all of the old, and then the lines, which the toast counts. The toast's other
-  number is how many of the given gaps are short in the rota that's read from the new text.
+- It chooses people only for the gaps that it's given, and only for lifts that they can run.
+- It never chooses someone on leave. Nor does it choose someone whom a line gives the day off,
+  unless another line already has them work that day.
+- It never chooses one person for two shifts that overlap on one day.
+- For a single gap, it chooses as many as are missing, or else all who can be called in. Days off
+  come first, then the fewest hours, then the first listed. It leaves out any double that it's told
+  to pass over, as Beat is for Beat Also.
+- The new text is all of the old, and then the added lines.
+- The toast's first number counts those lines. Its second counts the given gaps that are still short
+  when the new text is read. That the new text can be read is checked on every press.
 
-These hold whenever the code gives an answer. That it doesn't panic instead is proved only for the
-clock and the rests, on any day from 1970 to 2199. Only the claim on the toast's open gaps assumes
-that other code returns: reading, unrolling and counting the new text. A few functions also check at
-run time that they're given a person and a day that exist, and that the plan's shifts are numbered
-in order. That **Call in for all**'s new text can be read is checked on every press.
+What joins those steps is only tested: that every listed gap gets its turn and its people, that
+earlier calls count toward later gaps so that everyone stays rested, and that each line names the
+person, day, shift and lift that were chosen.
+
+**Panics**
+
+A proved rule holds whenever the code gives an answer, but the code could still stop with an error,
+which Stet calls a *panic*. Only the clock and the rests are proved never to, on any day from 1970
+to 2199.
 
 ## What's only tested
 
@@ -218,19 +230,19 @@ in order. That **Call in for all**'s new text can be read is checked on every pr
   with a separate model for duties, rests, doubles, needs and each lift's count. It has ranges,
   weekdays, anchors, staggers, offsets, qualifications, `also` lines, lifts' exceptions and both
   changes of the clocks.
-- That Swiss clocks really keep that rule. The clock is compared with the time zone database for
-  2023 to 2034.
+- That Swiss clocks really change on those Sundays. The clock is compared with the time zone
+  database for 2023 to 2034.
 - Which lines a gap is put down to. Generated notation is unrolled again with lines deleted, to look
   both for a line that's wrongly named and for one that's missed. The same goes for a line that's
   missed as the cause of a short rest.
 - That no notation makes the page panic. Damaged notation is read, unrolled and exported.
-- That each problem is handed the lines that were worked out for it, and the counts in the margin.
+- That each problem is shown beside the lines that were found for it, and the counts in the margin.
 - Which of several people gets a lift, when the counts would be the same.
 - That a button's line reads back as it was meant, and that calling someone in narrows the gap and
   causes no new problem.
-- That **Call in for all** is given the listed gaps in order, Totals' hours and the shifts that its
-  earlier calls add, and so leaves everyone rested. On generated notation it's compared with calling
-  people in one by one. Its Undo, and passing Beat over for Beat Also, are tested on examples.
+- A whole press of **Call in for all**, including which gaps and hours it's given. On generated
+  notation it's compared with calling people in one by one. The toast's Undo, and finding whom to
+  pass over for a name like Beat Also, are tested on examples.
 - Spare people, weekend totals, downloads, saving, and all that the page draws, including its words
   for dates and lengths of time.
 
