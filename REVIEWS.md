@@ -85,3 +85,107 @@ README.md gives each of these as a choice or a limit, so they aren't counted as 
   but deleting its lines by hand, and nothing brings back a notation that Open or New replaced.
 - **Should a calendar file cancel dropped shifts?** It has only the current ones, so a phone may go
   on showing a shift that has since become leave. Only README.md warns of that. No phone was tried.
+
+## 8 January 2027, a second review, at 409746e
+
+Three bugs, all in what the page shows. None changes a count or loses data. The code is the same as
+in the review above, so its bug is still open.
+
+### What was tried
+
+All of it was on the built page, in Chromium 156 on Linux, and away from what that review tried.
+
+- Which lines get the blame, for 20,429 gaps in 4,000 generated resorts. A separate model deleted
+  every combination of exceptions. Each gap's figures agreed, each margin count agreed with the
+  list, and no line was missed whose deletion would give the lift more people. It doubted about 75
+  answers, and the smallest of each kind were read by hand. They gave bug 3 and two of the questions.
+- 2,500 random clicks and edits, with 208 comparisons of the grid or a schedule with a freshly
+  loaded page. There was no panic, nothing stale and nothing unsaved.
+- The browser's font size and zoom, a touch screen, long names, shifts named by codes, the end of a
+  list of 815 problems, and sorting Totals for 120 people.
+- 16 invisible or odd characters in 7 places each, links to lines after emoji, and a name that looks
+  like a formula in the CSV.
+- Storage that's full or cut short, a frozen tab, Back after an edit in another tab, one file opened
+  twice, and files in Latin-1 and UTF-16.
+- 180 people on 30 lifts for five months, each tied to a lift by a weekly line. With 578 lines and
+  2,854 gaps, a key took 5.6 seconds, against 0.7 without the ties. With 60 people it took 0.4.
+
+"The 16 lines" are those in the review above.
+
+### Bug 1: with a larger or smaller browser font, problems show beside the wrong lines
+
+**Input.** Set the browser's font size to Large, which is 20 pixels, under Appearance in its
+settings. Open the page, with the example resort. Zooming is a different setting, and was fine.
+
+**The right answer** is each count beside its own line, as it is at Medium. SPEC.md's first sentence
+asks for problems "beside the lines that cause them".
+
+**What it did.** Every count and its colored band is too low, and more so further down:
+
+| The count of line   | 18 | 19 | 21 | 24 | 25 | 26 |
+|---------------------|----|----|----|----|----|----|
+| at Large, is beside | 22 | 24 | 26 | 30 | 31 | 32 |
+| at Very large (24)  | 27 | 28 | 31 | 36 | 37 | 39 |
+| at Small (12)       | 14 | 14 | 16 | 18 | 19 | 20 |
+
+So at Large, `8 to 14 Feb: Jürg leave` is marked "1 rest" though it causes 2 gaps, and
+`crew Valley` is marked "2 gaps" though it causes none. The band for the chosen line is off too.
+
+It also leads to calling someone in for the wrong line. At Large, add these to the 16 lines:
+
+    5 Jan: Anna leave
+    6 Jan: Curdin off
+    7 Jan: Curdin off
+    8 Jan: Daniela off
+    9 Jan: Beat leave
+
+Click the "1 gap" beside Beat's leave, and then **Call in for all**. It adds
+`5 Jan: Curdin works early on Gondola`, for Anna's leave, and Beat's gap stays. The list's heading
+does say line 17. Beat's own count is in the empty space below the text.
+
+### Bug 2: the grid labels a shift with another shift's name
+
+**Input.** In the 16 lines, rename `early` to `F`, `late` to `F1` and `night` to `F2` throughout, as
+a supervisor who uses duty codes would.
+
+**The right answer** is for Beat's cells to say F1, which is the shift that he works, or at least
+nothing that's the name of another shift.
+
+**What it did.** Beat's cells say **F2**, which is the 18:00 shift, though he starts at 12:00.
+Anna's say **F1**, though she works F. The same grid's lift rows say "Gondola F" and "Chair F1", so
+F1 means two shifts in one table. Only the key gives it away, with "F2 F1 12:00–18:00".
+
+### Bug 3: leave gets all the blame for a gap that's there without it
+
+This is small, since it takes a pattern whose own shifts overlap.
+
+    season: 4 Jan 2027 to 5 Jan 2027
+    shift early: 07:00-13:00
+    shift night: 22:00-08:00
+    lift Chair: 1 early
+    pattern turn: night, early
+    crew Main: turn
+      Anna: all
+    4 to 5 Jan: Anna leave
+
+**The right answer** for the gap on 5 Jan names line 4 or line 5. Without the leave, Anna would
+still be on her night at 07:00. README.md says that a gap that would be there without the exceptions
+is put down to the line that asks for the people, or in such a case to the pattern.
+
+**What it did.** It names line 8 alone. Delete that line, and Chair early still has 0 of 1, now put
+down to line 5. With `5 Jan: Anna leave` in its place, the page rightly names line 4.
+
+### For the owner to decide
+
+- **Should the grid have room for a longer lift name?** In the example, rename Gondola to
+  Gletscherbahn. Its early, late and night rows all read "Gletscherbahn …", with no tooltip, so the
+  grid doesn't say which shift a count is for. Gondelbahn Sektion 1 and 2 give six rows with the same
+  heading. The list of problems and the clicked day still name them.
+- **Should a day off that's called back hide a gap's cause?** Add `5 Jan: Anna off` and
+  `5 Jan: Anna works early on Chair` to the 16 lines. Gondola's gap is put down to `lift Gondola`,
+  and neither new line gets a count, though deleting both closes it. README.md gives this as a
+  choice.
+- **Should calling someone in twice count as a cause?** Add `5 Jan: Anna leave`,
+  `5 Jan: Curdin works early on Chair` and `4 to 6 Jan: Curdin works early on Chair`. The last line
+  is named for Gondola's gap too, though Curdin would otherwise be off, and deleting either or both
+  of his lines leaves the gap. That follows from README.md's rule for ties.
