@@ -1,5 +1,6 @@
 // The browser's own undo and redo, around the buttons that change the notation.
-import test_tabs { BrowserTab, css, role }
+import json
+import test_tabs { BrowserTab, css, open_blank_tab, role }
 import ./notation/samples { small_resort, with_pool }
 import ./pages { field, open_pool }
 
@@ -74,4 +75,106 @@ test "redo after a button writes nothing, and what's typed next can be undone an
   expect tab.value(field()) == after
   tab.press("ctrl+shift+z")
   expect tab.value(field()) == "{after}#"
+}
+
+// Every way in which the page itself changes the text.
+type Change = call_in_for_all | call_in | change_duty | add_shift | new | open | toast | other_tab
+
+fn Change.make(self, tab: BrowserTab) {
+  match self {
+    :call_in_for_all => click_each(tab, [css(".note[aria-label^='Line 17:']"), "Call in for all"])
+    :call_in => click_each(tab, ["Tuesday 5 January", "Call in Curdin"])
+    :change_duty =>
+      click_each(tab, ["Friday 8 January", "Change Curdin's off", role(:menuitem, "late")])
+    :add_shift =>
+      click_each(tab, ["Friday 8 January", "Add a shift for Beat", role(:menuitem, "night")])
+    :new => click_each(tab, ["New", "A small rota to build on", "Replace"])
+    :open => {
+      tab.add_file("winter.txt", "text/plain", small_resort.bytes)
+      tab.type(css("input[type=file]"), "winter.txt")
+      tab.click("Replace")
+    }
+    :toast => {
+      Change.call_in.make(tab)
+      tab.click("Undo")
+    }
+    :other_tab => tab.store(:local, "notation", json.encode(with_pool(["9 Jan: Beat leave"])))
+  }
+}
+
+type Stroke = letter | delete | new_line | paste | undo | redo
+
+fn Stroke.make(self, tab: BrowserTab) {
+  match self {
+    :letter => tab.press_in(field(), "#")
+    :delete => for key in ["shift+home", "backspace"] { tab.press_in(field(), key) }
+    :new_line => tab.press_in(field(), "enter")
+    :paste => tab.paste(field(), "# flu")
+    :undo => tab.press_in(field(), "ctrl+z")
+    :redo => tab.press_in(field(), "ctrl+shift+z")
+  }
+}
+
+// Undo and redo have to give one of the texts in `held`, and whatever the field has is saved.
+fn strike(tab: BrowserTab, strokes: [Stroke], edit held: List<Text>) {
+  for stroke in strokes {
+    stroke.make(tab)
+    text = tab.value(field())
+    if stroke is :undo | :redo { expect held.has(text) } else { held.push(text) }
+    expect tab.stored(:local, "notation") == json.encode(text)
+  }
+}
+
+fn expect_safe_undo(before: [Stroke], change: Change, after: [Stroke]) {
+  // The strokes before the change only reach these comments, so its buttons are still offered.
+  first = with_pool(["5 to 7 Jan: Anna leave", "# one", "# two", "# three"])
+  tab = open_blank_tab()
+  tab.store(:local, "notation", json.encode(first))
+  tab.visit("/")
+  var held: List<Text> = [first]
+  strike(tab, before, edit held)
+  change.make(tab)
+
+  // Until something is typed, the keys do nothing, either where the focus was left or in the field.
+  (changed, offers) = (tab.value(field()), tab.count("Undo"))
+  for key in ["ctrl+z", "ctrl+shift+z"] {
+    tab.press(key)
+    expect (tab.value(field()), tab.count("Undo")) == (changed, offers)
+  }
+
+  held = [changed]
+  strike(tab, [:redo, :undo], edit held)
+  expect tab.count("Undo") == offers
+
+  // Then they go back and forth over that typing, and no further.
+  strike(tab, after, edit held)
+  strike(tab, [:letter], edit held)
+  typed = tab.value(field())
+  strike(tab, List.filled(after.size + 2, Stroke.undo), edit held)
+  expect tab.value(field()) == changed
+  strike(tab, List.filled(after.size + 2, Stroke.redo), edit held)
+  expect tab.value(field()) == typed
+}
+
+test "undo and redo only give a text that the field has held, whatever has changed it" {
+  set_time_limit(120s)
+  change = Change.all[each(0..Change.all.size)]
+  expect_safe_undo([:delete, :paste, :letter, :undo], change, [:new_line])
+}
+
+type Strokes = List<Stroke> where it.size <= 4
+
+test "undo and redo are safe with any typing around a change" (
+  before: Strokes,
+  change: Change,
+  after: Strokes,
+) {
+  set_time_limit(120s)
+  expect_safe_undo(before, change, after)
+}
+
+// Chromium's own undo loses its place among empty lines at the end of a field.
+test "undo and redo keep their place after empty lines are added and deleted at the end" {
+  set_time_limit(120s)
+  expect_safe_undo([], :call_in, [:letter, :new_line, :new_line, :new_line, :delete, :delete])
 }
