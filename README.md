@@ -46,6 +46,7 @@ It's written in Stet, whose pages are experimental, and has only been tried in C
 - Rest is measured in exact minutes, across midnight and across a change of the Swiss clocks.
 - Every double that's too long or overlaps is shown, and no other.
 - Calling someone in narrows that gap, and causes no new problem.
+- Undo and redo only ever give a text that you really had.
 
 A day with two or more shifts is a *double*:
 
@@ -79,6 +80,13 @@ A day with two or more shifts is a *double*:
 - Its toast says how many lines it added, and how many of the listed gaps are still open.
 - If nobody can be called in for any listed gap, it's disabled, and says why. While a line can't be
   read, the mistakes take the place of the list and its button.
+
+**Ctrl+Z** undoes typing, and Ctrl+Shift+Z or Ctrl+Y redoes it, wherever the focus is:
+
+- **After a button has changed the notation, they do nothing,** and the toast's Undo stays. That's
+  the way to take the button back. They do nothing after that Undo, or another tab's edit, either.
+- What you type next can be undone, as far back as the text that the button left.
+- A run of letters on one line is one step, and so is a run of deletions. The last 1,000 are kept.
 
 Where the brief is silent, these were chosen:
 
@@ -133,8 +141,7 @@ Where the brief is silent, these were chosen:
 
 - The notation is in the browser's ordinary storage. A browser that's killed can lose the last
   minute of typing.
-- A line that a button writes clears the field's undo history, and the toast that takes that line
-  back goes after 10 seconds.
+- The toast that takes back a button's change goes after 10 seconds, or as soon as you type.
 - Thousands of lines slow the page. With 72 people over a year, a press of **Call in for all** that
   added 365 lines took about 1.5 seconds. One that added 13,000 took 15, and each key then took 4.
 - A calendar file has only the current shifts, and cancels none. **Delete the old calendar before
@@ -243,21 +250,23 @@ to 2199.
 - A whole press of **Call in for all**, including which gaps and hours it's given. On generated
   notation it's compared with calling people in one by one. The toast's Undo, and finding whom to
   pass over for a name like Beat Also, are tested on examples.
+- That undo and redo only give a text that you had. Typing is drawn at random, and is tried with
+  real keys in Chromium around each way in which the page changes the text.
 - Spare people, weekend totals, downloads, saving, and all that the page draws, including its words
   for dates and lengths of time.
 
 ## The code
 
 In site/src, notation/ reads the text into a plan, and rules/ unrolls it and finds its problems.
-preview/ and exports/ work out what's shown and downloaded, and call_in_all.stet what that button
-writes. None of those has vars or views. document.stet and selection.stet hold the state, and views/
-draws it.
+preview/ and exports/ work out what's shown and downloaded, call_in_all.stet what that button
+writes, and history.stet what undo gives. None of those has vars or views. document.stet and
+selection.stet hold the state, and views/ draws it.
 
 The page uses Stet's look, code field, panes, data table, tabs, menus, dialogs, toasts, tooltips,
-file button and icons. It leaves these:
+file button, icons and extra/undo. It leaves these:
 
 - **extra/data_table, for the season's grid.** Its columns are a record's fields and at least 48
   pixels wide, where the grid has a narrow column for each day, under months, and two kinds of row.
-- **widgets/shortcuts.** The only keys are the arrows and Escape, which belong to the focused part.
+- **widgets/shortcuts.** It doesn't take Ctrl+Z in a text field. The only other keys are the arrows
+  and Escape, which belong to the focused part.
 - **widgets/combobox.** A plain select is enough to pick one of a crew.
-- **extra/undo.** The field has the browser's own undo, and a toast undoes what a button wrote.

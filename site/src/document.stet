@@ -2,6 +2,7 @@
 import storage
 import extra/code_view { CodeField, Mark }
 import widgets/toasts
+import ./history { Direction, TextHistory }
 import ./notation/reader { Mistake, Reading, read_notation }
 import ./rules/plan { Plan, Season }
 import ./rules/problems { problems_of }
@@ -13,6 +14,9 @@ const no_plan = Plan { season: Season { first: 0, length: 0 }, rest_limit: 0 }
 live saved = storage.slot("notation", Text(example), on.outside_change: take_other_tabs_text())
 
 pub var text: Text = @saved.value
+
+// Only typing is in here. Any other change to the text starts it afresh.
+var typing = TextHistory(@text)
 
 live reading = read_notation(@text)
 
@@ -42,10 +46,12 @@ fn save() {
   refresh()
 }
 
+fn start_from(new_text: Str) { (@text, @typing) = (Text(new_text), TextHistory(new_text)) }
+
 // Replaces all of the text, and offers to undo that until the next change.
 pub fn replace_text(new_text: Str, notice: Str) {
   before = Text(@text)
-  @text = new_text
+  start_from(new_text)
   save()
   offer_undo(before, notice)
 }
@@ -54,20 +60,30 @@ action offer_undo(before: Text, notice: Text) {
   restart if running
 
   if await toasts.show_with_button(notice, "Undo") {
-    @text = before
+    start_from(before)
     save()
   }
 }
 
 fn take_other_tabs_text() {
   offer_undo.stop()
-  @text = @saved.value
+  start_from(@saved.value)
   refresh()
 }
 
+// Undoes or redoes some typing. Returns the text before the caret, or none if there was no step.
+pub fn step(direction: Direction) -> Text? {
+  before_caret = @typing.step(direction)
+
+  // Even with no step, this puts right whatever the browser's own undo has done to the field.
+  @text = @typing.text
+  if before_caret is not none { save() }
+  before_caret
+}
+
 // This view is here because only a var's own file can tie a field to it. `on.move` is sent
-// whenever the caret may have moved.
-pub view Field(on.move) {
+// whenever the caret may have moved, and `on.step` for Undo or Redo in the browser's own menus.
+pub view Field(on.move, on.step: Direction) {
   live marks = @mistakes.map(it => Mark { line: it.line, start: it.start, end: it.end })
 
   <CodeField
@@ -76,11 +92,16 @@ pub view Field(on.move) {
     language="yaml"
     value={edit @text}
     marks={@marks}
-    on.input={
-      offer_undo.stop()
-      save()
-      on.move()
-    }
+    on.input={match event.input_type {
+      "historyUndo" => on.step(:undo)
+      "historyRedo" => on.step(:redo)
+      else => {
+        offer_undo.stop()
+        @typing.record(@text)
+        save()
+        on.move()
+      }
+    }}
     on.pointerup={on.move()}
     on.keyup={on.move()}
   />

@@ -1,6 +1,7 @@
 // What the supervisor is looking at.
 import extra/panes { Pane, Panes }
 import ./document
+import ./history { Direction }
 import ./rules/calendar { Day }
 import ./rules/plan { LineNumber }
 import ./rules/problems { Problem }
@@ -89,10 +90,21 @@ pub fn show_line(chosen: LineNumber) {
 
 // Puts the caret at the end of the line.
 pub fn edit_line(chosen: LineNumber) {
+  lines = document.text.lines()
+  edit_after(lines[..min(chosen, lines.size)].join("\n"))
+  show_line(chosen)
+}
+
+// Undoes or redoes some typing, and shows where that was.
+pub fn step(direction: Direction) {
+  before_caret = document.step(direction) else return
+  edit_after(before_caret)
+  show_line(before_caret.count("\n") + 1)
+}
+
+fn edit_after(before_caret: Str) {
   @shows_notation = true
   if @pane_widths.first() == 0 { @pane_widths = [] }
-  lines = document.text.lines()
   Window.focus("notation")
-  Window.place_caret("notation", lines[..min(chosen, lines.size)].join("\n"))
-  show_line(chosen)
+  Window.place_caret("notation", before_caret)
 }

@@ -1,5 +1,6 @@
 // The browser's own undo and redo, around the buttons that change the notation.
 import json
+import random
 import test_tabs { BrowserTab, css, open_blank_tab, role }
 import ./notation/samples { small_resort, with_pool }
 import ./pages { field, open_pool }
@@ -162,19 +163,46 @@ test "undo and redo only give a text that the field has held, whatever has chang
   expect_safe_undo([:delete, :paste, :letter, :undo], change, [:new_line])
 }
 
-type Strokes = List<Stroke> where it.size <= 4
-
-test "undo and redo are safe with any typing around a change" (
-  before: Strokes,
-  change: Change,
-  after: Strokes,
-) {
+// Each run takes seconds in Chromium, so there are few. history.tests draws many more keys.
+test "undo and redo are safe with any typing around a change" {
   set_time_limit(120s)
-  expect_safe_undo(before, change, after)
+  seed = each(0..Change.all.size)
+  var rng = random.new(u64(seed))
+  strokes = List.filled_by(8, _ => Stroke.all[rng.below(Stroke.all.size)])
+  expect_safe_undo(strokes[..4], Change.all[seed], strokes[4..])
 }
 
 // Chromium's own undo loses its place among empty lines at the end of a field.
 test "undo and redo keep their place after empty lines are added and deleted at the end" {
   set_time_limit(120s)
   expect_safe_undo([], :call_in, [:letter, :new_line, :new_line, :new_line, :delete, :delete])
+}
+
+test "typing is undone from outside the field too, and the caret goes to where it was" {
+  set_time_limit(120s)
+  tab = open_pool(["5 Jan: Anna leave", "# end"])
+  for key in ["up", "end"] { tab.press(key) }
+  type_keys(tab, " # flu")
+  tab.click("Totals")
+  for key in ["ctrl+z", "#"] { tab.press(key) }
+  expect tab.value(field()) == with_pool(["5 Jan: Anna leave#", "# end"])
+}
+
+// A dialog keeps its keys from the page, so they reach the browser's own undo, as its menus do.
+test "the browser's own Undo and Redo take the same steps, and none after a button" {
+  set_time_limit(120s)
+  tab = open_pool(["5 to 7 Jan: Anna leave", ""])
+  type_keys(tab, "# flu")
+  tab.click("Guide")
+  for (key, line) in [("ctrl+z", ""), ("ctrl+shift+z", "# flu")] {
+    tab.press(key)
+    expect tab.value(field()) == with_pool(["5 to 7 Jan: Anna leave", line])
+  }
+
+  click_each(tab, ["Close the guide", "Line 17: 3 gaps", "Call in for all", "Guide"])
+  after = tab.value(field())
+  for key in ["ctrl+z", "ctrl+z", "ctrl+shift+z"] {
+    tab.press(key)
+    expect tab.value(field()) == after and tab.count("Undo") == 1
+  }
 }

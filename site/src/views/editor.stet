@@ -11,7 +11,10 @@ pub view Editor() {
 
   <div class="editor">
     <div class="sheet">
-      <document.Field on.move={selection.choose_line(caret_line())}/>
+      <document.Field
+        on.move={selection.choose_line(caret_line())}
+        on.step={selection.step(value)}
+      />
       if selection.line is some(line) and line <= document.text.lines().size {
         <div class="band chosen" id="chosen-line" style.--line="{line}"></div>
       }
