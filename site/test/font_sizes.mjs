@@ -1,0 +1,49 @@
+#!/usr/bin/env node
+// The page at other font sizes than the browser's usual 16 pixels.
+import assert from "node:assert/strict";
+import { readFileSync } from "node:fs";
+import { withTab } from "./chromium.mjs";
+
+const example = readFileSync(new URL("../src/example.rota", import.meta.url), "utf8");
+
+// In the page: the line that each match is level with, or null if it's level with none.
+async function linesBeside(selector) {
+  const middle = (box) => box.top + box.height / 2;
+  const lines = [];
+  for (const element of document.querySelectorAll(selector)) {
+    // The field only draws the lines that are in view.
+    element.scrollIntoView({ block: "center" });
+    for (const _ of [1, 2, 3]) await new Promise(requestAnimationFrame);
+    const box = element.getBoundingClientRect();
+    const line = [...document.querySelectorAll(".editor [data-line]")].find((row) => {
+      const own = row.getBoundingClientRect();
+      return Math.abs(middle(own) - middle(box)) < 2 && box.height < own.height + 2;
+    });
+    lines.push(line ? Number(line.dataset.line) : null);
+  }
+
+  return lines;
+}
+
+// In the page: selects the whole of a line.
+function selectLine(line) {
+  const field = document.querySelector("#notation");
+  const lines = field.value.split("\n");
+  const end = lines.slice(0, line).join("\n").length;
+  field.focus();
+  field.setSelectionRange(end - lines[line - 1].length, end);
+  field.dispatchEvent(new KeyboardEvent("keyup", { bubbles: true }));
+}
+
+await withTab(1, async (tab) => {
+  for (const fontSize of [16, 20, 24, 12]) {
+    console.log(`The example, with a font of ${fontSize} pixels`);
+    await tab.open({ text: example, fontSize, width: 1400 });
+    assert.equal(await tab.run(() => getComputedStyle(document.documentElement).fontSize), `${fontSize}px`);
+    assert.deepEqual(await tab.run(linesBeside, ".note"), [18, 19, 21, 24, 25, 26]);
+    await tab.run(selectLine, 46);
+    assert.deepEqual(await tab.run(linesBeside, ".band.chosen"), [46]);
+    await tab.type("  Nina: Tbar");
+    assert.deepEqual(await tab.run(linesBeside, ".note .mistake"), [46]);
+  }
+});
