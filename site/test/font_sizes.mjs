@@ -47,3 +47,42 @@ await withTab(1, async (tab) => {
     assert.deepEqual(await tab.run(linesBeside, ".note .mistake"), [46]);
   }
 });
+
+// Each of these lines gets a gap or a mistake. An error that grows by the line shows at the last.
+const farLines = [49, 50, 333, 2000];
+
+function withFarLines(body) {
+  const lines = example.trimEnd().split("\n");
+  farLines.forEach((line, place) => (lines[line - 1] = `${place + 1} Mar: ${body}`));
+  return Array.from(lines, (line) => line ?? "").join("\n");
+}
+
+// In the page: the line that each count or mistake says that it's for.
+function linesOfNotes() {
+  return [...document.querySelectorAll(".note")].map((note) => Number(note.ariaLabel.match(/\d+/)));
+}
+
+// Chromium's font sizes go from 9 to 72 pixels. Some zooms give a row a fraction of a pixel.
+const settings = [
+  { zoom: 1, fontSize: 9, width: 1400 },
+  { zoom: 1, fontSize: 72, width: 2400 },
+  { zoom: 0.6667, fontSize: 17, width: 1400 },
+  { zoom: 0.9, fontSize: 13, width: 390 },
+  { zoom: 1.1, fontSize: 16, width: 1400 },
+  { zoom: 1.75, fontSize: 24, width: 390 },
+];
+
+for (const { zoom, fontSize, width } of settings) {
+  await withTab(zoom, async (tab) => {
+    for (const body of ["Chair needs 9 late", "Nobody off"]) {
+      console.log(`“${body}”, with a font of ${fontSize}, a width of ${width} and a zoom of ${zoom}`);
+      await tab.open({ text: withFarLines(body), fontSize, width });
+      await tab.run(() => document.querySelector(".switch button").click());
+      const lines = await tab.run(linesOfNotes);
+      assert.deepEqual(lines.slice(-farLines.length), farLines);
+      for (const part of [".band", ".note :last-child"]) {
+        assert.deepEqual(await tab.run(linesBeside, part), lines);
+      }
+    }
+  });
+}
