@@ -47,6 +47,7 @@ It's written in Stet, whose pages are experimental, and has only been tried in C
 - Every double that's too long or overlaps is shown, and no other.
 - Calling someone in narrows that gap, and causes no new problem.
 - Undo and redo only ever give a text that you really had.
+- A count in the margin is beside the line that it's for, at any font size or zoom.
 
 A day with two or more shifts is a *double*:
 
@@ -244,6 +245,7 @@ to 2199.
   missed as the cause of a short rest.
 - That no notation makes the page panic. Damaged notation is read, unrolled and exported.
 - That each problem is shown beside the lines that were found for it, and the counts in the margin.
+  A script in site/test measures those in Chromium, with fonts of 9 to 72 pixels and several zooms.
 - Which of several people gets a lift, when the counts would be the same.
 - That a button's line reads back as it was meant, and that calling someone in narrows the gap and
   causes no new problem.

@@ -4,8 +4,9 @@
   overflow-y: auto;
   background: linear-gradient(to left, var(--quiet-wash) var(--margin), transparent 0);
 
-  /* The bands line up with the code field's rows by these two sizes. */
-  --row: 1.25rem;
+  /* The bands line up with the code field's rows by these two sizes. Its rows keep their height
+     whatever the browser's font size is, but the space above them doesn't. */
+  --row: 20px;
   --first-row: 0.5rem;
   --margin: 7rem;
 
@@ -69,9 +70,9 @@
   border-radius: 0.5rem;
   background: var(--ink);
   color: var(--background);
-  font-size: 0.6875rem;
+  font-size: min(0.6875rem, 0.7 * var(--row));
   font-weight: 600;
-  line-height: 1rem;
+  line-height: calc(var(--row) - 4px);
   white-space: nowrap;
 }
 
