@@ -1,4 +1,4 @@
-import test_tabs { css }
+import test_tabs { BrowserTab, css, open_tab }
 import ../pages { field, grid_rows, open_doubles, open_resort, replace_text }
 
 with test_tabs
@@ -106,4 +106,38 @@ test "someone is spare once, if no lift takes them for a shift that they can be 
     "10 Jan: Curdin also works night",
   ])
   expect grid_rows(tab, "spare") == ["Spare people 0 0 0 0 1 0 1"]
+}
+
+// How many days show whole, between the rows' headings and the grid's scroll bar.
+fn days_in_view(tab: BrowserTab) -> Int {
+  (corner, grid) = (tab.bounding_box(css(".corner")), tab.bounding_box(css("#season")))
+  tab.bounding_boxes(css(".days th")).count(
+    day => day.x >= corner.x + corner.width - 0.5
+      and day.x + day.width <= grid.x + grid.width - 15.0
+  )
+}
+
+test "long names can be read in full in the rows' headings, on a phone too" {
+  set_time_limit(120s)
+  tab = open_tab("/")
+  replace_text(
+    tab,
+    document.example
+      .replace("Gondola", "Gletscherbahn")
+      .replace("Chair", "Sesselbahn Alp 1")
+      .replace("T-bar", "Sesselbahn Alp 2")
+      .replace("Curdin", "Gian Luca Camenisch"),
+  )
+  expect tab.is_visible("The season has 7 gaps and 3 short rests")
+  for width in [1400, 390] {
+    tab.resize(width, 800)
+    expect tab.texts(css(".covers th")) == [
+      "Gletscherbahn early", "Gletscherbahn late", "Gletscherbahn night",
+      "Sesselbahn Alp 1 early", "Sesselbahn Alp 1 late", "Sesselbahn Alp 1 night",
+      "Sesselbahn Alp 2 late",
+    ]
+    expect tab.texts(css(".duties th"))[2] == "Gian Luca Camenisch"
+    expect not tab.overflows_horizontally(css(".season tbody th"))
+    expect days_in_view(tab) >= 5
+  }
 }
