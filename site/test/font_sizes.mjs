@@ -86,3 +86,19 @@ for (const { zoom, fontSize, width } of settings) {
     }
   });
 }
+
+// In the page: how many days the grid has room for beside its headings, if none of those is cut off.
+function daysBesideHeadings() {
+  const headings = [...document.querySelectorAll(".season tbody th")];
+  if (headings.some((heading) => heading.scrollWidth > heading.clientWidth)) return 0;
+  const room = document.querySelector("#season").clientWidth - headings[0].offsetWidth;
+  return room / document.querySelector(".days th").offsetWidth;
+}
+
+await withTab(1, async (tab) => {
+  for (const [fontSize, width] of [[12, 390], [24, 390], [24, 320], [32, 390]]) {
+    console.log(`The grid on a phone, with a font of ${fontSize} and a width of ${width}`);
+    await tab.open({ text: example.replaceAll("Gondola", "Gletscherbahn"), fontSize, width });
+    assert.ok((await tab.run(daysBesideHeadings)) >= 5);
+  }
+});

@@ -1,4 +1,5 @@
 import test_tabs { BrowserTab, css, open_tab }
+import ../notation/samples { with_lines }
 import ../pages { field, grid_rows, open_doubles, open_resort, replace_text }
 
 with test_tabs
@@ -139,5 +140,27 @@ test "long names can be read in full in the rows' headings, on a phone too" {
     expect tab.texts(css(".duties th"))[2] == "Gian Luca Camenisch"
     expect not tab.overflows_horizontally(css(".season tbody th"))
     expect days_in_view(tab) >= 5
+  }
+}
+
+test "no name is cut off, whatever it's for, however long it is and however narrow the window" {
+  set_time_limit(120s)
+  name = each("Gletscherbahn", "Sesselbahn Muottas Muragl Sektion Nord", "W".repeat(40))
+  var text = with_lines(["5 Jan: Beat also works night", "6 Jan: Beat also works late"])
+  for place, short in ["Gondola", "early", "Valley", "Beat"] {
+    text = text.replace(short, "{name}{place}")
+  }
+
+  tab = open_tab("/")
+  replace_text(tab, text)
+  for width in [1400, 1000, 390, 320] {
+    tab.resize(width, 800)
+    tab.click("Season")
+    expect (width, tab.overflows_horizontally(css(".season tbody th"))) == (width, false)
+    expect days_in_view(tab) >= 5
+    tab.click("{name}3's schedule")
+    expect (width, tab.overflows_horizontally(css(".square, .square span"))) == (width, false)
+    tab.click("Totals")
+    expect (width, tab.overflows_horizontally(css(".totals td:nth-child(-n+2)"))) == (width, false)
   }
 }
