@@ -89,6 +89,11 @@ A day with two or more shifts is a *double*:
 - What you type next can be undone, as far back as the text that the button left.
 - A run of letters on one line is one step, and so is a run of deletions. The last 1,000 are kept.
 
+In the **grid**:
+
+- A row's heading has its lift and shift, or its person, in full, and wraps if it has to. On a
+  phone, at least five days stay in view beside the headings.
+
 Where the brief is silent, these were chosen:
 
 - A person stays on one lift for a shift. A shift belongs to the day that it starts on, so a night

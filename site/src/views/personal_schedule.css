@@ -74,9 +74,7 @@ h3 {
 }
 
 .square span {
-  overflow: hidden;
-  overflow-wrap: normal;
-  text-overflow: ellipsis;
+  overflow-wrap: anywhere;
 }
 
 .square b {

@@ -1,5 +1,6 @@
 .scroller {
-  --names: 7.5rem;
+  /* The headings leave room for five days and a scroll bar. */
+  --names: min(7.5rem, 100cqw - 5.5 * var(--day));
   flex: 1;
   min-height: 0;
   overflow: auto;
@@ -62,14 +63,16 @@ tbody th, .corner {
   position: sticky;
   left: 0;
   z-index: 2;
-  padding-inline: 0.875rem 0.25rem;
-  overflow: hidden;
+  padding: 0.25rem 0.25rem 0.25rem 0.875rem;
   background: var(--background);
   box-shadow: 1px 0 var(--border);
   font-size: 0.8125rem;
   font-weight: 500;
+  line-height: 1.1;
   text-align: start;
-  text-overflow: ellipsis;
+  white-space: normal;
+  text-wrap: balance;
+  overflow-wrap: anywhere;
 }
 
 small {
@@ -129,11 +132,12 @@ td span {
   line-height: 1.25rem;
 }
 
-/* A double's shifts are stacked, so that each keeps its full width. */
-.duties > * {
+/* A tile stays by its dot in a row that a double or a long name has made taller. */
+.duties > *, .covers > * {
   vertical-align: top;
 }
 
+/* A double's shifts are stacked, so that each keeps its full width. */
 td span + span {
   margin-top: 1px;
 }
@@ -165,9 +169,12 @@ td.framed {
 }
 
 .duties button {
+  display: block;
   min-height: 0;
   padding: 0;
-  white-space: nowrap;
+  line-height: inherit;
+  text-align: start;
+  white-space: inherit;
   cursor: pointer;
 }
 
@@ -180,7 +187,7 @@ td.framed {
 }
 
 .crew th {
-  padding-block: 0.4rem 0;
+  padding-block: 0.5rem 0.125rem;
   color: var(--muted-foreground);
   font-size: 0.625rem;
   font-weight: 700;
@@ -197,6 +204,12 @@ td.framed {
   width: calc((var(--reach) + 1) * var(--day) - 4px);
   height: 6px;
   border-bottom: 4px solid var(--rest-color);
+}
+
+/* With no double to pass under, it stays by its tiles, however many lines the name takes. */
+.duties:not(.stacked) .short-rest {
+  bottom: auto;
+  margin-top: -3.5px;
 }
 
 td:hover span {

@@ -121,7 +121,11 @@ view Covers(row: CoverRow) {
 }
 
 view Duties(row: PersonRow) {
-  <tr class="duties" class.traced={selection.line == row.line}>
+  <tr
+    class="duties"
+    class.stacked={row.cells.any(cell => cell.double is not none)}
+    class.traced={selection.line == row.line}
+  >
     <th scope="row">
       <button
         class="plain"

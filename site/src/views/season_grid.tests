@@ -164,3 +164,11 @@ test "no name is cut off, whatever it's for, however long it is and however narr
     expect (width, tab.overflows_horizontally(css(".totals td:nth-child(-n+2)"))) == (width, false)
   }
 }
+
+test "a short rest's underline stays by its tiles when the name wraps" {
+  tab = open_tab("/")
+  replace_text(tab, with_lines(["5 Jan: Beat works night"]).replace("Beat", "Gian Luca Camenisch"))
+  (tile, underline) =
+    (tab.bounding_box(css(".duties span", text: "N")), tab.bounding_box(css(".short-rest")))
+  expect underline.overlaps(tile)
+}

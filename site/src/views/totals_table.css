@@ -7,3 +7,7 @@
 .totals :global(tr > :not(:first-child, :last-child)) {
   padding-inline: 0.375rem;
 }
+
+.totals :global(.wrap) {
+  overflow-wrap: anywhere;
+}

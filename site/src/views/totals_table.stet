@@ -8,8 +8,8 @@ import ../wording
 pub view TotalsTable() {
   live rows = document.shown.plan.person_ids().map(id => totals_for(document.shown, id))
   live columns = [
-    column("name", "Name", width: 102),
-    column("crew", "Crew", width: 84),
+    column("name", "Name", width: 102, cell_class: "wrap"),
+    column("crew", "Crew", width: 84, cell_class: "wrap"),
     column("shifts", "Shifts", width: 70, numeric: true),
     column("doubles", "Doubles", width: 94, numeric: true),
     column("minutes", "Hours", width: 74, numeric: true),
