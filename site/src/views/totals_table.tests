@@ -40,3 +40,11 @@ test "the totals count doubles, and say how many of them are bad" {
   tab.click("Beat")
   expect tab.is_visible("Second · 8 shifts · 46h · 1 double")
 }
+
+test "on a phone, each figure leaves room for its label" {
+  tab = open_doubles(["8 Jan: Anna also works night"])
+  tab.resize(390, 800)
+  tab.click("Totals")
+  expect tab.bounding_box(css(".totals .bad-double-text")).x
+    > tab.bounding_box(css(".totals .short-rest-text")).x
+}
