@@ -102,3 +102,24 @@ await withTab(1, async (tab) => {
     assert.ok((await tab.run(daysBesideHeadings)) >= 5);
   }
 });
+
+// In the page: the totals that have neither a column's heading nor a label inside their own cell.
+function unlabeledTotals() {
+  const cells = [...document.querySelectorAll(".totals tbody td:not(:first-child)")];
+  const isLabeled = (cell) => {
+    const [own, label] = [getComputedStyle(cell), getComputedStyle(cell, "::before")];
+    const labelStart = parseFloat(own.paddingLeft) + parseFloat(label.marginLeft);
+    return own.display === "table-cell" || (label.content !== "none" && labelStart >= 0);
+  };
+  return { cells: cells.length, unlabeled: cells.filter((cell) => !isLabeled(cell)).length };
+}
+
+// The table's rows become cards at a width that depends on the font size.
+await withTab(1, async (tab) => {
+  for (const [fontSize, width] of [[16, 390], [16, 768], [16, 769], [24, 1152], [24, 1153]]) {
+    console.log(`The totals, with a font of ${fontSize} and a width of ${width}`);
+    await tab.open({ text: example, fontSize, width });
+    await tab.run(() => document.querySelector("[role=tab]:last-of-type").click());
+    assert.deepEqual(await tab.run(unlabeledTotals), { cells: 13 * 7, unlabeled: 0 });
+  }
+});
