@@ -1,5 +1,5 @@
 import test_tabs { BrowserTab, css, open_tab }
-import ../notation/samples { with_lines }
+import ../notation/samples { with_lines, with_pool }
 import ../pages { field, grid_rows, open_doubles, open_resort, replace_text }
 
 with test_tabs
@@ -171,4 +171,23 @@ test "a short rest's underline stays by its tiles when the name wraps" {
   (tile, underline) =
     (tab.bounding_box(css(".duties span", text: "N")), tab.bounding_box(css(".short-rest")))
   expect underline.overlaps(tile)
+}
+
+fn with_shift_names(early: Str, late: Str, night: Str) -> Text {
+  with_pool(["8 Jan: Beat also works night"])
+    .replace("early", early)
+    .replace("late", late)
+    .replace("night", night)
+}
+
+test "shifts named by codes go by those, in the grid and its key" {
+  tab = open_tab("/")
+  expect tab.texts(css(".legend b"))[..3] == ["E", "L", "N"]
+  replace_text(tab, with_shift_names("F", "F1", "F2"))
+  expect tab.texts(css(".duties td"))[..14]
+    == ["F", "F", "F", "F", "F", "F", "F", "F1", "F1", "F1", "F1", "F1 F2", "F1", "F1"]
+  expect tab.texts(css(".legend b"))[..3] == ["F", "F1", "F2"]
+  replace_text(tab, with_shift_names("früh", "F1", "Fest"))
+  expect tab.texts(css(".duties td"))[6..12] == ["F2", "F1", "F1", "F1", "F1", "F1 F3"]
+  expect tab.texts(css(".legend b"))[..3] == ["F2", "F1", "F3"]
 }
