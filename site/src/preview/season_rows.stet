@@ -169,8 +169,29 @@ fn duty_cell(rota: Rota, id: PersonId, day: Day, shift_letters: [Text]) -> DutyC
   DutyCell { day, duty, letters, changed_by, short_rest: rota.short_rest(id, day), double }
 }
 
+// Whether a name has one or two characters, as a reader would count them.
+fn is_short(name: Str) -> Bool { unicode.grapheme_count(name) <= 2 }
+
+// Labels are in capitals, so this also pairs the dotless ı with I, which `name_key` alone doesn't.
+fn caseless(text: Str) -> Text { unicode.name_key(unicode.upper(text)) }
+
 // A shift goes by its initial, with a number if other shifts share that.
 pub fn letters_for(names: [Text]) -> List<Text> {
+  claim result.size == names.size
+  claim every at, name in names {
+    if is_short(name) { result[at] == name }
+  }
+
+  // No label that's made up for a shift could be taken for another shift's name or label.
+  claim every at, name in names {
+    every other in 0..names.size {
+      is_short(name)
+        or other == at
+        or (caseless(result[at]) != caseless(names[other])
+          and caseless(result[at]) != caseless(result[other]))
+    }
+  }
+
   initials = names.map(name => unicode.upper(name.first_chars(1)))
   List.filled_by(names.size, at => {
     initial = initials[at]
