@@ -48,6 +48,7 @@ It's written in Stet, whose pages are experimental, and has only been tried in C
 - Calling someone in narrows that gap, and causes no new problem.
 - Undo and redo only ever give a text that you really had.
 - A count in the margin is beside the line that it's for, at any font size or zoom.
+- The grid never passes one shift off as another.
 
 A day with two or more shifts is a *double*:
 
@@ -93,6 +94,10 @@ In the **grid**:
 
 - A row's heading has its lift and shift, or its person, in full, and wraps if it has to. On a
   phone, at least five days stay in view beside the headings.
+- A shift whose name has one or two characters is labeled with that, as it was typed. Any other gets
+  its initial, with a number if several such shifts share it. No label is another shift's name or
+  label, in upper or lower case, so one that would be gets the next free number: früh, F1 and Fest
+  are F2, F1 and F3.
 
 Where the brief is silent, these were chosen:
 
@@ -208,8 +213,10 @@ answer are only tested. Most of the claims are in [rota.stet](site/src/rules/rot
 - As a double, it offers exactly those who are qualified, work that day but not that shift, and
   would have enough rest on either side, no overlap, and a day that's within the limit.
 - The grid has a row for every lift and shift that ever needs anyone, with each day's counts, and
-  one for every person, with each day's shifts in order, its short rest and its bad double. The
-  letter that stands for a shift is only tested.
+  one for every person, with each day's shifts in order, its short rest and its bad double.
+- A shift's name of one or two characters is its own label. A longer name's label is never another
+  shift's name or label, in upper or lower case. That no two shifts have one name, that such a label
+  is the initial, and that each cell and the key get their own shift's label are only tested.
 - A person's totals of shifts, doubles, bad doubles and short rests are those of their schedule.
   Leave counts on the days that their pattern has them work. Their hours are the minutes in which
   any of their shifts is going on.

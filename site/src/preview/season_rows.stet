@@ -175,7 +175,8 @@ fn is_short(name: Str) -> Bool { unicode.grapheme_count(name) <= 2 }
 // Labels are in capitals, so this also pairs the dotless ı with I, which `name_key` alone doesn't.
 fn caseless(text: Str) -> Text { unicode.name_key(unicode.upper(text)) }
 
-// A shift goes by its initial, with a number if other shifts share that.
+// A shift with a short name goes by that. Any other goes by its initial, with a number if others
+// share that, or if it's taken.
 pub fn letters_for(names: [Text]) -> List<Text> {
   claim result.size == names.size
   claim every at, name in names {
@@ -192,12 +193,46 @@ pub fn letters_for(names: [Text]) -> List<Text> {
     }
   }
 
-  initials = names.map(name => unicode.upper(name.first_chars(1)))
-  List.filled_by(names.size, at => {
-    initial = initials[at]
-    if initials.count(other => other == initial) == 1 { return initial }
-    "{initial}{initials[..at].count(other => other == initial) + 1}"
-  })
+  initials = names.map(name => if is_short(name) { "" } else { unicode.upper(name.first_chars(1)) })
+  name_keys = names.map(name => caseless(name))
+  var labels = List<Text>(), label_keys = List<Text>()
+  for at, name in names {
+    invariant label_keys == labels.map(label => caseless(label))
+    invariant every done in 0..at {
+      if is_short(names[done]) {
+        labels[done] == names[done]
+      } else {
+        every other in 0..names.size { other == done or label_keys[done] != name_keys[other] }
+          and every other in 0..done { label_keys[done] != label_keys[other] }
+      }
+    }
+
+    label = if is_short(name) {
+      name
+    } else {
+      free_label(
+        initials,
+        at,
+        key => label_keys.has(key) or name_keys[..at].has(key) or name_keys[at + 1..].has(key),
+      )
+    }
+
+    label_keys.push(caseless(label))
+    labels.push(label)
+  }
+
+  labels
+}
+
+// The initial at `at`, numbered by its place among those that share it, or else by the next number
+// that isn't taken.
+fn free_label(initials: [Text], at: Int, is_taken: fn(Text) -> Bool) -> Text {
+  initial = initials[at]
+  is_shared = initials.count(other => other == initial) > 1
+  if not is_shared and not is_taken(caseless(initial)) { return initial }
+  var number = initials[..at].count(other => other == initial) + 1
+  while is_taken(caseless("{initial}{number}")) { number += 1 }
+  "{initial}{number}"
 }
 
 expect letters_for(["spät", "früh", "Spätabend", "übung"]) == ["S1", "F", "S2", "Ü"]
