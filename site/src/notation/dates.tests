@@ -67,6 +67,15 @@ test "a range with one wrong year is refused, and doesn't run to an end of the s
   expect days("1 Dec 2025 to 13 Dec 2026") == "12 Dec, 13 Dec"
 }
 
+test "a range whose ends were read into different years says so, and asks for the years" {
+  expect days("1 Apr to 30 Sep")
+    == "These dates were read as 1 Apr 2027 to 30 Sep 2026. Write the years on both ends."
+  expect days("1 Aug to 20 Dec")
+    == "These dates were read as 1 Aug 2027 to 20 Dec 2026. Write the years on both ends."
+  expect days(each("1 Apr 2027 to 30 Sep 2027", "1 Apr to 1 Jun")) == days("1 to 11 Apr")
+  expect days("20 Jan to 10 Jan") == "These dates run backwards."
+}
+
 // The ranges start from a year before the season to a year after it.
 test "a range that has a year on either end gives just the days that were meant, or is refused" {
   first = winter.first + each(-24..=32) * 15
