@@ -93,6 +93,30 @@ test "a range that has a year on either end gives just the days that were meant,
   expect found == Set.of(winter.days().filter(day => first <= day <= last))
 }
 
+fn spelled(day: Day, with_year: Bool) -> Text {
+  if with_year { wording.date_with_year(day) } else { wording.day_and_month(day) }
+}
+
+// The ends are up to a year from the season, in either order.
+test "a range only runs backwards as it was written, and otherwise its dates are given as read" {
+  ends = List.filled_by(14, at => winter.first - 330 + at * 59)
+  (first_has_year, last_has_year) = (each(false, true), each(false, true))
+  start = each("", "every day from ")
+  for first in ends {
+    for last in ends {
+      (from, to) = (spelled(first, first_has_year), spelled(last, last_has_year))
+      (opens, closes) = (read_date(split_words(from), winter), read_date(split_words(to), winter))
+      answer = days("{start}{from} to {to}")
+      is_plain = (first_has_year and last_has_year) or date_of(opens).year == date_of(closes).year
+      expect (answer == "These dates run backwards.") == (closes < opens and is_plain)
+      if closes < opens and not is_plain {
+        expect answer.contains("{spelled(opens, true)} to {spelled(closes, true)}")
+        expect answer.contains("Write the years")
+      }
+    }
+  }
+}
+
 test "a range that a comma has cut in two is refused, and isn't read as a list" {
   expect days(
     each("from 8 Jan, until 12 Jan", "from 8 Jan and until 12 Jan", "8 Jan, until 12 Jan")
