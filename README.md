@@ -157,6 +157,9 @@ Where the brief is silent, these were chosen:
   added 365 lines took about 1.5 seconds. One that added 13,000 took 15, and each key then took 4.
 - A calendar file has only the current shifts, and cancels none. **Delete the old calendar before
   you import a new one,** or a shift that has since been dropped can stay on the phone.
+- Each end of a range gets its year by itself, so one that reaches far outside the season needs the
+  years written. In the example, "1 Apr to 30 Sep" is read as 1 Apr 2027 to 30 Sep 2026. It's
+  refused with those dates, since any other years would be a guess.
 - A name that ends in "also" is still read as a name. So if there's both a Beat and a Beat Also,
   "Beat also works night" is about Beat Also, and **Call in for all** passes Beat over for doubles.
   No person's name can start with "longest double".

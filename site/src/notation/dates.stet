@@ -114,9 +114,15 @@ fn read_ends(words: [Word], season: Season) -> (Day?, Day?) {
   first = read_date(from, season, month_of: last)
 
   // An end with no year gets the season's, though its writer meant it to go with the other end's.
-  if is_longer_than_a_year(first, last) and not (has_year(from) and has_year(to)) {
+  if not (has_year(from) and has_year(to)) {
     span = "{wording.date_with_year(first)} to {wording.date_with_year(last)}"
-    fail unreadable(words, "This would run from {span}. Check the year, or write both.")
+    if is_longer_than_a_year(first, last) {
+      fail unreadable(words, "This would run from {span}. Check the year, or write both.")
+    }
+
+    if date_of(last).year < date_of(first).year {
+      fail unreadable(words, "These dates were read as {span}. Write the years on both ends.")
+    }
   }
 
   (first, last)
