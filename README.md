@@ -160,6 +160,9 @@ Where the brief is silent, these were chosen:
 - Each end of a range gets its year by itself, so one that reaches far outside the season needs the
   years written. In the example, "1 Apr to 30 Sep" is read as 1 Apr 2027 to 30 Sep 2026. It's
   refused with those dates, since any other years would be a guess.
+- Where a pattern's own shifts overlap, leave over both days gets all the blame for a gap that's
+  there without it. If Anna's pattern has a night until 08:00 and then an early from 07:00, the
+  early's gap is put down to her leave alone. Delete that, and the gap is put down to the pattern.
 - A name that ends in "also" is still read as a name. So if there's both a Beat and a Beat Also,
   "Beat also works night" is about Beat Also, and **Call in for all** passes Beat over for doubles.
   No person's name can start with "longest double".

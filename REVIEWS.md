@@ -1,5 +1,9 @@
 # Reviews
 
+Nothing below is still open. The bugs with Ctrl+Z, the font size and shifts' labels are fixed, and
+the grid shows long names in full. The owner has decided that the other questions, and the second
+review's bug 3, stay as they are. README.md gives them as choices and limits.
+
 ## 8 January 2027, at d271835
 
 One bug, in undoing. None was found in the rota's figures.
