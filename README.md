@@ -155,6 +155,7 @@ Where the brief is silent, these were chosen:
 - The toast that takes back a button's change goes after 10 seconds, or as soon as you type.
 - Thousands of lines slow the page. With 72 people over a year, a press of **Call in for all** that
   added 365 lines took about 1.5 seconds. One that added 13,000 took 15, and each key then took 4.
+- Each undo step is a whole text. With 3,000 lines, 100 steps took 12 MB.
 - A calendar file has only the current shifts, and cancels none. **Delete the old calendar before
   you import a new one,** or a shift that has since been dropped can stay on the phone.
 - Each end of a range gets its year by itself, so one that reaches far outside the season needs the
@@ -280,7 +281,8 @@ to 2199.
 In site/src, notation/ reads the text into a plan, and rules/ unrolls it and finds its problems.
 preview/ and exports/ work out what's shown and downloaded, call_in_all.stet what that button
 writes, and history.stet what undo gives. None of those has vars or views. document.stet and
-selection.stet hold the state, and views/ draws it.
+selection.stet hold the state, and views/ draws it. site/test has a script for the browser's own
+settings, which needs node and Chromium.
 
 The page uses Stet's look, code field, panes, data table, tabs, menus, dialogs, toasts, tooltips,
 file button, icons and extra/undo. It leaves these:
