@@ -1,6 +1,6 @@
 import test_tabs { css, open_tab }
 import ./document
-import ./pages { open_resort, replace_text }
+import ./pages { field, open_resort, replace_text }
 
 with test_tabs
 
@@ -11,6 +11,46 @@ test "the example resort shows its problems, including the rest that summer time
   tab.click("Line 21: 1 short rest")
   expect tab.texts(css(".problem .date")) == ["Sun 28 Mar"]
   expect tab.texts(css(".problem p")) == ["Curdin has 10h30 rest"]
+}
+
+const readme_example = """
+  season: 12 Dec 2026 to 11 Apr 2027
+  rest: 11h
+  longest double: 13h
+  shift early: 07:00-13:30
+  shift late: 12:00-18:00
+  shift night: 18:00-00:30
+  lift Chair: 1 early, 1 late
+  pattern rolling: 2 early, 2 late, 2 off
+  crew Valley: rolling, stagger 2
+    Anna: Chair
+    Beat: Chair
+    Curdin: Chair
+  24 to 27 Dec: Anna leave
+  every Fri from 8 Jan to 12 Feb: Chair needs 1 night
+  8 Jan: Beat works night
+  15 Jan: Curdin also works night
+  """
+
+test "README.md's example has the problems that it lists, and its leave can be covered" {
+  set_time_limit(120s)
+  tab = open_tab("/")
+  replace_text(tab, readme_example)
+  expect tab.is_visible("The season has 9 gaps, 1 short rest and 1 bad double")
+  expect tab.count(css(".note")) == 4
+  for note in ["13: 4 gaps", "14: 4 gaps", "15: 1 gap", "16: 1 short rest and 1 bad double"] {
+    expect tab.is_visible("Line {note}")
+  }
+
+  tab.click("Line 13: 4 gaps")
+  tab.click("Call in for all")
+  expect tab.value(field()).lines()[16..] == [
+    "24 Dec: Beat works early on Chair",
+    "25 Dec: Beat works early on Chair",
+    "26 Dec: Curdin works late on Chair",
+    "27 Dec: Curdin works late on Chair",
+  ]
+  expect tab.is_visible("4 lines were added, and no gap is still open.")
 }
 
 test "leave into the summer is refused until it has its years" {

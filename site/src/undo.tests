@@ -1,7 +1,7 @@
 // The browser's own undo and redo, around the buttons that change the notation.
 import json
 import random
-import test_tabs { BrowserTab, css, open_blank_tab, role }
+import test_tabs { BrowserTab, css, open_blank_tab, role, wait }
 import ./notation/samples { small_resort, with_pool }
 import ./pages { field, open_pool }
 
@@ -40,6 +40,19 @@ test "Ctrl+Z after a button brings back no deleted line, and leaves the toast's 
   expect tab.value(field()) == after
   tab.click("Undo")
   expect tab.value(field()) == before
+}
+
+test "the toast's Undo goes after 10 seconds, and Ctrl+Z then leaves the call where it is" {
+  set_time_limit(120s)
+  tab = open_pool(["5 Jan: Anna leave"])
+  click_each(tab, ["Tuesday 5 January", "Call in Curdin"])
+  wait(9s)
+  expect tab.is_visible("Undo")
+  wait(2s)
+  expect not tab.is_visible("Undo")
+  tab.press("ctrl+z")
+  expect tab.value(field())
+    == with_pool(["5 Jan: Anna leave", "5 Jan: Curdin works early on Gondola", ""])
 }
 
 test "Ctrl+Z after New or Open leaves the toast's Undo, which brings the notation back" {

@@ -1,5 +1,5 @@
 import ../notation/samples {
-  plan_of, small_resort, with_doubles, with_lines, with_reserve, with_snow_on,
+  plan_of, small_resort, with_doubles, with_lines, with_pool, with_reserve, with_snow_on,
 }
 import ../wording
 import ./rota { unroll }
@@ -137,6 +137,18 @@ test "leave is blamed once the pattern's overlapping shift has been taken away" 
     "  Elio: all",
   ]
   expect listed(with_reserve(lines)) == ["5 Jan Chair early -1 by 15"]
+}
+
+test "leave over both of a pattern's overlapping shifts gets all the blame for the gap" {
+  guards: List<Str> = [
+    "shift watch: 22:00-08:00",
+    "pattern nights: watch, early, 5 off",
+    "crew Guards: nights",
+    "  Elio: all",
+    "5 Jan: Chair needs 1 early",
+  ]
+  expect listed(with_pool(guards + ["4 to 5 Jan: Elio leave"])) == ["5 Jan Chair early -1 by 22"]
+  expect listed(with_pool(guards)) == ["5 Jan Chair early -1 by 18", "5 Jan Elio -60 by 18"]
 }
 
 test "a pattern whose shifts overlap is blamed, if a tie only causes a gap together with it" {
@@ -287,6 +299,17 @@ test "a line that cuts a rest short is blamed, even if it gives back the pattern
 test "a short rest within the pattern is put down to the pattern" {
   strict = small_resort.replace("12h", "18h")
   expect listed(strict) == ["5 Jan Jürg 1065 by 6", "7 Jan Anna 1065 by 6", "9 Jan Beat 1065 by 6"]
+}
+
+test "a line that lengthens the pattern's short rest, but not enough, is blamed alone" {
+  tight: List<Str> = [
+    "pattern tight: night, early, 5 off",
+    "crew Juniors: tight",
+    "  Zoe: all",
+    "shift mid: 08:00-14:00",
+  ]
+  expect listed(with_pool(tight)) == ["5 Jan Zoe 540 by 17"]
+  expect listed(with_pool(tight + ["5 Jan: Zoe works mid"])) == ["5 Jan Zoe 600 by 21"]
 }
 
 test "a shift that runs into the next morning's is blamed for the gap there" {

@@ -69,6 +69,28 @@ test "a gap gets all that there are, with the doubles last" {
   expect tab.texts(css(".problem p")) == ["Gondola night has 3 of 4"]
 }
 
+test "doubles go by their hours, though the clicked day offers them as they're listed" {
+  tab = open_pool([
+    "8 Jan: Gondola needs 1 night",
+    "8 Jan: Curdin off",
+    "8 Jan: Daniela works late",
+  ])
+  tab.click("Friday 8 January")
+  expect tab.texts(css(".stand-ins button"))
+    == ["Call in Beat (double)", "Call in Daniela (double)"]
+  expect press_for(tab, 17) == ["8 Jan: Daniela also works night on Gondola"]
+}
+
+test "it doesn't look ahead, even where another choice would close both gaps" {
+  tab = open_tab("/")
+  replace_text(
+    tab,
+    with_pool(["5 Jan: Anna and Beat leave"]).replace("Daniela: all", "Daniela: Gondola"),
+  )
+  expect press_for(tab, 17) == ["5 Jan: Curdin works early on Gondola"]
+  expect tab.is_visible("1 line was added, and 1 gap is still open.")
+}
+
 test "another line's gap gets nobody, and isn't counted as still open" {
   tab = open_pool(["5 Jan: Anna leave", "9 Jan: Beat leave"])
   expect press_for(tab, 18) == ["9 Jan: Curdin works late on Chair"]
@@ -119,6 +141,19 @@ test "the end of the text is kept as it was, by the press and by its Undo" {
   tab.click("Undo")
   tab.reload()
   expect tab.value(field()) == text
+}
+
+test "the clicked day's button drops empty lines at the end, and this one keeps them" {
+  lines: [Str] = ["5 Jan: Anna leave", "", "", ""]
+  call = "5 Jan: Curdin works early on Gondola"
+  tab = open_pool(lines)
+  tab.click("Tuesday 5 January")
+  tab.click("Call in Curdin")
+  expect tab.value(field()) == with_pool(["5 Jan: Anna leave", call, ""])
+  tab.click("Undo")
+  expect tab.value(field()) == with_pool(lines)
+  _ = press_for(tab, 17)
+  expect tab.value(field()).lines()[16..] == ["5 Jan: Anna leave", "", "", call]
 }
 
 test "Undo after two presses takes back just the second" {

@@ -1,5 +1,5 @@
 import test_tabs { BrowserTab, css }
-import ../pages { open_doubles, open_resort, replace_text }
+import ../pages { open_doubles, open_pool, open_resort, replace_text }
 
 with test_tabs
 
@@ -39,6 +39,25 @@ test "the totals count doubles, and say how many of them are bad" {
     == ["Anna First 8 1 (1 bad) 46h 2 0 1", "Beat Second 8 1 46h 2 0 0", "Curdin Pool 0 0 0h 0 0 0"]
   tab.click("Beat")
   expect tab.is_visible("Second · 8 shifts · 46h · 1 double")
+}
+
+test "a click on Hours sorts by their length, and a second click reverses that" {
+  tab = open_pool([
+    "4 Jan: Curdin works night",
+    "8 Jan: Beat also works night",
+    "4 to 5 Jan: Daniela works late",
+  ])
+  rising: List<Text> = [
+    "Curdin Pool 1 0 4h 0 0 0",
+    "Daniela Pool 2 0 12h 0 0 0",
+    "Anna First 7 0 42h 2 0 0",
+    "Beat Second 8 1 46h 2 0 0",
+  ]
+  tab.click("Totals")
+  tab.click("Hours")
+  expect rows_in(tab) == rising
+  tab.click("Hours")
+  expect rows_in(tab) == rising.reversed()
 }
 
 test "on a phone, each figure leaves room for its label" {
