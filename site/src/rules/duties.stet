@@ -68,6 +68,12 @@ pub fn Entry.lines_behind(self, shifts: [Shift]) -> List<LineNumber> {
   shifts.filter_map(shift => @change_for(shift)?.line)
 }
 
+// The line behind one of the day's shifts, if they wouldn't be working that shift without it.
+pub fn Entry.line_bringing(self, shift: Shift) -> LineNumber? {
+  line = (try @change_for(shift)).line
+  if @without([line]).shifts().has(shift) { none } else { line }
+}
+
 // The lowest line that names a shift says which lift it's tied to. A lift that a higher line names
 // doesn't hold anyone.
 pub spec fn tie_of(entry: Entry, shift: Shift) -> LiftId? {

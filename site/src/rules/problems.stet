@@ -1,6 +1,7 @@
 // The uncovered lifts, short rests and bad doubles of a rota.
 import ./calendar { Day }
-import ./causes
+import ./causes/gaps { Scene, causes_of_gap, scene_of }
+import ./causes/rests_and_doubles { causes_of_double, causes_of_rest }
 import ./coverage { Cover }
 import ./doubles { Double }
 import ./plan { LineNumber, PersonId }
@@ -97,12 +98,12 @@ fn gaps_on(rota: Rota, day: Day) -> List<Problem> {
   claim lists_gaps(result, rota, day)
   claim result.size == rota.covers[at].count(cover => cover.staff.size < cover.demand.needed)
 
-  var found = List<Problem>(), scenes = Map<Int, causes.Scene>()
+  var found = List<Problem>(), scenes = Map<Int, Scene>()
   for cover in rota.covers_on(day) {
     if cover.missing() > 0 {
       shift = cover.demand.shift
-      if not scenes.has(shift.id) { scenes[shift.id] = causes.scene_of(rota, day, shift) }
-      lines = causes.of_gap(rota, scenes[shift.id], cover)
+      if not scenes.has(shift.id) { scenes[shift.id] = scene_of(rota, day, shift) }
+      lines = causes_of_gap(rota, scenes[shift.id], cover)
       found.push(Problem { day, trouble: :gap(cover), lines })
     }
   }
@@ -120,7 +121,7 @@ fn short_rests_on(rota: Rota, day: Day) -> List<Problem> {
   var found = List<Problem>()
   for id in 0..rota.plan.people.size {
     if rota.short_rest(id, day) is some(rest) {
-      lines = causes.of_rest(rota, id, rest.since, day)
+      lines = causes_of_rest(rota, id, rest.since, day)
       found.push(Problem { day, trouble: :short_rest(id, rest), lines })
     }
   }
@@ -138,7 +139,7 @@ fn bad_doubles_on(rota: Rota, day: Day) -> List<Problem> {
   var found = List<Problem>()
   for id in 0..rota.plan.people.size {
     if rota.bad_double(id, day) is some(double) {
-      lines = causes.of_double(rota, id, day)
+      lines = causes_of_double(rota, id, day)
       found.push(Problem { day, trouble: :bad_double(id, double), lines })
     }
   }

@@ -2,8 +2,8 @@
 import icons { Icon }
 import ../document
 import ../rules/calendar { Day, clock_change }
-import ../rules/causes
 import ../rules/coverage { Cover }
+import ../rules/problems { Problem }
 import ../selection
 import ../wording
 import ./day_changes { StandIns }
@@ -46,6 +46,7 @@ view Step(label: Str, to: Day, children: view()) {
 
 view Lifts(day: Day) {
   live covers = document.shown.covers_on(day).filter(cover => cover.demand.needed > 0)
+  live problems = document.all_problems.filter(problem => problem.day == day)
 
   <section class="lifts">
     <h3 class="caption">"Lifts"</h3>
@@ -55,13 +56,13 @@ view Lifts(day: Day) {
     if @covers.is_empty() { <p class="muted">"No lift needs anyone."</p> }
     <ul>
       for cover in @covers key (cover.demand.lift, cover.demand.shift.id) {
-        <Lift day={day} cover={cover}/>
+        <Lift cover={cover} gap={@problems.first_where(it => it.trouble == :gap(cover))}/>
       }
     </ul>
   </section>
 }
 
-view Lift(day: Day, cover: Cover) {
+view Lift(cover: Cover, gap: Problem?) {
   <li class.gap={cover.missing() > 0}>
     <p class="cover">
       <span>"{document.shown.plan.lifts[cover.demand.lift].name} {cover.demand.shift.name} "</span>
@@ -70,13 +71,12 @@ view Lift(day: Day, cover: Cover) {
         {cover.staff.map(id => document.shown.plan.people[id].name).join(", ")}
       </span>
     </p>
-    if cover.missing() > 0 {
-      scene = causes.scene_of(document.shown, day, cover.demand.shift)
+    if gap is some(problem) {
       <p class="cause">
         "Caused by "
-        for line in causes.of_gap(document.shown, scene, cover) { <LineLink line={line}/> }
+        for line in problem.lines { <LineLink line={line}/> }
       </p>
-      <StandIns day={day} demand={cover.demand}/>
+      <StandIns day={problem.day} demand={cover.demand}/>
     }
   </li>
 }

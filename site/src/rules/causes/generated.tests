@@ -1,10 +1,11 @@
 // Tries the causes of problems on generated notation, by changing its text and unrolling it again.
-import ../notation/samples { plan_of }
-import ../notation/writer { doubler_line, stand_in_line, with_line_added }
-import ./calendar { date_of }
-import ./problems { Problem, problems_of }
-import ./rota { unroll }
-import ./stand_ins { doublers_for, stand_ins_for }
+import ../../notation/samples { plan_of }
+import ../../notation/writer { doubler_line, stand_in_line, with_line_added }
+import ../calendar { date_of }
+import ../coverage { Cover }
+import ../problems { Problem, problems_of }
+import ../rota { Rota, unroll }
+import ../stand_ins { doublers_for, stand_ins_for }
 
 // There are only two days and four people, so that lines often meet. A watch runs into the next
 // day's early, and a dawn into the same day's.
