@@ -1,7 +1,8 @@
 // The uncovered lifts, short rests and bad doubles of a rota.
 import ./calendar { Day }
-import ./causes/gaps { Scene, causes_of_gap, scene_of }
+import ./causes/gaps { causes_of_gap }
 import ./causes/rests_and_doubles { causes_of_double, causes_of_rest }
+import ./causes/scene { Scene, scene_of }
 import ./coverage { Cover }
 import ./doubles { Double }
 import ./plan { LineNumber, PersonId }

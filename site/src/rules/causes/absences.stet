@@ -8,8 +8,11 @@ import ../rota { Rota }
 // Someone whom `line` took off a shift or tied to one lift, and how they'd be there otherwise.
 pub data Absence { person: PersonId, presence: Presence, line: LineNumber, tied_to: LiftId? = none }
 
+// Someone who is tied to a lift is drawn off the others, and not off that one.
+pub fn Absence.is_from(self, lift: LiftId) -> Bool { @tied_to != lift }
+
 // Someone may be kept away both by an overlap and by a tie. The tie comes last, so it has the last
-// word when both are undone.
+// word when both are put right.
 pub fn absences_from(rota: Rota, day: Day, shift: Shift) -> List<Absence> {
   var absences = List<Absence>()
   for id in 0..rota.plan.people.size {

@@ -4,7 +4,6 @@ import ../duties { Entry, is_worked }
 import ../plan { LineNumber, PersonId, Shift, first_to_start, last_to_end }
 import ../rests { ends_last, starts_first }
 import ../rota { Rota }
-import ./lines { add_line }
 
 // The lowest line that names the shift, unless it's the pattern's, and is worked without that line.
 spec fn line_changing(entry: Entry, shift: Shift) -> LineNumber? {
@@ -61,6 +60,11 @@ fn line_that_changed(entry: Entry, shift: Shift) -> LineNumber? {
   } else {
     entry.change_for(shift)?.line
   }
+}
+
+// Keeps the lines in order, with each there once.
+fn add_line(edit lines: List<LineNumber>, line: LineNumber) {
+  if not lines.has(line) { lines.insert(lines.count(other => other < line), line) }
 }
 
 // A double is put down to the lowest exception for each of its shifts. The pattern gives one at
