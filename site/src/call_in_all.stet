@@ -1,24 +1,15 @@
 // What "Call in for all" writes, and what it says afterward.
 import ./notation/reader { read_notation }
-import ./notation/writer { doubler_line, misread_as_doubles, stand_in_line, with_lines_appended }
+import ./notation/writer { call_line, misread_as_doubles, with_lines_appended }
 import ./preview/totals { totals_for }
-import ./rules/calls { Call, Gap, calls_for }
+import ./rules/calls { Gap, calls_for }
 import ./rules/rota { Rota, unroll }
 
 // `rota` is the one that `text` gives.
 pub fn lines_for(text: Str, rota: Rota, gaps: [Gap]) -> List<Text> {
   minutes = rota.plan.person_ids().map(id => totals_for(rota, id).minutes)
   calls_for(rota, gaps, minutes, misread_as_doubles(text, rota.plan))
-    .map(call => line_for(rota, call))
-}
-
-fn line_for(rota: Rota, call: Call) -> Text {
-  (name, lift) = (rota.plan.people[call.person].name, rota.plan.lifts[call.demand.lift].name)
-  if call.is_double {
-    doubler_line(call.day, name, call.demand.shift, lift)
-  } else {
-    stand_in_line(call.day, name, call.demand.shift, lift)
-  }
+    .map(call => call_line(call, rota.plan))
 }
 
 pub data Outcome { text: Text, lines_added: Int, gaps_open: Int }

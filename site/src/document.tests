@@ -4,7 +4,7 @@ import ./exports/spreadsheet { spreadsheet_of }
 import ./notation/samples { with_lines }
 import ./preview/season_rows { cover_rows, person_rows, spare_people }
 import ./preview/totals { totals_for }
-import ./rules/stand_ins { doublers_for, stand_ins_for }
+import ./rules/stand_ins { offers_for }
 
 const sample = with_lines([
   "shift watch: 22:00-07:30",
@@ -53,8 +53,7 @@ fn expect_shown(rota: Rota) {
     == 1 + people.sum(id => days.sum(day => max(rota.shifts(id, day).size, 1)))
   for problem in problems_of(rota) {
     :gap(gap) = problem.trouble else continue
-    expect stand_ins_for(rota, problem.day, gap.demand).all(id => not gap.staff.has(id))
-    expect doublers_for(rota, problem.day, gap.demand).all(id => not gap.staff.has(id))
+    expect offers_for(rota, problem.day, gap.demand).all(call => not gap.staff.has(call.person))
   }
 
   for id in people {

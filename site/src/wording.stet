@@ -10,6 +10,9 @@ pub const weekday_names: [Str; 7] = [
   "Monday", "Tuesday", "Wednesday", "Thursday", "Friday", "Saturday", "Sunday",
 ]
 
+pub const nobody_to_call_in =
+  "Nobody who is qualified and rested has an ordinary day off, or room for a double."
+
 pub fn weekday(day: Day) -> Text { weekday_names[weekday_of(day)] }
 
 pub fn month(day: Day) -> Text { time.month_names[date_of(day).month - 1] }

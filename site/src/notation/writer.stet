@@ -1,6 +1,7 @@
 // Writes exceptions, for the buttons that change a day.
 import ../rules/calendar { Day }
 import ../rules/plan { Duty, PersonId, Plan, Shift }
+import ../rules/stand_ins { Call }
 import ../wording
 import ./words { key_of, split_lines, split_words }
 
@@ -14,12 +15,15 @@ pub fn added_shift_line(day: Day, person: Str, shift: Shift) -> Text {
 }
 
 // This names the lift, or else another that's short could take the person.
-pub fn stand_in_line(day: Day, person: Str, shift: Shift, lift: Str) -> Text {
-  "{exception_line(day, person, :work(shift))} on {lift}"
-}
+pub fn call_line(call: Call, plan: Plan) -> Text {
+  (person, shift) = (plan.people[call.person].name, call.demand.shift)
+  line = if call.is_double {
+    added_shift_line(call.day, person, shift)
+  } else {
+    exception_line(call.day, person, :work(shift))
+  }
 
-pub fn doubler_line(day: Day, person: Str, shift: Shift, lift: Str) -> Text {
-  "{added_shift_line(day, person, shift)} on {lift}"
+  "{line} on {plan.lifts[call.demand.lift].name}"
 }
 
 // Those whose `also` line would be misread, as Beat's is if a person or a crew is named Beat Also.

@@ -1,3 +1,4 @@
+import ../rules/coverage { Demand }
 import ../rules/rota { unroll }
 import ./samples { plan_of }
 
@@ -15,6 +16,12 @@ const long_season = """
   every day: Valley works early on Gondola  # The text ends in a comment.
   """
 
+// Calls Gian Luca in for a half day on Piz 3.
+fn half_day_call(plan: Plan, day: Day, is_double: Bool) -> Call {
+  demand = Demand { lift: 1, shift: plan.shifts[1], needed: 1, line: 5 }
+  Call { day, demand, person: 1, is_double }
+}
+
 test "a button's line changes just that person's day, to what it says" {
   before = plan_of(long_season)
   day = before.season.first + each(0, 183, 365)
@@ -23,7 +30,7 @@ test "a button's line changes just that person's day, to what it says" {
     (exception_line(day, "Gian Luca", :off), :off, none),
     (exception_line(day, "Gian Luca", :leave), :leave, none),
     (exception_line(day, "Gian Luca", :work(half_day)), :work(half_day), none),
-    (stand_in_line(day, "Gian Luca", half_day, "Piz 3"), :work(half_day), 1),
+    (call_line(half_day_call(before, day, is_double: false), before), :work(half_day), 1),
   )
   after = unroll(plan_of(with_line_added(long_season, line)))
   expect after.plan.duty_exceptions.map(it => (it.days.size, it.people))
@@ -37,7 +44,7 @@ test "a button's “also” line adds just that shift to that person's day" {
   (early, half_day) = (before.shifts[0], before.shifts[1])
   (line, lift) = each<(Text, Int?)>(
     (added_shift_line(day, "Gian Luca", half_day), none),
-    (doubler_line(day, "Gian Luca", half_day, "Piz 3"), 1),
+    (call_line(half_day_call(before, day, is_double: true), before), 1),
   )
   after = unroll(plan_of(with_line_added(long_season, line)))
   expect after.plan.duty_exceptions.map(it => (it.days.size, it.people))

@@ -1,15 +1,13 @@
 // Chooses whom to call in for several gaps at once.
 import ./calendar { Day }
-import ./coverage { Cover, Demand }
+import ./coverage { Cover }
 import ./plan { PersonId, Shift }
 import ./problems { Problem }
 import ./rota { Rota }
 import ./schedule { Schedule }
-import ./stand_ins { can_take, is_offered }
+import ./stand_ins { Call, can_take, offer_to }
 
 pub data Gap { day: Day, cover: Cover }
-
-pub data Call { day: Day, demand: Demand, person: PersonId, is_double: Bool }
 
 pub fn gaps_among(problems: [Problem]) -> List<Gap> {
   claim result.size == problems.count(it => it.trouble is :gap(_))
@@ -155,17 +153,15 @@ fn possible_calls(
 
   claim result.all_distinct(call => call.person)
 
-  (day, demand) = (gap.day, gap.cover.demand)
   var found = List<Call>()
   for person in 0..rota.plan.people.size {
     invariant every call: Call {
       found.has(call) == (call.person < person and is_possible(call, rota, gap, shifts, no_doubles))
     }
 
-    if not is_offered(rota, person, shifts[person], day, demand) { continue }
-    is_double = not shifts[person][day - rota.plan.season.first].is_empty()
-    if is_double and no_doubles.has(person) { continue }
-    found.push(Call { day, demand, person, is_double })
+    call = offer_to(rota, person, shifts[person], gap.day, gap.cover.demand) else continue
+    if call.is_double and no_doubles.has(person) { continue }
+    found.push(call)
   }
 
   found

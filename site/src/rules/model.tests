@@ -1,14 +1,14 @@
 // Compares the whole way from notation to rota with a model that walks through the season by hand.
 import ../call_in_all { lines_for, outcome_of }
 import ../notation/samples { mistakes_in, plan_of }
-import ../notation/writer { doubler_line, stand_in_line, with_line_added }
+import ../notation/writer { call_line, with_line_added }
 import ../preview/totals { totals_for }
 import ../wording
 import ./calls { Gap, gaps_among }
 import ./model_calendar { Dates, Period, Place, Spelling, first_place, season_length }
 import ./problems { Trouble, problems_of, tally_by_line }
 import ./rota { Rota, unroll }
-import ./stand_ins { doublers_for, stand_ins_for }
+import ./stand_ins { offers_for }
 
 // A night ends, and grooming starts, in the hour that the clocks skip or repeat. A lunch starts
 // with the late, and ends within it.
@@ -329,12 +329,8 @@ test "calling in a stand-in narrows that gap, and causes no other problem" (
   day = before.plan.season.first + at
   for place, gap in before.covers_on(day) {
     if gap.missing() == 0 { continue }
-    (shift, lift) = (gap.demand.shift, before.plan.lifts[gap.demand.lift].name)
-    lines = stand_ins_for(before, day, gap.demand)
-        .map(id => stand_in_line(day, "P{id}", shift, lift))
-      + doublers_for(before, day, gap.demand).map(id => doubler_line(day, "P{id}", shift, lift))
-    for line in lines {
-      after = unroll(plan_of(with_line_added(text, line)))
+    for call in offers_for(before, day, gap.demand) {
+      after = unroll(plan_of(with_line_added(text, call_line(call, before.plan))))
       var expected = shortfalls(before)
       expected[at][place] -= 1
       expect shortfalls(after) == expected
@@ -343,7 +339,8 @@ test "calling in a stand-in narrows that gap, and causes no other problem" (
   }
 }
 
-// Presses one "Call in" after another, and reads the whole notation again after each.
+// Types one line after another, and reads the whole notation again after each. It's a model, so it
+// words the lines for itself.
 fn lines_by_hand(text: Str, gaps: [Gap]) -> List<Text> {
   var season = unroll(plan_of(text)), lines = List<Text>()
   hours = season.plan.person_ids().map(id => totals_for(season, id).minutes)
@@ -351,13 +348,10 @@ fn lines_by_hand(text: Str, gaps: [Gap]) -> List<Text> {
     (day, demand) = (gap.day, gap.cover.demand)
     lift = Text(season.plan.lifts[demand.lift].name)
     while season.covers_on(day).any(cover => cover.demand == demand and cover.missing() > 0) {
-      if stand_ins_for(season, day, demand).min_by(id => (hours[id], id)) is some(id) {
-        lines.push(stand_in_line(day, "P{id}", demand.shift, lift))
-      } else {
-        id = doublers_for(season, day, demand).min_by(it => (hours[it], it)) else break
-        lines.push(doubler_line(day, "P{id}", demand.shift, lift))
-      }
-
+      offered = offers_for(season, day, demand).map(call => call.person)
+      id = offered.min_by(it => (not season.shifts(it, day).is_empty(), hours[it], it)) else break
+      verb = if season.shifts(id, day).is_empty() { "works" } else { "also works" }
+      lines.push("{wording.day_and_month(day)}: P{id} {verb} {demand.shift.name} on {lift}")
       season = unroll(plan_of("{text}\n{lines.join("\n")}"))
     }
   }

@@ -2,10 +2,14 @@
 import ./calendar { Day, minutes_between }
 import ./coverage { Demand }
 import ./doubles { double_of }
+import ./duties { Entry }
 import ./plan { PersonId, Plan, Shift, first_to_start, last_to_end }
 import ./real_time { minutes_passed }
 import ./rests { ends_last, starts_first }
 import ./rota { Rota }
+
+// Asks someone to work a lift's shift: on a day off, or as a double on a day that they work anyway.
+pub data Call { day: Day, demand: Demand, person: PersonId, is_double: Bool }
 
 // They're qualified, and off by their pattern with no exception. The shift wouldn't overlap one of
 // theirs on the day before or after, or leave too little rest beside the nearest on either side.
@@ -44,29 +48,6 @@ spec fn is_rested(earlier: [Shift], since: Int, later: [Shift], at: Int, plan: P
   }
 }
 
-// A stand-in is qualified, has an ordinary day off, and wouldn't be left with a short rest. A day
-// off that an exception grants was asked for, so it isn't offered.
-pub fn stand_ins_for(rota: Rota, day: Day, demand: Demand) -> List<PersonId> {
-  require rota.plan.season.has(day)
-  claim every id: PersonId {
-    result.has(id) == can_be_called_in(rota, id, day - rota.plan.season.first, demand)
-  }
-
-  // An ordinary day off has no shifts.
-  spec at = day - rota.plan.season.first
-  prove every schedule in rota.schedules {
-    if schedule.shifts[at].first() is some(shift) {
-      schedule.shifts[at].has(shift)
-        and (schedule.entries[at].planned != :off or not schedule.entries[at].changes.is_empty())
-    }
-  }
-
-  rota.plan.person_ids().filter(
-    id => rota.shifts(id, day).is_empty()
-      and is_offered(rota, id, rota.schedules[id].shifts, day, demand)
-  )
-}
-
 // They're qualified, and work that day but not that shift. With it, their day would be within the
 // limit, have no overlap, and leave enough rest on both sides.
 spec fn can_stay_on(rota: Rota, id: PersonId, at: Int, demand: Demand) -> Bool {
@@ -100,17 +81,50 @@ spec fn are_apart(worked: [Shift]) -> Bool {
   }
 }
 
-// Those who could add the shift to a day that they already work.
-pub fn doublers_for(rota: Rota, day: Day, demand: Demand) -> List<PersonId> {
+spec fn is_on_offer(call: Call, rota: Rota, day: Day, demand: Demand) -> Bool {
+  if call.day != day or call.demand != demand { return false }
+  at = day - rota.plan.season.first
+  if call.is_double {
+    can_stay_on(rota, call.person, at, demand)
+  } else {
+    can_be_called_in(rota, call.person, at, demand)
+  }
+}
+
+// The calls that the clicked day offers for a gap. Days off come before doubles, and otherwise the
+// people are as they're listed.
+pub fn offers_for(rota: Rota, day: Day, demand: Demand) -> List<Call> {
   require rota.plan.season.has(day)
-  claim every id: PersonId {
-    result.has(id) == can_stay_on(rota, id, day - rota.plan.season.first, demand)
+  spec at = day - rota.plan.season.first
+  claim every call: Call { result.has(call) == is_on_offer(call, rota, day, demand) }
+  claim every later in 0..result.size {
+    every earlier in 0..later {
+      (result[earlier].is_double, result[earlier].person)
+        <= (result[later].is_double, result[later].person)
+    }
   }
 
-  rota.plan.person_ids().filter(
-    id => not rota.shifts(id, day).is_empty()
-      and is_offered(rota, id, rota.schedules[id].shifts, day, demand)
-  )
+  // An ordinary day off has no shifts.
+  prove every schedule in rota.schedules {
+    if schedule.shifts[at].first() is some(shift) {
+      schedule.shifts[at].has(shift)
+        and (schedule.entries[at].planned != :off or not schedule.entries[at].changes.is_empty())
+    }
+  }
+
+  var offers = List<Call>()
+  for id in 0..rota.plan.people.size {
+    invariant every call: Call {
+      offers.has(call) == (call.person < id and is_on_offer(call, rota, day, demand))
+    }
+
+    if offer_to(rota, id, rota.schedules[id].shifts, day, demand) is some(call) {
+      offers.push(call)
+    }
+  }
+
+  offers.sort_by(call => (call.is_double, call.person))
+  offers
 }
 
 // What `can_be_called_in` and `can_stay_on` ask between them, of someone who works `shifts`.
@@ -139,32 +153,39 @@ pub spec fn can_take(
     }
 }
 
-// Whether someone could be called in, either way. `shifts` has what they work on each day, which
+// The call that someone could take, if there is one. `shifts` has what they work on each day, which
 // may be more than the rota has yet.
-pub fn is_offered(
+pub fn offer_to(
   rota: Rota,
   id: PersonId,
   shifts: [List<Shift>],
   day: Day,
   demand: Demand,
-) -> Bool {
+) -> Call? {
   require 0 <= id < rota.plan.people.size and rota.plan.season.has(day)
   require shifts.size == rota.plan.season.length
-  claim result == can_take(rota, id, shifts, day, demand)
-
-  if not rota.plan.people[id].lifts.has(demand.lift) { return false }
-  today = shifts[day - rota.plan.season.first]
-  if today.is_empty() {
-    entry = rota.entry(id, day)
-    return entry.planned == :off
-      and entry.changes.is_empty()
-      and stays_rested([demand.shift], day, shifts, rota.plan)
+  claim (result is not none) == can_take(rota, id, shifts, day, demand)
+  claim if result is some(call) {
+    call.day == day
+      and call.demand == demand
+      and call.person == id
+      and call.is_double == not shifts[day - rota.plan.season.first].is_empty()
   }
 
-  if today.has(demand.shift) { return false }
+  if not rota.plan.people[id].lifts.has(demand.lift) { return none }
+  today = shifts[day - rota.plan.season.first]
+  is_double = not today.is_empty()
+  if is_double and today.has(demand.shift) { return none }
+  if not is_double and not is_ordinary_day_off(rota.entry(id, day)) { return none }
+
   worked = today + [demand.shift]
-  makes_good_double(worked, day, rota.plan) and stays_rested(worked, day, shifts, rota.plan)
+  if is_double and not makes_good_double(worked, day, rota.plan) { return none }
+  if not stays_rested(worked, day, shifts, rota.plan) { return none }
+  Call { day, demand, person: id, is_double }
 }
+
+// A day off that an exception grants was asked for, so it isn't offered.
+fn is_ordinary_day_off(entry: Entry) -> Bool { entry.planned == :off and entry.changes.is_empty() }
 
 fn makes_good_double(worked: [Shift], day: Day, plan: Plan) -> Bool {
   require worked.size >= 2 and plan.season.has(day)

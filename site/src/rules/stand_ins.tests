@@ -2,12 +2,14 @@ import ../notation/samples { plan_of, with_doubles, with_lines }
 import ./fixtures { day_of }
 import ./rota { unroll }
 
-// The stand-ins for the one gap on 5 January, when Beat is off before an early.
+// Those who could give up a day off for the one gap on 5 January, when Beat is off before an early.
 fn offered(lines: [Str]) -> List<Text> {
   season = unroll(plan_of(with_lines(lines)))
   day = season.plan.season.first + 1
   gap = season.covers_on(day).first_where(cover => cover.missing() > 0) else panic("there's a gap")
-  stand_ins_for(season, day, gap.demand).map(id => season.plan.people[id].name)
+  offers_for(season, day, gap.demand)
+    .filter(call => not call.is_double)
+    .map(call => season.plan.people[call.person].name)
 }
 
 test "someone who is off and qualified is offered" {
@@ -41,14 +43,16 @@ test "nobody is offered whose shifts would overlap in the hour that the clocks s
     """))
   day = day_of("2027-03-27")
   gap = season.covers_on(day).first_where(cover => cover.missing() > 0) else panic("there's a gap")
-  expect stand_ins_for(season, day, gap.demand).is_empty()
+  expect offers_for(season, day, gap.demand).is_empty()
 }
 
 // Those who could work a double for a night on the Gondola, on 8 January.
 fn doubling(lines: [Str]) -> List<Text> {
   season = unroll(plan_of(with_doubles(lines)))
   demand = Demand { lift: 0, shift: season.plan.shifts[2], needed: 1, line: 5 }
-  doublers_for(season, day_of("2027-01-08"), demand).map(id => season.plan.people[id].name)
+  offers_for(season, day_of("2027-01-08"), demand)
+    .filter(call => call.is_double)
+    .map(call => season.plan.people[call.person].name)
 }
 
 test "a double is offered to someone at work, if it's within the limit and leaves enough rest" {

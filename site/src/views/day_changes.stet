@@ -2,13 +2,11 @@
 import icons { Icon }
 import widgets/menus
 import ../document
-import ../notation/writer {
-  added_shift_line, doubler_line, exception_line, stand_in_line, with_line_added,
-}
+import ../notation/writer { added_shift_line, call_line, exception_line, with_line_added }
 import ../rules/calendar { Day }
 import ../rules/coverage { Demand }
 import ../rules/plan { Duty, Shift }
-import ../rules/stand_ins { doublers_for, stand_ins_for }
+import ../rules/stand_ins { offers_for }
 import ../selection
 import ../wording
 import ./duty_colors { class_for }
@@ -19,32 +17,18 @@ fn add_line(line: Str) {
 }
 
 pub view StandIns(day: Day, demand: Demand) {
-  live lift = document.shown.plan.lifts[demand.lift].name
-  live names =
-    stand_ins_for(document.shown, day, demand).map(id => document.shown.plan.people[id].name)
-  live doublers =
-    doublers_for(document.shown, day, demand).map(id => document.shown.plan.people[id].name)
+  live offers = offers_for(document.shown, day, demand)
 
   <div class="stand-ins">
-    if @names.is_empty() and @doublers.is_empty() {
-      "Nobody who is qualified and rested has an ordinary day off, or room for a double."
-    }
-    for name in @names {
+    if @offers.is_empty() { {wording.nobody_to_call_in} }
+    for call in @offers key call.person {
       <button
         class="small"
         disabled={not document.is_current}
-        on.click={add_line(stand_in_line(day, name, demand.shift, @lift))}
+        on.click={add_line(call_line(call, document.shown.plan))}
       >
-        "Call in {name}"
-      </button>
-    }
-    for name in @doublers {
-      <button
-        class="small"
-        disabled={not document.is_current}
-        on.click={add_line(doubler_line(day, name, demand.shift, @lift))}
-      >
-        "Call in {name} (double)"
+        "Call in {document.shown.plan.people[call.person].name}"
+        if call.is_double { " (double)" }
       </button>
     }
   </div>

@@ -71,7 +71,7 @@ view CallInForAll(gaps: [Gap]) {
       "Call in for all"
     </button>
     if @lines.is_empty() {
-      <p>"Nobody who is qualified and rested has an ordinary day off, or room for a double."</p>
+      <p>{wording.nobody_to_call_in}</p>
     }
   </div>
 }

@@ -115,7 +115,5 @@ fn covers_linked_to(gap: Cover, rota: Rota, scene: Scene) -> List<Cover> {
 // lift, who may then leave for an earlier one, and it goes back to the usual and not to an
 // overruled line.
 fn sole_causes(scene: Scene, gap: Cover) -> List<LineNumber> {
-  scene.trials.filter_map(
-    trial => if staff_at(gap, trial.covers) > gap.staff.size { some(trial.line) } else { none }
-  )
+  scene.trials.filter(it => staff_at(gap, it.covers) > gap.staff.size).map(it => it.line)
 }

@@ -1,11 +1,11 @@
 // Tries the causes of problems on generated notation, by changing its text and unrolling it again.
 import ../../notation/samples { plan_of }
-import ../../notation/writer { doubler_line, stand_in_line, with_line_added }
+import ../../notation/writer { call_line, with_line_added }
 import ../calendar { date_of }
 import ../coverage { Cover }
 import ../problems { Problem, problems_of }
 import ../rota { Rota, unroll }
-import ../stand_ins { doublers_for, stand_ins_for }
+import ../stand_ins { Call, offers_for }
 
 // There are only two days and four people, so that lines often meet. A watch runs into the next
 // day's early, and a dawn into the same day's.
@@ -243,12 +243,8 @@ test "the line that calls in a stand-in is never blamed" (resort: Resort) {
   before = unroll(plan_of(text))
   for problem in problems_of(before) {
     :gap(gap) = problem.trouble else continue
-    (day, shift, lift) = (problem.day, gap.demand.shift, before.plan.lifts[gap.demand.lift].name)
-    lines = stand_ins_for(before, day, gap.demand)
-        .map(id => stand_in_line(day, "P{id}", shift, lift))
-      + doublers_for(before, day, gap.demand).map(id => doubler_line(day, "P{id}", shift, lift))
-    for line in lines {
-      after = with_line_added(text, line)
+    for call in offers_for(before, problem.day, gap.demand) {
+      after = with_line_added(text, call_line(call, before.plan))
       expect not problems_in(after).any(it => it.lines.has(after.lines().size))
     }
   }
@@ -274,8 +270,9 @@ test "a stand-in is offered just if they'd close the gap and cause nothing, as t
     """
   before = unroll(plan_of(text))
   [Problem { day, trouble: :gap(gap), .. }] = problems_of(before) else panic("there's one gap")
-  after = with_line_added(text, stand_in_line(day, "Anna", gap.demand.shift, "Gondola"))
-  expect stand_ins_for(before, day, gap.demand).has(0) == problems_in(after).is_empty()
+  call = Call { day, demand: gap.demand, person: 0, is_double: false }
+  after = with_line_added(text, call_line(call, before.plan))
+  expect offers_for(before, day, gap.demand).has(call) == problems_in(after).is_empty()
 }
 
 // Anna works one shift on a Sunday, and the other has a gap.
@@ -295,6 +292,7 @@ test "a double is offered just if it would close the gap and cause nothing, as t
   before = unroll(plan_of(text))
   [Problem { day, trouble: :gap(gap), .. }] = problems_of(before) else panic("there's one gap")
   expect gap.demand.shift.name == wanted
-  after = with_line_added(text, doubler_line(day, "Anna", gap.demand.shift, "Gondola"))
-  expect doublers_for(before, day, gap.demand).has(0) == problems_in(after).is_empty()
+  call = Call { day, demand: gap.demand, person: 0, is_double: true }
+  after = with_line_added(text, call_line(call, before.plan))
+  expect offers_for(before, day, gap.demand).has(call) == problems_in(after).is_empty()
 }

@@ -82,7 +82,9 @@ pub fn Scene.staff_if_deleted(self, lines: [LineNumber], rota: Rota, gap: Cover)
 fn Scene.covers_if_deleted(self, lines: [LineNumber], rota: Rota) -> List<Cover> {
   var presences = copy @presences, demands = @covers.map(rival => rival.demand)
   for (id, line) in @lines_in_force {
-    if lines.has(line) { presences[id] = rota.presence_without(id, @day, @shift, lines) }
+    if lines.has(line) {
+      presences[id] = rota.presence_without(id, @day, @shift, lines)
+    }
   }
 
   for edit demand in demands {
