@@ -1,6 +1,6 @@
 // What "Call in for all" writes, and what it says afterward.
 import ./notation/reader { read_notation }
-import ./notation/writer { call_line, misread_as_doubles, with_lines_appended }
+import ./notation/writer { call_line, misread_as_doubles, append_keeping_end }
 import ./preview/totals { totals_for }
 import ./rules/calls { Gap, calls_for }
 import ./rules/rota { Rota, unroll }
@@ -17,11 +17,11 @@ pub data Outcome { text: Text, lines_added: Int, gaps_open: Int }
 // The gaps are counted in the new text's own rota, so the toast agrees with what the page shows.
 pub fn outcome_of(text: Str, lines: [Text], gaps: [Gap]) -> Outcome {
   claim result.text.starts_with(text)
-  claim result.text == with_lines_appended(text, lines) and result.lines_added == lines.size
+  claim result.text == append_keeping_end(text, lines) and result.lines_added == lines.size
   claim read_notation(result.text) is :plan(read_back)
     and result.gaps_open == count_open(gaps, unroll(read_back))
 
-  longer = with_lines_appended(text, lines)
+  longer = append_keeping_end(text, lines)
   :plan(plan) = read_notation(longer) else panic("a line that calls someone in can be read")
   Outcome { text: longer, lines_added: lines.size, gaps_open: count_open(gaps, unroll(plan)) }
 }

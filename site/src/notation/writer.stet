@@ -35,13 +35,15 @@ pub fn misread_as_doubles(text: Str, plan: Plan) -> List<PersonId> {
   })
 }
 
-// The line goes at the end, since the lowest exception wins.
-pub fn with_line_added(text: Str, line: Str) -> Text { "{text.trim_end()}\n{line}\n" }
+// The line goes last, since the lowest exception wins. Any blank lines and spaces that the text
+// ends in are dropped.
+pub fn append_trimming_end(text: Str, line: Str) -> Text { "{text.trim_end()}\n{line}\n" }
 
-expect with_line_added("a\n\n", exception_line(20_826, "Anna", :leave)) == "a\n8 Jan: Anna leave\n"
+expect append_trimming_end("a\n\n", exception_line(20_826, "Anna", :leave))
+  == "a\n8 Jan: Anna leave\n"
 
-// Unlike `with_line_added`, this keeps any blank lines and spaces that the text ends in.
-pub fn with_lines_appended(text: Str, lines: [Text]) -> Text {
+// The lines go after all of the text, even any blank lines and spaces that it ends in.
+pub fn append_keeping_end(text: Str, lines: [Text]) -> Text {
   claim result.bytes
     == text.bytes
       + (if text.ends_with("\n") { "" } else { "\n" }).bytes
@@ -53,5 +55,5 @@ pub fn with_lines_appended(text: Str, lines: [Text]) -> Text {
   longer
 }
 
-expect with_lines_appended("a # ", ["b", "c"]) == "a # \nb\nc\n"
-expect with_lines_appended("a \n\n", ["b"]) == "a \n\nb\n"
+expect append_keeping_end("a # ", ["b", "c"]) == "a # \nb\nc\n"
+expect append_keeping_end("a \n\n", ["b"]) == "a \n\nb\n"

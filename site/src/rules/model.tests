@@ -1,7 +1,7 @@
 // Compares the whole way from notation to rota with a model that walks through the season by hand.
 import ../call_in_all { lines_for, outcome_of }
 import ../notation/samples { mistakes_in, plan_of }
-import ../notation/writer { call_line, with_line_added }
+import ../notation/writer { call_line, append_trimming_end }
 import ../preview/totals { totals_for }
 import ../wording
 import ./calls { Gap, gaps_among }
@@ -330,7 +330,7 @@ test "calling in a stand-in narrows that gap, and causes no other problem" (
   for place, gap in before.covers_on(day) {
     if gap.missing() == 0 { continue }
     for call in offers_for(before, day, gap.demand) {
-      after = unroll(plan_of(with_line_added(text, call_line(call, before.plan))))
+      after = unroll(plan_of(append_trimming_end(text, call_line(call, before.plan))))
       var expected = shortfalls(before)
       expected[at][place] -= 1
       expect shortfalls(after) == expected

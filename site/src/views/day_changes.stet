@@ -2,7 +2,7 @@
 import icons { Icon }
 import widgets/menus
 import ../document
-import ../notation/writer { added_shift_line, call_line, exception_line, with_line_added }
+import ../notation/writer { added_shift_line, call_line, exception_line, append_trimming_end }
 import ../rules/calendar { Day }
 import ../rules/coverage { Demand }
 import ../rules/plan { Duty, Shift }
@@ -12,7 +12,7 @@ import ../wording
 import ./duty_colors { class_for }
 
 fn add_line(line: Str) {
-  document.replace_text(with_line_added(document.text, line), "Added “{line}”.")
+  document.replace_text(append_trimming_end(document.text, line), "Added “{line}”.")
   selection.show_line(document.text.lines().size)
 }
 

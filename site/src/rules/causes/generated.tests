@@ -1,6 +1,6 @@
 // Tries the causes of problems on generated notation, by changing its text and unrolling it again.
 import ../../notation/samples { plan_of }
-import ../../notation/writer { call_line, with_line_added }
+import ../../notation/writer { call_line, append_trimming_end }
 import ../calendar { date_of }
 import ../coverage { Cover }
 import ../problems { Problem, problems_of }
@@ -244,7 +244,7 @@ test "the line that calls in a stand-in is never blamed" (resort: Resort) {
   for problem in problems_of(before) {
     :gap(gap) = problem.trouble else continue
     for call in offers_for(before, problem.day, gap.demand) {
-      after = with_line_added(text, call_line(call, before.plan))
+      after = append_trimming_end(text, call_line(call, before.plan))
       expect not problems_in(after).any(it => it.lines.has(after.lines().size))
     }
   }
@@ -271,7 +271,7 @@ test "a stand-in is offered just if they'd close the gap and cause nothing, as t
   before = unroll(plan_of(text))
   [Problem { day, trouble: :gap(gap), .. }] = problems_of(before) else panic("there's one gap")
   call = Call { day, demand: gap.demand, person: 0, is_double: false }
-  after = with_line_added(text, call_line(call, before.plan))
+  after = append_trimming_end(text, call_line(call, before.plan))
   expect offers_for(before, day, gap.demand).has(call) == problems_in(after).is_empty()
 }
 
@@ -293,6 +293,6 @@ test "a double is offered just if it would close the gap and cause nothing, as t
   [Problem { day, trouble: :gap(gap), .. }] = problems_of(before) else panic("there's one gap")
   expect gap.demand.shift.name == wanted
   call = Call { day, demand: gap.demand, person: 0, is_double: true }
-  after = with_line_added(text, call_line(call, before.plan))
+  after = append_trimming_end(text, call_line(call, before.plan))
   expect offers_for(before, day, gap.demand).has(call) == problems_in(after).is_empty()
 }
