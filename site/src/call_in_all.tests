@@ -1,11 +1,11 @@
-import ./notation/samples { plan_of, with_pool }
+import ./notation/samples { rota_of, with_pool }
 import ./rules/calls { gaps_among }
 import ./rules/problems { problems_of }
 
 // The lines for all of the season's gaps.
 fn written(lines: [Str]) -> List<Text> {
   text = with_pool(lines)
-  season = unroll(plan_of(text))
+  season = rota_of(text)
   lines_for(text, season, gaps_among(problems_of(season)))
 }
 

@@ -1,8 +1,7 @@
-import ../notation/samples { plan_of, with_doubles, with_lines }
-import ../rules/rota { unroll }
+import ../notation/samples { rota_of, with_doubles, with_lines }
 
 test "each shift is an event, in UTC" {
-  season = unroll(plan_of(with_lines(["5 Jan: Beat works night", "from 7 Jan: Beat leave"])))
+  season = rota_of(with_lines(["5 Jan: Beat works night", "from 7 Jan: Beat leave"]))
   file = calendar_file_of(season, 1, Moment.epoch())
   expect file.lines().filter(line => line.cut(':').0 is "DTSTART" | "DTEND" | "SUMMARY") == [
     "DTSTART:20270105T170000Z",
@@ -19,19 +18,19 @@ test "a shift through a change of the clocks starts and ends at the right moment
     ("27 Mar 2027", "DTSTART:20270327T210000Z", "DTEND:20270328T040000Z"),
     ("30 Oct 2027", "DTSTART:20271030T200000Z", "DTEND:20271031T050000Z"),
   )
-  season = unroll(plan_of("""
+  season = rota_of("""
     season: {date} to {date}
     shift watch: 22:00-06:00
     pattern always: watch
     crew Guards: always
       Zoë: none
-    """))
+    """)
   lines = calendar_file_of(season, 0, Moment.epoch()).lines()
   expect lines.filter(line => line.cut(':').0 is "DTSTART" | "DTEND") == [starts, ends]
 }
 
 fn values_of(field: Str, lines: [Str]) -> List<Text> {
-  file = calendar_file_of(unroll(plan_of(with_doubles(lines))), 1, Moment.epoch())
+  file = calendar_file_of(rota_of(with_doubles(lines)), 1, Moment.epoch())
   file.lines().filter_map(line => line.strip_prefix("{field}:").map(value => Text(value)))
 }
 

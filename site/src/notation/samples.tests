@@ -1,5 +1,6 @@
 // Notation that several files of tests share.
 import ../rules/plan { Plan }
+import ../rules/rota { Rota, unroll }
 import ./reader { read_notation }
 
 // This is 12 lines, for the week from Monday 4 January. It has no gaps or short rests.
@@ -87,6 +88,8 @@ pub fn plan_of(text: Str) -> Plan {
     :mistakes(mistakes) => panic("line {mistakes[0].line}: {mistakes[0].message}")
   }
 }
+
+pub fn rota_of(text: Str) -> Rota { unroll(plan_of(text)) }
 
 // Each mistake as its line, the text that it marks, and its message.
 pub fn mistakes_in(text: Str) -> List<Text> {

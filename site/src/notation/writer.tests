@@ -1,6 +1,5 @@
 import ../rules/coverage { Demand }
-import ../rules/rota { unroll }
-import ./samples { plan_of }
+import ./samples { plan_of, rota_of }
 
 // The season is a whole year, so that a date with no year has the most room to be misread.
 const long_season = """
@@ -32,7 +31,7 @@ test "a button's line changes just that person's day, to what it says" {
     (exception_line(day, "Gian Luca", :work(half_day)), :work(half_day), none),
     (call_line(half_day_call(before, day, is_double: false), before), :work(half_day), 1),
   )
-  after = unroll(plan_of(append_trimming_end(long_season, line)))
+  after = rota_of(append_trimming_end(long_season, line))
   expect after.plan.duty_exceptions.map(it => (it.days.size, it.people))
     == [(366, [0, 1]), (1, [1])]
   expect after.entry(1, day).base_duty() == duty and after.entry(1, day).only_on(half_day) == lift
@@ -46,7 +45,7 @@ test "a button's “also” line adds just that shift to that person's day" {
     (added_shift_line(day, "Gian Luca", half_day), none),
     (call_line(half_day_call(before, day, is_double: true), before), 1),
   )
-  after = unroll(plan_of(append_trimming_end(long_season, line)))
+  after = rota_of(append_trimming_end(long_season, line))
   expect after.plan.duty_exceptions.map(it => (it.days.size, it.people))
     == [(366, [0, 1]), (1, [1])]
   expect after.shifts(1, day) == [early, half_day]

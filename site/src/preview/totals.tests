@@ -1,9 +1,8 @@
-import ../notation/samples { plan_of, with_doubles, with_snow_on }
-import ../rules/rota { unroll }
+import ../notation/samples { rota_of, with_doubles, with_snow_on }
 
 // Someone's shifts, hours and doubles.
 fn summed(text: Str, id: PersonId) -> (Int, Int, Int) {
-  totals = totals_for(unroll(plan_of(text)), id)
+  totals = totals_for(rota_of(text), id)
   expect totals.minutes % 60 == 0
   (totals.shifts, totals.minutes / 60, totals.doubles)
 }
@@ -11,10 +10,7 @@ fn summed(text: Str, id: PersonId) -> (Int, Int, Int) {
 test "every shift of a double counts, and the break between them doesn't" {
   expect summed(with_doubles(["8 Jan: Beat also works night"]), 1) == (8, 46, 1)
   expect summed(with_doubles(["8 Jan: Anna also works night"]), 0) == (8, 46, 1)
-  expect totals_for(
-    unroll(plan_of(with_doubles(["9 Jan: Beat also works night"]))),
-    1,
-  ).weekend_shifts == 3
+  expect totals_for(rota_of(with_doubles(["9 Jan: Beat also works night"])), 1).weekend_shifts == 3
 }
 
 test "a shift that's added to a day off makes no double" {

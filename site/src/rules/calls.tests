@@ -1,11 +1,10 @@
-import ../notation/samples { plan_of, with_pool }
+import ../notation/samples { rota_of, with_pool }
 import ../wording
 import ./problems { problems_of }
-import ./rota { unroll }
 
 // The calls for all of the season's gaps. The minutes are Anna's, Beat's, Curdin's and Daniela's.
 fn chosen(lines: [Str], minutes: [Int] = [0, 0, 0, 0]) -> List<Text> {
-  season = unroll(plan_of(with_pool(lines)))
+  season = rota_of(with_pool(lines))
   calls_for(season, gaps_among(problems_of(season)), minutes, []).map(call => {
     name = season.plan.people[call.person].name
     how = if call.is_double { " also" } else { "" }

@@ -1,13 +1,13 @@
 // Compares the whole way from notation to rota with a model that walks through the season by hand.
 import ../call_in_all { lines_for, outcome_of }
-import ../notation/samples { mistakes_in, plan_of }
+import ../notation/samples { mistakes_in, rota_of }
 import ../notation/writer { call_line, append_trimming_end }
 import ../preview/totals { totals_for }
 import ../wording
 import ./calls { Gap, gaps_among }
 import ./model_calendar { Dates, Period, Place, Spelling, first_place, season_length }
 import ./problems { Trouble, problems_of, tally_by_line }
-import ./rota { Rota, unroll }
+import ./rota { Rota }
 import ./stand_ins { offers_for }
 
 // A night ends, and grooming starts, in the hour that the clocks skip or repeat. A lunch starts
@@ -257,7 +257,7 @@ fn Resort.load_of(self, day: [Posting], at: Int) -> List<Int> {
 
 // A late and a night make a double of exactly the limit.
 test "doubles agree with the model" (resort: Resort) {
-  season = unroll(plan_of(resort.notation()))
+  season = rota_of(resort.notation())
   var bad = List<(Int, Int)>()
   for member in 0..crew_size {
     for at, day in resort.days_of(member) {
@@ -280,7 +280,7 @@ test "doubles agree with the model" (resort: Resort) {
 }
 
 test "duties and rests agree with the model" (resort: Resort) {
-  season = unroll(plan_of(resort.notation()))
+  season = rota_of(resort.notation())
   days = season.plan.season.days()
   for member in 0..crew_size {
     expect days.map(day => season.duties(member, day).map(wording.duty))
@@ -293,7 +293,7 @@ test "duties and rests agree with the model" (resort: Resort) {
 }
 
 test "each lift's people and needs agree with the model" (resort: Resort) {
-  season = unroll(plan_of(resort.notation()))
+  season = rota_of(resort.notation())
   days = List.filled_by(crew_size, member => resort.days_of(member))
   for at, day in season.plan.season.days() {
     counts = season.covers_on(day).map(cover => {
@@ -325,12 +325,12 @@ test "calling in a stand-in narrows that gap, and causes no other problem" (
 ) {
   // With no limit on rest, many more people are offered a double.
   text = resort.notation().replace("rest: 12h45", each("rest: 12h45", "rest: 0h"))
-  before = unroll(plan_of(text))
+  before = rota_of(text)
   day = before.plan.season.first + at
   for place, gap in before.covers_on(day) {
     if gap.missing() == 0 { continue }
     for call in offers_for(before, day, gap.demand) {
-      after = unroll(plan_of(append_trimming_end(text, call_line(call, before.plan))))
+      after = rota_of(append_trimming_end(text, call_line(call, before.plan)))
       var expected = shortfalls(before)
       expected[at][place] -= 1
       expect shortfalls(after) == expected
@@ -342,7 +342,7 @@ test "calling in a stand-in narrows that gap, and causes no other problem" (
 // Types one line after another, and reads the whole notation again after each. It's a model, so it
 // words the lines for itself.
 fn lines_by_hand(text: Str, gaps: [Gap]) -> List<Text> {
-  var season = unroll(plan_of(text)), lines = List<Text>()
+  var season = rota_of(text), lines = List<Text>()
   hours = season.plan.person_ids().map(id => totals_for(season, id).minutes)
   for gap in gaps {
     (day, demand) = (gap.day, gap.cover.demand)
@@ -352,7 +352,7 @@ fn lines_by_hand(text: Str, gaps: [Gap]) -> List<Text> {
       id = offered.min_by(it => (not season.shifts(it, day).is_empty(), hours[it], it)) else break
       verb = if season.shifts(id, day).is_empty() { "works" } else { "also works" }
       lines.push("{wording.day_and_month(day)}: P{id} {verb} {demand.shift.name} on {lift}")
-      season = unroll(plan_of("{text}\n{lines.join("\n")}"))
+      season = rota_of("{text}\n{lines.join("\n")}")
     }
   }
 
@@ -364,7 +364,7 @@ test "calling in for all of a line's gaps is as if by hand, and causes no other 
   choice: u8,
 ) {
   text = resort.notation().replace("rest: 12h45", each("rest: 12h45", "rest: 0h"))
-  before = unroll(plan_of(text))
+  before = rota_of(text)
   found = problems_of(before)
   noted = tally_by_line(found).filter((_, total) => total.gaps > 0).keys()
   if noted.is_empty() { return }
@@ -374,7 +374,7 @@ test "calling in for all of a line's gaps is as if by hand, and causes no other 
 
   outcome = outcome_of(text, lines, gaps)
   expect outcome.text.lines().map(line => Text(line)) == text.lines().map(it => Text(it)) + lines
-  after = unroll(plan_of(outcome.text))
+  after = rota_of(outcome.text)
   expect personal_troubles(after) == personal_troubles(before)
 
   // Each line gives a listed gap one more person, and no other count changes.

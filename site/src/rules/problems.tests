@@ -1,11 +1,10 @@
 import ../notation/samples {
-  plan_of, small_resort, with_doubles, with_lines, with_pool, with_reserve, with_snow_on,
+  rota_of, small_resort, with_doubles, with_lines, with_pool, with_reserve, with_snow_on,
 }
 import ../wording
-import ./rota { unroll }
 
 fn listed(text: Str) -> List<Text> {
-  season = unroll(plan_of(text))
+  season = rota_of(text)
   problems_of(season).map(problem => {
     what = match problem.trouble {
       :gap(gap) =>
@@ -318,10 +317,8 @@ test "a shift that runs into the next morning's is blamed for the gap there" {
 }
 
 test "a problem with two causes is tallied beside both, and once in the total" {
-  found = problems_of(unroll(plan_of(with_lines([
-    "4 Jan: Gondola needs 2 early",
-    "4 to 5 Jan: Anna leave",
-  ]))))
+  found =
+    problems_of(rota_of(with_lines(["4 Jan: Gondola needs 2 early", "4 to 5 Jan: Anna leave"])))
   expect tally(found) == Tally { gaps: 2 }
   expect tally_by_line(found).map((line, total) => (line, total.gaps)) == [(13, 1), (14, 2)]
 }
@@ -343,7 +340,7 @@ test "the lower of two lines that add the same shift is blamed for tying it to a
     "8 Jan: Beat also works night on Chair",
   ]
   expect listed(with_doubles(lines)) == ["8 Jan Gondola night -1 by 19"]
-  season = unroll(plan_of(with_doubles(lines)))
+  season = rota_of(with_doubles(lines))
   friday = season.plan.season.first + 4
   expect season.shifts(1, friday).map(it => (it.name, season.lift_of(1, friday, it)))
     == [("late", 1), ("night", 1)]
@@ -423,7 +420,7 @@ test "a shift is added to the day that the lines above it set" {
     (["also works night", "leave"], "leave", []),
   )
   text = with_doubles(["8 Jan: Beat {lines[0]}", "8 Jan: Beat {lines[1]}"])
-  season = unroll(plan_of(text))
+  season = rota_of(text)
   friday = season.plan.season.first + 4
   expect season.duties(1, friday).map(wording.duty).join(" ") == duties
   expect season.entry(1, friday).changes.map(change => change.line) == [16, 17]

@@ -1,10 +1,9 @@
-import ../notation/samples { plan_of, with_doubles, with_lines }
+import ../notation/samples { rota_of, with_doubles, with_lines }
 import ./fixtures { day_of }
-import ./rota { unroll }
 
 // Those who could give up a day off for the one gap on 5 January, when Beat is off before an early.
 fn offered(lines: [Str]) -> List<Text> {
-  season = unroll(plan_of(with_lines(lines)))
+  season = rota_of(with_lines(lines))
   day = season.plan.season.first + 1
   gap = season.covers_on(day).first_where(cover => cover.missing() > 0) else panic("there's a gap")
   offers_for(season, day, gap.demand)
@@ -29,7 +28,7 @@ test "nobody is offered who is unqualified, away, or would lose rest on either s
 }
 
 test "nobody is offered whose shifts would overlap in the hour that the clocks skip" {
-  season = unroll(plan_of("""
+  season = rota_of("""
     season: 27 Mar 2027 to 28 Mar 2027
     rest: 0h
     shift night: 20:00-02:45
@@ -40,7 +39,7 @@ test "nobody is offered whose shifts would overlap in the hour that the clocks s
       Anna: all
     27 Mar: Gondola needs night
     28 Mar: Gondola needs grooming
-    """))
+    """)
   day = day_of("2027-03-27")
   gap = season.covers_on(day).first_where(cover => cover.missing() > 0) else panic("there's a gap")
   expect offers_for(season, day, gap.demand).is_empty()
@@ -48,7 +47,7 @@ test "nobody is offered whose shifts would overlap in the hour that the clocks s
 
 // Those who could work a double for a night on the Gondola, on 8 January.
 fn doubling(lines: [Str]) -> List<Text> {
-  season = unroll(plan_of(with_doubles(lines)))
+  season = rota_of(with_doubles(lines))
   demand = Demand { lift: 0, shift: season.plan.shifts[2], needed: 1, line: 5 }
   offers_for(season, day_of("2027-01-08"), demand)
     .filter(call => call.is_double)

@@ -1,10 +1,10 @@
 // Tries the causes of problems on generated notation, by changing its text and unrolling it again.
-import ../../notation/samples { plan_of }
+import ../../notation/samples { rota_of }
 import ../../notation/writer { call_line, append_trimming_end }
 import ../calendar { date_of }
 import ../coverage { Cover }
 import ../problems { Problem, problems_of }
-import ../rota { Rota, unroll }
+import ../rota { Rota }
 import ../stand_ins { Call, offers_for }
 
 // There are only two days and four people, so that lines often meet. A watch runs into the next
@@ -84,7 +84,7 @@ fn Resort.notation(self) -> Text {
 fn rota_after_deleting(deleted: [Int], text: Str) -> Rota {
   var lines = text.lines().map(line => Text(line))
   for line in deleted { lines[line - 1] = "" }
-  unroll(plan_of(lines.join("\n")))
+  rota_of(lines.join("\n"))
 }
 
 // The people that the gap's lift has for that shift and day, in another rota.
@@ -98,7 +98,7 @@ fn staff_after_deleting(deleted: [Int], text: Str, day: Int, gap: Cover) -> Int 
   staff_in(rota_after_deleting(deleted, text), day, gap)
 }
 
-fn problems_in(text: Str) -> List<Problem> { problems_of(unroll(plan_of(text))) }
+fn problems_in(text: Str) -> List<Problem> { problems_of(rota_of(text)) }
 
 test "an exception is blamed if deleting it would give the short lift more people" (
   resort: SmallResort,
@@ -178,7 +178,7 @@ test "of someone's lines for two days, one is blamed if deleting both would narr
     + LiftName.all.map(lift => "works early on {lift.name}")
     + ["also works watch", "also works dawn", "also works early on tow"]
   head = "{resort.notation()}\npattern extra: {cycle.days}\ncrew Extras: extra\n  Extra: all"
-  (before, count) = (unroll(plan_of(head)), head.lines().size)
+  (before, count) = (rota_of(head), head.lines().size)
   for first in duties {
     for second in duties {
       for problem in problems_in("{head}\n1 Feb: Extra {first}\n2 Feb: Extra {second}") {
@@ -203,7 +203,7 @@ test "a line is only blamed on its own shift if someone it names would be there 
 
       var others = resort
       _ = others.changes.remove(line - 1)
-      without = unroll(plan_of(others.notation()))
+      without = rota_of(others.notation())
       expect change.people().any(id => without.shifts(id, problem.day).has(gap.demand.shift))
     }
   }
@@ -240,7 +240,7 @@ test "calling someone in to one lift leaves the blame as if they could run no ot
 
 test "the line that calls in a stand-in is never blamed" (resort: Resort) {
   text = "{resort.notation()}\nrest: {each("0h", "11h")}\nlongest double: 30h"
-  before = unroll(plan_of(text))
+  before = rota_of(text)
   for problem in problems_of(before) {
     :gap(gap) = problem.trouble else continue
     for call in offers_for(before, problem.day, gap.demand) {
@@ -268,7 +268,7 @@ test "a stand-in is offered just if they'd close the gap and cause nothing, as t
     {saturday}: Gondola needs night
     {sunday}: Gondola needs grooming
     """
-  before = unroll(plan_of(text))
+  before = rota_of(text)
   [Problem { day, trouble: :gap(gap), .. }] = problems_of(before) else panic("there's one gap")
   call = Call { day, demand: gap.demand, person: 0, is_double: false }
   after = append_trimming_end(text, call_line(call, before.plan))
@@ -289,7 +289,7 @@ test "a double is offered just if it would close the gap and cause nothing, as t
     crew Valley: sundays
       Anna: all
     """
-  before = unroll(plan_of(text))
+  before = rota_of(text)
   [Problem { day, trouble: :gap(gap), .. }] = problems_of(before) else panic("there's one gap")
   expect gap.demand.shift.name == wanted
   call = Call { day, demand: gap.demand, person: 0, is_double: true }
