@@ -1,10 +1,10 @@
-import ./notation/samples { rota_of, with_pool }
+import ./notation/samples { early_late_resort, rota_of }
 import ./rules/calls { gaps_among }
 import ./rules/problems { problems_of }
 
 // The lines for all of the season's gaps.
 fn written(lines: [Str]) -> List<Text> {
-  text = with_pool(lines)
+  text = early_late_resort(lines)
   season = rota_of(text)
   lines_for(text, season, gaps_among(problems_of(season)))
 }

@@ -1,12 +1,12 @@
 // The text is saved at every key, so one that made the page panic would do so at every visit.
 import ./exports/calendar_file { calendar_file_of }
 import ./exports/spreadsheet { spreadsheet_of }
-import ./notation/samples { with_lines }
+import ./notation/samples { rolling_resort }
 import ./preview/season_rows { cover_rows, person_rows, spare_people }
 import ./preview/totals { totals_for }
 import ./rules/stand_ins { offers_for }
 
-const sample = with_lines([
+const sample = rolling_resort([
   "shift watch: 22:00-07:30",
   "crew Summit: rolling , offset -1 , anchor 1 Jan",
   "  Zoë: none , offset 2",

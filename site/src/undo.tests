@@ -2,7 +2,7 @@
 import json
 import random
 import test_tabs { BrowserTab, css, open_blank_tab, role, wait }
-import ./notation/samples { small_resort, with_pool }
+import ./notation/samples { early_late_resort, rolling_resort }
 import ./pages { field, open_pool }
 
 with test_tabs
@@ -21,7 +21,7 @@ test "Ctrl+Z after a button brings back no deleted line, and leaves the toast's 
   set_time_limit(120s)
   tab = open_pool(["5 to 7 Jan: Anna leave", "6 Jan: Curdin off"])
   for key in ["shift+home", "backspace"] { tab.press(key) }
-  before = with_pool(["5 to 7 Jan: Anna leave", ""])
+  before = early_late_resort(["5 to 7 Jan: Anna leave", ""])
   expect tab.value(field()) == before
   match each("all", "one", "duty") {
     "all" => click_each(tab, ["Line 17: 3 gaps", "Call in for all"])
@@ -52,7 +52,7 @@ test "the toast's Undo goes after 10 seconds, and Ctrl+Z then leaves the call wh
   expect not tab.is_visible("Undo")
   tab.press("ctrl+z")
   expect tab.value(field())
-    == with_pool(["5 Jan: Anna leave", "5 Jan: Curdin works early on Gondola", ""])
+    == early_late_resort(["5 Jan: Anna leave", "5 Jan: Curdin works early on Gondola", ""])
 }
 
 test "Ctrl+Z after New or Open leaves the toast's Undo, which brings the notation back" {
@@ -62,7 +62,7 @@ test "Ctrl+Z after New or Open leaves the toast's Undo, which brings the notatio
   if each("New", "Open") == "New" {
     click_each(tab, ["New", "The example resort"])
   } else {
-    tab.add_file("winter.txt", "text/plain", small_resort.bytes)
+    tab.add_file("winter.txt", "text/plain", rolling_resort([]).bytes)
     tab.type(css("input[type=file]"), "winter.txt")
   }
 
@@ -70,7 +70,7 @@ test "Ctrl+Z after New or Open leaves the toast's Undo, which brings the notatio
   tab.press("ctrl+z")
   tab.click("Undo")
   tab.reload()
-  expect tab.value(field()) == with_pool(["5 Jan: Anna leave"])
+  expect tab.value(field()) == early_late_resort(["5 Jan: Anna leave"])
 }
 
 test "redo after a button writes nothing, and what's typed next can be undone and redone" {
@@ -104,7 +104,7 @@ fn Change.make(self, tab: BrowserTab) {
       click_each(tab, ["Friday 8 January", "Add a shift for Beat", role(:menuitem, "night")])
     :new => click_each(tab, ["New", "A small rota to build on", "Replace"])
     :open => {
-      tab.add_file("winter.txt", "text/plain", small_resort.bytes)
+      tab.add_file("winter.txt", "text/plain", rolling_resort([]).bytes)
       tab.type(css("input[type=file]"), "winter.txt")
       tab.click("Replace")
     }
@@ -112,7 +112,8 @@ fn Change.make(self, tab: BrowserTab) {
       Change.call_in.make(tab)
       tab.click("Undo")
     }
-    :other_tab => tab.store(:local, "notation", json.encode(with_pool(["9 Jan: Beat leave"])))
+    :other_tab =>
+      tab.store(:local, "notation", json.encode(early_late_resort(["9 Jan: Beat leave"])))
   }
 }
 
@@ -141,7 +142,7 @@ fn strike(tab: BrowserTab, strokes: [Stroke], edit held: List<Text>) {
 
 fn expect_safe_undo(before: [Stroke], change: Change, after: [Stroke]) {
   // The strokes before the change only reach these comments, so its buttons are still offered.
-  first = with_pool(["5 to 7 Jan: Anna leave", "# one", "# two", "# three"])
+  first = early_late_resort(["5 to 7 Jan: Anna leave", "# one", "# two", "# three"])
   tab = open_blank_tab()
   tab.store(:local, "notation", json.encode(first))
   tab.visit("/")
@@ -198,7 +199,7 @@ test "typing is undone from outside the field too, and the caret goes to where i
   type_keys(tab, " # flu")
   tab.click("Totals")
   for key in ["ctrl+z", "#"] { tab.press(key) }
-  expect tab.value(field()) == with_pool(["5 Jan: Anna leave#", "# end"])
+  expect tab.value(field()) == early_late_resort(["5 Jan: Anna leave#", "# end"])
 }
 
 // A dialog keeps its keys from the page, so they reach the browser's own undo, as its menus do.
@@ -209,7 +210,7 @@ test "the browser's own Undo and Redo take the same steps, and none after a butt
   tab.click("Guide")
   for (key, line) in [("ctrl+z", ""), ("ctrl+shift+z", "# flu")] {
     tab.press(key)
-    expect tab.value(field()) == with_pool(["5 to 7 Jan: Anna leave", line])
+    expect tab.value(field()) == early_late_resort(["5 to 7 Jan: Anna leave", line])
   }
 
   click_each(tab, ["Close the guide", "Line 17: 3 gaps", "Call in for all", "Guide"])

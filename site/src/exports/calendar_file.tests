@@ -1,7 +1,7 @@
-import ../notation/samples { rota_of, with_doubles, with_lines }
+import ../notation/samples { early_late_trio, rolling_resort, rota_of }
 
 test "each shift is an event, in UTC" {
-  season = rota_of(with_lines(["5 Jan: Beat works night", "from 7 Jan: Beat leave"]))
+  season = rota_of(rolling_resort(["5 Jan: Beat works night", "from 7 Jan: Beat leave"]))
   file = calendar_file_of(season, 1, Moment.epoch())
   expect file.lines().filter(line => line.cut(':').0 is "DTSTART" | "DTEND" | "SUMMARY") == [
     "DTSTART:20270105T170000Z",
@@ -30,7 +30,7 @@ test "a shift through a change of the clocks starts and ends at the right moment
 }
 
 fn values_of(field: Str, lines: [Str]) -> List<Text> {
-  file = calendar_file_of(rota_of(with_doubles(lines)), 1, Moment.epoch())
+  file = calendar_file_of(rota_of(early_late_trio(lines)), 1, Moment.epoch())
   file.lines().filter_map(line => line.strip_prefix("{field}:").map(value => Text(value)))
 }
 

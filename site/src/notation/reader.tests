@@ -1,9 +1,9 @@
 import ../rules/fixtures { day_of }
 import ../wording
-import ./samples { mistakes_in, plan_of, small_resort, with_lines }
+import ./samples { mistakes_in, plan_of, rolling_resort }
 
 test "the definitions are read into a plan" {
-  resort = plan_of(small_resort)
+  resort = plan_of(rolling_resort([]))
   expect (resort.season.first, resort.season.length) == (day_of("2027-01-04"), 7)
   expect resort.rest_limit == 720
   expect resort.lifts[0].needs.map(need => "{need.count} {need.shift.name}")
@@ -14,7 +14,7 @@ test "the definitions are read into a plan" {
 }
 
 test "the anchor, the stagger and both offsets add up" {
-  resort = plan_of(with_lines([
+  resort = plan_of(rolling_resort([
     "crew Summit: rolling, offset 10, stagger 3, anchor 1 Jan",
     "  Dario: none",
     "  Eva: Gondola, offset -1",
@@ -30,15 +30,15 @@ test "a name can be used above its definition, in any case, and the rest is 11 h
 }
 
 test "the longest double is written like a rest, once, and is 13 hours unless it's given" {
-  expect plan_of(small_resort).double_limit == 780
+  expect plan_of(rolling_resort([])).double_limit == 780
   line = each("longest double: 14h59", "  Longest  Double: 899 min")
-  expect plan_of(with_lines([line])).double_limit == 899
-  expect mistakes_in(with_lines([line, "longest double: 9h"]))
+  expect plan_of(rolling_resort([line])).double_limit == 899
+  expect mistakes_in(rolling_resort([line, "longest double: 9h"]))
     == ["14 [longest double] The longest double is already given on line 13."]
 }
 
 test "someone can still be called Longest" {
-  expect plan_of(with_lines(["  Longest: all"])).people[3].name == "Longest"
+  expect plan_of(rolling_resort(["  Longest: all"])).people[3].name == "Longest"
 }
 
 test "a mistake marks its words and says what to write" {
@@ -68,17 +68,17 @@ test "a mistake marks its words and says what to write" {
     ("  Zoë:", "[Zoë] List the lifts that Zoë can run, or write all or none."),
     ("  Zoë", "[Zoë] This line needs a colon, like Anna: Gondola, Chair"),
   )
-  expect mistakes_in(with_lines([line])) == ["13 {expected}"]
+  expect mistakes_in(rolling_resort([line])) == ["13 {expected}"]
 }
 
 test "a mistake in a definition isn't repeated where its name is used" {
   (good, bad) =
     each(("07:00-", "07:-"), ("2 off", "2 of"), ("stagger 2", "stagger"), ("4 Jan", "4 Ja"))
-  expect mistakes_in(small_resort.replace(good, bad)).size == 1
+  expect mistakes_in(rolling_resort([]).replace(good, bad)).size == 1
 }
 
 test "a rest that can't be read says how to write it" {
-  expect mistakes_in(small_resort.replace("12h", "long"))
+  expect mistakes_in(rolling_resort([]).replace("12h", "long"))
     == ["2 [long] Write the shortest rest like 11h or 11h30."]
 }
 
@@ -87,7 +87,7 @@ test "a notation needs a season" {
 }
 
 test "a shift that starts at 24:00 is refused, and isn't worked a day early" {
-  expect mistakes_in(with_lines(["shift snow: 24:00-06:00", "5 Jan: Beat works snow"])) == [
+  expect mistakes_in(rolling_resort(["shift snow: 24:00-06:00", "5 Jan: Beat works snow"])) == [
     "13 [24:00-06:00] A shift belongs to the day that it starts on. Write 00:00, and put it on the next day.",
   ]
 }

@@ -1,10 +1,10 @@
-import ../notation/samples { rota_of, with_pool }
+import ../notation/samples { early_late_resort, rota_of }
 import ../wording
 import ./problems { problems_of }
 
 // The calls for all of the season's gaps. The minutes are Anna's, Beat's, Curdin's and Daniela's.
 fn chosen(lines: [Str], minutes: [Int] = [0, 0, 0, 0]) -> List<Text> {
-  season = rota_of(with_pool(lines))
+  season = rota_of(early_late_resort(lines))
   calls_for(season, gaps_among(problems_of(season)), minutes, []).map(call => {
     name = season.plan.people[call.person].name
     how = if call.is_double { " also" } else { "" }

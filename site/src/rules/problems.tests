@@ -1,5 +1,6 @@
 import ../notation/samples {
-  rota_of, small_resort, with_doubles, with_lines, with_pool, with_reserve, with_snow_on,
+  early_late_resort, early_late_trio, march_trio_with_snow_on, rolling_resort, rota_of,
+  two_earlies_resort,
 }
 import ../wording
 
@@ -17,50 +18,50 @@ fn listed(text: Str) -> List<Text> {
   })
 }
 
-expect listed(small_resort).is_empty()
+expect listed(rolling_resort([])).is_empty()
 
 test "a gap is put down to the leave that opens it, and not to leave on a day off" {
-  expect listed(with_lines(["4 Jan: Anna leave", "4 Jan: Beat leave"]))
+  expect listed(rolling_resort(["4 Jan: Anna leave", "4 Jan: Beat leave"]))
     == ["4 Jan Gondola early -1 by 13"]
 }
 
 test "a gap that no exception opens is put down to the line that asks for people" {
-  expect listed(with_lines(["4 Jan: Piz Chair needs 2 night"]))
+  expect listed(rolling_resort(["4 Jan: Piz Chair needs 2 night"]))
     == ["4 Jan Piz Chair night -2 by 13"]
-  expect listed(small_resort.replace("Chair: none", "Chair: late"))[0]
+  expect listed(rolling_resort([]).replace("Chair: none", "Chair: late"))[0]
     == "4 Jan Piz Chair late -1 by 8"
 }
 
 test "leave that only deepens a gap shares it with the line that asks for people" {
   lines = ["4 Jan: Gondola needs 2 early", "4 Jan: Anna leave"]
-  expect listed(with_lines(lines)) == ["4 Jan Gondola early -2 by 13 14"]
+  expect listed(rolling_resort(lines)) == ["4 Jan Gondola early -2 by 13 14"]
 }
 
 test "leave isn't blamed for a gap that would be there anyway" {
   lines = ["4 Jan: Piz Chair needs early", "4 Jan: Anna leave"]
-  expect listed(with_lines(lines))
+  expect listed(rolling_resort(lines))
     == ["4 Jan Gondola early -1 by 14", "4 Jan Piz Chair early -1 by 13"]
 }
 
 test "leave is blamed for a lift that the person can't run, if they would have freed someone who can" {
   lines = ["4 Jan: Piz Chair needs early", "4 Jan: Beat works early", "4 Jan: Beat leave"]
-  expect listed(with_lines(lines)) == ["4 Jan Piz Chair early -1 by 15"]
+  expect listed(rolling_resort(lines)) == ["4 Jan Piz Chair early -1 by 15"]
 }
 
 test "leave isn't blamed if the person couldn't have helped" {
   lines = ["crew Trainees: rolling", "  Zoë: none", "4 Jan: Zoë leave", "4 Jan: Anna leave"]
-  expect listed(with_lines(lines)) == ["4 Jan Gondola early -1 by 16"]
+  expect listed(rolling_resort(lines)) == ["4 Jan Gondola early -1 by 16"]
 }
 
 test "a line that draws someone to one lift is blamed for the gap on another" {
   sent = ["4 Jan: Piz Chair needs early", "4 Jan: Anna works early on Piz Chair"]
-  expect listed(with_lines(sent)) == ["4 Jan Gondola early -1 by 14"]
+  expect listed(rolling_resort(sent)) == ["4 Jan Gondola early -1 by 14"]
   drawn = [
     "4 Jan: Piz Chair needs early",
     "4 Jan: Beat works early",
     "4 Jan: Gondola needs 2 early",
   ]
-  expect listed(with_lines(drawn)) == ["4 Jan Piz Chair early -1 by 15"]
+  expect listed(rolling_resort(drawn)) == ["4 Jan Piz Chair early -1 by 15"]
 }
 
 test "leave is blamed even if undoing another line too would send someone to an earlier lift" {
@@ -71,23 +72,23 @@ test "leave is blamed even if undoing another line too would send someone to an 
     "crew Juniors: days",
     "  Zoe: Chair",
   ]
-  without_beat = with_reserve(lines).replace("Beat: all", "Beat: none")
+  without_beat = two_earlies_resort(lines).replace("Beat: all", "Beat: none")
   expect listed(without_beat) == ["5 Jan Gondola early -1 by 16", "5 Jan Chair early -1 by 17"]
 }
 
 test "lines that only cause a gap together are all blamed" {
   raised = ["5 Jan: Gondola needs 2 early", "5 Jan: Beat leave"]
-  expect listed(with_reserve(raised))
+  expect listed(two_earlies_resort(raised))
     == ["5 Jan Gondola early -1 by 16", "5 Jan Chair early -1 by 15 16"]
 
   // Beat would go to the Gondola unless Anna came back too, though she can't run the Chair.
-  both_away =
-    with_reserve(["5 Jan: Anna leave", "5 Jan: Beat leave"]).replace("Anna: all", "Anna: Gondola")
+  both_away = two_earlies_resort(["5 Jan: Anna leave", "5 Jan: Beat leave"])
+    .replace("Anna: all", "Anna: Gondola")
   expect listed(both_away) == ["5 Jan Gondola early -1 by 15 16", "5 Jan Chair early -1 by 15 16"]
 }
 
 test "if any two of three lines would have to go, all three are blamed" {
-  juniors = with_reserve([
+  juniors = two_earlies_resort([
     "5 Jan: Uma leave", "5 Jan: Vera leave", "5 Jan: Zoe leave", "crew Juniors: days",
     "  Uma: Gondola", "  Vera: Gondola", "  Zoe: Gondola",
   ]).replace("Gondola: 1 early", "Gondola: 3 early")
@@ -101,15 +102,16 @@ test "if any two of three lines would have to go, all three are blamed" {
     "5 Jan: Tow needs early",
     "lift Tow: none",
   ]
-  expect listed(with_reserve(drawn))
+  expect listed(two_earlies_resort(drawn))
     == ["5 Jan Chair early -1 by 15 16 17", "5 Jan Tow early -1 by 15 16 17"]
 }
 
 test "of two lines that each keep someone away, the one that sets that day's duty is blamed" {
-  expect listed(with_reserve(["5 Jan: Anna leave", "5 Jan: Anna off"]))
+  expect listed(two_earlies_resort(["5 Jan: Anna leave", "5 Jan: Anna off"]))
     == ["5 Jan Chair early -1 by 15"]
   lines = ["5 Jan: Anna leave", "4 Jan: Anna works watch", "shift watch: 22:00-08:00"]
-  expect listed(with_reserve(lines)) == ["4 Jan Chair early -1 by 16", "5 Jan Chair early -1 by 15"]
+  expect listed(two_earlies_resort(lines))
+    == ["4 Jan Chair early -1 by 16", "5 Jan Chair early -1 by 15"]
 }
 
 test "a tie to another lift is blamed, even if yesterday's exception keeps that person away too" {
@@ -120,7 +122,7 @@ test "a tie to another lift is blamed, even if yesterday's exception keeps that 
     "shift watch: 22:00-08:00",
     "lift Tow: none",
   ]
-  expect listed(with_reserve(lines)).filter(it => it.starts_with("5 Jan"))
+  expect listed(two_earlies_resort(lines)).filter(it => it.starts_with("5 Jan"))
     == ["5 Jan Chair early -1 by 15", "5 Jan Tow early -1 by 16", "5 Jan Anna -60 by 16"]
 }
 
@@ -135,7 +137,7 @@ test "leave is blamed once the pattern's overlapping shift has been taken away" 
     "crew Guards: nights",
     "  Elio: all",
   ]
-  expect listed(with_reserve(lines)) == ["5 Jan Chair early -1 by 15"]
+  expect listed(two_earlies_resort(lines)) == ["5 Jan Chair early -1 by 15"]
 }
 
 test "leave over both of a pattern's overlapping shifts gets all the blame for the gap" {
@@ -146,8 +148,9 @@ test "leave over both of a pattern's overlapping shifts gets all the blame for t
     "  Elio: all",
     "5 Jan: Chair needs 1 early",
   ]
-  expect listed(with_pool(guards + ["4 to 5 Jan: Elio leave"])) == ["5 Jan Chair early -1 by 22"]
-  expect listed(with_pool(guards)) == ["5 Jan Chair early -1 by 18", "5 Jan Elio -60 by 18"]
+  expect listed(early_late_resort(guards + ["4 to 5 Jan: Elio leave"]))
+    == ["5 Jan Chair early -1 by 22"]
+  expect listed(early_late_resort(guards)) == ["5 Jan Chair early -1 by 18", "5 Jan Elio -60 by 18"]
 }
 
 test "a pattern whose shifts overlap is blamed, if a tie only causes a gap together with it" {
@@ -158,32 +161,32 @@ test "a pattern whose shifts overlap is blamed, if a tie only causes a gap toget
     "crew Guards: nights",
     "  Elio: Gondola",
   ]
-  without_anna = with_reserve(lines).replace("Anna: all", "Anna: none")
+  without_anna = two_earlies_resort(lines).replace("Anna: all", "Anna: none")
   expect listed(without_anna).filter(it => it.starts_with("5 Jan"))
     == ["5 Jan Chair early -1 by 15 17", "5 Jan Elio -60 by 17"]
 }
 
 test "a line that reopens a lift is blamed for the people that it draws from a later one" {
   lines = ["5 Jan: Beat leave", "5 Jan: Gondola closed", "5 Jan: Gondola needs 1 early"]
-  expect listed(with_reserve(lines)) == ["5 Jan Chair early -1 by 15 17"]
+  expect listed(two_earlies_resort(lines)) == ["5 Jan Chair early -1 by 15 17"]
 }
 
 test "a line that frees someone from a lift is blamed for the gap that they leave there" {
   lines = ["5 Jan: Beat leave", "5 Jan: Anna works early on Chair", "5 Jan: Anna works early"]
-  expect listed(with_reserve(lines)) == ["5 Jan Chair early -1 by 15 17"]
+  expect listed(two_earlies_resort(lines)) == ["5 Jan Chair early -1 by 15 17"]
 }
 
 test "a line that calls someone in to one lift isn't blamed for the gap on another" {
   (gondola, chair) = ("8 Jan: Gondola needs 1 night", "8 Jan: Chair needs 1 night")
-  expect listed(with_reserve([gondola, chair, "8 Jan: Curdin works night on Chair"]))
+  expect listed(two_earlies_resort([gondola, chair, "8 Jan: Curdin works night on Chair"]))
     == ["8 Jan Gondola night -1 by 15"]
-  expect listed(with_reserve([gondola, chair, "8 Jan: Curdin works night on Gondola"]))
+  expect listed(two_earlies_resort([gondola, chair, "8 Jan: Curdin works night on Gondola"]))
     == ["8 Jan Chair night -1 by 16"]
 }
 
 test "a line that covers for leave doesn't share the blame for it" {
   lines = ["5 Jan: Anna leave", "5 Jan: Beat leave", "5 Jan: Curdin works early on Chair"]
-  expect listed(with_reserve(lines)) == ["5 Jan Gondola early -1 by 15 16"]
+  expect listed(two_earlies_resort(lines)) == ["5 Jan Gondola early -1 by 15 16"]
 }
 
 test "a line isn't blamed for the gap that it narrows" {
@@ -193,7 +196,7 @@ test "a line isn't blamed for the gap that it narrows" {
     "5 Jan: Anna and Beat leave",
     "5 Jan: Curdin works early on Gondola",
   ]
-  expect listed(with_reserve(lines)) == ["5 Jan Gondola early -1 by 17"]
+  expect listed(two_earlies_resort(lines)) == ["5 Jan Gondola early -1 by 17"]
 }
 
 test "a line that moves someone is blamed for the shift that they left, and for their rest" {
@@ -202,19 +205,19 @@ test "a line that moves someone is blamed for the shift that they left, and for 
     "8 Jan: Chair needs 1 night",
     "8 Jan: Anna works night on Chair",
   ]
-  expect listed(with_reserve(lines))
+  expect listed(two_earlies_resort(lines))
     == ["8 Jan Gondola night -1 by 15", "8 Jan Chair early -1 by 17", "9 Jan Anna 540 by 17"]
 }
 
 test "a line that ties someone to a lift is blamed, if they'd be on that shift anyway" {
   by_pattern = ["5 Jan: Anna leave", "5 Jan: Beat works early on Chair"]
-  expect listed(with_reserve(by_pattern)) == ["5 Jan Gondola early -1 by 15 16"]
+  expect listed(two_earlies_resort(by_pattern)) == ["5 Jan Gondola early -1 by 15 16"]
   by_exception = [
     "8 Jan: Gondola needs 1 night",
     "8 Jan: Curdin works night",
     "8 Jan: Curdin works night on Chair",
   ]
-  expect listed(with_reserve(by_exception)) == ["8 Jan Gondola night -1 by 17"]
+  expect listed(two_earlies_resort(by_exception)) == ["8 Jan Gondola night -1 by 17"]
 }
 
 test "a line that ties someone to a lift isn't blamed for that lift's own gap" {
@@ -225,7 +228,7 @@ test "a line that ties someone to a lift isn't blamed for that lift's own gap" {
     "crew Juniors: days",
     "  Zoe: Chair",
   ]
-  expect listed(with_reserve(lines)) == ["5 Jan Chair early -1 by 17"]
+  expect listed(two_earlies_resort(lines)) == ["5 Jan Chair early -1 by 17"]
 }
 
 test "no line for today is blamed for someone whose pattern still has them on yesterday's shift" {
@@ -236,24 +239,24 @@ test "no line for today is blamed for someone whose pattern still has them on ye
     "  Elio: all",
   ]
   on_leave = ["pattern nights: watch, early, 5 off", "5 Jan: Elio leave"]
-  expect listed(with_reserve(guards[..] + on_leave)) == ["5 Jan Chair early -1 by 15"]
+  expect listed(two_earlies_resort(guards[..] + on_leave)) == ["5 Jan Chair early -1 by 15"]
   called_twice = [
     "pattern nights: watch, off",
     "5 Jan: Elio works early",
     "5 Jan: Elio works early on Chair",
   ]
-  expect listed(with_reserve(guards[..] + called_twice))
+  expect listed(two_earlies_resort(guards[..] + called_twice))
     == ["5 Jan Chair early -1 by 15", "5 Jan Elio -60 by 21"]
 }
 
 test "a line that calls someone back from a day off that was granted isn't blamed" {
   lines = ["5 Jan: Anna leave", "5 Jan: Beat off", "5 Jan: Beat works early on Chair"]
-  expect listed(with_reserve(lines)) == ["5 Jan Gondola early -1 by 15"]
+  expect listed(two_earlies_resort(lines)) == ["5 Jan Gondola early -1 by 15"]
 }
 
 test "a line that calls one person in is still blamed for another whom it ties to a lift" {
   lines = ["5 Jan: Anna leave", "5 Jan: Beat and Curdin work early on Chair"]
-  expect listed(with_reserve(lines)) == ["5 Jan Gondola early -1 by 15 16"]
+  expect listed(two_earlies_resort(lines)) == ["5 Jan Gondola early -1 by 15 16"]
 }
 
 test "a line that calls in someone who is still at work is blamed for the overlap, but not the gap" {
@@ -263,7 +266,7 @@ test "a line that calls in someone who is still at work is blamed for the overla
     "4 Jan: Curdin works watch",
     "shift watch: 22:00-08:00",
   ]
-  expect listed(with_reserve(by_exception))
+  expect listed(two_earlies_resort(by_exception))
     == ["5 Jan Chair early -1 by 15 17", "5 Jan Curdin -60 by 16 17"]
   by_pattern = [
     "5 Jan: Chair needs 2 early",
@@ -273,18 +276,19 @@ test "a line that calls in someone who is still at work is blamed for the overla
     "crew Guards: nights",
     "  Elio: all",
   ]
-  expect listed(with_reserve(by_pattern)) == ["5 Jan Chair early -1 by 15", "5 Jan Elio -60 by 16"]
+  expect listed(two_earlies_resort(by_pattern))
+    == ["5 Jan Chair early -1 by 15", "5 Jan Elio -60 by 16"]
 }
 
 test "a short rest is put down to the exceptions on either side of it" {
-  expect listed(with_lines(["5 Jan: Beat works night"])) == ["6 Jan Beat 390 by 13"]
+  expect listed(rolling_resort(["5 Jan: Beat works night"])) == ["6 Jan Beat 390 by 13"]
   lines = ["5 Jan: Beat works late", "4 Jan: Beat works night"]
-  expect listed(with_lines(lines)) == ["5 Jan Beat 690 by 13 14"]
+  expect listed(rolling_resort(lines)) == ["5 Jan Beat 690 by 13 14"]
 }
 
 test "a line that cuts a rest short is blamed, even if it gives back the pattern's own shift" {
   nights = ["6 to 7 Jan: Anna works night", "7 Jan: Anna works early", "6 Jan: Curdin works early"]
-  expect listed(with_reserve(nights)) == ["7 Jan Anna 540 by 15 16"]
+  expect listed(two_earlies_resort(nights)) == ["7 Jan Anna 540 by 15 16"]
   tight = [
     "5 Jan: Zoe works late",
     "5 Jan: Zoe works early",
@@ -292,11 +296,11 @@ test "a line that cuts a rest short is blamed, even if it gives back the pattern
     "crew Juniors: tight",
     "  Zoe: all",
   ]
-  expect listed(with_reserve(tight)) == ["5 Jan Zoe 540 by 16 17"]
+  expect listed(two_earlies_resort(tight)) == ["5 Jan Zoe 540 by 16 17"]
 }
 
 test "a short rest within the pattern is put down to the pattern" {
-  strict = small_resort.replace("12h", "18h")
+  strict = rolling_resort([]).replace("12h", "18h")
   expect listed(strict) == ["5 Jan Jürg 1065 by 6", "7 Jan Anna 1065 by 6", "9 Jan Beat 1065 by 6"]
 }
 
@@ -307,28 +311,28 @@ test "a line that lengthens the pattern's short rest, but not enough, is blamed 
     "  Zoe: all",
     "shift mid: 08:00-14:00",
   ]
-  expect listed(with_pool(tight)) == ["5 Jan Zoe 540 by 17"]
-  expect listed(with_pool(tight + ["5 Jan: Zoe works mid"])) == ["5 Jan Zoe 600 by 21"]
+  expect listed(early_late_resort(tight)) == ["5 Jan Zoe 540 by 17"]
+  expect listed(early_late_resort(tight + ["5 Jan: Zoe works mid"])) == ["5 Jan Zoe 600 by 21"]
 }
 
 test "a shift that runs into the next morning's is blamed for the gap there" {
   lines = ["shift watch: 22:00-08:00", "5 Jan: Beat works watch"]
-  expect listed(with_lines(lines)) == ["6 Jan Gondola early -1 by 14", "6 Jan Beat -60 by 14"]
+  expect listed(rolling_resort(lines)) == ["6 Jan Gondola early -1 by 14", "6 Jan Beat -60 by 14"]
 }
 
 test "a problem with two causes is tallied beside both, and once in the total" {
   found =
-    problems_of(rota_of(with_lines(["4 Jan: Gondola needs 2 early", "4 to 5 Jan: Anna leave"])))
+    problems_of(rota_of(rolling_resort(["4 Jan: Gondola needs 2 early", "4 to 5 Jan: Anna leave"])))
   expect tally(found) == Tally { gaps: 2 }
   expect tally_by_line(found).map((line, total) => (line, total.gaps)) == [(13, 1), (14, 2)]
 }
 
 fn gaps_with(lines: [Str]) -> List<Text> {
-  listed(with_doubles(lines)).filter(it => it.contains("Gondola") or it.contains("Chair"))
+  listed(early_late_trio(lines)).filter(it => it.contains("Gondola") or it.contains("Chair"))
 }
 
 test "an added shift closes a gap without opening one" {
-  expect listed(with_doubles(["8 Jan: Gondola needs 1 night", "8 Jan: Beat also works night"]))
+  expect listed(early_late_trio(["8 Jan: Gondola needs 1 night", "8 Jan: Beat also works night"]))
     .is_empty()
 }
 
@@ -339,8 +343,8 @@ test "the lower of two lines that add the same shift is blamed for tying it to a
     "8 Jan: Beat also works night on Gondola",
     "8 Jan: Beat also works night on Chair",
   ]
-  expect listed(with_doubles(lines)) == ["8 Jan Gondola night -1 by 19"]
-  season = rota_of(with_doubles(lines))
+  expect listed(early_late_trio(lines)) == ["8 Jan Gondola night -1 by 19"]
+  season = rota_of(early_late_trio(lines))
   friday = season.plan.season.first + 4
   expect season.shifts(1, friday).map(it => (it.name, season.lift_of(1, friday, it)))
     == [("late", 1), ("night", 1)]
@@ -377,22 +381,22 @@ test "a short rest is put down to the shifts at its ends, and not to the rest of
     "9 Jan: Curdin also works noon",
     "shift noon: 13:00-15:00",
   ]
-  expect listed(with_doubles(doubles)) == ["9 Jan Curdin 540 by 17 18"]
+  expect listed(early_late_trio(doubles)) == ["9 Jan Curdin 540 by 17 18"]
   strict = ["rest: 18h01", "8 Jan: Beat also works lunch", "shift lunch: 13:00-14:00"]
-  expect listed(with_doubles(strict)).filter(it => it.starts_with("9 Jan Beat"))
+  expect listed(early_late_trio(strict)).filter(it => it.starts_with("9 Jan Beat"))
     == ["9 Jan Beat 1080 by 8"]
 }
 
 test "a double that's over the limit is a problem, beside the line that adds to the day" {
   lines: List<Str> = ["8 Jan: Gondola needs 1 night", "8 Jan: Anna also works night"]
   both: List<Text> = ["8 Jan Anna's double is too long at 15h by 17", "9 Jan Anna 540 by 17"]
-  expect listed(with_doubles(lines)) == both
-  expect listed(with_doubles(lines + ["longest double: 15h"])) == both[1..]
-  expect listed(with_doubles(lines + ["longest double: 14h59"])) == both
+  expect listed(early_late_trio(lines)) == both
+  expect listed(early_late_trio(lines + ["longest double: 15h"])) == both[1..]
+  expect listed(early_late_trio(lines + ["longest double: 14h59"])) == both
 }
 
 test "a double whose shifts overlap is a problem, and no short rest" {
-  expect listed(with_doubles(["6 Jan: Beat also works early"]))
+  expect listed(early_late_trio(["6 Jan: Beat also works early"]))
     == ["6 Jan Chair late -1 by 16", "6 Jan Beat's double overlaps by 1h by 16"]
 }
 
@@ -403,7 +407,7 @@ test "a double that's too long and overlaps is one problem, beside the lowest li
     "10 Jan: Curdin also works early",
     "10 Jan: Curdin also works late on Chair",
   ]
-  expect listed(with_doubles(lines))
+  expect listed(early_late_trio(lines))
     == ["10 Jan Curdin's double is too long at 15h and overlaps by 1h by 17 18 19"]
 }
 
@@ -419,7 +423,7 @@ test "a shift is added to the day that the lines above it set" {
     (["leave", "also works night"], "leave", []),
     (["also works night", "leave"], "leave", []),
   )
-  text = with_doubles(["8 Jan: Beat {lines[0]}", "8 Jan: Beat {lines[1]}"])
+  text = early_late_trio(["8 Jan: Beat {lines[0]}", "8 Jan: Beat {lines[1]}"])
   season = rota_of(text)
   friday = season.plan.season.first + 4
   expect season.duties(1, friday).map(wording.duty).join(" ") == duties
@@ -429,7 +433,7 @@ test "a shift is added to the day that the lines above it set" {
 }
 
 test "a double that runs into the next morning is blamed for the rest and the gap there too" {
-  expect listed(with_doubles(["shift snow: 22:00-08:00", "8 Jan: Anna also works snow"])) == [
+  expect listed(early_late_trio(["shift snow: 22:00-08:00", "8 Jan: Anna also works snow"])) == [
     "8 Jan Anna's double is too long at 25h by 17",
     "9 Jan Gondola early -1 by 17",
     "9 Jan Anna -60 by 17",
@@ -437,7 +441,7 @@ test "a double that runs into the next morning is blamed for the rest and the ga
 }
 
 test "a double is an hour shorter on the night when the clocks go forward" {
-  expect listed(with_snow_on("27 Mar")) == ["28 Mar Beat 480 by 18"]
-  expect listed(with_snow_on("26 Mar"))
+  expect listed(march_trio_with_snow_on("27 Mar")) == ["28 Mar Beat 480 by 18"]
+  expect listed(march_trio_with_snow_on("26 Mar"))
     == ["26 Mar Beat's double is too long at 16h by 18", "27 Mar Beat 480 by 18"]
 }

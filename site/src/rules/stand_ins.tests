@@ -1,9 +1,9 @@
-import ../notation/samples { rota_of, with_doubles, with_lines }
+import ../notation/samples { early_late_trio, rolling_resort, rota_of }
 import ./fixtures { day_of }
 
 // Those who could give up a day off for the one gap on 5 January, when Beat is off before an early.
 fn offered(lines: [Str]) -> List<Text> {
-  season = rota_of(with_lines(lines))
+  season = rota_of(rolling_resort(lines))
   day = season.plan.season.first + 1
   gap = season.covers_on(day).first_where(cover => cover.missing() > 0) else panic("there's a gap")
   offers_for(season, day, gap.demand)
@@ -47,7 +47,7 @@ test "nobody is offered whose shifts would overlap in the hour that the clocks s
 
 // Those who could work a double for a night on the Gondola, on 8 January.
 fn doubling(lines: [Str]) -> List<Text> {
-  season = rota_of(with_doubles(lines))
+  season = rota_of(early_late_trio(lines))
   demand = Demand { lift: 0, shift: season.plan.shifts[2], needed: 1, line: 5 }
   offers_for(season, day_of("2027-01-08"), demand)
     .filter(call => call.is_double)

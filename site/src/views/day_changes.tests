@@ -1,5 +1,5 @@
 import test_tabs { css, role }
-import ../notation/samples { with_lines, with_reserve }
+import ../notation/samples { rolling_resort, two_earlies_resort }
 import ../pages { field, grid_rows, open_doubles, open_resort, replace_text }
 
 with test_tabs
@@ -9,10 +9,10 @@ test "calling someone in writes a line that closes the gap, and Undo takes it ba
   tab.click("Tuesday 5 January")
   tab.click("Call in Beat")
   expect tab.value(field())
-    == with_lines(["5 Jan: Anna leave", "5 Jan: Beat works early on Gondola\n"])
+    == rolling_resort(["5 Jan: Anna leave", "5 Jan: Beat works early on Gondola\n"])
   expect tab.is_visible("The season has no problems")
   tab.click("Undo")
-  expect tab.value(field()) == with_lines(["5 Jan: Anna leave"])
+  expect tab.value(field()) == rolling_resort(["5 Jan: Anna leave"])
   expect tab.is_visible("The season has 1 gap")
 }
 
@@ -26,7 +26,10 @@ test "a stand-in goes to the lift that they were called in for, even if an earli
 
 test "after a call-in, the margin, the list and the day all keep the other gap on its own line" {
   tab = open_resort([])
-  replace_text(tab, with_reserve(["8 Jan: Gondola needs 1 night", "8 Jan: Chair needs 1 night"]))
+  replace_text(tab, two_earlies_resort([
+    "8 Jan: Gondola needs 1 night",
+    "8 Jan: Chair needs 1 night",
+  ]))
   tab.click("Friday 8 January")
   tab.click(css(".lifts li:last-child button", text: "Call in Curdin"))
   expect tab.value(field()).lines()[16] == "8 Jan: Curdin works night on Chair"

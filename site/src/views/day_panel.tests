@@ -1,5 +1,5 @@
 import test_tabs { css }
-import ../notation/samples { small_resort, with_lines, with_reserve }
+import ../notation/samples { rolling_resort, two_earlies_resort }
 import ../pages { open_doubles, open_resort, replace_text }
 
 with test_tabs
@@ -41,8 +41,9 @@ test "a short rest shows on the days at both its ends" {
 
 test "the hour that summer time takes is missing from the rest" {
   tab = open_resort([])
-  spring =
-    with_lines(["27 Mar: Anna works night"]).replace("4 Jan", "26 Mar").replace("10 Jan", "28 Mar")
+  spring = rolling_resort(["27 Mar: Anna works night"])
+    .replace("4 Jan", "26 Mar")
+    .replace("10 Jan", "28 Mar")
   replace_text(tab, spring)
   tab.click("Sunday 28 March")
   expect tab.is_visible("The clocks go forward an hour at 02:00.")
@@ -52,8 +53,9 @@ test "the hour that summer time takes is missing from the rest" {
 
 test "the hour that winter time gives back is added to the rest" {
   tab = open_resort([])
-  autumn =
-    with_lines(["30 Oct: Anna works night"]).replace("4 Jan", "29 Oct").replace("10 Jan", "31 Oct")
+  autumn = rolling_resort(["30 Oct: Anna works night"])
+    .replace("4 Jan", "29 Oct")
+    .replace("10 Jan", "31 Oct")
   replace_text(tab, autumn)
   tab.click("Sunday 31 October")
   expect tab.is_visible("The clocks go back an hour at 03:00.")
@@ -63,7 +65,7 @@ test "the hour that winter time gives back is added to the rest" {
 
 test "each of a day's gaps has its own causes, and the list has the same" {
   tab = open_resort([])
-  replace_text(tab, with_reserve([
+  replace_text(tab, two_earlies_resort([
     "5 Jan: Gondola needs 2 early",
     "5 Jan: Beat leave",
     "5 Jan: Chair needs late",
@@ -88,9 +90,9 @@ test "an open day survives edits that remove its person, its exceptions or the d
   tab = open_resort(changes)
   tab.click(css(".duties:last-child td:nth-of-type(2) span"))
   expect tab.texts(css(".person b")) == ["Jürg", "Anna", "Beat"]
-  replace_text(tab, small_resort.replace("  Jürg: all", ""))
+  replace_text(tab, rolling_resort([]).replace("  Jürg: all", ""))
   expect tab.texts(css(".person b")) == ["Anna", "Beat"] and tab.count(css(".quoted")) == 0
-  replace_text(tab, small_resort.replace("4 Jan", "6 Jan"))
+  replace_text(tab, rolling_resort([]).replace("4 Jan", "6 Jan"))
   expect tab.count(css(".day")) == 0
 }
 

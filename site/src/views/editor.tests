@@ -1,5 +1,5 @@
 import test_tabs { css, open_tab }
-import ../notation/samples { with_lines }
+import ../notation/samples { rolling_resort }
 import ../pages { field, open_doubles, open_resort, replace_text }
 
 with test_tabs
@@ -54,7 +54,7 @@ test "a problem's causes fit in the list and the day, however many and however n
   tab = open_resort([])
   for count in [1, 4, 20] {
     tab.resize(1280, 800)
-    replace_text(tab, with_lines(crowded_gap(count)))
+    replace_text(tab, rolling_resort(crowded_gap(count)))
     for width in [1280, 360] {
       tab.resize(width, 800)
       if width < 1000 { tab.click(css(".switch button", text: "Notation")) }
@@ -86,7 +86,7 @@ test "a mistake takes the place of the problems until it's mended" {
   expect tab.texts(css(".note")) == ["mistake"] and tab.is_visible("Line 14: mistake")
   expect tab.texts(css(".problems p"))
     == ["There's no person or crew called “Bet”. Did you mean “Beat”?"]
-  replace_text(tab, with_lines([]))
+  replace_text(tab, rolling_resort([]))
   expect tab.texts(css(".problems p"))
     == ["Every lift has the people that it needs, and no rest is under 12h."]
 }
@@ -94,13 +94,13 @@ test "a mistake takes the place of the problems until it's mended" {
 test "the text outlasts a reload, even with a mistake in it" {
   tab = open_resort(["5 Jan: Be"])
   tab.reload()
-  expect tab.value(field()) == with_lines(["5 Jan: Be"])
+  expect tab.value(field()) == rolling_resort(["5 Jan: Be"])
 }
 
 test "two tabs follow each other's edits" {
   (first, second) = (open_tab("/"), open_tab("/"))
-  replace_text(first, with_lines(troubled))
+  replace_text(first, rolling_resort(troubled))
   expect second.texts(css(".note")) == ["2 gaps", "1 rest"]
-  replace_text(second, with_lines(["4 Jan: Anna off"]))
+  replace_text(second, rolling_resort(["4 Jan: Anna off"]))
   expect first.value(field()) == second.value(field()) and first.texts(css(".note")) == ["1 gap"]
 }

@@ -1,5 +1,5 @@
 import test_tabs { css, open_tab }
-import ../notation/samples { small_resort, with_lines }
+import ../notation/samples { rolling_resort }
 import ../pages { field, open_resort }
 
 with test_tabs
@@ -12,7 +12,7 @@ test "the notation and the spreadsheet can be downloaded" {
   }
 
   [notation, sheet] = tab.downloads() else panic("there are two files")
-  expect notation.text() == with_lines(["5 Jan: Anna leave"])
+  expect notation.text() == rolling_resort(["5 Jan: Anna leave"])
   expect sheet.name == "rota.csv" and sheet.text().lines().size == 22
 }
 
@@ -27,19 +27,20 @@ test "a rota that's behind its notation can't be handed out" {
 
 test "a file from Windows opens, and one that isn't text doesn't" {
   tab = open_tab("/")
-  tab.add_file("winter.txt", "text/plain", "\u{feff}{small_resort.replace("\n", "\r\n")}".bytes)
+  winter = rolling_resort([]).trim_end()
+  tab.add_file("winter.txt", "text/plain", "\u{feff}{winter.replace("\n", "\r\n")}".bytes)
   tab.add_file("photo.txt", "text/plain", [0xff, 0xd8, 0xff])
   tab.type(css("input[type=file]"), "winter.txt")
-  expect tab.value(field()) == small_resort and tab.is_visible("The season has no problems")
+  expect tab.value(field()) == winter and tab.is_visible("The season has no problems")
   tab.type(css("input[type=file]"), "photo.txt")
   expect tab.is_visible("That file isn't UTF-8 text, so it wasn't opened.")
-  expect tab.value(field()) == small_resort
+  expect tab.value(field()) == winter
 }
 
 test "starting afresh asks before it replaces someone's work" {
   tab = open_resort([])
   for answer in ["Cancel", "Replace"] {
-    expect tab.value(field()) == with_lines([])
+    expect tab.value(field()) == rolling_resort([])
     tab.click("New")
     tab.click("A small rota to build on")
     tab.click(answer)

@@ -1,5 +1,5 @@
 import test_tabs { css }
-import ../notation/samples { small_resort }
+import ../notation/samples { rolling_resort }
 import ../pages { field, open_doubles, open_resort, replace_text }
 
 with test_tabs
@@ -21,7 +21,7 @@ test "a schedule has each day's shift, hours and lift, and its short rests" {
 
 test "a month starts under the right weekday" {
   tab = open_resort([])
-  replace_text(tab, small_resort.replace("4 Jan", "6 Jan"))
+  replace_text(tab, rolling_resort([]).replace("4 Jan", "6 Jan"))
   tab.click("Schedules")
   expect tab.bounding_boxes(css(".square"))[0].x == tab.bounding_box(css("small", text: "Wed")).x
 }
@@ -32,7 +32,7 @@ test "a schedule stays with its person when a day is opened or others are remove
   tab.type("Person", "Jürg")
   tab.click("Mon 4 Jan")
   expect tab.value("Person") == "Jürg"
-  replace_text(tab, small_resort.replace("  Anna:", "  # Anna:"))
+  replace_text(tab, rolling_resort([]).replace("  Anna:", "  # Anna:"))
   expect tab.value("Person") == "Jürg"
   replace_text(tab, "season: 4 Jan 2027 to 5 Jan 2027")
   expect tab.is_visible("Nobody is in a crew yet.")

@@ -1,5 +1,5 @@
 import test_tabs { BrowserTab, css, open_tab }
-import ../notation/samples { with_pool }
+import ../notation/samples { early_late_resort }
 import ../pages { field, open_pool, replace_text }
 
 with test_tabs
@@ -29,7 +29,7 @@ test "one press covers a leave, and one Undo takes it all back" {
   expect tab.is_visible("3 lines were added, and no gap is still open.")
   expect tab.is_visible("The season has no problems") and tab.count("Undo") == 1
   tab.click("Undo")
-  expect tab.value(field()) == with_pool(["5 to 7 Jan: Anna leave"])
+  expect tab.value(field()) == early_late_resort(["5 to 7 Jan: Anna leave"])
   expect tab.is_visible("The season has 3 gaps")
 }
 
@@ -85,7 +85,7 @@ test "it doesn't look ahead, even where another choice would close both gaps" {
   tab = open_tab("/")
   replace_text(
     tab,
-    with_pool(["5 Jan: Anna and Beat leave"]).replace("Daniela: all", "Daniela: Gondola"),
+    early_late_resort(["5 Jan: Anna and Beat leave"]).replace("Daniela: all", "Daniela: Gondola"),
   )
   expect press_for(tab, 17) == ["5 Jan: Curdin works early on Gondola"]
   expect tab.is_visible("1 line was added, and 1 gap is still open.")
@@ -101,7 +101,7 @@ test "another line's gap gets nobody, and isn't counted as still open" {
 
 test "it works for a lift's own line" {
   tab = open_tab("/")
-  replace_text(tab, with_pool([]).replace("Chair: 1 late", "Chair: 2 late"))
+  replace_text(tab, early_late_resort([]).replace("Chair: 1 late", "Chair: 2 late"))
   expect press_for(tab, 6) == List.filled_by(7, at => "{4 + at} Jan: Curdin works late on Chair")
   expect tab.is_visible("The season has no problems")
 }
@@ -124,7 +124,7 @@ test "only a line's list that has a gap has the button" {
   list_line(tab, 17)
   expect tab.is_visible("Line 17 causes 1 short rest and 1 bad double")
     and not tab.is_visible(button)
-  replace_text(tab, with_pool(["8 Jan: Anna also works night", "5 Jan: Beat leave"]))
+  replace_text(tab, early_late_resort(["8 Jan: Anna also works night", "5 Jan: Beat leave"]))
   list_line(tab, 17)
   expect not tab.is_visible(button)
   list_line(tab, 18)
@@ -134,7 +134,7 @@ test "only a line's list that has a gap has the button" {
 }
 
 test "the end of the text is kept as it was, by the press and by its Undo" {
-  text = with_pool(["5 Jan: Anna leave  # flu  ", "", "  ", ""])
+  text = early_late_resort(["5 Jan: Anna leave  # flu  ", "", "  ", ""])
   tab = open_tab("/")
   replace_text(tab, text)
   expect press_for(tab, 17) == ["5 Jan: Curdin works early on Gondola"]
@@ -149,9 +149,9 @@ test "the clicked day's button drops empty lines at the end, and this one keeps 
   tab = open_pool(lines)
   tab.click("Tuesday 5 January")
   tab.click("Call in Curdin")
-  expect tab.value(field()) == with_pool(["5 Jan: Anna leave", call, ""])
+  expect tab.value(field()) == early_late_resort(["5 Jan: Anna leave", call, ""])
   tab.click("Undo")
-  expect tab.value(field()) == with_pool(lines)
+  expect tab.value(field()) == early_late_resort(lines)
   _ = press_for(tab, 17)
   expect tab.value(field()).lines()[16..] == ["5 Jan: Anna leave", "", "", call]
 }
@@ -169,7 +169,7 @@ test "Undo after two presses takes back just the second" {
 test "the button follows another tab's edits, and goes while a line can't be read" {
   (tab, other) = (open_pool(["5 Jan: Anna leave"]), open_tab("/"))
   list_line(tab, 17)
-  replace_text(other, with_pool(["5 Jan: Anna leave", "5 Jan: Curdin of"]))
+  replace_text(other, early_late_resort(["5 Jan: Anna leave", "5 Jan: Curdin of"]))
   expect tab.is_visible("1 line can't be read") and not tab.is_visible(button)
   other.press("f")
   tab.click(button)

@@ -1,5 +1,5 @@
 import test_tabs { BrowserTab, css, open_tab }
-import ../notation/samples { with_lines, with_pool }
+import ../notation/samples { early_late_resort, rolling_resort }
 import ../pages { field, grid_rows, open_doubles, open_resort, replace_text }
 
 with test_tabs
@@ -146,7 +146,7 @@ test "long names can be read in full in the rows' headings, on a phone too" {
 test "no name is cut off, whatever it's for, however long it is and however narrow the window" {
   set_time_limit(120s)
   name = each("Gletscherbahn", "Sesselbahn Muottas Muragl Sektion Nord", "W".repeat(40))
-  var text = with_lines(["5 Jan: Beat also works night", "6 Jan: Beat also works late"])
+  var text = rolling_resort(["5 Jan: Beat also works night", "6 Jan: Beat also works late"])
   for place, short in ["Gondola", "early", "Valley", "Beat"] {
     text = text.replace(short, "{name}{place}")
   }
@@ -167,14 +167,17 @@ test "no name is cut off, whatever it's for, however long it is and however narr
 
 test "a short rest's underline stays by its tiles when the name wraps" {
   tab = open_tab("/")
-  replace_text(tab, with_lines(["5 Jan: Beat works night"]).replace("Beat", "Gian Luca Camenisch"))
+  replace_text(
+    tab,
+    rolling_resort(["5 Jan: Beat works night"]).replace("Beat", "Gian Luca Camenisch"),
+  )
   (tile, underline) =
     (tab.bounding_box(css(".duties span", text: "N")), tab.bounding_box(css(".short-rest")))
   expect underline.overlaps(tile)
 }
 
 fn with_shift_names(early: Str, late: Str, night: Str) -> Text {
-  with_pool(["8 Jan: Beat also works night"])
+  early_late_resort(["8 Jan: Beat also works night"])
     .replace("early", early)
     .replace("late", late)
     .replace("night", night)

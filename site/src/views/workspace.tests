@@ -1,5 +1,5 @@
 import test_tabs { BrowserTab, css }
-import ../notation/samples { with_lines }
+import ../notation/samples { rolling_resort }
 import ../pages { field, open_resort }
 
 with test_tabs
@@ -36,7 +36,7 @@ test "no way of looking at the rota loses the field's undo history" {
     tab.press("backspace")
     glance.take_in(tab)
     tab.press_in(field(), "ctrl+z")
-    expect (glance, tab.value(field())) == (glance, with_lines(["5 Jan: Anna leave"]))
+    expect (glance, tab.value(field())) == (glance, rolling_resort(["5 Jan: Anna leave"]))
   }
 }
 
@@ -47,7 +47,7 @@ test "a deleted notation can still be brought back after the window is narrowed"
   tab.resize(900, 800)
   tab.click(css(".switch button", text: "Notation"))
   tab.press_in(field(), "ctrl+z")
-  expect tab.value(field()) == with_lines(["5 Jan: Anna leave"])
+  expect tab.value(field()) == rolling_resort(["5 Jan: Anna leave"])
 }
 
 test "a narrow window has no divider, and shows the notation even if its pane was collapsed" {
