@@ -1,6 +1,7 @@
 import test_tabs { css, open_tab }
 import ./document
-import ./pages { field, open_resort, replace_text }
+import ./notation/samples { rolling_resort }
+import ./pages { field, open_page, replace_text }
 
 with test_tabs
 
@@ -34,8 +35,7 @@ const readme_example = """
 
 test "README.md's example has the problems that it lists, and its leave can be covered" {
   set_time_limit(120s)
-  tab = open_tab("/")
-  replace_text(tab, readme_example)
+  tab = open_page(readme_example)
   expect tab.is_visible("The season has 9 gaps, 1 short rest and 1 bad double")
   expect tab.count(css(".note")) == 4
   for note in ["13: 4 gaps", "14: 4 gaps", "15: 1 gap", "16: 1 short rest and 1 bad double"] {
@@ -55,8 +55,7 @@ test "README.md's example has the problems that it lists, and its leave can be c
 
 test "leave into the summer is refused until it has its years" {
   set_time_limit(120s)
-  tab = open_tab("/")
-  replace_text(tab, "{document.example}1 Apr to 30 Sep: Anna leave")
+  tab = open_page("{document.example}1 Apr to 30 Sep: Anna leave")
   expect tab.texts(css(".problems p"))
     == ["These dates were read as 1 Apr 2027 to 30 Sep 2026. Write the years on both ends."]
   tab.click("Anna's schedule")
@@ -69,7 +68,7 @@ test "leave into the summer is refused until it has its years" {
 
 test "clicking and typing at random never breaks the page" {
   set_time_limit(120s)
-  tab = open_resort(["5 Jan: Anna leave", "7 Jan: Beat works night"])
+  tab = open_page(rolling_resort(["5 Jan: Anna leave", "7 Jan: Beat works night"]))
   tab.run_random_steps(60)
   expect tab.count(css("h1")) == 1
 }

@@ -1,25 +1,10 @@
 // Helpers for the page tests.
 import test_tabs { BrowserTab, css, open_tab }
-import ./notation/samples { early_late_resort, early_late_trio, rolling_resort }
 
-// Opens the page on the rolling resort of notation/samples.tests, with more lines from line 13 on.
-pub fn open_resort(lines: [Str]) -> BrowserTab {
+// Opens the page, and puts this notation in place of the example.
+pub fn open_page(text: Str) -> BrowserTab {
   tab = open_tab("/")
-  replace_text(tab, rolling_resort(lines))
-  tab
-}
-
-// Opens it on the resort for doubles, with more lines from line 16 on.
-pub fn open_doubles(lines: [Str]) -> BrowserTab {
-  tab = open_tab("/")
-  replace_text(tab, early_late_trio(lines))
-  tab
-}
-
-// Opens it on that resort with two in its pool, and more lines from line 17 on.
-pub fn open_pool(lines: [Str]) -> BrowserTab {
-  tab = open_tab("/")
-  replace_text(tab, early_late_resort(lines))
+  replace_text(tab, text)
   tab
 }
 

@@ -3,7 +3,7 @@ import json
 import random
 import test_tabs { BrowserTab, css, open_blank_tab, role, wait }
 import ./notation/samples { early_late_resort, rolling_resort }
-import ./pages { field, open_pool }
+import ./pages { field, open_page }
 
 with test_tabs
 
@@ -19,7 +19,7 @@ fn click_each(tab: BrowserTab, targets: [Str]) {
 
 test "Ctrl+Z after a button brings back no deleted line, and leaves the toast's Undo" {
   set_time_limit(120s)
-  tab = open_pool(["5 to 7 Jan: Anna leave", "6 Jan: Curdin off"])
+  tab = open_page(early_late_resort(["5 to 7 Jan: Anna leave", "6 Jan: Curdin off"]))
   for key in ["shift+home", "backspace"] { tab.press(key) }
   before = early_late_resort(["5 to 7 Jan: Anna leave", ""])
   expect tab.value(field()) == before
@@ -44,7 +44,7 @@ test "Ctrl+Z after a button brings back no deleted line, and leaves the toast's 
 
 test "the toast's Undo goes after 10 seconds, and Ctrl+Z then leaves the call where it is" {
   set_time_limit(120s)
-  tab = open_pool(["5 Jan: Anna leave"])
+  tab = open_page(early_late_resort(["5 Jan: Anna leave"]))
   click_each(tab, ["Tuesday 5 January", "Call in Curdin"])
   wait(9s)
   expect tab.is_visible("Undo")
@@ -57,7 +57,7 @@ test "the toast's Undo goes after 10 seconds, and Ctrl+Z then leaves the call wh
 
 test "Ctrl+Z after New or Open leaves the toast's Undo, which brings the notation back" {
   set_time_limit(120s)
-  tab = open_pool([])
+  tab = open_page(early_late_resort([]))
   type_keys(tab, "5 Jan: Anna leave")
   if each("New", "Open") == "New" {
     click_each(tab, ["New", "The example resort"])
@@ -75,7 +75,7 @@ test "Ctrl+Z after New or Open leaves the toast's Undo, which brings the notatio
 
 test "redo after a button writes nothing, and what's typed next can be undone and redone" {
   set_time_limit(120s)
-  tab = open_pool([])
+  tab = open_page(early_late_resort([]))
   type_keys(tab, "5 to 7 Jan: Anna leave")
   click_each(tab, ["Line 17: 3 gaps", "Call in for all"])
   after = tab.value(field())
@@ -194,7 +194,7 @@ test "undo and redo keep their place after empty lines are added and deleted at 
 
 test "typing is undone from outside the field too, and the caret goes to where it was" {
   set_time_limit(120s)
-  tab = open_pool(["5 Jan: Anna leave", "# end"])
+  tab = open_page(early_late_resort(["5 Jan: Anna leave", "# end"]))
   for key in ["up", "end"] { tab.press(key) }
   type_keys(tab, " # flu")
   tab.click("Totals")
@@ -205,7 +205,7 @@ test "typing is undone from outside the field too, and the caret goes to where i
 // A dialog keeps its keys from the page, so they reach the browser's own undo, as its menus do.
 test "the browser's own Undo and Redo take the same steps, and none after a button" {
   set_time_limit(120s)
-  tab = open_pool(["5 to 7 Jan: Anna leave", ""])
+  tab = open_page(early_late_resort(["5 to 7 Jan: Anna leave", ""]))
   type_keys(tab, "# flu")
   tab.click("Guide")
   for (key, line) in [("ctrl+z", ""), ("ctrl+shift+z", "# flu")] {

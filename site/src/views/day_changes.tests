@@ -1,11 +1,11 @@
 import test_tabs { css, role }
-import ../notation/samples { rolling_resort, two_earlies_resort }
-import ../pages { field, grid_rows, open_doubles, open_resort, replace_text }
+import ../notation/samples { early_late_trio, rolling_resort, two_earlies_resort }
+import ../pages { field, grid_rows, open_page, replace_text }
 
 with test_tabs
 
 test "calling someone in writes a line that closes the gap, and Undo takes it back" {
-  tab = open_resort(["5 Jan: Anna leave"])
+  tab = open_page(rolling_resort(["5 Jan: Anna leave"]))
   tab.click("Tuesday 5 January")
   tab.click("Call in Beat")
   expect tab.value(field())
@@ -17,7 +17,7 @@ test "calling someone in writes a line that closes the gap, and Undo takes it ba
 }
 
 test "a stand-in goes to the lift that they were called in for, even if an earlier one is short" {
-  tab = open_resort(["6 Jan: Beat leave", "6 Jan: Piz Chair needs early"])
+  tab = open_page(rolling_resort(["6 Jan: Beat leave", "6 Jan: Piz Chair needs early"]))
   tab.click("Wednesday 6 January")
   tab.click(css(".lifts li:last-child button", text: "Call in Jürg"))
   expect tab.texts(css(".cover"))
@@ -25,8 +25,7 @@ test "a stand-in goes to the lift that they were called in for, even if an earli
 }
 
 test "after a call-in, the margin, the list and the day all keep the other gap on its own line" {
-  tab = open_resort([])
-  replace_text(tab, two_earlies_resort([
+  tab = open_page(two_earlies_resort([
     "8 Jan: Gondola needs 1 night",
     "8 Jan: Chair needs 1 night",
   ]))
@@ -39,7 +38,7 @@ test "after a call-in, the margin, the list and the day all keep the other gap o
 }
 
 test "Undo never takes back what was typed afterward" {
-  tab = open_resort(["5 Jan: Anna leave"])
+  tab = open_page(rolling_resort(["5 Jan: Anna leave"]))
   tab.click("Tuesday 5 January")
   tab.click("Call in Beat")
   expect tab.is_visible("Undo")
@@ -48,7 +47,7 @@ test "Undo never takes back what was typed afterward" {
 }
 
 test "a duty can be changed twice from its menu, and the change is saved" {
-  tab = open_resort([])
+  tab = open_page(rolling_resort([]))
   tab.click("Tuesday 5 January")
   tab.click("Change Jürg's late")
   tab.click(role(:menuitem, "night"))
@@ -59,7 +58,7 @@ test "a duty can be changed twice from its menu, and the change is saved" {
 }
 
 test "Escape closes a duty's menu and leaves the day open" {
-  tab = open_resort([])
+  tab = open_page(rolling_resort([]))
   tab.click("Tuesday 5 January")
   tab.click("Change Jürg's late")
   tab.press("escape")
@@ -67,7 +66,7 @@ test "Escape closes a duty's menu and leaves the day open" {
 }
 
 test "a day can't be changed while the notation has a mistake" {
-  tab = open_resort(["5 Jan: Anna leave"])
+  tab = open_page(rolling_resort(["5 Jan: Anna leave"]))
   tab.click("Tuesday 5 January")
   expect tab.is_visible("Change Jürg's late") and tab.is_visible("Add a shift for Jürg")
   tab.press_in(field(), "x")
@@ -76,7 +75,7 @@ test "a day can't be changed while the notation has a mistake" {
 }
 
 test "changing a double's duty replaces the whole day, even with one of its own shifts" {
-  tab = open_doubles(["8 Jan: Beat also works night"])
+  tab = open_page(early_late_trio(["8 Jan: Beat also works night"]))
   tab.click("Friday 8 January")
   tab.click("Change Beat's double")
   tab.click(role(:menuitem, "late"))
@@ -85,7 +84,7 @@ test "changing a double's duty replaces the whole day, even with one of its own 
 }
 
 test "those who could work a double are offered last, and get an “also” line" {
-  tab = open_doubles(["8 Jan: Gondola needs 1 night"])
+  tab = open_page(early_late_trio(["8 Jan: Gondola needs 1 night"]))
   tab.click("Friday 8 January")
   expect tab.texts(css(".stand-ins button")) == ["Call in Curdin", "Call in Beat (double)"]
   tab.click("Call in Beat (double)")
@@ -96,7 +95,11 @@ test "those who could work a double are offered last, and get an “also” line
 
 test "the day says that nobody can be called in, only if nobody can work a double either" {
   nobody = "Nobody who is qualified and rested has an ordinary day off, or room for a double."
-  tab = open_doubles(["8 Jan: Gondola needs 1 night", "8 Jan: Curdin off", "longest double: 10h"])
+  tab = open_page(early_late_trio([
+    "8 Jan: Gondola needs 1 night",
+    "8 Jan: Curdin off",
+    "longest double: 10h",
+  ]))
   tab.click("Friday 8 January")
   expect tab.texts(css(".stand-ins")) == ["Call in Beat (double)"]
   replace_text(tab, tab.value(field()).replace("10h", "9h59"))
@@ -104,7 +107,7 @@ test "the day says that nobody can be called in, only if nobody can work a doubl
 }
 
 test "anyone who's working can be given a shift that they don't have, until none is left" {
-  tab = open_doubles([])
+  tab = open_page(early_late_trio([]))
   tab.click("Friday 8 January")
   expect tab.is_visible("Add a shift for Anna") and not tab.is_visible("Add a shift for Curdin")
   tab.click("Add a shift for Beat")

@@ -1,6 +1,6 @@
 import test_tabs { css }
-import ../notation/samples { rolling_resort, two_earlies_resort }
-import ../pages { open_doubles, open_resort, replace_text }
+import ../notation/samples { early_late_trio, rolling_resort, two_earlies_resort }
+import ../pages { open_page, replace_text }
 
 with test_tabs
 
@@ -11,7 +11,7 @@ const changes: [Str] = [
 ]
 
 test "a day shows everyone's place in the pattern, and every exception for it" {
-  tab = open_resort(changes)
+  tab = open_page(rolling_resort(changes))
   tab.click("Tuesday 5 January")
   expect tab.texts(css(".person b")) == ["Anna", "Beat", "Jürg"]
   expect tab.texts(css(".person .duty")) == ["leave", "night", "late"]
@@ -22,7 +22,7 @@ test "a day shows everyone's place in the pattern, and every exception for it" {
 }
 
 test "a day shows who is on each lift, and what caused a gap" {
-  tab = open_resort(changes)
+  tab = open_page(rolling_resort(changes))
   tab.click("Tue 5 Jan")
   expect tab.texts(css(".cover"))
     == ["Gondola early 0/1", "Gondola late 1/1 Jürg", "Gondola night 1/1 Beat"]
@@ -30,7 +30,7 @@ test "a day shows who is on each lift, and what caused a gap" {
 }
 
 test "a short rest shows on the days at both its ends" {
-  tab = open_resort(changes)
+  tab = open_page(rolling_resort(changes))
   tab.click("Wed 6 Jan")
   expect tab.texts(css(".person b")) == ["Beat", "Anna", "Jürg"]
   expect tab.texts(css(".day .rest")) == ["6h30 rest before", "47h rest before"]
@@ -40,11 +40,10 @@ test "a short rest shows on the days at both its ends" {
 }
 
 test "the hour that summer time takes is missing from the rest" {
-  tab = open_resort([])
   spring = rolling_resort(["27 Mar: Anna works night"])
     .replace("4 Jan", "26 Mar")
     .replace("10 Jan", "28 Mar")
-  replace_text(tab, spring)
+  tab = open_page(spring)
   tab.click("Sunday 28 March")
   expect tab.is_visible("The clocks go forward an hour at 02:00.")
   expect tab.texts(css(".day .short-rest-text")) == ["10h30 rest before"]
@@ -52,11 +51,10 @@ test "the hour that summer time takes is missing from the rest" {
 }
 
 test "the hour that winter time gives back is added to the rest" {
-  tab = open_resort([])
   autumn = rolling_resort(["30 Oct: Anna works night"])
     .replace("4 Jan", "29 Oct")
     .replace("10 Jan", "31 Oct")
-  replace_text(tab, autumn)
+  tab = open_page(autumn)
   tab.click("Sunday 31 October")
   expect tab.is_visible("The clocks go back an hour at 03:00.")
   expect tab.texts(css(".day .rest")) == ["12h30 rest before"]
@@ -64,8 +62,7 @@ test "the hour that winter time gives back is added to the rest" {
 }
 
 test "each of a day's gaps has its own causes, and the list has the same" {
-  tab = open_resort([])
-  replace_text(tab, two_earlies_resort([
+  tab = open_page(two_earlies_resort([
     "5 Jan: Gondola needs 2 early",
     "5 Jan: Beat leave",
     "5 Jan: Chair needs late",
@@ -77,7 +74,7 @@ test "each of a day's gaps has its own causes, and the list has the same" {
 }
 
 test "the arrows move between days within the season, and Escape closes the day" {
-  tab = open_resort([])
+  tab = open_page(rolling_resort([]))
   tab.click("Tuesday 5 January")
   tab.press("left")
   tab.press("left")
@@ -87,7 +84,7 @@ test "the arrows move between days within the season, and Escape closes the day"
 }
 
 test "an open day survives edits that remove its person, its exceptions or the day itself" {
-  tab = open_resort(changes)
+  tab = open_page(rolling_resort(changes))
   tab.click(css(".duties:last-child td:nth-of-type(2) span"))
   expect tab.texts(css(".person b")) == ["Jürg", "Anna", "Beat"]
   replace_text(tab, rolling_resort([]).replace("  Jürg: all", ""))
@@ -97,7 +94,7 @@ test "an open day survives edits that remove its person, its exceptions or the d
 }
 
 test "the ringed bead is the person's place in the pattern" {
-  tab = open_resort([])
+  tab = open_page(rolling_resort([]))
   tab.click("Tuesday 5 January")
   for row, place in [2, 6, 4] {
     expect tab.count(css(".person:nth-child({row + 1}) .here:nth-child({place})")) == 1
@@ -105,7 +102,10 @@ test "the ringed bead is the person's place in the pattern" {
 }
 
 test "a day has each shift of a double with its own lift, and says what's wrong with a bad one" {
-  tab = open_doubles(["8 Jan: Gondola needs 1 night", "8 Jan: Anna and Beat also work night"])
+  tab = open_page(early_late_trio([
+    "8 Jan: Gondola needs 1 night",
+    "8 Jan: Anna and Beat also work night",
+  ]))
   tab.click("Friday 8 January")
   expect tab.texts(css(".person .shift")) == [
     "early 07:00–13:00 Gondola",
@@ -124,7 +124,7 @@ test "an “also” line is listed with the line that it adds to, or that overru
     [other, "8 Jan: Beat also works night"],
     ["8 Jan: Beat also works night", other],
   )
-  tab = open_doubles(lines)
+  tab = open_page(early_late_trio(lines))
   tab.click("Friday 8 January")
   expect tab.texts(css(".quoted code")) == lines.map(line => Text(line))
 }
@@ -138,7 +138,7 @@ test "a day lists every line for a double, and strikes out just those that have 
     "8 Jan: Curdin leave",
     "8 Jan: Curdin also works night",
   ]
-  tab = open_doubles(lines)
+  tab = open_page(early_late_trio(lines))
   tab.click("Friday 8 January")
   expect tab.texts(css(".quoted code")) == lines.map(line => Text(line))
   expect tab.texts(css(".overruled code")) == [lines[0], lines[2], lines[5]]

@@ -1,11 +1,11 @@
 import test_tabs { css, open_tab }
 import ../notation/samples { rolling_resort }
-import ../pages { field, open_resort }
+import ../pages { field, open_page }
 
 with test_tabs
 
 test "the notation and the spreadsheet can be downloaded" {
-  tab = open_resort(["5 Jan: Anna leave"])
+  tab = open_page(rolling_resort(["5 Jan: Anna leave"]))
   for item in ["The notation", "The rota as a spreadsheet"] {
     tab.click("Download")
     tab.click(item)
@@ -17,7 +17,7 @@ test "the notation and the spreadsheet can be downloaded" {
 }
 
 test "a rota that's behind its notation can't be handed out" {
-  tab = open_resort(["5 Jan: Anna leave"])
+  tab = open_page(rolling_resort(["5 Jan: Anna leave"]))
   tab.press("x")
   tab.click("Schedules")
   expect tab.is_disabled("Calendar file") and tab.is_disabled("Print")
@@ -38,7 +38,7 @@ test "a file from Windows opens, and one that isn't text doesn't" {
 }
 
 test "starting afresh asks before it replaces someone's work" {
-  tab = open_resort([])
+  tab = open_page(rolling_resort([]))
   for answer in ["Cancel", "Replace"] {
     expect tab.value(field()) == rolling_resort([])
     tab.click("New")

@@ -1,11 +1,11 @@
 import test_tabs { css }
-import ../notation/samples { rolling_resort }
-import ../pages { field, open_doubles, open_resort, replace_text }
+import ../notation/samples { early_late_trio, rolling_resort }
+import ../pages { field, open_page, replace_text }
 
 with test_tabs
 
 test "a schedule has each day's shift, hours and lift, and its short rests" {
-  tab = open_resort(["5 Jan: Beat works night", "9 Jan: Beat leave"])
+  tab = open_page(rolling_resort(["5 Jan: Beat works night", "9 Jan: Beat leave"]))
   tab.click("Beat's schedule")
   expect tab.texts(css(".square")) == [
     "4",
@@ -20,14 +20,13 @@ test "a schedule has each day's shift, hours and lift, and its short rests" {
 }
 
 test "a month starts under the right weekday" {
-  tab = open_resort([])
-  replace_text(tab, rolling_resort([]).replace("4 Jan", "6 Jan"))
+  tab = open_page(rolling_resort([]).replace("4 Jan", "6 Jan"))
   tab.click("Schedules")
   expect tab.bounding_boxes(css(".square"))[0].x == tab.bounding_box(css("small", text: "Wed")).x
 }
 
 test "a schedule stays with its person when a day is opened or others are removed" {
-  tab = open_resort(["4 Jan: Anna leave"])
+  tab = open_page(rolling_resort(["4 Jan: Anna leave"]))
   tab.click("Schedules")
   tab.type("Person", "Jürg")
   tab.click("Mon 4 Jan")
@@ -39,7 +38,7 @@ test "a schedule stays with its person when a day is opened or others are remove
 }
 
 test "a schedule can be downloaded for a calendar, and prints by itself" {
-  tab = open_resort([])
+  tab = open_page(rolling_resort([]))
   tab.click("Beat's schedule")
   tab.click("Calendar file")
   [file] = tab.downloads() else panic("there's one file")
@@ -50,11 +49,11 @@ test "a schedule can be downloaded for a calendar, and prints by itself" {
 }
 
 test "a schedule has each shift of a double with its own lift, on a phone and on paper too" {
-  tab = open_doubles([
+  tab = open_page(early_late_trio([
     "6 Jan: Beat also works early",
     "8 Jan: Gondola needs 1 night",
     "8 Jan: Beat also works night",
-  ])
+  ]))
   tab.click("Beat's schedule")
   doubles: List<Text> = [
     "6 early 07:00–13:00 spare late 12:00–18:00 not counted double overlaps by 1h",

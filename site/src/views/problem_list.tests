@@ -1,6 +1,6 @@
 import test_tabs { BrowserTab, css, open_tab }
 import ../notation/samples { early_late_resort }
-import ../pages { field, open_pool, replace_text }
+import ../pages { field, open_page, replace_text }
 
 with test_tabs
 
@@ -20,7 +20,7 @@ fn press_for(tab: BrowserTab, line: Int) -> List<Text> {
 }
 
 test "one press covers a leave, and one Undo takes it all back" {
-  tab = open_pool(["5 to 7 Jan: Anna leave"])
+  tab = open_page(early_late_resort(["5 to 7 Jan: Anna leave"]))
   expect press_for(tab, 17) == [
     "5 Jan: Curdin works early on Gondola",
     "6 Jan: Curdin works early on Gondola",
@@ -34,7 +34,7 @@ test "one press covers a leave, and one Undo takes it all back" {
 }
 
 test "whoever had the fewest hours before the press gets all the calls" {
-  tab = open_pool(["5 to 7 Jan: Anna leave", "10 Jan: Curdin works late"])
+  tab = open_page(early_late_resort(["5 to 7 Jan: Anna leave", "10 Jan: Curdin works late"]))
   expect press_for(tab, 17) == [
     "5 Jan: Daniela works early on Gondola",
     "6 Jan: Daniela works early on Gondola",
@@ -43,11 +43,11 @@ test "whoever had the fewest hours before the press gets all the calls" {
 }
 
 test "a gap that nobody can fill stays, and then the button is disabled and says why" {
-  tab = open_pool([
+  tab = open_page(early_late_resort([
     "5 to 7 Jan: Anna leave",
     "6 Jan: Curdin off",
     "7 Jan: Curdin and Daniela leave",
-  ])
+  ]))
   list_line(tab, 17)
   expect not tab.is_disabled(button) and not tab.is_visible(nobody)
   expect press_for(tab, 17)
@@ -59,7 +59,7 @@ test "a gap that nobody can fill stays, and then the button is disabled and says
 }
 
 test "a gap gets all that there are, with the doubles last" {
-  tab = open_pool(["8 Jan: Gondola needs 4 night"])
+  tab = open_page(early_late_resort(["8 Jan: Gondola needs 4 night"]))
   expect press_for(tab, 17) == [
     "8 Jan: Curdin works night on Gondola",
     "8 Jan: Daniela works night on Gondola",
@@ -70,11 +70,11 @@ test "a gap gets all that there are, with the doubles last" {
 }
 
 test "doubles go by their hours, though the clicked day offers them as they're listed" {
-  tab = open_pool([
+  tab = open_page(early_late_resort([
     "8 Jan: Gondola needs 1 night",
     "8 Jan: Curdin off",
     "8 Jan: Daniela works late",
-  ])
+  ]))
   tab.click("Friday 8 January")
   expect tab.texts(css(".stand-ins button"))
     == ["Call in Beat (double)", "Call in Daniela (double)"]
@@ -82,17 +82,15 @@ test "doubles go by their hours, though the clicked day offers them as they're l
 }
 
 test "it doesn't look ahead, even where another choice would close both gaps" {
-  tab = open_tab("/")
-  replace_text(
-    tab,
-    early_late_resort(["5 Jan: Anna and Beat leave"]).replace("Daniela: all", "Daniela: Gondola"),
+  tab = open_page(
+    early_late_resort(["5 Jan: Anna and Beat leave"]).replace("Daniela: all", "Daniela: Gondola")
   )
   expect press_for(tab, 17) == ["5 Jan: Curdin works early on Gondola"]
   expect tab.is_visible("1 line was added, and 1 gap is still open.")
 }
 
 test "another line's gap gets nobody, and isn't counted as still open" {
-  tab = open_pool(["5 Jan: Anna leave", "9 Jan: Beat leave"])
+  tab = open_page(early_late_resort(["5 Jan: Anna leave", "9 Jan: Beat leave"]))
   expect press_for(tab, 18) == ["9 Jan: Curdin works late on Chair"]
   expect tab.is_visible("1 line was added, and no gap is still open.")
   expect tab.is_visible("The season has 1 gap")
@@ -100,27 +98,26 @@ test "another line's gap gets nobody, and isn't counted as still open" {
 }
 
 test "it works for a lift's own line" {
-  tab = open_tab("/")
-  replace_text(tab, early_late_resort([]).replace("Chair: 1 late", "Chair: 2 late"))
+  tab = open_page(early_late_resort([]).replace("Chair: 1 late", "Chair: 2 late"))
   expect press_for(tab, 6) == List.filled_by(7, at => "{4 + at} Jan: Curdin works late on Chair")
   expect tab.is_visible("The season has no problems")
 }
 
 test "it works for a pattern's line, and counts only the gaps among its problems" {
-  tab = open_pool([
+  tab = open_page(early_late_resort([
     "pattern nights: watch, early, 5 off",
     "shift watch: 22:00-08:00",
     "crew Guards: nights",
     "  Elio: all",
     "5 Jan: Chair needs early",
-  ])
+  ]))
   expect tab.is_visible("Line 17: 1 gap and 1 short rest")
   expect press_for(tab, 17) == ["5 Jan: Curdin works early on Chair"]
   expect tab.is_visible("1 line was added, and no gap is still open.")
 }
 
 test "only a line's list that has a gap has the button" {
-  tab = open_pool(["8 Jan: Anna also works night"])
+  tab = open_page(early_late_resort(["8 Jan: Anna also works night"]))
   list_line(tab, 17)
   expect tab.is_visible("Line 17 causes 1 short rest and 1 bad double")
     and not tab.is_visible(button)
@@ -135,8 +132,7 @@ test "only a line's list that has a gap has the button" {
 
 test "the end of the text is kept as it was, by the press and by its Undo" {
   text = early_late_resort(["5 Jan: Anna leave  # flu  ", "", "  ", ""])
-  tab = open_tab("/")
-  replace_text(tab, text)
+  tab = open_page(text)
   expect press_for(tab, 17) == ["5 Jan: Curdin works early on Gondola"]
   tab.click("Undo")
   tab.reload()
@@ -146,7 +142,7 @@ test "the end of the text is kept as it was, by the press and by its Undo" {
 test "the clicked day's button drops empty lines at the end, and this one keeps them" {
   lines: [Str] = ["5 Jan: Anna leave", "", "", ""]
   call = "5 Jan: Curdin works early on Gondola"
-  tab = open_pool(lines)
+  tab = open_page(early_late_resort(lines))
   tab.click("Tuesday 5 January")
   tab.click("Call in Curdin")
   expect tab.value(field()) == early_late_resort(["5 Jan: Anna leave", call, ""])
@@ -157,7 +153,7 @@ test "the clicked day's button drops empty lines at the end, and this one keeps 
 }
 
 test "Undo after two presses takes back just the second" {
-  tab = open_pool(["5 Jan: Anna leave", "9 to 10 Jan: Beat leave"])
+  tab = open_page(early_late_resort(["5 Jan: Anna leave", "9 to 10 Jan: Beat leave"]))
   _ = press_for(tab, 17)
   between = tab.value(field())
   expect press_for(tab, 18)
@@ -167,7 +163,7 @@ test "Undo after two presses takes back just the second" {
 }
 
 test "the button follows another tab's edits, and goes while a line can't be read" {
-  (tab, other) = (open_pool(["5 Jan: Anna leave"]), open_tab("/"))
+  (tab, other) = (open_page(early_late_resort(["5 Jan: Anna leave"])), open_tab("/"))
   list_line(tab, 17)
   replace_text(other, early_late_resort(["5 Jan: Anna leave", "5 Jan: Curdin of"]))
   expect tab.is_visible("1 line can't be read") and not tab.is_visible(button)
@@ -178,7 +174,7 @@ test "the button follows another tab's edits, and goes while a line can't be rea
 }
 
 test "the button follows a season that loses some of the listed days" {
-  tab = open_pool(["5 to 7 Jan: Anna leave"])
+  tab = open_page(early_late_resort(["5 to 7 Jan: Anna leave"]))
   list_line(tab, 17)
   tab.store(:local, "notation", (tab.stored(:local, "notation") else "").replace("10 Jan", "5 Jan"))
   tab.click(button)
@@ -187,7 +183,7 @@ test "the button follows a season that loses some of the listed days" {
 
 test "on a phone, the button and its reason are above the list, and leave room for it" {
   set_time_limit(120s)
-  tab = open_pool(["5 to 7 Jan: Anna leave", "6 to 7 Jan: Pool leave"])
+  tab = open_page(early_late_resort(["5 to 7 Jan: Anna leave", "6 to 7 Jan: Pool leave"]))
   tab.resize(360, 560)
   tab.click(css(".switch button", text: "Notation"))
   expect press_for(tab, 17) == ["5 Jan: Curdin works early on Gondola"]

@@ -1,6 +1,6 @@
 import test_tabs { BrowserTab, css, open_tab }
-import ../notation/samples { early_late_resort, rolling_resort }
-import ../pages { field, grid_rows, open_doubles, open_resort, replace_text }
+import ../notation/samples { early_late_resort, early_late_trio, rolling_resort }
+import ../pages { field, grid_rows, open_page, replace_text }
 
 with test_tabs
 
@@ -12,14 +12,14 @@ const changes: [Str] = [
 ]
 
 test "the grid has each person's days, with exceptions that don't shift the cycle" {
-  tab = open_resort(changes)
+  tab = open_page(rolling_resort(changes))
   expect grid_rows(tab, "duties")
     == ["Anna ✕ E L L · · E", "Beat · N E E L L ·", "Jürg L N · · E E L"]
   expect tab.texts(css(".duties .changed")) == ["✕", "N", "N"]
 }
 
 test "the grid counts just the qualified people on each lift" {
-  tab = open_resort(changes)
+  tab = open_page(rolling_resort(changes))
   expect grid_rows(tab, "covers") == [
     "Gondola early 0/1 1/1 1/1 1/1 1/1 1/1 ·",
     "Gondola late 1/1 0/1 1/1 1/1 1/1 1/1 ·",
@@ -30,7 +30,7 @@ test "the grid counts just the qualified people on each lift" {
 }
 
 test "a short rest is underlined from the shift before it to the shift after" {
-  tab = open_resort(changes)
+  tab = open_page(rolling_resort(changes))
   expect tab.attribute(css(".short-rest"), "aria-label") == "6h30 rest"
   underline = tab.bounding_box(css(".short-rest"))
   under = tab.bounding_boxes(css(".days th"))
@@ -39,19 +39,19 @@ test "a short rest is underlined from the shift before it to the shift after" {
 }
 
 test "a tile above an underline opens its own day" {
-  tab = open_resort(["5 Jan: Beat works night"])
+  tab = open_page(rolling_resort(["5 Jan: Beat works night"]))
   tab.click(css(".duties span", text: "N"))
   expect tab.texts(css(".day h2")) == ["Tuesday 5 January"]
 }
 
 test "choosing a line rings the cells that it changes" {
-  tab = open_resort(changes)
+  tab = open_page(rolling_resort(changes))
   tab.click("Line 15: 1 gap and 1 short rest")
   expect tab.texts(css("td.traced")) == ["N", "N"]
 }
 
 test "the ringed cells follow the caret" {
-  tab = open_resort(["4 Jan: Jürg leave", "5 Jan: Beat works night"])
+  tab = open_page(rolling_resort(["4 Jan: Jürg leave", "5 Jan: Beat works night"]))
   expect tab.texts(css("td.traced")) == ["N"]
   tab.press("up")
   expect tab.texts(css("td.traced")) == ["✕"]
@@ -64,7 +64,7 @@ test "the ringed cells follow the caret" {
 }
 
 test "a half-typed line keeps the last rota, and says so" {
-  tab = open_resort(["4 Jan: Anna leave"])
+  tab = open_page(rolling_resort(["4 Jan: Anna leave"]))
   tab.press("backspace")
   expect grid_rows(tab, "duties")[0] == "Anna ✕ E L L · · E"
   expect tab.has_text(css(".paused"), "This is the last rota that could be read.")
@@ -73,26 +73,26 @@ test "a half-typed line keeps the last rota, and says so" {
 }
 
 test "a season with nobody in it has its days and no rows" {
-  tab = open_resort(changes)
+  tab = open_page(rolling_resort(changes))
   replace_text(tab, "season: 30 Jan 2027 to 1 Feb 2027")
   expect tab.texts(css(".months th")) == ["January", "February"]
   expect tab.count(css(".days th")) == 3 and grid_rows(tab, "duties").is_empty()
 }
 
 test "the frame is around the chosen day's column" {
-  tab = open_resort([])
+  tab = open_page(rolling_resort([]))
   tab.click("Thursday 7 January")
   expect tab.bounding_box(css("#season .chosen")).x == tab.bounding_boxes(css(".days th"))[3].x
 }
 
 test "the key has each shift's letter and hours, and the limit on rest" {
-  tab = open_resort(["shift long: 06:00-18:00"])
+  tab = open_page(rolling_resort(["shift long: 06:00-18:00"]))
   expect tab.texts(css(".legend b"))[..4] == ["E", "L1", "N", "L2"]
   expect tab.has_text(css(".legend"), "night 18:00–00:30") and tab.is_visible("rest under 12h")
 }
 
 test "the grid has every shift of a double in order of start, and frames a bad one" {
-  tab = open_doubles(["6 Jan: Beat also works early", "8 Jan: Beat also works night"])
+  tab = open_page(early_late_trio(["6 Jan: Beat also works early", "8 Jan: Beat also works night"]))
   expect tab.texts(css(".duties .changed span")) == ["E", "L", "L", "N"]
   expect tab.texts(css("td.framed span")) == ["E", "L"]
   expect tab.attribute(css("td.framed"), "data-tip") == "Beat's double overlaps by 1h"
@@ -100,12 +100,12 @@ test "the grid has every shift of a double in order of start, and frames a bad o
 }
 
 test "someone is spare once, if no lift takes them for a shift that they can be there for" {
-  tab = open_doubles([
+  tab = open_page(early_late_trio([
     "6 Jan: Anna also works late",
     "8 Jan: Beat also works night",
     "10 Jan: Curdin works late",
     "10 Jan: Curdin also works night",
-  ])
+  ]))
   expect grid_rows(tab, "spare") == ["Spare people 0 0 0 0 1 0 1"]
 }
 
@@ -120,14 +120,12 @@ fn days_in_view(tab: BrowserTab) -> Int {
 
 test "long names can be read in full in the rows' headings, on a phone too" {
   set_time_limit(120s)
-  tab = open_tab("/")
-  replace_text(
-    tab,
+  tab = open_page(
     document.example
       .replace("Gondola", "Gletscherbahn")
       .replace("Chair", "Sesselbahn Alp 1")
       .replace("T-bar", "Sesselbahn Alp 2")
-      .replace("Curdin", "Gian Luca Camenisch"),
+      .replace("Curdin", "Gian Luca Camenisch")
   )
   expect tab.is_visible("The season has 7 gaps and 3 short rests")
   for width in [1400, 390] {
@@ -151,8 +149,7 @@ test "no name is cut off, whatever it's for, however long it is and however narr
     text = text.replace(short, "{name}{place}")
   }
 
-  tab = open_tab("/")
-  replace_text(tab, text)
+  tab = open_page(text)
   for width in [1400, 1000, 390, 320] {
     tab.resize(width, 800)
     tab.click("Season")
@@ -166,10 +163,8 @@ test "no name is cut off, whatever it's for, however long it is and however narr
 }
 
 test "a short rest's underline stays by its tiles when the name wraps" {
-  tab = open_tab("/")
-  replace_text(
-    tab,
-    rolling_resort(["5 Jan: Beat works night"]).replace("Beat", "Gian Luca Camenisch"),
+  tab = open_page(
+    rolling_resort(["5 Jan: Beat works night"]).replace("Beat", "Gian Luca Camenisch")
   )
   (tile, underline) =
     (tab.bounding_box(css(".duties span", text: "N")), tab.bounding_box(css(".short-rest")))

@@ -1,11 +1,11 @@
 import test_tabs { BrowserTab, css }
 import ../notation/samples { rolling_resort }
-import ../pages { field, open_resort }
+import ../pages { field, open_page }
 
 with test_tabs
 
 test "on a phone, links lead between the notation and the rota" {
-  tab = open_resort(["5 Jan: Anna leave"])
+  tab = open_page(rolling_resort(["5 Jan: Anna leave"]))
   tab.resize(390, 800)
   expect tab.is_visible(css(".season")) and not tab.is_visible(field())
   tab.click(css(".switch button", text: "Notation"))
@@ -30,7 +30,7 @@ fn Glance.take_in(self, tab: BrowserTab) {
 
 test "no way of looking at the rota loses the field's undo history" {
   set_time_limit(120s)
-  tab = open_resort(["5 Jan: Anna leave"])
+  tab = open_page(rolling_resort(["5 Jan: Anna leave"]))
   for glance in Glance.all {
     tab.press_in(field(), "ctrl+a")
     tab.press("backspace")
@@ -41,7 +41,7 @@ test "no way of looking at the rota loses the field's undo history" {
 }
 
 test "a deleted notation can still be brought back after the window is narrowed" {
-  tab = open_resort(["5 Jan: Anna leave"])
+  tab = open_page(rolling_resort(["5 Jan: Anna leave"]))
   tab.press("ctrl+a")
   tab.press("backspace")
   tab.resize(900, 800)
@@ -51,7 +51,7 @@ test "a deleted notation can still be brought back after the window is narrowed"
 }
 
 test "a narrow window has no divider, and shows the notation even if its pane was collapsed" {
-  tab = open_resort([])
+  tab = open_page(rolling_resort([]))
   tab.press_in(css("[role=separator]"), "enter")
   expect tab.is_visible(css("[role=separator]")) and not tab.is_visible(css(".switch"))
   tab.resize(390, 800)
@@ -61,7 +61,7 @@ test "a narrow window has no divider, and shows the notation even if its pane wa
 }
 
 test "a link to a line opens the notation's pane, if that was collapsed" {
-  tab = open_resort(["5 Jan: Anna leave"])
+  tab = open_page(rolling_resort(["5 Jan: Anna leave"]))
   tab.press_in(css("[role=separator]"), "enter")
   tab.click("Tuesday 5 January")
   tab.click(css(".cause button"))
@@ -72,7 +72,7 @@ type Layout = side_by_side | collapsed | narrow
 
 test "each of the preview's links puts the caret on its line, in every layout" {
   set_time_limit(120s)
-  tab = open_resort(["5 Jan: Anna leave # ", "6 Jan: Anna off"])
+  tab = open_page(rolling_resort(["5 Jan: Anna leave # ", "6 Jan: Anna off"]))
   layout = each(Layout.side_by_side, Layout.collapsed, Layout.narrow)
   if layout == :narrow { tab.resize(390, 800) }
   for (link, key) in [(".cause", "a"), (".quoted", "b")] {
