@@ -1,7 +1,9 @@
 // The resorts that several files of tests share, and the ways to read them. A resort is for the
 // week from Monday 4 January, and has no problems until `lines` are added to its end.
 import ../rules/plan { Plan }
+import ../rules/problems { problems_of }
 import ../rules/rota { Rota, unroll }
+import ../wording
 import ./reader { read_notation }
 
 // One crew rolls through earlies, lates and days off. `lines` start at line 13.
@@ -96,6 +98,22 @@ pub fn plan_of(text: Str) -> Plan {
 }
 
 pub fn rota_of(text: Str) -> Rota { unroll(plan_of(text)) }
+
+// Each problem as its day, what's wrong and the lines that cause it. A gap has how many people it's
+// short of, and a rest has its minutes.
+pub fn listed(text: Str) -> List<Text> {
+  season = rota_of(text)
+  problems_of(season).map(problem => {
+    what = match problem.trouble {
+      :gap(gap) =>
+        "{season.plan.lifts[gap.demand.lift].name} {gap.demand.shift.name} -{gap.missing()}"
+      :short_rest(id, rest) => "{season.plan.people[id].name} {rest.minutes}"
+      :bad_double(id, double) => "{season.plan.people[id].name}'s {wording.fault(double)}"
+    }
+
+    "{wording.day_and_month(problem.day)} {what} by {problem.lines.map(line => "{line}").join(" ")}"
+  })
+}
 
 // Each mistake as its line, the text that it marks, and its message.
 pub fn mistakes_in(text: Str) -> List<Text> {
