@@ -1,7 +1,7 @@
 // The resorts that several files of tests share, and the ways to read them. A resort is for the
 // week from Monday 4 January, and has no problems until `lines` are added to its end.
 import ../rules/plan { Plan }
-import ../rules/problems { problems_of }
+import ../rules/problems { Trouble, problems_of }
 import ../rules/rota { Rota, unroll }
 import ../wording
 import ./reader { read_notation }
@@ -113,6 +113,11 @@ pub fn listed(text: Str) -> List<Text> {
 
     "{wording.day_and_month(problem.day)} {what} by {problem.lines.map(line => "{line}").join(" ")}"
   })
+}
+
+// The short rests and bad doubles, each with its day.
+pub fn personal_troubles(season: Rota) -> List<(Int, Trouble)> {
+  problems_of(season).filter(it => it.trouble is not :gap(_)).map(it => (it.day, it.trouble))
 }
 
 // Each mistake as its line, the text that it marks, and its message.

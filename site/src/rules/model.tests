@@ -1,14 +1,8 @@
 // Compares the whole way from notation to rota with a model that walks through the season by hand.
-import ../call_in_all { lines_for, outcome_of }
 import ../notation/samples { mistakes_in, rota_of }
-import ../notation/writer { call_line, append_trimming_end }
-import ../preview/totals { totals_for }
 import ../wording
-import ./calls { Gap, gaps_among }
 import ./model_calendar { Dates, Period, Place, Spelling, first_place, season_length }
-import ./problems { Trouble, problems_of, tally_by_line }
-import ./rota { Rota }
-import ./stand_ins { offers_for }
+import ./problems { problems_of }
 
 // A night ends, and grooming starts, in the hour that the clocks skip or repeat. A lunch starts
 // with the late, and ends within it.
@@ -26,7 +20,7 @@ table Kind | start: Int | end: Int {
 // The first three are the Valley's crew, and the last is the Summit's.
 const crew_size = 4
 type Member = Int where 0 <= it < crew_size
-type DayOfSeason = Int where 0 <= it < season_length
+pub type DayOfSeason = Int where 0 <= it < season_length
 type Delay = Int where -8 <= it <= 8
 type Who = one(Member) | two(Member, Member) | valley | all
 
@@ -41,7 +35,7 @@ data Change { dates: Dates, spelling: Spelling, who: Who, kind: Kind, lift: Lift
 data LiftChange { dates: Dates, lift: LiftName?, needs: Needs }
 data Needs { counts: List<(Kind, Count)> }
 
-data Resort {
+pub data ModelResort {
   period: Period,
   lifts: [Needs; 3],
   crews: [Crew; 2],
@@ -106,7 +100,7 @@ fn Crew.text(self, name: Str, period: Period) -> Text {
 fn Change.adds(self) -> Bool { @also and shifts.has(@kind) }
 
 // The reader refuses a line that sends someone to a lift that they can't run, so that names none.
-fn Resort.lift_of(self, change: Change) -> LiftName? {
+fn ModelResort.lift_of(self, change: Change) -> LiftName? {
   lift = try change.lift
   for member, person in @people {
     if change.who.has(member) and person.lacks.has(lift) { return none }
@@ -115,7 +109,7 @@ fn Resort.lift_of(self, change: Change) -> LiftName? {
   if shifts.has(change.kind) { lift } else { none }
 }
 
-fn Resort.notation(self) -> Text {
+pub fn ModelResort.notation(self) -> Text {
   var text: Text = """
     {@period.season_line()}
     rest: 12h45
@@ -155,7 +149,7 @@ data Posting { kind: Kind, sent_to: LiftName? = none }
 
 // Turns the pattern like a wheel, and then writes the exceptions over what that gave. Each day has
 // its shifts in order, or else just off or leave.
-fn Resort.days_of(self, member: Int) -> List<List<Posting>> {
+fn ModelResort.days_of(self, member: Int) -> List<List<Posting>> {
   crew = @crews[member / 3]
   crew_behind = (crew.anchor else first_place) - first_place + crew.offset
   behind = crew_behind + member % 3 * crew.stagger + @people[member].offset
@@ -176,7 +170,7 @@ fn Resort.days_of(self, member: Int) -> List<List<Posting>> {
   days
 }
 
-fn Resort.needed(self, at: Int, lift: LiftName, shift: Kind) -> Int {
+fn ModelResort.needed(self, at: Int, lift: LiftName, shift: Kind) -> Int {
   var needed = @lifts[Int(lift)].count_for(shift) else 0
   for change in @lift_changes.filter(it => it.dates.is_accepted(@period)) {
     if (change.lift else lift) != lift or not change.dates.has(@period, first_place + at) {
@@ -213,7 +207,7 @@ fn fewest_missing(missing: List<Int>, choices: [List<LiftName>]) -> List<Int> {
 }
 
 // Each lift's shifts on a day, as the people that they have and the people that they need.
-fn Resort.counts_at(
+fn ModelResort.counts_at(
   self,
   at: Int,
   days: [List<List<Posting>>],
@@ -231,7 +225,7 @@ fn Resort.counts_at(
 }
 
 // The minutes of rest before each day's first shift.
-fn Resort.rests_of(self, member: Int) -> List<Int?> {
+fn ModelResort.rests_of(self, member: Int) -> List<Int?> {
   var rests = List<Int?>.filled(season_length, none), last_end: Int? = none
   for at, day in @days_of(member) {
     if day[0].kind is :off | :leave { continue }
@@ -244,7 +238,7 @@ fn Resort.rests_of(self, member: Int) -> List<Int?> {
 
 // How many of a day's shifts are going on in each real minute, from the first start to the last
 // end.
-fn Resort.load_of(self, day: [Posting], at: Int) -> List<Int> {
+fn ModelResort.load_of(self, day: [Posting], at: Int) -> List<Int> {
   starts = day.map(it => @period.moment(first_place + at, it.kind.start))
   ends = day.map(it => @period.moment(first_place + at, it.kind.end))
   var load = List.filled((ends.max() else 0) - starts[0], 0)
@@ -256,7 +250,7 @@ fn Resort.load_of(self, day: [Posting], at: Int) -> List<Int> {
 }
 
 // A late and a night make a double of exactly the limit.
-test "doubles agree with the model" (resort: Resort) {
+test "doubles agree with the model" (resort: ModelResort) {
   season = rota_of(resort.notation())
   var bad = List<(Int, Int)>()
   for member in 0..crew_size {
@@ -279,7 +273,7 @@ test "doubles agree with the model" (resort: Resort) {
   expect shown == bad.sorted()
 }
 
-test "duties and rests agree with the model" (resort: Resort) {
+test "duties and rests agree with the model" (resort: ModelResort) {
   season = rota_of(resort.notation())
   days = season.plan.season.days()
   for member in 0..crew_size {
@@ -292,7 +286,7 @@ test "duties and rests agree with the model" (resort: Resort) {
   }
 }
 
-test "each lift's people and needs agree with the model" (resort: Resort) {
+test "each lift's people and needs agree with the model" (resort: ModelResort) {
   season = rota_of(resort.notation())
   days = List.filled_by(crew_size, member => resort.days_of(member))
   for at, day in season.plan.season.days() {
@@ -317,88 +311,4 @@ test "dates are refused just if they miss the season, or are a range cut in two"
 ) {
   text = "{period.season_line()}\n{dates.text(period, spelling)}: all off"
   expect mistakes_in(text).is_empty() == dates.is_accepted(period)
-}
-
-test "calling in a stand-in narrows that gap, and causes no other problem" (
-  resort: Resort,
-  at: DayOfSeason,
-) {
-  // With no limit on rest, many more people are offered a double.
-  text = resort.notation().replace("rest: 12h45", each("rest: 12h45", "rest: 0h"))
-  before = rota_of(text)
-  day = before.plan.season.first + at
-  for place, gap in before.covers_on(day) {
-    if gap.missing() == 0 { continue }
-    for call in offers_for(before, day, gap.demand) {
-      after = rota_of(append_trimming_end(text, call_line(call, before.plan)))
-      var expected = shortfalls(before)
-      expected[at][place] -= 1
-      expect shortfalls(after) == expected
-      expect personal_troubles(after) == personal_troubles(before)
-    }
-  }
-}
-
-// Types one line after another, and reads the whole notation again after each. It's a model, so it
-// words the lines for itself.
-fn lines_by_hand(text: Str, gaps: [Gap]) -> List<Text> {
-  var season = rota_of(text), lines = List<Text>()
-  hours = season.plan.person_ids().map(id => totals_for(season, id).minutes)
-  for gap in gaps {
-    (day, demand) = (gap.day, gap.cover.demand)
-    lift = Text(season.plan.lifts[demand.lift].name)
-    while season.covers_on(day).any(cover => cover.demand == demand and cover.missing() > 0) {
-      offered = offers_for(season, day, demand).map(call => call.person)
-      id = offered.min_by(it => (not season.shifts(it, day).is_empty(), hours[it], it)) else break
-      verb = if season.shifts(id, day).is_empty() { "works" } else { "also works" }
-      lines.push("{wording.day_and_month(day)}: P{id} {verb} {demand.shift.name} on {lift}")
-      season = rota_of("{text}\n{lines.join("\n")}")
-    }
-  }
-
-  lines
-}
-
-test "calling in for all of a line's gaps is as if by hand, and causes no other problem" (
-  resort: Resort,
-  choice: u8,
-) {
-  text = resort.notation().replace("rest: 12h45", each("rest: 12h45", "rest: 0h"))
-  before = rota_of(text)
-  found = problems_of(before)
-  noted = tally_by_line(found).filter((_, total) => total.gaps > 0).keys()
-  if noted.is_empty() { return }
-  gaps = gaps_among(found.filter(it => it.lines.has(noted[Int(choice) % noted.size])))
-  lines = lines_for(text, before, gaps)
-  expect lines == lines_by_hand(text, gaps)
-
-  outcome = outcome_of(text, lines, gaps)
-  expect outcome.text.lines().map(line => Text(line)) == text.lines().map(it => Text(it)) + lines
-  after = rota_of(outcome.text)
-  expect personal_troubles(after) == personal_troubles(before)
-
-  // Each line gives a listed gap one more person, and no other count changes.
-  var gained = 0, open = 0
-  for at, covers in before.covers {
-    for place, cover in covers {
-      now = after.covers[at][place]
-      if gaps.has(Gap { day: before.plan.season.first + at, cover }) {
-        expect now.staff.size >= cover.staff.size
-        gained += now.staff.size - cover.staff.size
-        if now.missing() > 0 { open += 1 }
-      } else {
-        expect now.staff.size == cover.staff.size
-      }
-    }
-  }
-
-  expect (outcome.lines_added, outcome.gaps_open) == (gained, open)
-}
-
-fn personal_troubles(season: Rota) -> List<(Int, Trouble)> {
-  problems_of(season).filter(it => it.trouble is not :gap(_)).map(it => (it.day, it.trouble))
-}
-
-fn shortfalls(season: Rota) -> List<List<Int>> {
-  season.covers.map(covers => covers.map(cover => cover.missing()))
 }
