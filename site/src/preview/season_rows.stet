@@ -1,25 +1,12 @@
 // What the season's grid shows, row by row.
-import unicode
-import ../rules/calendar { Day, date_of }
+import ../rules/calendar { Day }
 import ../rules/coverage { Cover }
 import ../rules/doubles { Double }
-import ../rules/plan { Duty, LineNumber, PersonId, Plan, Season, Shift }
+import ../rules/plan { Duty, LineNumber, PersonId, Plan, Shift }
 import ../rules/rests { Rest }
 import ../rules/rota { Rota }
 import ../rules/schedule { Schedule }
-
-// The part of a month that's in the season.
-pub data Month { key first: Day, length: Int }
-
-pub fn months_of(season: Season) -> List<Month> {
-  var months = List<Month>()
-  for day in season.days() {
-    if day == season.first or date_of(day).day == 1 { months.push(Month { first: day, length: 0 }) }
-    months[months.size - 1].length += 1
-  }
-
-  months
-}
+import ./labels { Labels }
 
 pub data CoverCell { key day: Day, present: Int, needed: Int, changed_by: LineNumber? }
 pub data CoverRow { lift: Text, line: LineNumber, shift: Shift, cells: List<CoverCell> }
@@ -91,7 +78,7 @@ pub fn spare_people(rota: Rota, day: Day) -> List<PersonId> {
   )
 }
 
-pub data DutyMark { duty: Duty, letters: Text }
+pub data DutyMark { duty: Duty, label: Text }
 
 // What a double has besides its first shift.
 pub data DoubleCell { later: List<DutyMark>, fault: Double? }
@@ -100,7 +87,7 @@ pub data DoubleCell { later: List<DutyMark>, fault: Double? }
 pub data DutyCell {
   key day: Day,
   duty: Duty,
-  letters: Text,
+  label: Text,
   changed_by: List<LineNumber>,
   short_rest: Rest?,
   double: DoubleCell?,
@@ -142,97 +129,28 @@ pub fn person_rows(rota: Rota) -> List<PersonRow> {
       and shows_schedule(result[id].cells, rota.schedules[id], rota.plan)
   }
 
-  letters = letters_for(rota.plan.shifts.map(shift => shift.name))
+  labels = Labels(rota.plan)
   List.filled_by(rota.plan.people.size, id => {
     person = rota.plan.people[id]
-    cells = rota.plan.season.days().map(day => duty_cell(rota, id, day, letters))
+    cells = rota.plan.season.days().map(day => duty_cell(rota, id, day, labels))
     PersonRow { name: person.name, crew: person.crew, line: person.line, cells }
   })
 }
 
-fn duty_cell(rota: Rota, id: PersonId, day: Day, shift_letters: [Text]) -> DutyCell {
-  (entry, shifts) = (rota.entry(id, day), rota.shifts(id, day))
-  duty: Duty = if shifts.is_empty() { entry.base_duty() } else { :work(shifts[0]) }
-  letters = match duty {
-    :off => "·"
-    :leave => "✕"
-    :work(shift) => shift_letters[shift.id]
-  }
-
+fn duty_cell(rota: Rota, id: PersonId, day: Day, labels: Labels) -> DutyCell {
+  duties = rota.duties(id, day)
   var double: DoubleCell? = none
-  if shifts.size >= 2 {
-    later = shifts[1..].map(it => DutyMark { duty: :work(it), letters: shift_letters[it.id] })
+  if duties.size >= 2 {
+    later = duties[1..].map(duty => DutyMark { duty, label: labels.for_duty(duty) })
     double = DoubleCell { later, fault: rota.bad_double(id, day) }
   }
 
-  changed_by = entry.changes.map(change => change.line)
-  DutyCell { day, duty, letters, changed_by, short_rest: rota.short_rest(id, day), double }
-}
-
-// Whether a name has one or two characters, as a reader would count them.
-fn is_short(name: Str) -> Bool { unicode.grapheme_count(name) <= 2 }
-
-// Labels are in capitals, so this also pairs the dotless ı with I, which `name_key` alone doesn't.
-fn caseless(text: Str) -> Text { unicode.name_key(unicode.upper(text)) }
-
-// A shift with a short name goes by that. Any other goes by its initial, with a number if others
-// share that, or if it's taken.
-pub fn letters_for(names: [Text]) -> List<Text> {
-  claim result.size == names.size
-  claim every at, name in names {
-    if is_short(name) { result[at] == name }
+  DutyCell {
+    day,
+    duty: duties[0],
+    label: labels.for_duty(duties[0]),
+    changed_by: rota.entry(id, day).changes.map(change => change.line),
+    short_rest: rota.short_rest(id, day),
+    double,
   }
-
-  // No label that's made up for a shift could be taken for another shift's name or label.
-  claim every at, name in names {
-    every other in 0..names.size {
-      is_short(name)
-        or other == at
-        or (caseless(result[at]) != caseless(names[other])
-          and caseless(result[at]) != caseless(result[other]))
-    }
-  }
-
-  initials = names.map(name => if is_short(name) { "" } else { unicode.upper(name.first_chars(1)) })
-  name_keys = names.map(name => caseless(name))
-  var labels = List<Text>(), label_keys = List<Text>()
-  for at, name in names {
-    invariant label_keys == labels.map(label => caseless(label))
-    invariant every done in 0..at {
-      if is_short(names[done]) {
-        labels[done] == names[done]
-      } else {
-        every other in 0..names.size { other == done or label_keys[done] != name_keys[other] }
-          and every other in 0..done { label_keys[done] != label_keys[other] }
-      }
-    }
-
-    label = if is_short(name) {
-      name
-    } else {
-      free_label(
-        initials,
-        at,
-        key => label_keys.has(key) or name_keys[..at].has(key) or name_keys[at + 1..].has(key),
-      )
-    }
-
-    label_keys.push(caseless(label))
-    labels.push(label)
-  }
-
-  labels
 }
-
-// The initial at `at`, numbered by its place among those that share it, or else by the next number
-// that isn't taken.
-fn free_label(initials: [Text], at: Int, is_taken: fn(Text) -> Bool) -> Text {
-  initial = initials[at]
-  is_shared = initials.count(other => other == initial) > 1
-  if not is_shared and not is_taken(caseless(initial)) { return initial }
-  var number = initials[..at].count(other => other == initial) + 1
-  while is_taken(caseless("{initial}{number}")) { number += 1 }
-  "{initial}{number}"
-}
-
-expect letters_for(["spät", "früh", "Spätabend", "übung"]) == ["S1", "F", "S2", "Ü"]

@@ -1,7 +1,7 @@
 // The whole season at a glance, as a lift's cable. Each month starts at a pylon, and a cabin
 // hangs from each day that has a problem.
 import ../document
-import ../preview/season_rows { Month, months_of }
+import ../preview/months { Month, months_of }
 import ../rules/calendar { Day }
 import ../rules/problems { Tally, tally_by_day }
 import ../selection

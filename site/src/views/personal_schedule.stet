@@ -3,7 +3,7 @@ import icons { Icon }
 import ../document
 import ../exports/download { save_as }
 import ../exports/calendar_file { calendar_file_of }
-import ../preview/season_rows { Month, months_of }
+import ../preview/months { Month, months_of }
 import ../preview/totals { totals_for }
 import ../rules/calendar { Day, date_of, weekday_of }
 import ../rules/plan { PersonId, Shift }

@@ -1,7 +1,7 @@
 // The rota that the notation gives.
 import widgets/tabs
 import ../document
-import ../preview/season_rows { letters_for }
+import ../preview/labels { Labels }
 import ../selection
 import ../wording
 import ./cable { Cable }
@@ -67,16 +67,16 @@ view Paused(line: Int) {
 }
 
 view Legend() {
-  live letters = letters_for(document.shown.plan.shifts.map(shift => shift.name))
+  live labels = Labels(document.shown.plan)
 
   <ul class="legend" aria-label="Key">
     for shift in document.shown.plan.shifts key shift.id {
       <li>
-        <b class={class_for(:work(shift))}>{@letters[shift.id]}</b>
+        <b class={class_for(:work(shift))}>{@labels.for_duty(:work(shift))}</b>
         "{shift.name} {wording.hours(shift)}"
       </li>
     }
-    <li><b class="duty-leave">"✕"</b>"leave"</li>
+    <li><b class={class_for(:leave)}>{@labels.for_duty(:leave)}</b>"leave"</li>
     <li><b class="changed"></b>"exception"</li>
     <li class="short-rest-text">"rest under {wording.duration(document.shown.plan.rest_limit)}"</li>
     if document.shown.has_doubles() {

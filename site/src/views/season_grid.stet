@@ -1,9 +1,8 @@
 // The season as a grid, with a column for each day and a row for each lift's shift and each person.
 import locale
 import ../document
-import ../preview/season_rows {
-  CoverRow, PersonRow, cover_rows, months_of, person_rows, spare_people,
-}
+import ../preview/months { months_of }
+import ../preview/season_rows { CoverRow, PersonRow, cover_rows, person_rows, spare_people }
 import ../rules/calendar { Day, date_of, is_weekend }
 import ../selection
 import ../wording
@@ -144,15 +143,10 @@ view Duties(row: PersonRow) {
         class.changed={not cell.changed_by.is_empty()}
         class.traced={cell.changed_by.any(line => selection.line == line)}
       >
-        <Tile day={cell.day} text={cell.letters} person={row.name}/>
+        <Tile day={cell.day} text={cell.label} person={row.name}/>
         if cell.double is some(double) {
           for place, mark in double.later key place {
-            <Tile
-              day={cell.day}
-              text={mark.letters}
-              person={row.name}
-              class={class_for(mark.duty)}
-            />
+            <Tile day={cell.day} text={mark.label} person={row.name} class={class_for(mark.duty)}/>
           }
         }
         if cell.short_rest is some(rest) {

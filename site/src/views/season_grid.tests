@@ -85,9 +85,9 @@ test "the frame is around the chosen day's column" {
   expect tab.bounding_box(css("#season .chosen")).x == tab.bounding_boxes(css(".days th"))[3].x
 }
 
-test "the key has each shift's letter and hours, and the limit on rest" {
+test "the key has each shift's label and hours, and the limit on rest" {
   tab = open_page(rolling_resort(["shift long: 06:00-18:00"]))
-  expect tab.texts(css(".legend b"))[..4] == ["E", "L1", "N", "L2"]
+  expect tab.texts(css(".legend b"))[..5] == ["E", "L1", "N", "L2", "✕"]
   expect tab.has_text(css(".legend"), "night 18:00–00:30") and tab.is_visible("rest under 12h")
 }
 

@@ -15,7 +15,7 @@ fn shift_names(picks: [u8]) -> List<Text> {
 }
 
 fn expect_no_mix_up(names: [Text]) {
-  labels = letters_for(names)
+  labels = labels_for(names)
   for at, label in labels {
     if unicode.nfc(names[at]).char_count() <= 2 { expect label == names[at] }
     for other in 0..names.size {
@@ -40,7 +40,7 @@ test "with no short names, a label is an initial, numbered if it's shared" (pick
   names = shift_names(picks).filter(name => unicode.nfc(name).char_count() > 2)
   initials = names.map(name => unicode.upper(name.first_chars(1)))
   var seen = Map<Text, Int>()
-  for at, label in letters_for(names) {
+  for at, label in labels_for(names) {
     seen.get_or_insert(initials[at], 0) += 1
     is_shared = initials.count(initial => initial == initials[at]) > 1
     expect label
