@@ -66,6 +66,12 @@ pub fn find_key(words: [Word], keys: [Str]) -> Size? {
   words.find_where(word => keys.has(word.key))
 }
 
+// If the last word has this key, gives the words before it, and that word.
+pub fn cut_last_word(words: [Word], key: Str) -> ([Word], Word)? {
+  last = try words.last()
+  if last.key == key { (words[..words.size - 1], last) } else { none }
+}
+
 pub fn text_of(words: [Word]) -> Text { words.map(word => word.text).join(" ") }
 
 pub fn key_of(words: [Word]) -> Text { words.map(word => word.key).join(" ") }
