@@ -4,12 +4,11 @@ import extra/code_view { CodeField, Mark }
 import widgets/toasts
 import ./history { Direction, TextHistory }
 import ./notation/reader { Mistake, Reading, read_notation }
-import ./rules/plan { Plan, Season }
+import ./rules/plan { blank_plan }
 import ./rules/problems { problems_of }
 import ./rules/rota { Rota, unroll }
 
 pub const example: Str = embed "example.rota"
-const no_plan = Plan { season: Season { first: 0, length: 0 }, rest_limit: 0 }
 
 live saved = storage.slot("notation", Text(example), on.outside_change: take_other_tabs_text())
 
@@ -23,14 +22,14 @@ live reading = read_notation(@text)
 pub live mistakes: List<Mistake> = if @reading is :mistakes(found) { found } else { [] }
 
 // While a line is half typed, the preview keeps the last rota that could be read.
-pub var shown: Rota = unroll(if @reading is :plan(found) { found } else { no_plan })
+pub var shown: Rota = unroll(if @reading is :plan(found) { found } else { blank_plan })
 
 // The text that `shown` was read from, for quoting its exceptions.
 var shown_text = @text
 
 pub live shown_lines: List<Text> = @shown_text.lines().map(line => Text(line.trim()))
 
-pub live has_rota = @shown.plan.season.length > 0
+pub live has_rota = @shown.plan.has_season()
 
 // If this is false, the rota's line numbers may no longer match the text.
 pub live is_current = @mistakes.is_empty()

@@ -1,16 +1,16 @@
 // A plan in the making, with the lines that define its shifts, patterns, lifts and crews.
 //
-// Each definition is entered with a stand-in before its body is read. So a mistake in the body is
-// reported once, and not again on every line that uses the name. A draft that has a mistake is
+// Each definition is entered with a placeholder before its body is read. So a mistake in the body
+// is reported once, and not again on every line that uses the name. A draft that has a mistake is
 // never unrolled.
 import ../rules/calendar { Day }
-import ../rules/plan { Duty, Lift, LiftId, Need, Pattern, Person, PersonId, Plan, Season, Shift }
+import ../rules/plan {
+  Duty, Lift, LiftId, Need, Pattern, Person, PersonId, Plan, Shift, blank_plan,
+}
 import ./dates { read_date }
 import ./names { Names }
 import ./times { read_hours }
 import ./words { Word, key_of, split_items, unreadable }
-
-const usual_rest_limit = 11 * 60
 
 // No count of days or people is anywhere near this, so a larger number is a slip of the hand.
 const largest_number = 999
@@ -19,7 +19,7 @@ const largest_number = 999
 data Crew { name: Text, group: Int, pattern: Pattern, stagger: Int = 0, next_start: Day }
 
 pub data Draft {
-  plan: Plan = Plan { season: Season { first: 0, length: 0 }, rest_limit: usual_rest_limit },
+  plan: Plan = blank_plan,
   patterns: List<Pattern> = [],
   // Whom each name in `people_names` stands for: one person, or all of a crew.
   groups: List<List<PersonId>> = [],
@@ -29,8 +29,6 @@ pub data Draft {
   lift_names: Names = Names("lift"),
   people_names: Names = Names("person or crew"),
 }
-
-pub fn Draft.has_season(self) -> Bool { @plan.season.length > 0 }
 
 // Reads "shift early: 07:30-13:00".
 pub fn Draft.add_shift(edit self, line: Int, head: [Word], body: [Word]) {
@@ -82,7 +80,7 @@ pub fn Draft.add_crew(edit self, line: Int, head: [Word], body: [Word]) {
     match item[0].key {
       "stagger" => stagger = read_day_count(item)
       "offset" => offset = read_day_count(item)
-      "anchor" => if @has_season() { anchor = read_date(item[1..], @plan.season) }
+      "anchor" => if @plan.has_season() { anchor = read_date(item[1..], @plan.season) }
       else => fail unreadable(
         item,
         "After its pattern, a crew can have a stagger, an offset or an anchor.",

@@ -22,7 +22,7 @@ pub fn starts_with_date(head: [Word]) -> Bool {
 
 pub fn add_exception(edit draft: Draft, line: Int, head: [Word], body: [Word]) {
   // The dates can't be judged until the season's own mistake has been mended.
-  days = if draft.has_season() { read_days(head, draft.plan.season) } else { Set<Day>() }
+  days = if draft.plan.has_season() { read_days(head, draft.plan.season) } else { Set<Day>() }
   sentence = read_sentence(body)
   if sentence.verb.key is "need" | "needs" | "closed" {
     (lifts, needs) = read_for_lifts(draft, sentence)

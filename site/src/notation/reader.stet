@@ -39,7 +39,7 @@ pub fn read_notation(text: Str) -> Reading {
     }
   }
 
-  if mistakes.is_empty() and not draft.has_season() {
+  if mistakes.is_empty() and not draft.plan.has_season() {
     message = "Say when the season is, like {Kind.season.example}"
     mistakes.push(Mistake { line: 1, start: 0, end: 0, message })
   }

@@ -82,18 +82,27 @@ pub fn Season.days(self) -> List<Day> { List.filled_by(@length, at => @first + a
 
 pub fn Season.has(self, day: Day) -> Bool { @first <= day < @first + @length }
 
+// These are the limits if the notation gives none, in minutes.
+pub const usual_rest_limit = 11 * 60
+pub const usual_double_limit = 13 * 60
+
 // Each list is in the order of its lines.
 pub data Plan {
   season: Season,
   // The fewest minutes that anyone should have between two working days.
-  rest_limit: Size,
+  rest_limit: Size = usual_rest_limit,
   // The most minutes from the first start to the last end of a day with several shifts.
-  double_limit: Size = 13 * 60,
+  double_limit: Size = usual_double_limit,
   shifts: List<Shift> = [],
   lifts: List<Lift> = [],
   people: List<Person> = [],
   duty_exceptions: List<DutyException> = [],
   need_exceptions: List<NeedException> = [],
 }
+
+// The plan before anything has been read. A season that has been read has at least one day.
+pub const blank_plan = Plan { season: Season { first: 0, length: 0 } }
+
+pub fn Plan.has_season(self) -> Bool { @season != blank_plan.season }
 
 pub fn Plan.person_ids(self) -> List<PersonId> { List.filled_by(@people.size, id => PersonId(id)) }

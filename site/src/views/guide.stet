@@ -1,6 +1,8 @@
 // A guide to the notation. Its examples make one rota between them, and a test reads that.
 import icons { Icon }
 import widgets/dialog
+import ../rules/plan { usual_double_limit, usual_rest_limit }
+import ../wording
 
 data Topic { key title: Text, example: List<Text>, notes: List<Text> }
 
@@ -15,7 +17,7 @@ const topics = [
       "shift night: 17:30-00:30",
     ],
     notes: [
-      "A rest under your limit is underlined. Without a rest line, the limit is 11h.",
+      "A rest under your limit is underlined. Without a rest line, the limit is {wording.duration(usual_rest_limit)}.",
       "Times are Swiss, and rests allow for the nights when the clocks change.",
     ],
   },
@@ -67,7 +69,7 @@ const topics = [
       "Leave overrules it, and so does a works or off line below it.",
       "A day with two or more shifts is a double, and the time between them is a break, not a rest.",
       "It's a bad double if its shifts overlap, or if it's over your limit from first start to last end.",
-      "Without a longest double line, the limit is 13h.",
+      "Without a longest double line, the limit is {wording.duration(usual_double_limit)}.",
     ],
   },
   Topic {
