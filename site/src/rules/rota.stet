@@ -260,8 +260,12 @@ pub fn Rota.shifts(self, id: PersonId, day: Day) -> [Shift] {
 
 // The day's shifts, or else that it's off or leave.
 pub fn Rota.duties(self, id: PersonId, day: Day) -> List<Duty> {
-  shifts = @shifts(id, day)
-  if shifts.is_empty() { [@entry(id, day).base_duty()] } else { shifts.map(it => Duty.work(it)) }
+  match @shifts(id, day) {
+    [] => [@entry(id, day).base_duty()]
+    // The grid asks for each person and day at every key, and this is quicker than `map`.
+    [only] => [:work(only)]
+    several => several.map(it => Duty.work(it))
+  }
 }
 
 pub fn Rota.rest_before(self, id: PersonId, day: Day) -> Rest? {

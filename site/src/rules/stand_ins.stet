@@ -173,19 +173,26 @@ pub fn offer_to(
   }
 
   if not rota.plan.people[id].lifts.has(demand.lift) { return none }
-  today = shifts[day - rota.plan.season.first]
-  is_double = not today.is_empty()
-  if is_double and today.has(demand.shift) { return none }
-  if not is_double and not is_ordinary_day_off(rota.entry(id, day)) { return none }
+  is_double = not shifts[day - rota.plan.season.first].is_empty()
+  is_free = if is_double {
+    has_room_for_double(demand.shift, day, shifts, rota.plan)
+  } else {
+    is_ordinary_day_off(rota.entry(id, day))
+      and stays_rested([demand.shift], day, shifts, rota.plan)
+  }
 
-  worked = today + [demand.shift]
-  if is_double and not makes_good_double(worked, day, rota.plan) { return none }
-  if not stays_rested(worked, day, shifts, rota.plan) { return none }
-  Call { day, demand, person: id, is_double }
+  if is_free { Call { day, demand, person: id, is_double } } else { none }
 }
 
 // A day off that an exception grants was asked for, so it isn't offered.
 fn is_ordinary_day_off(entry: Entry) -> Bool { entry.planned == :off and entry.changes.is_empty() }
+
+fn has_room_for_double(added: Shift, day: Day, shifts: [List<Shift>], plan: Plan) -> Bool {
+  today = shifts[day - plan.season.first]
+  if today.has(added) { return false }
+  worked = today + [added]
+  makes_good_double(worked, day, plan) and stays_rested(worked, day, shifts, plan)
+}
 
 fn makes_good_double(worked: [Shift], day: Day, plan: Plan) -> Bool {
   require worked.size >= 2 and plan.season.has(day)
